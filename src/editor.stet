@@ -1,0 +1,77 @@
+// The text of the page that's open, and the cursor in it. Each character remembers whether it was
+// typed, since only typed words can count as unaided.
+import unicode
+
+pub type Cell =
+  | typed(Char)
+  // A character that came from anywhere but a key, such as a paste.
+  | given(Char)
+
+pub fn Cell.char(self) -> Char {
+  match self {
+    :typed(char) | :given(char) => char
+  }
+}
+
+// How far the cursor looks for the other end of a letter that's made of several characters.
+const longest_letter = 64
+
+pub type Editor { pub readonly cells: List<Cell>, pub readonly cursor: Size }
+  claim @cursor <= @cells.size
+
+pub fn Editor.new() -> Editor { Editor { cells: [], cursor: 0 } }
+
+fn Editor.insert(edit self, take added: List<Cell>) {
+  rest = @cells.split_off(@cursor)
+  @cells.append(added)
+  @cursor = @cells.size
+  @cells.append(rest)
+}
+
+pub fn Editor.type_char(edit self, char: Char) { @insert([:typed(char)]) }
+
+pub fn Editor.paste(edit self, text: Str) {
+  @insert(text.char_list().map(char => Cell.given(char)))
+}
+
+pub fn spell(cells: [Cell]) -> Text {
+  var text = ""
+  for cell in cells { text.push_char(cell.char()) }
+  text
+}
+
+// Where the letter before the cursor starts. An accent goes with its letter.
+fn Editor.previous_stop(self) -> Size {
+  claim result <= @cursor
+
+  text = spell(@cells[..@cursor].last_items(longest_letter))
+  if text.is_empty() { return @cursor }
+  letter = text[unicode.grapheme_start(text, text.size - 1)..]
+  @cursor - letter.char_count()
+}
+
+// Where the letter after the cursor ends.
+fn Editor.next_stop(self) -> Size {
+  claim result >= @cursor
+
+  text = spell(@cells[@cursor..].first_items(longest_letter))
+  @cursor + unicode.first_graphemes(text, 1).char_count()
+}
+
+pub fn Editor.move_to(edit self, position: Size) {
+  require position <= @cells.size
+
+  @cursor = position
+}
+
+pub fn Editor.move_left(edit self) { @move_to(@previous_stop()) }
+
+pub fn Editor.move_right(edit self) { @move_to(@next_stop()) }
+
+pub fn Editor.erase_before(edit self) {
+  start = @previous_stop()
+  @cells.remove_range(start, @cursor)
+  @cursor = start
+}
+
+pub fn Editor.erase_after(edit self) { @cells.remove_range(@cursor, @next_stop()) }

@@ -1,0 +1,55 @@
+// Wraps the open page into rows, and converts between places in the page and places on the screen.
+import unicode
+import extra/tui { Run, Style }
+import ./editor { Cell }
+
+pub type Layout {
+  pub readonly rows: List<List<Run>>,
+  // The text of all the rows, and the byte in it at which each row and each cell starts. The end of
+  // the page counts as a cell, since the cursor can be there.
+  text: Text,
+  row_starts: List<Size>,
+  cell_starts: List<Size>,
+}
+
+pub fn Layout.new(cells: [Cell], columns: Size) -> Layout {
+  var text = "", cell_starts = List<Size>()
+  for cell in cells {
+    cell_starts.push(text.size)
+    text.push_char(cell.char())
+  }
+
+  // This space gives the cursor a row to be on, after a line break or on an empty page.
+  cell_starts.push(text.size)
+  text.add(" ")
+
+  rows = tui.wrap([Run { text, style: Style {} }], columns)
+  var row_starts = List<Size>(), start = 0
+  for row in rows {
+    row_starts.push(start)
+    start += row.sum(run => run.text.size)
+  }
+
+  Layout { rows, text, row_starts, cell_starts }
+}
+
+// The column and row at which a cell is drawn.
+pub fn Layout.place_of(self, cell: Size) -> (Size, Size) {
+  offset = @cell_starts[cell]
+  row = @row_starts.partition_point(start => start <= offset) - 1
+  (tui.display_width(@text[@row_starts[row]..offset]), row)
+}
+
+// The last cell of this row that starts at or before the column. A row that lies wholly inside one
+// cell gives the cell after it.
+pub fn Layout.cell_at(self, column: Size, row: Size) -> Size {
+  row_end = @row_starts.get(row + 1) else @text.size
+  var found = @cell_starts.partition_point(start => start < @row_starts[row])
+  for cell in found + 1..@cell_starts.size {
+    offset = @cell_starts[cell]
+    if offset >= row_end or @place_of(cell).0 > column { break }
+    if unicode.grapheme_start(@text, offset) == offset { found = cell }
+  }
+
+  found
+}

@@ -1,0 +1,33 @@
+// The screen on which she writes.
+import extra/term_ui as ui
+import ../desk { Desk }
+
+pub fn show(title: Str, edit desk: Desk) {
+  ui.panel(title, height: :fill, padding: (1, 0), () => {
+    ui.with_size((width, height) => page(edit desk, width, height))
+  })
+}
+
+fn page(edit desk: Desk, width: Size, height: Size) {
+  // The last column is kept for the cursor.
+  columns = max(width - 1, 1)
+  ui.intercept_keys(event => desk.handle(event, columns))
+
+  layout = desk.layout(columns)
+  (column, row) = layout.place_of(desk.editor.cursor)
+  desk.top_row = top_row_showing(row, desk.top_row, height, layout.rows.size)
+  ui.canvas((edit frame) => {
+    for offset, runs in layout.rows[desk.top_row..].first_items(height) {
+      frame.put_row(0, offset, runs)
+    }
+
+    // Spaces at the end of a row can pass its edge.
+    frame.cursor = (min(column, columns), row - desk.top_row)
+  })
+}
+
+// Scrolls as little as it can to show this row, without leaving spare room below the page.
+fn top_row_showing(row: Size, top_row: Size, height: Size, row_count: Size) -> Size {
+  filling_top = min(top_row, max(row_count - height, 0))
+  min(row, max(filling_top, row + 1 - height))
+}

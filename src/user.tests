@@ -1,0 +1,35 @@
+// Someone at the keyboard, for tests of the screens. A Session runs the view with no terminal.
+import time { Date }
+import extra/term_ui as ui
+import extra/tui
+import ./app { App }
+import ./view
+
+pub const up = "\x1b[A"
+pub const down = "\x1b[B"
+pub const right = "\x1b[C"
+pub const left = "\x1b[D"
+pub const home = "\x1b[H"
+pub const end = "\x1b[F"
+pub const backspace = "\x7f"
+
+pub fn pasted(text: Str) -> Text { "\x1b[200~{text}\x1b[201~" }
+
+pub const monday = Date { year: 2027, month: 1, day: 4 }
+
+pub data User { app: App, session: ui.Session }
+
+pub fn User.new(size: (Int, Int) = (80, 24)) -> User {
+  User { app: App.new(monday), session: ui.Session.new(size) }
+}
+
+pub fn User.frame(edit self) -> tui.Frame {
+  @session.render((edit provider) => with ui.View = edit provider { view.show(edit @app) })
+}
+
+pub fn User.press(edit self, keys: Str) {
+  @session.send_keys(keys)
+  _ = @frame()
+}
+
+pub fn User.screen(edit self) -> Text { @frame().text() }

@@ -1,25 +1,45 @@
 // The writing desk: the page that's open, and what each key does to it.
+import unicode
 import extra/tui
 import ./editor { Editor }
 import ./layout { Layout }
+import ./page { Gap, Phrase }
+
+pub type Mode =
+  | writing
+  // She has opened a bracket, and typed this much inside it.
+  | borrowing(Text)
 
 pub data Desk {
   editor: Editor,
+  mode: Mode = :writing,
   // The first row that's on the screen.
   top_row: Size = 0,
 }
 
 pub fn Desk.new() -> Desk { Desk { editor: Editor.new() } }
 
-pub fn Desk.layout(self, columns: Size) -> Layout { Layout.new(@editor.cells, columns) }
+pub fn Desk.layout(self, columns: Size) -> Layout {
+  draft = if @mode is :borrowing(typed) { "[{typed}" } else { "" }
+  Layout.new(@editor, draft, columns)
+}
 
 // Returns false for an event that the desk has no use for.
 pub fn Desk.handle(edit self, event: tui.Event, columns: Size) -> Bool {
+  match @mode {
+    :writing => @handle_writing(event, columns)
+    :borrowing(typed) => @handle_borrowing(event, typed)
+  }
+}
+
+fn Desk.handle_writing(edit self, event: tui.Event, columns: Size) -> Bool {
   match event {
+    // Chinese and Japanese keyboards have brackets of their own.
+    :key(:char('[' | '［' | '【'), :plain) => @mode = :borrowing("")
     :key(:char(char), :plain) => @editor.type_char(char)
     :key(:enter, :plain) => @editor.type_char('\n')
-    :paste(text) => @editor.paste(text.replace("\r\n", "\n").replace("\r", "\n"))
-    :key(:backspace, _) => @editor.erase_before()
+    :paste(text) => @editor.paste(page.parse(text.replace("\r\n", "\n").replace("\r", "\n")))
+    :key(:backspace, _) => @erase_before()
     :key(:delete, _) => @editor.erase_after()
     :key(:left, _) => @editor.move_left()
     :key(:right, _) => @editor.move_right()
@@ -33,6 +53,39 @@ pub fn Desk.handle(edit self, event: tui.Event, columns: Size) -> Bool {
   }
 
   true
+}
+
+// Erasing a gap's closing bracket opens it again, to correct what's inside.
+fn Desk.erase_before(edit self) {
+  if @editor.gap_before_cursor() is some(gap) { @mode = :borrowing(gap.borrowed) }
+  @editor.erase_before()
+}
+
+fn Desk.handle_borrowing(edit self, event: tui.Event, typed: Str) -> Bool {
+  match event {
+    :key(:char(']' | '］' | '】') | :enter, :plain) => @close_bracket(typed)
+    :key(:char(char), :plain) => @mode = :borrowing("{typed}{char}")
+    :paste(text) => @mode = :borrowing(typed + unicode.words(text).join(" "))
+    :key(:backspace, _) if typed.is_empty() => @mode = :writing
+    :key(:backspace, _) => @mode = :borrowing(without_last_letter(typed))
+    :key(:escape, _) => {
+      @editor.paste([:prose("[{typed}")])
+      @mode = :writing
+    }
+    else => return false
+  }
+
+  true
+}
+
+fn Desk.close_bracket(edit self, typed: Str) {
+  @mode = :writing
+  borrowed = Phrase.of(typed) else return @editor.paste([:prose("[{typed}]")])
+  @editor.paste([:gap(Gap { borrowed })])
+}
+
+fn without_last_letter(text: Str) -> Str {
+  if text.is_empty() { text } else { text[..unicode.grapheme_start(text, text.size - 1)] }
 }
 
 const rows_per_jump = 10

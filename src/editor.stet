@@ -1,15 +1,19 @@
 // The text of the page that's open, and the cursor in it. Each character remembers whether it was
 // typed, since only typed words can count as unaided.
 import unicode
+import ./page { Gap, Piece }
 
 pub type Cell =
   | typed(Char)
   // A character that came from anywhere but a key, such as a paste.
   | given(Char)
+  | gap(Gap)
 
+// A gap stands as a control character, which is never part of a letter or a word.
 pub fn Cell.char(self) -> Char {
   match self {
     :typed(char) | :given(char) => char
+    :gap(_) => '\x00'
   }
 }
 
@@ -30,8 +34,38 @@ fn Editor.insert(edit self, take added: List<Cell>) {
 
 pub fn Editor.type_char(edit self, char: Char) { @insert([:typed(char)]) }
 
-pub fn Editor.paste(edit self, text: Str) {
-  @insert(text.char_list().map(char => Cell.given(char)))
+pub fn Editor.paste(edit self, pieces: [Piece]) { @insert(cells_of(pieces)) }
+
+fn cells_of(pieces: [Piece]) -> List<Cell> {
+  var cells = List<Cell>()
+  for piece in pieces {
+    match piece {
+      :prose(text) => for char in text.chars { cells.push(:given(char)) }
+      :gap(gap) => cells.push(:gap(gap))
+    }
+  }
+
+  cells
+}
+
+pub fn Editor.pieces(self) -> List<Piece> {
+  var pieces = List<Piece>(), prose = ""
+  for cell in @cells {
+    match cell {
+      :typed(char) | :given(char) => prose.push_char(char)
+      :gap(gap) => {
+        if not prose.is_empty() { pieces.push(:prose(replace(edit prose, ""))) }
+        pieces.push(:gap(gap))
+      }
+    }
+  }
+
+  if not prose.is_empty() { pieces.push(:prose(prose)) }
+  pieces
+}
+
+pub fn Editor.gap_before_cursor(self) -> Gap? {
+  if @cells[..@cursor].last() is some(:gap(gap)) { gap } else { none }
 }
 
 pub fn spell(cells: [Cell]) -> Text {

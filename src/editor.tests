@@ -6,7 +6,7 @@ test "typing, pasting and erasing happen at the cursor" {
   var editor = Editor.new()
   editor.type_text("ad")
   editor.move_left()
-  editor.paste("bxc")
+  editor.paste([:prose("bxc")])
   editor.move_left()
   editor.erase_before()
   editor.move_right()
@@ -33,4 +33,18 @@ test "nothing happens at either end" {
   editor.erase_before()
   editor.erase_after()
   expect editor.cells.is_empty() and editor.cursor == 0
+}
+
+test "a gap is erased by itself, even before an accent" {
+  var editor = Editor.new()
+  editor.paste(page.parse("a[one]\u{301}[two]"))
+  editor.move_to(1)
+  editor.erase_after()
+  expect editor.pieces() == page.parse("a\u{301}[two]")
+}
+
+test "pasted pieces come back as they were" (pieces: List<Piece>) {
+  var editor = Editor.new()
+  editor.paste(pieces)
+  expect page.as_written(editor.pieces()) == page.as_written(pieces)
 }

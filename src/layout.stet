@@ -1,7 +1,8 @@
 // Wraps the open page into rows, and converts between places in the page and places on the screen.
 import unicode
 import extra/tui { Run, Style }
-import ./editor { Cell }
+import ./editor { Editor }
+import ./styles
 
 pub type Layout {
   pub readonly rows: List<List<Run>>,
@@ -12,18 +13,21 @@ pub type Layout {
   cell_starts: List<Size>,
 }
 
-pub fn Layout.new(cells: [Cell], columns: Size) -> Layout {
-  var text = "", cell_starts = List<Size>()
-  for cell in cells {
+// `draft` is what she's typing inside a bracket that's still open, and is drawn before the cursor.
+pub fn Layout.new(editor: Editor, draft: Str, columns: Size) -> Layout {
+  var runs = List<Run>(), text = "", cell_starts = List<Size>()
+  for position in 0..=editor.cells.size {
+    if position == editor.cursor { add(edit runs, edit text, draft, styles.open_gap) }
     cell_starts.push(text.size)
-    text.push_char(cell.char())
+    match editor.cells.get(position) {
+      some(:gap(gap)) => add(edit runs, edit text, "[{gap.borrowed}]", styles.open_gap)
+      some(:typed(char) | :given(char)) => add(edit runs, edit text, "{char}", styles.plain)
+      // This space gives the cursor a row to be on, after a line break or on an empty page.
+      none => add(edit runs, edit text, " ", styles.plain)
+    }
   }
 
-  // This space gives the cursor a row to be on, after a line break or on an empty page.
-  cell_starts.push(text.size)
-  text.add(" ")
-
-  rows = tui.wrap([Run { text, style: Style {} }], columns)
+  rows = tui.wrap(runs, columns)
   var row_starts = List<Size>(), start = 0
   for row in rows {
     row_starts.push(start)
@@ -31,6 +35,16 @@ pub fn Layout.new(cells: [Cell], columns: Size) -> Layout {
   }
 
   Layout { rows, text, row_starts, cell_starts }
+}
+
+fn add(edit runs: List<Run>, edit text: Text, added: Str, style: Style) {
+  if added.is_empty() { return }
+  text.add(added)
+  if edit runs.last() is some(run) and run.style == style {
+    run.text.add(added)
+  } else {
+    runs.push(Run { text: added, style })
+  }
 }
 
 // The column and row at which a cell is drawn.

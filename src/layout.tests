@@ -1,5 +1,9 @@
+import ./page
+
 fn layout_of(text: Str, columns: Size) -> Layout {
-  Layout.new(text.char_list().map(char => Cell.given(char)), columns)
+  var editor = Editor.new()
+  editor.paste(page.parse(text))
+  Layout.new(editor, "", columns)
 }
 
 test "words wrap, and the cursor has a row after the last line break" {
@@ -16,6 +20,11 @@ test "a wide letter takes two columns" {
 test "the end of a row is before its line break, and never inside a letter" {
   layout = layout_of("ae\u{301}\nlonger", 20)
   expect layout.cell_at(9, 0) == 3 and layout.cell_at(1, 0) == 1
+}
+
+test "a gap is one cell, however wide it is" {
+  layout = layout_of("a [garden] b", 20)
+  expect layout.place_of(3) == (10, 0) and layout.cell_at(6, 0) == 2
 }
 
 test "every place on the screen is a place in the page" (text: Text, columns: u8, column: u8) {

@@ -11,6 +11,7 @@ pub const right = "\x1b[C"
 pub const left = "\x1b[D"
 pub const home = "\x1b[H"
 pub const end = "\x1b[F"
+pub const escape = "\x1b"
 pub const backspace = "\x7f"
 
 pub fn pasted(text: Str) -> Text { "\x1b[200~{text}\x1b[201~" }

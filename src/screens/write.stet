@@ -1,11 +1,20 @@
 // The screen on which she writes.
 import extra/term_ui as ui
 import ../desk { Desk }
+import ../styles
 
 pub fn show(title: Str, edit desk: Desk) {
   ui.panel(title, height: :fill, padding: (1, 0), () => {
     ui.with_size((width, height) => page(edit desk, width, height))
+    ui.text(advice(desk), style: styles.quiet)
   })
+}
+
+fn advice(desk: Desk) -> Str {
+  match desk.mode {
+    :writing => "Stuck? Type [ and a word from your own language."
+    :borrowing(_) => "Type ] to end the word, or Esc if you just wanted a bracket."
+  }
 }
 
 fn page(edit desk: Desk, width: Size, height: Size) {

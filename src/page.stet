@@ -1,0 +1,41 @@
+// A page of the diary: her own prose, and the gaps in it.
+import unicode
+
+pub type Phrase = Text where not unicode.trim(it).is_empty(), "can't be blank"
+
+// A place where she was stuck, and what she wrote between the brackets.
+pub data Gap { borrowed: Phrase }
+
+pub type Piece = prose(Text) | gap(Gap)
+
+// Makes a gap of each pair of brackets that has something between them, on one line.
+pub fn parse(text: Str) -> List<Piece> {
+  var pieces = List<Piece>(), prose = ""
+  for index, part in text.split('[').list() {
+    (inside, rest) = part.cut(']')
+    if index > 0
+        and rest is some(after)
+        and not inside.has('\n')
+        and Phrase.of(inside) is some(borrowed) {
+      pieces.push(:prose(prose))
+      pieces.push(:gap(Gap { borrowed }))
+      prose = copy after
+    } else {
+      if index > 0 { prose.add("[") }
+      prose.add(part)
+    }
+  }
+
+  pieces.push(:prose(prose))
+  pieces.filter(piece => piece != :prose(""))
+}
+
+// The pieces as she first wrote them, brackets and all.
+pub fn as_written(pieces: [Piece]) -> Text {
+  pieces
+    .map(piece => match piece {
+      :prose(text) => text
+      :gap(gap) => "[{gap.borrowed}]"
+    })
+    .join("")
+}

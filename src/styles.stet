@@ -1,0 +1,6 @@
+// The colors that all the screens share. Nothing is said by color alone.
+import extra/tui { Style }
+
+pub const plain = Style {}
+pub const quiet = Style { dim: true }
+pub const open_gap = Style { color: :yellow }

@@ -1,6 +1,8 @@
 // The writing desk: the page that's open, and what each key does to it.
+import time { Date }
 import unicode
 import extra/tui
+import ./diary { Diary }
 import ./editor { Editor }
 import ./layout { Layout }
 import ./page { Gap, Phrase }
@@ -11,13 +13,18 @@ pub type Mode =
   | borrowing(Text)
 
 pub data Desk {
+  date: Date,
   editor: Editor,
   mode: Mode = :writing,
   // The first row that's on the screen.
   top_row: Size = 0,
 }
 
-pub fn Desk.new() -> Desk { Desk { editor: Editor.new() } }
+pub fn Desk.open(diary: Diary, date: Date) -> Desk {
+  var editor = Editor.new()
+  editor.paste(diary.page(date))
+  Desk { date, editor }
+}
 
 pub fn Desk.layout(self, columns: Size) -> Layout {
   draft = if @mode is :borrowing(typed) { "[{typed}" } else { "" }
@@ -25,11 +32,22 @@ pub fn Desk.layout(self, columns: Size) -> Layout {
 }
 
 // Returns false for an event that the desk has no use for.
-pub fn Desk.handle(edit self, event: tui.Event, columns: Size) -> Bool {
-  match @mode {
+pub fn Desk.handle(edit self, event: tui.Event, columns: Size, edit diary: Diary) -> Bool {
+  is_handled = match @mode {
     :writing => @handle_writing(event, columns)
     :borrowing(typed) => @handle_borrowing(event, typed)
   }
+
+  if is_handled { diary.write(@date, @pieces()) }
+  is_handled
+}
+
+// The page as she sees it, so that even what's in an open bracket is saved.
+fn Desk.pieces(self) -> List<page.Piece> {
+  :borrowing(typed) = @mode else return @editor.pieces()
+  var with_draft = copy @editor
+  with_draft.paste([:prose("[{typed}")])
+  with_draft.pieces()
 }
 
 fn Desk.handle_writing(edit self, event: tui.Event, columns: Size) -> Bool {

@@ -1,9 +1,9 @@
-import ./user { User, backspace, escape, pasted }
+import ./user { User, backspace, escape, monday, pasted }
 
 fn pieces_after(keys: Str) -> List<page.Piece> {
   var user = User.new()
   user.press(keys)
-  user.app.desk.editor.pieces()
+  user.app.diary.page(monday)
 }
 
 test "a word in brackets becomes a gap" {

@@ -1,29 +1,58 @@
-// diary
+// diary [FOLDER]
 //
-// A language learner's diary, on the whole terminal.
+// A language learner's diary, on the whole terminal. It's saved as it changes.
 import cli
 import io
+import printf
 import screen_io { ScreenIo }
 import system
 import terminal
 import zone
 import extra/term_ui as ui
 import ./app { App }
+import ./diary { Diary }
+import ./page
+import ./storage
 import ./view
 
 // A diary in your new language, with words borrowed from your old one.
-data Options is cli.Cli {}
+data Options {
+  folder: cli.File?,  // where the diary is kept, if not in ~/.local/share/borrowed-words
+}
+
+Options is cli.Cli { folder as "FOLDER" }
 
 // How long the program has to finish after a signal such as SIGTERM.
 const time_to_stop = 5s
+const save_interval = 1s
+
+type Failure { message: LogLine }
+
+// `saved` is the diary that the file holds.
+type State { app: App, saved: Frozen<Diary> }
+
+fn save_changes(folder: Path, edit state: State) {
+  if state.app.diary == state.saved.value { return }
+  storage.save(folder, state.app.diary)
+  state.saved = Frozen.of(state.app.diary)
+}
+
+// She can go on writing after a failure, and the save is tried again.
+fn autosave(folder: Path, edit state: State) {
+  if ui.every("save", save_interval) {
+    state.app.save_problem = none
+    save_changes(folder, edit state) catch e { state.app.save_problem = "{e.unquoted()}" }
+  }
+}
 
 // Takes over the terminal, runs the view until it ends, and then puts the terminal back.
-fn run_on_screen(edit app: App) -> ui.Ending {
+fn run_on_screen(folder: Path, edit state: State) -> ui.Ending {
   // With the mouse off, text can be selected and copied as usual.
   options = ui.Options { uses_mouse: false }
   (ending, received) = terminal.full_screen(time_to_stop, screen => with ScreenIo = screen.io() {
-    ui.run(edit app, options, (edit draft, edit provider) => with ui.View = edit provider {
-      view.show(edit draft)
+    ui.run(edit state, options, (edit draft, edit provider) => with ui.View = edit provider {
+      view.show(edit draft.app)
+      autosave(folder, edit draft)
     })
   })
 
@@ -32,15 +61,57 @@ fn run_on_screen(edit app: App) -> ui.Ending {
   ending
 }
 
-fn main() -> u8 {
-  _ = cli.read<Options>("diary") catch e { return cli.report(e) }
-  local_zone = zone.local(system.time_zone()) catch e { return io.report(2, "diary: {e}") }
-  var app = App.new(local_zone.to_local(Clock.now()).date)
-  ending = run_on_screen(edit app) catch e {
-    return io.report(1, "diary: can't use the terminal: {e}")
+fn print_unsaved_pages(state: State) {
+  for date in state.app.diary.dates() {
+    pieces = state.app.diary.page(date)
+    if pieces == state.saved.page(date) { continue }
+    Console.print("{date}")
+    for line in page.as_written(pieces).lines() {
+      Console.print(printf.replace_control_chars(line))
+    }
+  }
+}
+
+fn run(folder: Path, local_zone: zone.Zone) -> ui.Ending {
+  _lock = storage.lock(folder) catch e {
+    if e.reason is :busy {
+      fail Failure { message: "this diary is already open in another window" }
+    }
+
+    fail Failure { message: "can't open the diary: {e}" }
   }
 
-  // Save the user's work however it ended, but act on what they chose only after a quit.
+  saved = storage.load(folder) catch e {
+    fail Failure { message: "can't read diary.json, so it's been left as it is: {e}" }
+  }
+
+  today = local_zone.to_local(Clock.now()).date
+  var state = State { app: App.new(saved, today), saved: Frozen.of(saved) }
+
+  // Her writing is saved however the screen ends, even if the terminal breaks.
+  var terminal_failure: Failure? = none
+  ending = run_on_screen(folder, edit state) catch e {
+    terminal_failure = Failure { message: "can't use the terminal: {e}" }
+    ui.Ending.interrupted
+  }
+
+  save_changes(folder, edit state) catch e {
+    print_unsaved_pages(state)
+    fail Failure { message: "can't save the diary, so any changed pages are printed above: {e}" }
+  }
+
+  if terminal_failure is some(failure) { fail failure }
+  ending
+}
+
+fn main() -> u8 {
+  options = cli.read<Options>("diary") catch e { return cli.report(e) }
+  folder = (options.folder?.path() else storage.usual_folder()) catch e {
+    return io.report(2, "diary: {e}")
+  }
+
+  local_zone = zone.local(system.time_zone()) catch e { return io.report(2, "diary: {e}") }
+  ending = run(folder, local_zone) catch e { return io.report(1, "diary: {e.message}") }
   match ending {
     :quit => 0
     :interrupted => 130  // as a shell reports Ctrl-C

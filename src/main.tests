@@ -1,39 +1,115 @@
-// These tests run the real main on a fake terminal. Time is simulated, so waiting takes no time.
-import sockets { FakeSignals }
-import system { FakeDisk, FakeEnv, FakeLog, FakeStdin, FakeStdout }
-import unix { FakeTerminal }
-
-with Env = FakeEnv.new(),
-  Fs, Disk, FileInfo, FileControl = FakeDisk.new(),
-  Log = FakeLog.new(),
-  Signals = FakeSignals.new(),
-  Stdin = FakeStdin { input: [], stays_open: true },
-  Stdout, Console = FakeStdout.new(),
-  Terminal = FakeTerminal.new()
-
-test "Ctrl-Q quits, and the terminal is put back" {
-  // If the key were lost, the program would rightly keep running.
-  run_as_written()
-  Stdin.after(1s, "Hallo")
-  Stdin.after(2s, "\x11")
-  expect main() == 0 and Terminal.mode is :normal
-  expect Stdout.out.contains("Hallo")
+// These tests run the real main on a simulated machine. Time is simulated too, so waiting takes no
+// time.
+import extra/tui
+import server/scenarios {
+  HostProcess, becomes_true, power_loss, read_file, run_command, set_disk_fault, start_command,
+  wait, write_file,
 }
 
-test "Ctrl-C isn't a success" {
-  run_as_written()
-  Stdin.after(1s, "\x03")
-  expect main() == 130
+const quit = "\x11"
+
+fn on_machine(story: fn()) {
+  scenarios.run(main, autostart: false, settings: ["TZ=UTC", "HOME=home"], story)
 }
 
-test "the terminal is put back after SIGTERM" {
-  run_as_written()  // If the signal were lost, the program would rightly keep running.
-  Signals.after(1s, :term)
-  _ = main()
-  expect Terminal.mode is :normal and Signals.exit_signal == :term
+fn screen(diary: HostProcess) -> Text {
+  var pane = tui.Pane.new(80, 24, 0)
+  _ = pane.push(diary.terminal_output().bytes)
+  pane.frame(0).text()
 }
 
-test "it says so if there's no terminal" {
-  Terminal.attached = false
-  expect main() == 1 and Log.lines.any(line => line.contains("can't use the terminal"))
+// Types the keys, and waits for the screen to show the text.
+fn press(diary: HostProcess, keys: Str, expected: Str) {
+  diary.type_text(keys)
+  expect becomes_true(2s, () => screen(diary).contains(expected))
+}
+
+fn open_diary(folder: Str = "mine") -> HostProcess {
+  diary = start_command(folder, has_terminal: true)
+  press(diary, "", "quit")
+  diary
+}
+
+test "what she writes is there next time, however she leaves" with scenarios {
+  on_machine(() => {
+    folder = each("mine", "")
+    diary = open_diary(folder)
+    press(diary, "im [garden] und [ho", "[ho")
+    match each("Ctrl-Q", "Ctrl-C", "SIGTERM", "SIGHUP") {
+      "Ctrl-Q" => {
+        diary.type_text(quit)
+        expect diary.wait_for_exit(5s) == 0
+      }
+      "Ctrl-C" => {
+        diary.type_text("\x03")
+        expect diary.wait_for_exit(5s) == 130
+      }
+      signal => {
+        diary.signal(if signal == "SIGTERM" { :term } else { :hup })
+        expect diary.wait_for_exit(5s) is not none
+      }
+    }
+
+    press(open_diary(folder), "", "im [garden] und [ho")
+  })
+}
+
+test "a power cut loses only the last moment's writing" with scenarios {
+  on_machine(() => {
+    diary = open_diary()
+    press(diary, "eins", "eins")
+    wait(2s)
+    press(diary, " zwei", "zwei")
+    wait(100ms * each(0..12))
+    power_loss()
+    press(open_diary(), "", "eins")
+  })
+}
+
+test "only one of two copies that start together gets the diary" with scenarios {
+  on_machine(() => {
+    copies = [start_command("mine", has_terminal: true), start_command("mine", has_terminal: true)]
+    wait(1s)
+    [refused] = copies.filter(diary => diary.exit_code() == 1) else panic("one is refused")
+    [running] = copies.filter(diary => diary.exit_code() is none) else panic("one runs")
+    expect (refused.stderr() + refused.terminal_output()).contains("already open")
+    press(running, "Hallo", "Hallo")
+  })
+}
+
+test "a full disk is reported, and the writing is saved once there's room" with scenarios {
+  on_machine(() => {
+    diary = open_diary()
+    set_disk_fault(:full)
+    press(diary, "Hallo", "Not saved")
+    set_disk_fault(:ok)
+    wait(2s)
+    expect not screen(diary).contains("Not saved")
+    expect read_file("mine/diary.json") is some(saved) and saved.contains("Hallo")
+  })
+}
+
+test "writing that can't be saved is printed at the end" with scenarios {
+  on_machine(() => {
+    diary = open_diary()
+    set_disk_fault(:full)
+    diary.type_text("im [garden]{quit}")
+    expect diary.wait_for_exit(5s) == 1 and screen(diary).contains("im [garden]")
+  })
+}
+
+test "a file that can't be understood is left alone" with scenarios {
+  on_machine(() => {
+    contents = each("", `{"pages":{"2027-01-04":[`, `{"pages":{},"from_a_newer_version":1}`)
+    write_file("mine/diary.json", contents)
+    expect run_command("mine", has_terminal: true).exit_code == 1
+    expect read_file("mine/diary.json") == contents
+  })
+}
+
+test "it says so if there's no terminal" with scenarios {
+  on_machine(() => {
+    result = run_command("mine")
+    expect result.exit_code == 1 and result.stderr.contains("can't use the terminal")
+  })
 }

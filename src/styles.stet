@@ -4,3 +4,4 @@ import extra/tui { Style }
 pub const plain = Style {}
 pub const quiet = Style { dim: true }
 pub const open_gap = Style { color: :yellow }
+pub const problem = Style { color: :red, bold: true }

@@ -3,6 +3,7 @@ import time { Date }
 import extra/term_ui as ui
 import extra/tui
 import ./app { App }
+import ./diary { Diary }
 import ./view
 
 pub const up = "\x1b[A"
@@ -21,7 +22,7 @@ pub const monday = Date { year: 2027, month: 1, day: 4 }
 pub data User { app: App, session: ui.Session }
 
 pub fn User.new(size: (Int, Int) = (80, 24)) -> User {
-  User { app: App.new(monday), session: ui.Session.new(size) }
+  User { app: App.new(Diary.new(), monday), session: ui.Session.new(size) }
 }
 
 pub fn User.frame(edit self) -> tui.Frame {

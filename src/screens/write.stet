@@ -1,12 +1,20 @@
 // The screen on which she writes.
 import extra/term_ui as ui
+import ../app { App }
+import ../dates
 import ../desk { Desk }
 import ../styles
 
-pub fn show(title: Str, edit desk: Desk) {
-  ui.panel(title, height: :fill, padding: (1, 0), () => {
-    ui.with_size((width, height) => page(edit desk, width, height))
-    ui.text(advice(desk), style: styles.quiet)
+pub fn show(edit app: App) {
+  ui.panel(dates.in_full(app.desk.date), height: :fill, padding: (1, 0), () => {
+    ui.with_size((width, height) => {
+      // The last column is kept for the cursor.
+      columns = max(width - 1, 1)
+      ui.intercept_keys(event => app.desk.handle(event, columns, edit app.diary))
+      page(edit app.desk, columns, height)
+    })
+
+    ui.text(advice(app.desk), style: styles.quiet)
   })
 }
 
@@ -17,11 +25,7 @@ fn advice(desk: Desk) -> Str {
   }
 }
 
-fn page(edit desk: Desk, width: Size, height: Size) {
-  // The last column is kept for the cursor.
-  columns = max(width - 1, 1)
-  ui.intercept_keys(event => desk.handle(event, columns))
-
+fn page(edit desk: Desk, columns: Size, height: Size) {
   layout = desk.layout(columns)
   (column, row) = layout.place_of(desk.editor.cursor)
   desk.top_row = top_row_showing(row, desk.top_row, height, layout.rows.size)

@@ -1,0 +1,31 @@
+// Keeps the diary in one file, which each save replaces whole.
+import io
+import json
+import settings
+import ./diary { Diary }
+
+pub fn usual_folder() -> Path {
+  settings.path("XDG_DATA_HOME/borrowed-words")
+    else settings.path("LOCALAPPDATA/borrowed-words")
+    else settings.path("HOME/.local/share/borrowed-words")
+    else fail settings.invalid("HOME", "it isn't set, so name a folder for the diary")
+}
+
+// Hold this for as long as the diary is open, or two copies of the program would save over each
+// other's writing.
+pub fn lock(folder: Path) -> io.Lock {
+  io.make_private_folders(folder)
+  io.lock("{folder}/", 0s)
+}
+
+pub fn load(folder: Path) -> Diary {
+  saved = io.read("{folder}/diary.json") catch io.Error { reason: :missing, .. } {
+    return Diary.new()
+  }
+
+  json.decode_saved<Diary>(saved)
+}
+
+pub fn save(folder: Path, diary: Diary) {
+  io.save_private("{folder}/diary.json", json.encode(diary))
+}

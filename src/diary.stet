@@ -1,9 +1,10 @@
-// All that's saved: a page for each day on which she wrote.
+// All that's saved: a page for each day on which she wrote, and her dictionary.
 import json { Json }
 import time { Date }
-import ./page { Piece }
+import ./page { Gap, Phrase, Piece }
+import ./word { Word }
 
-pub type Diary { pub readonly pages: Map<Date, List<Piece>> }
+pub type Diary { pub readonly pages: Map<Date, List<Piece>>, pub readonly words: List<Word> = [] }
 
 pub Diary is Json { is_saved = true }
 
@@ -20,3 +21,36 @@ pub fn Diary.write(edit self, date: Date, take pieces: List<Piece>) {
 
 // The dates that have a page, oldest first.
 pub fn Diary.dates(self) -> List<Date> { @pages.keys().sorted_by(date => date.day_number()) }
+
+// A piece of one page.
+pub data Place { date: Date, index: Size }
+
+pub fn Diary.gap_at(self, place: Place) -> Gap? {
+  if @page(place.date).get(place.index) is some(:gap(gap)) { gap } else { none }
+}
+
+// The gaps that have no answer yet, oldest first.
+pub fn Diary.open_gaps(self) -> List<Place> {
+  var places = List<Place>()
+  for date in @dates() {
+    for index, piece in @page(date) {
+      if piece is :gap(gap) and gap.answer is none { places.push(Place { date, index }) }
+    }
+  }
+
+  places
+}
+
+// Gives a gap its answer, and puts the pair in the dictionary if it's new.
+pub fn Diary.fill(edit self, place: Place, answer: Phrase) {
+  require @gap_at(place) is not none
+  claim every date: Date { page.is_same_writing((old self).page(date), @page(date)) }
+  claim @gap_at(place) is some(filled) and filled.answer == answer
+  claim @gap_at(place) is some(filled) and @words.any(word => word.is_pair(filled.borrowed, answer))
+
+  Gap { borrowed, .. } = @gap_at(place) else panic("there's a gap here")
+  @pages[place.date][place.index] = :gap(Gap { borrowed, answer })
+  if not @words.any(word => word.is_pair(borrowed, answer)) {
+    @words.push(Word.new(borrowed, answer))
+  }
+}

@@ -3,10 +3,23 @@ import unicode
 
 pub type Phrase = Text where not unicode.trim(it).is_empty(), "can't be blank"
 
-// A place where she was stuck, and what she wrote between the brackets.
-pub data Gap { borrowed: Phrase }
+// A place where she was stuck. The answer is kept beside what she wrote between the brackets, and
+// never in its place.
+pub data Gap { borrowed: Phrase, answer: Phrase? = none }
 
 pub type Piece = prose(Text) | gap(Gap)
+
+// Whether two pages have the same prose and borrowed words in the same order, whatever their
+// answers.
+pub spec fn is_same_writing(before: [Piece], after: [Piece]) -> Bool {
+  before.size == after.size and every i in 0..before.size {
+    match (before[i], after[i]) {
+      (:prose(was), :prose(now)) => was == now
+      (:gap(was), :gap(now)) => was.borrowed == now.borrowed
+      else => false
+    }
+  }
+}
 
 // Makes a gap of each pair of brackets that has something between them, on one line.
 pub fn parse(text: Str) -> List<Piece> {

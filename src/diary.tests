@@ -1,0 +1,33 @@
+import ./user { monday }
+
+fn diary_of(text: Str) -> Diary {
+  var diary = Diary.new()
+  diary.write(monday, page.parse(text))
+  diary
+}
+
+fn Diary.fill_first(edit self, answer: Phrase) { @fill(@open_gaps()[0], answer) }
+
+fn Diary.pairs(self) -> List<Text> { @words.map(word => "{word.borrowed}={word.answer}") }
+
+test "a filled gap keeps its borrowed word, and the pair joins the dictionary" {
+  var diary = diary_of("im [garden] und [house]")
+  diary.fill_first("Garten")
+  expect diary.page(monday)[1] == :gap(Gap { borrowed: "garden", answer: "Garten" })
+  expect page.as_written(diary.page(monday)) == "im [garden] und [house]"
+  expect diary.pairs() == ["garden=Garten"] and diary.open_gaps().size == 1
+}
+
+test "a pair is kept once, and a word can have several meanings" {
+  var diary = diary_of("[bank] [Bank] [bank]")
+  diary.fill_first("Ufer")
+  diary.fill_first("ufer")
+  diary.fill_first("Bank")
+  expect diary.pairs() == ["bank=Ufer", "bank=Bank"]
+}
+
+test "open gaps are listed in the order of their pages" {
+  var diary = diary_of("[b][c]")
+  diary.write(Date { ..monday, day: 1 }, page.parse("[a]"))
+  expect diary.open_gaps().map(place => diary.gap_at(place)?.borrowed else "") == ["a", "b", "c"]
+}

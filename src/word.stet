@@ -1,0 +1,19 @@
+// One pair in her dictionary.
+import json { Json }
+import ./page { Phrase }
+import ./spelling
+
+pub type Word {
+  // In her old language.
+  pub readonly borrowed: Phrase,
+  // In her new one.
+  pub readonly answer: Phrase,
+}
+
+pub Word is Json
+
+pub fn Word.new(take borrowed: Phrase, take answer: Phrase) -> Word { Word { borrowed, answer } }
+
+pub fn Word.is_pair(self, borrowed: Str, answer: Str) -> Bool {
+  spelling.is_same(@borrowed, borrowed) and spelling.is_same(@answer, answer)
+}

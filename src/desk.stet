@@ -42,6 +42,13 @@ pub fn Desk.handle(edit self, event: tui.Event, columns: Size, edit diary: Diary
   is_handled
 }
 
+pub fn Desk.leave(edit self, edit diary: Diary) {
+  if @mode is :borrowing(typed) {
+    @close_bracket(typed)
+    diary.write(@date, @pieces())
+  }
+}
+
 // The page as she sees it, so that even what's in an open bracket is saved.
 fn Desk.pieces(self) -> List<page.Piece> {
   :borrowing(typed) = @mode else return @editor.pieces()
@@ -73,9 +80,12 @@ fn Desk.handle_writing(edit self, event: tui.Event, columns: Size) -> Bool {
   true
 }
 
-// Erasing a gap's closing bracket opens it again, to correct what's inside.
+// Erasing an open gap's closing bracket goes back into it, to correct what's inside.
 fn Desk.erase_before(edit self) {
-  if @editor.gap_before_cursor() is some(gap) { @mode = :borrowing(gap.borrowed) }
+  if @editor.gap_before_cursor() is some(gap) and gap.answer is none {
+    @mode = :borrowing(gap.borrowed)
+  }
+
   @editor.erase_before()
 }
 

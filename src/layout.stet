@@ -2,6 +2,7 @@
 import unicode
 import extra/tui { Run, Style }
 import ./editor { Editor }
+import ./page { Gap }
 import ./styles
 
 pub type Layout {
@@ -20,7 +21,7 @@ pub fn Layout.new(editor: Editor, draft: Str, columns: Size) -> Layout {
     if position == editor.cursor { add(edit runs, edit text, draft, styles.open_gap) }
     cell_starts.push(text.size)
     match editor.cells.get(position) {
-      some(:gap(gap)) => add(edit runs, edit text, "[{gap.borrowed}]", styles.open_gap)
+      some(:gap(gap)) => for run in runs_of(gap) { add(edit runs, edit text, run.text, run.style) }
       some(:typed(char) | :given(char)) => add(edit runs, edit text, "{char}", styles.plain)
       // This space gives the cursor a row to be on, after a line break or on an empty page.
       none => add(edit runs, edit text, " ", styles.plain)
@@ -35,6 +36,12 @@ pub fn Layout.new(editor: Editor, draft: Str, columns: Size) -> Layout {
   }
 
   Layout { rows, text, row_starts, cell_starts }
+}
+
+fn runs_of(gap: Gap) -> List<Run> {
+  brackets = "[{gap.borrowed}]"
+  answer = gap.answer else return [Run { text: brackets, style: styles.open_gap }]
+  [Run { text: answer, style: styles.answer }, Run { text: brackets, style: styles.quiet }]
 }
 
 fn add(edit runs: List<Run>, edit text: Text, added: Str, style: Style) {

@@ -1,5 +1,3 @@
-import ./page
-
 fn layout_of(text: Str, columns: Size) -> Layout {
   var editor = Editor.new()
   editor.paste(page.parse(text))

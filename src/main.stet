@@ -95,6 +95,7 @@ fn run(folder: Path, local_zone: zone.Zone) -> ui.Ending {
     ui.Ending.interrupted
   }
 
+  state.app.leave_screen()
   save_changes(folder, edit state) catch e {
     print_unsaved_pages(state)
     fail Failure { message: "can't save the diary, so any changed pages are printed above: {e}" }

@@ -50,7 +50,7 @@ test "what she writes is there next time, however she leaves" with scenarios {
       }
     }
 
-    press(open_diary(folder), "", "im [garden] und [ho")
+    press(open_diary(folder), "", "im [garden] und [ho]")
   })
 }
 

@@ -2,7 +2,7 @@
 import time { Date }
 import extra/term_ui as ui
 import extra/tui
-import ./app { App }
+import ./app { App, Tab }
 import ./diary { Diary }
 import ./view
 
@@ -35,3 +35,7 @@ pub fn User.press(edit self, keys: Str) {
 }
 
 pub fn User.screen(edit self) -> Text { @frame().text() }
+
+pub fn User.go_to(edit self, tab: Tab) {
+  while @app.tab() != tab { @press("\t") }
+}

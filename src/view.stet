@@ -1,14 +1,44 @@
 // The whole screen, and the keys that work everywhere.
 import extra/term_ui as ui
-import ./app { App }
+import ./app { App, Tab }
+import ./screens/gaps
 import ./screens/write
 import ./styles
 
 // This runs again after every key or timer, so change the state only inside a handler, such as
 // `if ui.is_pressed(…)` or `if ui.every(…)`.
 pub fn show(edit app: App) {
-  write.show(edit app)
+  ui.intercept_keys(event => {
+    match event {
+      :key(:tab, :plain) => app.open(neighbor(app.tab(), 1))
+      :key(:tab, :shift) => app.open(neighbor(app.tab(), -1))
+      :key(:char('q'), :ctrl) => ui.quit()
+      else => return false
+    }
+
+    true
+  })
+
+  tab_bar(app.tab())
+  ui.component(app.tab().name, () => match edit app.screen {
+    :write(desk) => write.show(edit desk, edit app.diary)
+    :gaps(state) => gaps.show(edit state, edit app.diary)
+  })
+
   if app.save_problem is some(problem) { ui.text("Not saved: {problem}", style: styles.problem) }
-  if ui.is_pressed(:char('q'), mods: :ctrl, help: "quit") { ui.quit() }
-  ui.key_help()
+}
+
+fn neighbor(tab: Tab, step: Int) -> Tab { Tab.all[(Int(tab) + step).floor_mod(Tab.all.size)] }
+
+fn tab_bar(current: Tab) {
+  ui.row(() => {
+    for tab in Tab.all {
+      ui.label(
+        " {tab.title} ",
+        style: if tab == current { styles.current_tab } else { styles.plain },
+      )
+    }
+
+    ui.label("Tab: next  Ctrl-Q: quit ", style: styles.quiet, align: :right, width: :fill)
+  })
 }

@@ -19,3 +19,14 @@ test "a long page scrolls to the cursor" {
   user.press(up.repeat(31))
   expect user.screen().contains("first") and not user.screen().contains("last")
 }
+
+test "Tab and Shift-Tab go round the screens" {
+  var user = User.new()
+  for tab in Tab.all {
+    expect ui.highlighted_text(user.frame()).contains(tab.title)
+    user.press("\t")
+  }
+
+  user.press("\x1b[Z")
+  expect user.app.tab() == Tab.all.last()
+}

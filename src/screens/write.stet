@@ -1,20 +1,20 @@
 // The screen on which she writes.
 import extra/term_ui as ui
-import ../app { App }
 import ../dates
 import ../desk { Desk }
+import ../diary { Diary }
 import ../styles
 
-pub fn show(edit app: App) {
-  ui.panel(dates.in_full(app.desk.date), height: :fill, padding: (1, 0), () => {
+pub fn show(edit desk: Desk, edit diary: Diary) {
+  ui.panel(dates.in_full(desk.date), height: :fill, padding: (1, 0), () => {
     ui.with_size((width, height) => {
       // The last column is kept for the cursor.
       columns = max(width - 1, 1)
-      ui.intercept_keys(event => app.desk.handle(event, columns, edit app.diary))
-      page(edit app.desk, columns, height)
+      ui.intercept_keys(event => desk.handle(event, columns, edit diary))
+      page(edit desk, columns, height)
     })
 
-    ui.text(advice(app.desk), style: styles.quiet)
+    ui.text(advice(desk), style: styles.quiet)
   })
 }
 

@@ -1,0 +1,78 @@
+// The screen on which she and a friend fill in the gaps.
+import unicode
+import extra/term_ui as ui
+import extra/tui { Run }
+import ../dates
+import ../diary { Diary, Place }
+import ../page { Phrase }
+import ../styles
+
+// How much of the page is shown on each side of a gap.
+const context_bytes = 120
+
+pub type State { gaps: List<Place>, selected: Size = 0, typed: Text = "", last_filled: Text = "" }
+
+pub fn State.new(diary: Diary) -> State { State { gaps: diary.open_gaps() } }
+
+pub fn show(edit state: State, edit diary: Diary) {
+  ui.panel("Fill the gaps with a friend", height: :fill, gap: 1, padding: (1, 0), () => {
+    if state.gaps.is_empty() {
+      ui.text("There are no gaps to fill. Words that you put in [brackets] will wait here.")
+    } else {
+      gap_list(edit state, diary)
+      ui.styled_text(context(diary, state.gaps[state.selected]))
+      answer_input(edit state, edit diary)
+    }
+
+    ui.label(state.last_filled, style: styles.answer)
+  })
+}
+
+fn borrowed_at(diary: Diary, place: Place) -> Phrase {
+  diary.gap_at(place)?.borrowed else panic("pages don't move while this screen is open")
+}
+
+fn gap_list(edit state: State, diary: Diary) {
+  selected = ui.list("gaps", state.gaps.size, state.selected, takes_focus: false, row => {
+    place = state.gaps[row]
+    ui.label("{unicode.pad_start(dates.in_short(place.date), 11)}  [{borrowed_at(diary, place)}]")
+  })
+
+  // An answer that's half typed belongs to the gap that she's leaving.
+  if selected != state.selected { state.typed.clear() }
+  state.selected = selected
+}
+
+// The gap in its own line of the page, so that her friend can see what she meant.
+fn context(diary: Diary, place: Place) -> List<Run> {
+  pieces = diary.page(place.date)
+  text_before = page.as_written(pieces[..place.index])
+  text_after = page.as_written(pieces[place.index + 1..])
+  before = text_before.cut_last('\n').1 else text_before
+  after = text_after.cut('\n').0
+  [
+    Run { text: if before.size > context_bytes { "…" } else { "" } },
+    Run { text: before.last_bytes(context_bytes) },
+    Run { text: "[{borrowed_at(diary, place)}]", style: styles.chosen_gap },
+    Run { text: after.first_bytes(context_bytes) },
+    Run { text: if after.size > context_bytes { "…" } else { "" } },
+  ]
+}
+
+fn answer_input(edit state: State, edit diary: Diary) {
+  ui.row(gap: 1, () => {
+    ui.label("Answer:")
+    if ui.text_input("answer", edit state.typed, placeholder: "type it, then press Enter")
+        and Phrase.of(unicode.trim(state.typed)) is some(answer) {
+      fill_selected(edit state, edit diary, answer)
+    }
+  })
+}
+
+fn fill_selected(edit state: State, edit diary: Diary, answer: Phrase) {
+  place = state.gaps.remove(state.selected)
+  diary.fill(place, answer)
+  state.last_filled = "{borrowed_at(diary, place)} → {answer} is in your dictionary."
+  state.typed.clear()
+  if state.selected == state.gaps.size { state.selected = 0 }
+}

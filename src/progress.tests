@@ -1,0 +1,52 @@
+fn day(number: Int) -> Date { Date.from_day_number(20_000 + number) }
+
+fn after_successes(days: [Int]) -> Progress {
+  var progress = Progress.new()
+  for number in days { progress.succeed(day(number)) }
+  progress
+}
+
+test "help shrinks after two days of success, and again after two more" {
+  expect after_successes([1]).help() is :whole
+  expect after_successes([1, 2]).help() is :opening
+  expect after_successes([1, 2, 9]).help() is :opening
+  expect after_successes([1, 2, 9, 30]).help() is :length
+}
+
+test "a day counts once, even if the clock goes back to it" {
+  expect after_successes([1, 1, 1, 1]).help() is :whole
+  expect after_successes([2, 1, 2, 1]).help() is :opening
+}
+
+test "a date far in the future doesn't stop later days from counting" {
+  expect after_successes([900_000, 1, 2, 3]).help() is :length
+}
+
+test "a miss brings back one step, which takes two new days to lose again" {
+  var progress = after_successes([1, 2, 3, 4, 5, 6, 7])
+  progress.miss(day(8))
+  expect progress.help() is :opening
+  progress.succeed(day(8))
+  progress.succeed(day(9))
+  expect progress.help() is :opening
+  progress.succeed(day(10))
+  expect progress.help() is :length
+}
+
+test "a success after looking the answer up counts only while the hint is the whole answer" {
+  var progress = Progress.new()
+  for number in 1..=4 {
+    progress.look_up(day(number))
+    progress.succeed(day(number))
+  }
+
+  expect progress.good_days == [day(1), day(2)]
+}
+
+test "a word that's typed out is unaided, and a success, only on a day without a hint" {
+  var progress = Progress.new()
+  progress.see_hint(day(1))
+  progress.type_out(day(1))
+  progress.type_out(day(2))
+  expect progress.unaided_days.keys() == [day(2)] and progress.good_days == [day(2)]
+}

@@ -1,7 +1,9 @@
 // All that's saved: a page for each day on which she wrote, and her dictionary.
 import json { Json }
 import time { Date }
+import ./help { Help }
 import ./page { Gap, Phrase, Piece }
+import ./spelling
 import ./word { Word }
 
 pub type Diary { pub readonly pages: Map<Date, List<Piece>>, pub readonly words: List<Word> = [] }
@@ -41,8 +43,9 @@ pub fn Diary.open_gaps(self) -> List<Place> {
   places
 }
 
-// Gives a gap its answer, and puts the pair in the dictionary if it's new.
-pub fn Diary.fill(edit self, place: Place, answer: Phrase) {
+// Gives a gap its answer, and puts the pair in the dictionary if it's new. She has just been told
+// the answer, so it can't be unaided today.
+pub fn Diary.fill(edit self, place: Place, answer: Phrase, today: Date) {
   require @gap_at(place) is not none
   claim every date: Date { page.is_same_writing((old self).page(date), @page(date)) }
   claim @gap_at(place) is some(filled) and filled.answer == answer
@@ -52,5 +55,25 @@ pub fn Diary.fill(edit self, place: Place, answer: Phrase) {
   @pages[place.date][place.index] = :gap(Gap { borrowed, answer })
   if not @words.any(word => word.is_pair(borrowed, answer)) {
     @words.push(Word.new(borrowed, answer))
+  }
+
+  @record_shown(answer, :whole, today)
+}
+
+// Call this whenever an answer, or a hint at it, is put on the screen. It also counts for any other
+// word that it gives away, as "der Garten" does "Garten".
+pub fn Diary.record_shown(edit self, answer: Str, help: Help, today: Date) {
+  claim identical(@pages, old @pages)
+  claim @words.size == old @words.size
+  claim every i in 0..@words.size {
+    @words[i].borrowed == (old @words)[i].borrowed and @words[i].answer == (old @words)[i].answer
+  }
+
+  shown = spelling.key(answer)
+  for edit word in @words {
+    known = spelling.key(word.answer)
+    if known == shown or spelling.has_phrase(shown, known) or spelling.has_phrase(known, shown) {
+      if help is :whole { word.progress.look_up(today) } else { word.progress.see_hint(today) }
+    }
   }
 }

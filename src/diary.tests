@@ -6,7 +6,7 @@ fn diary_of(text: Str) -> Diary {
   diary
 }
 
-fn Diary.fill_first(edit self, answer: Phrase) { @fill(@open_gaps()[0], answer) }
+fn Diary.fill_first(edit self, answer: Phrase) { @fill(@open_gaps()[0], answer, monday) }
 
 fn Diary.pairs(self) -> List<Text> { @words.map(word => "{word.borrowed}={word.answer}") }
 
@@ -30,4 +30,15 @@ test "open gaps are listed in the order of their pages" {
   var diary = diary_of("[b][c]")
   diary.write(Date { ..monday, day: 1 }, page.parse("[a]"))
   expect diary.open_gaps().map(place => diary.gap_at(place)?.borrowed else "") == ["a", "b", "c"]
+}
+
+test "a hint counts for every word that it gives away, and no other" {
+  var diary = diary_of("[garden] [yard] [the garden] [nursery]")
+  for answer in ["Garten", "garten", "der Garten", "Kindergarten"] { diary.fill_first(answer) }
+  expect diary.words.all(word => word.progress.hinted_days.has(monday))
+
+  tuesday = Date { ..monday, day: 5 }
+  diary.record_shown("Garten", :length, tuesday)
+  expect diary.words.map(word => word.progress.hinted_days.has(tuesday))
+    == [true, true, true, false]
 }

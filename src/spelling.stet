@@ -1,4 +1,4 @@
-// When two spellings are the same word.
+// When two spellings are the same word, and where a word ends.
 import unicode
 
 // Capitals, extra spaces and the shape of an apostrophe don't matter. Accents do, and so does ß,
@@ -17,3 +17,46 @@ pub fn key(text: Str) -> Text {
 }
 
 pub fn is_same(a: Str, b: Str) -> Bool { key(a) == key(b) }
+
+fn is_mark(char: Char) -> Bool {
+  unicode.category(char) is :nonspacing_mark | :spacing_mark | :enclosing_mark
+}
+
+// Whether this character makes one word with a neighbor of the same sort. Scripts that put no
+// spaces between words don't say where one ends, so there it may end after any letter.
+fn joins(char: Char) -> Bool {
+  if unicode.script(char) is :han | :hiragana | :katakana | :thai | :lao | :khmer | :myanmar {
+    return false
+  }
+
+  // Persian writes U+200C inside its words.
+  unicode.is_letter(char) or unicode.is_digit(char) or is_mark(char) or char == '\u{200c}'
+}
+
+// Whether a word can start or end between these two texts. "won't" doesn't have "won" in it, but
+// "l'eau" has "eau". A hyphen joins both ways.
+pub fn is_edge(before: Str, after: Str) -> Bool {
+  // Eight bytes hold at least two characters.
+  left = before.last_bytes(8).char_list().reversed()
+  right = after.first_bytes(8).char_list()
+  match (left[..], right[..]) {
+    ([], _) | (_, []) => true
+    (_, [next, ..]) if is_mark(next) => false
+    ([last, ..], ['\'' | '’' | '-', next, ..]) => not (joins(last) and joins(next))
+    (['-', last, ..], [next, ..]) => not (joins(last) and joins(next))
+    ([last, ..], [next, ..]) => not (joins(last) and joins(next))
+  }
+}
+
+// Whether the text has the phrase in it as whole words. Both are keys.
+pub fn has_phrase(text: Str, phrase: Str) -> Bool {
+  var from = 0
+  while text.bytes[from..].find_bytes(phrase) is some(offset) {
+    start = from + offset
+    end = start + phrase.size
+    if is_edge(text[..start], text[start..]) and is_edge(text[..end], text[end..]) { return true }
+    from = start + 1
+  }
+
+  false
+}

@@ -22,7 +22,7 @@ pub fn show(edit app: App) {
   tab_bar(app.tab())
   ui.component(app.tab().name, () => match edit app.screen {
     :write(desk) => write.show(edit desk, edit app.diary)
-    :gaps(state) => gaps.show(edit state, edit app.diary)
+    :gaps(state) => gaps.show(edit state, edit app.diary, app.today)
   })
 
   if app.save_problem is some(problem) { ui.text("Not saved: {problem}", style: styles.problem) }

@@ -1,6 +1,7 @@
 // One pair in her dictionary.
 import json { Json }
 import ./page { Phrase }
+import ./progress { Progress }
 import ./spelling
 
 pub type Word {
@@ -8,11 +9,14 @@ pub type Word {
   pub readonly borrowed: Phrase,
   // In her new one.
   pub readonly answer: Phrase,
+  pub progress: Progress,
 }
 
 pub Word is Json
 
-pub fn Word.new(take borrowed: Phrase, take answer: Phrase) -> Word { Word { borrowed, answer } }
+pub fn Word.new(take borrowed: Phrase, take answer: Phrase) -> Word {
+  Word { borrowed, answer, progress: Progress.new() }
+}
 
 pub fn Word.is_pair(self, borrowed: Str, answer: Str) -> Bool {
   spelling.is_same(@borrowed, borrowed) and spelling.is_same(@answer, answer)

@@ -1,4 +1,5 @@
 // The screen on which she and a friend fill in the gaps.
+import time { Date }
 import unicode
 import extra/term_ui as ui
 import extra/tui { Run }
@@ -14,14 +15,14 @@ pub type State { gaps: List<Place>, selected: Size = 0, typed: Text = "", last_f
 
 pub fn State.new(diary: Diary) -> State { State { gaps: diary.open_gaps() } }
 
-pub fn show(edit state: State, edit diary: Diary) {
+pub fn show(edit state: State, edit diary: Diary, today: Date) {
   ui.panel("Fill the gaps with a friend", height: :fill, gap: 1, padding: (1, 0), () => {
     if state.gaps.is_empty() {
       ui.text("There are no gaps to fill. Words that you put in [brackets] will wait here.")
     } else {
       gap_list(edit state, diary)
       ui.styled_text(context(diary, state.gaps[state.selected]))
-      answer_input(edit state, edit diary)
+      answer_input(edit state, edit diary, today)
     }
 
     ui.label(state.last_filled, style: styles.answer)
@@ -59,19 +60,19 @@ fn context(diary: Diary, place: Place) -> List<Run> {
   ]
 }
 
-fn answer_input(edit state: State, edit diary: Diary) {
+fn answer_input(edit state: State, edit diary: Diary, today: Date) {
   ui.row(gap: 1, () => {
     ui.label("Answer:")
     if ui.text_input("answer", edit state.typed, placeholder: "type it, then press Enter")
         and Phrase.of(unicode.trim(state.typed)) is some(answer) {
-      fill_selected(edit state, edit diary, answer)
+      fill_selected(edit state, edit diary, answer, today)
     }
   })
 }
 
-fn fill_selected(edit state: State, edit diary: Diary, answer: Phrase) {
+fn fill_selected(edit state: State, edit diary: Diary, answer: Phrase, today: Date) {
   place = state.gaps.remove(state.selected)
-  diary.fill(place, answer)
+  diary.fill(place, answer, today)
   state.last_filled = "{borrowed_at(diary, place)} → {answer} is in your dictionary."
   state.typed.clear()
   if state.selected == state.gaps.size { state.selected = 0 }

@@ -5,12 +5,15 @@ import extra/tui
 import ./diary { Diary }
 import ./editor { Editor }
 import ./layout { Layout }
+import ./offer { Offer }
 import ./page { Gap, Phrase }
 
 pub type Mode =
   | writing
   // She has opened a bracket, and typed this much inside it.
   | borrowing(Text)
+  // The gap before the cursor is a word that she's had before.
+  | answering(Offer)
 
 pub data Desk {
   date: Date,
@@ -32,10 +35,21 @@ pub fn Desk.layout(self, columns: Size) -> Layout {
 }
 
 // Returns false for an event that the desk has no use for.
-pub fn Desk.handle(edit self, event: tui.Event, columns: Size, edit diary: Diary) -> Bool {
+pub fn Desk.handle(
+  edit self,
+  event: tui.Event,
+  columns: Size,
+  edit diary: Diary,
+  today: Date,
+) -> Bool {
+  if @mode is :answering(offer) and offer.typed.is_empty() and carries_on(event) {
+    @mode = :writing
+  }
+
   is_handled = match @mode {
     :writing => @handle_writing(event, columns)
-    :borrowing(typed) => @handle_borrowing(event, typed)
+    :borrowing(typed) => @handle_borrowing(event, typed, edit diary, today)
+    :answering(offer) => @handle_answering(event, offer, edit diary, today)
   }
 
   if is_handled { diary.write(@date, @pieces()) }
@@ -89,9 +103,18 @@ fn Desk.erase_before(edit self) {
   @editor.erase_before()
 }
 
-fn Desk.handle_borrowing(edit self, event: tui.Event, typed: Str) -> Bool {
+fn Desk.handle_borrowing(
+  edit self,
+  event: tui.Event,
+  typed: Str,
+  edit diary: Diary,
+  today: Date,
+) -> Bool {
   match event {
-    :key(:char(']' | '］' | '】') | :enter, :plain) => @close_bracket(typed)
+    :key(:char(']' | '］' | '】') | :enter, :plain) => {
+      @close_bracket(typed)
+      if Offer.open(edit diary, typed, today) is some(offer) { @mode = :answering(offer) }
+    }
     :key(:char(char), :plain) => @mode = :borrowing("{typed}{char}")
     :paste(text) => @mode = :borrowing(typed + unicode.words(text).join(" "))
     :key(:backspace, _) if typed.is_empty() => @mode = :writing
@@ -110,6 +133,46 @@ fn Desk.close_bracket(edit self, typed: Str) {
   @mode = :writing
   borrowed = Phrase.of(typed) else return @editor.paste([:prose("[{typed}]")])
   @editor.paste([:gap(Gap { borrowed })])
+}
+
+// Whether this key goes on with her sentence, and so isn't the start of an answer.
+fn carries_on(event: tui.Event) -> Bool {
+  match event {
+    :key(:char(char), :plain) => char.is_space() or ".,;:!?)。、，".contains("{char}")
+    :key(:enter | :left | :right, _) => true
+    else => false
+  }
+}
+
+fn Desk.handle_answering(
+  edit self,
+  event: tui.Event,
+  take offer: Offer,
+  edit diary: Diary,
+  today: Date,
+) -> Bool {
+  offer.remark = none
+  match event {
+    :key(:char(char), :plain) => offer.typed.push_char(char)
+    :key(:backspace, _) => offer.typed = without_last_letter(offer.typed)
+    :paste(_) => offer.remark = :pasted
+    :key(:up, _) => offer.choose_next(-1)
+    :key(:down, _) => offer.choose_next(1)
+    :key(:char('g'), :ctrl) if offer.has_more_help(diary) => offer.miss(edit diary, today)
+    :key(:enter, :plain) => if offer.check(edit diary, today) is some(answer) {
+      @editor.fill_gap_before_cursor(answer)
+      @mode = :writing
+      return true
+    }
+    :key(:escape, _) => {
+      @mode = :writing
+      return true
+    }
+    else => return false
+  }
+
+  @mode = :answering(offer)
+  true
 }
 
 fn without_last_letter(text: Str) -> Str {

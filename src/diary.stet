@@ -77,3 +77,20 @@ pub fn Diary.record_shown(edit self, answer: Str, help: Help, today: Date) {
     }
   }
 }
+
+// The positions of the dictionary's pairs for this word of her old language.
+pub fn Diary.meanings_of(self, borrowed: Str) -> List<Size> {
+  wanted = spelling.key(borrowed)
+  var meanings = List<Size>()
+  for index, word in @words {
+    if spelling.key(word.borrowed) == wanted { meanings.push(index) }
+  }
+
+  meanings
+}
+
+pub fn Diary.record_success(edit self, word: Size, today: Date) {
+  @words[word].progress.succeed(today)
+}
+
+pub fn Diary.record_miss(edit self, word: Size, today: Date) { @words[word].progress.miss(today) }

@@ -1,7 +1,7 @@
 // The text of the page that's open, and the cursor in it. Each character remembers whether it was
 // typed, since only typed words can count as unaided.
 import unicode
-import ./page { Gap, Piece }
+import ./page { Gap, Phrase, Piece }
 
 pub type Cell =
   | typed(Char)
@@ -66,6 +66,18 @@ pub fn Editor.pieces(self) -> List<Piece> {
 
 pub fn Editor.gap_before_cursor(self) -> Gap? {
   if @cells[..@cursor].last() is some(:gap(gap)) { gap } else { none }
+}
+
+pub fn Editor.fill_gap_before_cursor(edit self, answer: Phrase) {
+  require @gap_before_cursor() is not none
+
+  // The gap keeps its borrowed word, and nothing else changes.
+  claim (old self).gap_before_cursor() is some(was)
+    and @gap_before_cursor() == Gap { borrowed: was.borrowed, answer }
+  claim @cursor == old @cursor and @cells.size == old @cells.size
+  claim every i in 0..@cells.size { i == @cursor - 1 or @cells[i] == (old @cells)[i] }
+
+  if edit @cells[@cursor - 1] is :gap(gap) { gap.answer = answer }
 }
 
 pub fn spell(cells: [Cell]) -> Text {

@@ -39,3 +39,31 @@ pub fn User.screen(edit self) -> Text { @frame().text() }
 pub fn User.go_to(edit self, tab: Tab) {
   while @app.tab() != tab { @press("\t") }
 }
+
+pub fn User.next_day(edit self) {
+  @app.leave_screen()
+  @app = App.new(@app.diary, @app.today.plus_days(1) else panic("it's a long way to the year 9999"))
+}
+
+// She has borrowed the word, and had the gap filled.
+pub fn User.learn(edit self, borrowed: Str, answer: Str) {
+  @go_to(:write)
+  @press(" [{borrowed}] ")
+  @go_to(:gaps)
+  @press("{answer}\r")
+  @go_to(:write)
+}
+
+pub fn User.who_knows(borrowed: Str, answer: Str) -> User {
+  var user = User.new()
+  user.learn(borrowed, answer)
+  user
+}
+
+// She brackets the word and gets it right, on each of the next days.
+pub fn User.practice(edit self, borrowed: Str, answer: Str, days: Size) {
+  for _ in 0..days {
+    @next_day()
+    @press("[{borrowed}]{answer}\r")
+  }
+}

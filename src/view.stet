@@ -21,7 +21,7 @@ pub fn show(edit app: App) {
 
   tab_bar(app.tab())
   ui.component(app.tab().name, () => match edit app.screen {
-    :write(desk) => write.show(edit desk, edit app.diary)
+    :write(desk) => write.show(edit desk, edit app.diary, app.today)
     :gaps(state) => gaps.show(edit state, edit app.diary, app.today)
   })
 

@@ -1,28 +1,62 @@
 // The screen on which she writes.
+import time { Date }
 import extra/term_ui as ui
+import extra/tui
 import ../dates
 import ../desk { Desk }
 import ../diary { Diary }
+import ../offer { Offer }
 import ../styles
 
-pub fn show(edit desk: Desk, edit diary: Diary) {
+pub fn show(edit desk: Desk, edit diary: Diary, today: Date) {
   ui.panel(dates.in_full(desk.date), height: :fill, padding: (1, 0), () => {
     ui.with_size((width, height) => {
       // The last column is kept for the cursor.
       columns = max(width - 1, 1)
-      ui.intercept_keys(event => desk.handle(event, columns, edit diary))
+      ui.intercept_keys(event => desk.handle(event, columns, edit diary, today))
       page(edit desk, columns, height)
     })
 
-    ui.text(advice(desk), style: styles.quiet)
+    match desk.mode {
+      :writing => advise("Stuck? Type [ and a word from your own language.")
+      :borrowing(_) => advise("Type ] to end the word, or Esc if you just wanted a bracket.")
+      :answering(offer) => offer_box(offer, diary)
+    }
   })
 }
 
-fn advice(desk: Desk) -> Str {
-  match desk.mode {
-    :writing => "Stuck? Type [ and a word from your own language."
-    :borrowing(_) => "Type ] to end the word, or Esc if you just wanted a bracket."
-  }
+fn advise(advice: Str) { ui.text(advice, style: styles.quiet) }
+
+fn offer_box(offer: Offer, diary: Diary) {
+  hints = offer.hints(diary)
+  ui.panel("You've met this word before", padding: (1, 0), border_style: styles.open_gap, () => {
+    for index, hint in hints {
+      ui.text(
+        "{if index == offer.chosen { "Hint:" } else { "  or:" }} {hint}",
+        style: styles.answer,
+      )
+    }
+
+    answer_line("Type: {offer.typed}")
+    match offer.remark {
+      some(:missed(attempt)) => ui.text("It isn't \"{attempt}\". Try again.", style: styles.problem)
+      some(:pasted) => ui.text("Type it yourself, so that you remember it.", style: styles.problem)
+      none => {}
+    }
+  })
+
+  more_help = if offer.has_more_help(diary) { "  Ctrl-G: more help" } else { "" }
+  meanings = if hints.size > 1 { "  ↑↓: meaning" } else { "" }
+  advise("Enter: check{more_help}{meanings}  Esc: leave the gap")
+}
+
+fn answer_line(line: Str) {
+  ui.canvas(height: :fixed(1), (edit frame) => {
+    width = tui.display_width(line)
+    hidden = max(width + 1 - frame.columns, 0)
+    frame.put(-hidden, 0, line, styles.plain)
+    frame.cursor = (width - hidden, 0)
+  })
 }
 
 fn page(edit desk: Desk, columns: Size, height: Size) {
@@ -35,7 +69,7 @@ fn page(edit desk: Desk, columns: Size, height: Size) {
     }
 
     // Spaces at the end of a row can pass its edge.
-    frame.cursor = (min(column, columns), row - desk.top_row)
+    if desk.mode is not :answering(_) { frame.cursor = (min(column, columns), row - desk.top_row) }
   })
 }
 

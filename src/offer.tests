@@ -1,0 +1,70 @@
+import ./page
+import ./user { User, backspace, down, escape, pasted }
+
+const more_help = "\x07"
+
+test "the offer is the whole answer, then its opening letters, then its length" {
+  var user = User.who_knows("garden", "Garten")
+  for hint in ["Garten", "Garten", "Ga____ (6", "Ga____ (6", "______ (6", "______ (6"] {
+    user.next_day()
+    user.press("im [Garden]")
+    expect user.screen().contains("Hint: {hint}")
+    expect user.screen().contains("Garten") == (hint == "Garten")
+    user.press("Gartem{backspace}n\r.")
+    expect user.screen().contains("im Garten[Garden].")
+  }
+
+  expect page.as_written(user.app.diary.page(user.app.today)) == "im [Garden]."
+}
+
+test "many successes on one day don't shrink the help" {
+  var user = User.who_knows("garden", "Garten")
+  user.press("[garden]Garten\r ".repeat(5) + "[garden]")
+  expect user.screen().contains("Hint: Garten")
+}
+
+test "help returns after a wrong answer, or when she asks, and is still there the next day" {
+  var user = User.who_knows("garden", "Garten")
+  user.practice("garden", "Garten", days: 4)
+  user.next_day()
+  user.press("[garden]" + each("Garden\r", more_help))
+  expect user.screen().contains("Hint: Ga____")
+  user.press("Garten\r")
+  user.next_day()
+  user.press("[garden]")
+  expect user.screen().contains("Hint: Ga____")
+  user.press("Gatter\r")
+  expect user.screen().contains("Hint: Garten") and user.screen().contains("It isn't \"Gatter\"")
+}
+
+test "an answer can't be pasted" {
+  var user = User.who_knows("garden", "Garten")
+  user.press("[garden]{pasted("Garten")}")
+  expect user.screen().contains("Type it yourself")
+  user.press("\r")
+  expect user.app.diary.words[0].progress.good_days.is_empty()
+}
+
+test "Esc, or just writing on, leaves the gap open and isn't a miss" {
+  var user = User.who_knows("garden", "Garten")
+  user.next_day()
+  user.press("[garden]Ga{escape}")
+  user.press(" [garden] und [garden]?")
+  expect page.as_written(user.app.diary.page(user.app.today)) == "[garden] [garden] und [garden]?"
+  expect user.app.diary.open_gaps().size == 3
+  expect user.app.diary.words[0].progress.missed_days.is_empty()
+}
+
+test "any meaning is a right answer, and a miss counts against the chosen one" {
+  var user = User.new()
+  user.press("[bank] [bank]")
+  user.go_to(:gaps)
+  user.press("Ufer\rSparkasse\r")
+  user.next_day()
+  user.press("[bank]")
+  expect user.screen().contains("Ufer") and user.screen().contains("Sparkasse")
+  user.press("{down}Kasse\rUfer\r")
+  words = user.app.diary.words
+  expect words.map(word => word.progress.missed_days.size) == [0, 1]
+  expect words.map(word => word.progress.good_days.size) == [1, 0]
+}

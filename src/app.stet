@@ -34,7 +34,7 @@ pub fn App.tab(self) -> Tab {
 
 // Finishes whatever she was in the middle of, before another screen opens or the program ends.
 pub fn App.leave_screen(edit self) {
-  if edit @screen is :write(desk) { desk.leave(edit @diary) }
+  if edit @screen is :write(desk) { desk.leave(edit @diary, @today) }
 }
 
 pub fn App.open(edit self, tab: Tab) {

@@ -7,6 +7,8 @@ import ./editor { Editor }
 import ./layout { Layout }
 import ./offer { Offer }
 import ./page { Gap, Phrase }
+import ./spelling
+import ./unaided
 
 pub type Mode =
   | writing
@@ -46,6 +48,7 @@ pub fn Desk.handle(
     @mode = :writing
   }
 
+  was_writing = @mode is :writing
   is_handled = match @mode {
     :writing => @handle_writing(event, columns)
     :borrowing(typed) => @handle_borrowing(event, typed, edit diary, today)
@@ -53,10 +56,22 @@ pub fn Desk.handle(
   }
 
   if is_handled { diary.write(@date, @pieces()) }
+  if was_writing and finishes_word(event) { @record_typed(edit diary, today) }
   is_handled
 }
 
-pub fn Desk.leave(edit self, edit diary: Diary) {
+// Words are looked for only once they're finished, or "Gartenhaus" would count as "Garten" halfway.
+fn finishes_word(event: tui.Event) -> Bool {
+  event is :key(:enter, :plain)
+    or (event is :key(:char(char), :plain) and spelling.finishes_word(char))
+}
+
+fn Desk.record_typed(self, edit diary: Diary, today: Date) {
+  diary.record_typed(unaided.passages(@editor.cells), today)
+}
+
+pub fn Desk.leave(edit self, edit diary: Diary, today: Date) {
+  @record_typed(edit diary, today)
   if @mode is :borrowing(typed) {
     @close_bracket(typed)
     diary.write(@date, @pieces())

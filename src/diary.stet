@@ -94,3 +94,23 @@ pub fn Diary.record_success(edit self, word: Size, today: Date) {
 }
 
 pub fn Diary.record_miss(edit self, word: Size, today: Date) { @words[word].progress.miss(today) }
+
+// Counts the dictionary's words in these passages, which she typed herself, as unaided.
+pub fn Diary.record_typed(edit self, passages: [Text], today: Date) {
+  claim identical(@pages, old @pages) and @words.size == old @words.size
+  claim every i in 0..@words.size {
+    if (old @words)[i].is_in(keys_of(passages))
+        and not (old @words)[i].progress.hinted_days.has(today) {
+      @words[i].progress.unaided_days.has(today)
+    } else {
+      identical(@words[i], (old @words)[i])
+    }
+  }
+
+  keys = keys_of(passages)
+  for edit word in @words {
+    if word.is_in(keys) { word.progress.type_out(today) }
+  }
+}
+
+fn keys_of(passages: [Text]) -> List<Text> { passages.map(passage => spelling.key(passage)) }

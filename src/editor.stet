@@ -34,9 +34,15 @@ fn Editor.insert(edit self, take added: List<Cell>) {
 
 pub fn Editor.type_char(edit self, char: Char) { @insert([:typed(char)]) }
 
-pub fn Editor.paste(edit self, pieces: [Piece]) { @insert(cells_of(pieces)) }
+pub fn Editor.paste(edit self, pieces: [Piece]) {
+  claim @cells.count(cell => cell is :typed(_)) == (old @cells).count(cell => cell is :typed(_))
+
+  @insert(cells_of(pieces))
+}
 
 fn cells_of(pieces: [Piece]) -> List<Cell> {
+  claim result.count(cell => cell is :typed(_)) == 0
+
   var cells = List<Cell>()
   for piece in pieces {
     match piece {

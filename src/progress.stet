@@ -14,6 +14,13 @@ pub type Progress {
 } where good_days.size <= 4
   // No day counts twice.
   claim every day in @good_days { @good_days.count(other => other == day) == 1 }
+  // Only typing a word out makes it unaided, and no hint is ever forgotten.
+  claim every method except [type_out] { identical(@unaided_days, old @unaided_days) }
+  claim every method {
+    every day in old @hinted_days { @hinted_days.has(day) }
+  }
+  // Only a success takes help away.
+  claim every method except [succeed, type_out] { @good_days.size <= old @good_days.size }
 
 pub Progress is Json
 

@@ -48,6 +48,11 @@ pub fn is_edge(before: Str, after: Str) -> Bool {
   }
 }
 
+// Whether typing this shows that the word before it is complete.
+pub fn finishes_word(char: Char) -> Bool {
+  (char.is_space() or unicode.is_punctuation_or_symbol(char)) and char is not '\'' | '’' | '-'
+}
+
 // Whether the text has the phrase in it as whole words. Both are keys.
 pub fn has_phrase(text: Str, phrase: Str) -> Bool {
   var from = 0

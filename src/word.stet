@@ -21,3 +21,9 @@ pub fn Word.new(take borrowed: Phrase, take answer: Phrase) -> Word {
 pub fn Word.is_pair(self, borrowed: Str, answer: Str) -> Bool {
   spelling.is_same(@borrowed, borrowed) and spelling.is_same(@answer, answer)
 }
+
+// Whether any of these passages, which are spelling keys, has the answer in it.
+pub fn Word.is_in(self, passages: [Text]) -> Bool {
+  answer = spelling.key(@answer)
+  passages.any(passage => spelling.has_phrase(passage, answer))
+}

@@ -1,0 +1,43 @@
+// Finds the parts of the open page that she typed herself.
+import ./editor { Cell, spell }
+import ./spelling
+
+// The cells from `start` up to `end`.
+data Span { start: Size, end: Size }
+
+spec fn is_all_typed(cells: [Cell], span: Span) -> Bool {
+  span.start <= span.end <= cells.size and every i in span.start..span.end { cells[i] is :typed(_) }
+}
+
+fn is_edge(cells: [Cell], at: Size) -> Bool {
+  spelling.is_edge(spell(cells[..at].last_items(2)), spell(cells[at..].first_items(2)))
+}
+
+// Drops a word at either end that's only partly inside the span.
+fn whole_words(cells: [Cell], span: Span) -> Span {
+  claim if span.start <= span.end { span.start <= result.start <= result.end <= span.end }
+
+  var start = span.start, end = span.end
+  while start < end and not is_edge(cells, start) { start += 1 }
+  while start < end and not is_edge(cells, end) { end -= 1 }
+  Span { start, end }
+}
+
+fn typed_spans(cells: [Cell]) -> List<Span> {
+  // Nothing that was pasted, or given as an answer, is in any of them.
+  claim every span in result { is_all_typed(cells, span) }
+
+  var spans = List<Span>(), start = 0
+  while start < cells.size {
+    var end = start
+    while end < cells.size and cells[end] is :typed(_) { end += 1 }
+    if end > start { spans.push(whole_words(cells, Span { start, end })) }
+    start = end + 1
+  }
+
+  spans
+}
+
+pub fn passages(cells: [Cell]) -> List<Text> {
+  typed_spans(cells).map(span => spell(cells[span.start..span.end]))
+}

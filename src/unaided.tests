@@ -1,0 +1,75 @@
+import ./user { User, backspace, escape, left, pasted }
+
+fn User.is_unaided_today(self) -> Bool { @app.diary.words[0].progress.unaided_days.has(@app.today) }
+
+// Whether these keys, on the day after she learned it, are an unaided use of "Garten".
+fn counts(keys: Str) -> Bool {
+  var user = User.who_knows("garden", "Garten")
+  user.next_day()
+  user.press(keys)
+  user.app.leave_screen()
+  user.is_unaided_today()
+}
+
+test "a word that's typed in full is unaided" {
+  expect counts("Im Garten") and counts("GARTEN!") and counts("{pasted("Im ")}garten{pasted(".")}")
+  expect counts("Gartem{backspace}n ") and counts("Gartn ist{left.repeat(5)}e")
+}
+
+test "a word with anything pasted in it isn't" {
+  expect not counts(pasted("Garten") + " ") and not counts("Gar{pasted("t")}en ")
+  expect not counts("{pasted("Gartenx")}{backspace} ")
+}
+
+test "nor is a part of another word" {
+  expect not counts("Gartenhaus Kindergarten Garten-Party Garten's")
+  expect not counts("{pasted("Kinder")}garten Garten{pasted("haus")}")
+}
+
+test "nor is an answer to a hint, a word that's copied from one, or one in brackets" {
+  expect not counts("[garden]Garten\r ") and not counts("[garden] Garten ")
+  expect not counts("[Garten] ") and not counts("[Garten{escape}")
+}
+
+test "a hint afterward doesn't take it away" { expect counts("Garten[garden]") }
+
+test "a word isn't unaided on the day her friend gives it to her" {
+  var user = User.who_knows("garden", "Garten")
+  user.press("Garten ")
+  expect not user.is_unaided_today()
+}
+
+test "it counts as soon as the word is finished, and shrinks the help" {
+  var user = User.who_knows("the garden", "der Garten")
+  for _ in 0..2 {
+    user.next_day()
+    user.press("Der Garten")
+    expect not user.is_unaided_today()
+    user.press(each(" ", ".", "\r"))
+    expect user.is_unaided_today()
+  }
+
+  expect user.app.diary.words[0].progress.help() is :opening
+}
+
+type Fragment = ab | a | b | space
+
+table text_of(fragment: Fragment) -> Str {
+  :ab    => "ab"
+  :a     => "a"
+  :b     => "b"
+  :space => " "
+}
+
+test "it agrees with a model that writes pasted letters as X" (steps: List<(Fragment, Bool)>) {
+  var user = User.who_knows("off", "ab"), model = ""
+  user.next_day()
+  for (fragment, is_pasted) in steps.first_items(12) {
+    text = text_of(fragment)
+    user.press(if is_pasted { pasted(text) } else { text })
+    model.add(if is_pasted and text != " " { "X" } else { text })
+  }
+
+  user.app.leave_screen()
+  expect user.is_unaided_today() == model.words().has("ab")
+}

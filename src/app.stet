@@ -1,4 +1,4 @@
-// The state of the interface. There are no ports here, so the caller says what day it is.
+// The state of the interface. There are no ports here, so the caller says what time it is.
 import time { Date }
 import ./desk { Desk }
 import ./diary { Diary }
@@ -12,17 +12,43 @@ pub table Tab | title: Str {
 // Only the screen that's open has any state, so none can hold a stale copy of the diary.
 pub type Screen = write(Desk) | gaps(gaps.State)
 
+// The present moment, and the date where she is.
+pub data Now { moment: Moment, date: Date }
+
+// How long she has to be away from the keys for a sitting to end.
+const break_time = 1h
+
 pub data App {
   diary: Diary,
+  // The day on which this sitting began.
   today: Date,
+  last_key: Moment,
   screen: Screen,
   // Why the last save failed, if it did.
   save_problem: Text? = none,
 }
 
-pub fn App.new(take diary: Diary, today: Date) -> App {
-  screen = Screen.write(Desk.open(diary, today))
-  App { diary, today, screen }
+pub fn App.new(take diary: Diary, now: Now) -> App {
+  screen = Screen.write(Desk.open(diary, now.date))
+  App { diary, today: now.date, last_key: now.moment, screen }
+}
+
+// A sitting that runs past midnight stays on one day, so that her page isn't taken away as she
+// writes, and a hint from a minute ago is still a hint. A new day starts on its own page, with
+// nothing from the day before left on the screen to copy.
+pub fn App.pass_time(edit self, now: Now) {
+  // The clock may also have been set back.
+  is_after_break = now.moment - @last_key >= break_time or @last_key - now.moment >= break_time
+  if now.date != @today and is_after_break {
+    @leave_screen()
+    @today = now.date
+    @screen = :write(Desk.open(@diary, @today))
+  }
+}
+
+pub fn App.notice_key(edit self, now: Now) {
+  @pass_time(now)
+  @last_key = now.moment
 }
 
 pub fn App.tab(self) -> Tab {

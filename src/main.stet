@@ -9,7 +9,7 @@ import system
 import terminal
 import zone
 import extra/term_ui as ui
-import ./app { App }
+import ./app { App, Now }
 import ./diary { Diary }
 import ./page
 import ./storage
@@ -45,13 +45,18 @@ fn autosave(folder: Path, edit state: State) {
   }
 }
 
+fn now_in(local_zone: zone.Zone) -> Now {
+  moment = Clock.now()
+  Now { moment, date: local_zone.to_local(moment).date }
+}
+
 // Takes over the terminal, runs the view until it ends, and then puts the terminal back.
-fn run_on_screen(folder: Path, edit state: State) -> ui.Ending {
+fn run_on_screen(folder: Path, local_zone: zone.Zone, edit state: State) -> ui.Ending {
   // With the mouse off, text can be selected and copied as usual.
   options = ui.Options { uses_mouse: false }
   (ending, received) = terminal.full_screen(time_to_stop, screen => with ScreenIo = screen.io() {
     ui.run(edit state, options, (edit draft, edit provider) => with ui.View = edit provider {
-      view.show(edit draft.app)
+      view.show(edit draft.app, now_in(local_zone))
       autosave(folder, edit draft)
     })
   })
@@ -85,12 +90,11 @@ fn run(folder: Path, local_zone: zone.Zone) -> ui.Ending {
     fail Failure { message: "can't read diary.json, so it's been left as it is: {e}" }
   }
 
-  today = local_zone.to_local(Clock.now()).date
-  var state = State { app: App.new(saved, today), saved: Frozen.of(saved) }
+  var state = State { app: App.new(saved, now_in(local_zone)), saved: Frozen.of(saved) }
 
   // Her writing is saved however the screen ends, even if the terminal breaks.
   var terminal_failure: Failure? = none
-  ending = run_on_screen(folder, edit state) catch e {
+  ending = run_on_screen(folder, local_zone, edit state) catch e {
     terminal_failure = Failure { message: "can't use the terminal: {e}" }
     ui.Ending.interrupted
   }

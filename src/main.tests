@@ -2,8 +2,8 @@
 // time.
 import extra/tui
 import server/scenarios {
-  HostProcess, becomes_true, power_loss, read_file, run_command, set_disk_fault, start_command,
-  wait, write_file,
+  HostProcess, becomes_true, move_clock, power_loss, read_file, run_command, set_disk_fault,
+  start_command, wait, write_file,
 }
 
 const quit = "\x11"
@@ -63,6 +63,17 @@ test "a power cut loses only the last moment's writing" with scenarios {
     wait(100ms * each(0..12))
     power_loss()
     press(open_diary(), "", "eins")
+  })
+}
+
+test "a diary that's left open turns to the new day's page" with scenarios {
+  on_machine(() => {
+    diary = open_diary()
+    press(diary, "gestern", "gestern")
+    move_clock(each(24h, 0h - 24h))
+    wait(2s)
+    press(diary, "heute", "heute")
+    expect not screen(diary).contains("gestern")
   })
 }
 

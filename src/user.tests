@@ -2,7 +2,7 @@
 import time { Date }
 import extra/term_ui as ui
 import extra/tui
-import ./app { App, Tab }
+import ./app { App, Now, Tab }
 import ./diary { Diary }
 import ./view
 
@@ -19,14 +19,19 @@ pub fn pasted(text: Str) -> Text { "\x1b[200~{text}\x1b[201~" }
 
 pub const monday = Date { year: 2027, month: 1, day: 4 }
 
-pub data User { app: App, session: ui.Session }
+pub data User { app: App, session: ui.Session, moment: Moment }
+
+fn now_at(moment: Moment) -> Now { Now { moment, date: time.date(moment) } }
 
 pub fn User.new(size: (Int, Int) = (80, 24)) -> User {
-  User { app: App.new(Diary.new(), monday), session: ui.Session.new(size) }
+  moment = monday.start_of_day() + 20h
+  User { app: App.new(Diary.new(), now_at(moment)), session: ui.Session.new(size), moment }
 }
 
 pub fn User.frame(edit self) -> tui.Frame {
-  @session.render((edit provider) => with ui.View = edit provider { view.show(edit @app) })
+  @session.render((edit provider) => with ui.View = edit provider {
+    view.show(edit @app, now_at(@moment))
+  })
 }
 
 pub fn User.press(edit self, keys: Str) {
@@ -40,10 +45,13 @@ pub fn User.go_to(edit self, tab: Tab) {
   while @app.tab() != tab { @press("\t") }
 }
 
-pub fn User.next_day(edit self) {
-  @app.leave_screen()
-  @app = App.new(@app.diary, @app.today.plus_days(1) else panic("it's a long way to the year 9999"))
+pub fn User.wait(edit self, time_away: Duration) {
+  @moment += time_away
+  @session.advance(time_away)
+  _ = @frame()
 }
+
+pub fn User.next_day(edit self) { @wait(24h) }
 
 // She has borrowed the word, and had the gap filled.
 pub fn User.learn(edit self, borrowed: Str, answer: Str) {

@@ -1,14 +1,16 @@
 // The whole screen, and the keys that work everywhere.
 import extra/term_ui as ui
-import ./app { App, Tab }
+import ./app { App, Now, Tab }
 import ./screens/gaps
 import ./screens/write
 import ./styles
 
 // This runs again after every key or timer, so change the state only inside a handler, such as
 // `if ui.is_pressed(…)` or `if ui.every(…)`.
-pub fn show(edit app: App) {
+pub fn show(edit app: App, now: Now) {
+  if ui.every("clock", 1s) { app.pass_time(now) }
   ui.intercept_keys(event => {
+    app.notice_key(now)
     match event {
       :key(:tab, :plain) => app.open(neighbor(app.tab(), 1))
       :key(:tab, :shift) => app.open(neighbor(app.tab(), -1))

@@ -1,0 +1,28 @@
+import ./user { User, monday }
+
+test "a sitting that runs past midnight stays on its page, and its hints still count" {
+  var user = User.who_knows("garden", "Garten")
+  user.wait(27h + 59m)
+  tuesday = user.app.today
+  user.press("[garden] ")
+  user.wait(59m)
+  user.press("Garten ")
+  expect user.app.today == tuesday and user.screen().contains("[garden] Garten")
+  expect user.app.diary.words[0].progress.unaided_days.is_empty()
+}
+
+test "a new day closes a hint that was left on the screen" {
+  var user = User.who_knows("garden", "Garten")
+  user.press("[garden]")
+  user.next_day()
+  expect user.screen().contains("Tuesday 5 January") and not user.screen().contains("Garten")
+}
+
+test "what she typed yesterday doesn't count today" {
+  var user = User.who_knows("garden", "Garten")
+  user.press("Garten")
+  user.next_day()
+  user.press(" ")
+  expect user.app.diary.words[0].progress.unaided_days.is_empty()
+  expect user.app.diary.dates().first() == monday
+}

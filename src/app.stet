@@ -3,14 +3,16 @@ import time { Date }
 import ./desk { Desk }
 import ./diary { Diary }
 import ./screens/gaps
+import ./screens/weekly
 
 pub table Tab | title: Str {
   write       | "Write"
   gaps        | "Gaps"
+  week        | "Week"
 }
 
 // Only the screen that's open has any state, so none can hold a stale copy of the diary.
-pub type Screen = write(Desk) | gaps(gaps.State)
+pub type Screen = write(Desk) | gaps(gaps.State) | week(weekly.State)
 
 // The present moment, and the date where she is.
 pub data Now { moment: Moment, date: Date }
@@ -55,6 +57,7 @@ pub fn App.tab(self) -> Tab {
   match @screen {
     :write(_) => :write
     :gaps(_) => :gaps
+    :week(_) => :week
   }
 }
 
@@ -68,5 +71,6 @@ pub fn App.open(edit self, tab: Tab) {
   @screen = match tab {
     :write => :write(Desk.open(@diary, @today))
     :gaps => :gaps(gaps.State.new(@diary))
+    :week => :week(weekly.State.new(@diary, @today))
   }
 }

@@ -2,6 +2,7 @@
 import extra/term_ui as ui
 import ./app { App, Now, Tab }
 import ./screens/gaps
+import ./screens/weekly
 import ./screens/write
 import ./styles
 
@@ -25,6 +26,7 @@ pub fn show(edit app: App, now: Now) {
   ui.component(app.tab().name, () => match edit app.screen {
     :write(desk) => write.show(edit desk, edit app.diary, app.today)
     :gaps(state) => gaps.show(edit state, edit app.diary, app.today)
+    :week(state) => weekly.show(edit state, app.diary, app.today)
   })
 
   if app.save_problem is some(problem) { ui.text("Not saved: {problem}", style: styles.problem) }

@@ -3,16 +3,18 @@ import time { Date }
 import ./desk { Desk }
 import ./diary { Diary }
 import ./screens/gaps
+import ./screens/pages
 import ./screens/weekly
 
 pub table Tab | title: Str {
   write       | "Write"
   gaps        | "Gaps"
   week        | "Week"
+  pages       | "Pages"
 }
 
 // Only the screen that's open has any state, so none can hold a stale copy of the diary.
-pub type Screen = write(Desk) | gaps(gaps.State) | week(weekly.State)
+pub type Screen = write(Desk) | gaps(gaps.State) | week(weekly.State) | pages(pages.State)
 
 // The present moment, and the date where she is.
 pub data Now { moment: Moment, date: Date }
@@ -31,7 +33,7 @@ pub data App {
 }
 
 pub fn App.new(take diary: Diary, now: Now) -> App {
-  screen = Screen.write(Desk.open(diary, now.date))
+  screen = Screen.write(Desk.open(diary, now.date, now.date))
   App { diary, today: now.date, last_key: now.moment, screen }
 }
 
@@ -44,7 +46,7 @@ pub fn App.pass_time(edit self, now: Now) {
   if now.date != @today and is_after_break {
     @leave_screen()
     @today = now.date
-    @screen = :write(Desk.open(@diary, @today))
+    @open_page(@today)
   }
 }
 
@@ -58,6 +60,7 @@ pub fn App.tab(self) -> Tab {
     :write(_) => :write
     :gaps(_) => :gaps
     :week(_) => :week
+    :pages(_) => :pages
   }
 }
 
@@ -69,8 +72,11 @@ pub fn App.leave_screen(edit self) {
 pub fn App.open(edit self, tab: Tab) {
   @leave_screen()
   @screen = match tab {
-    :write => :write(Desk.open(@diary, @today))
+    :write => :write(Desk.open(@diary, @today, @today))
     :gaps => :gaps(gaps.State.new(@diary))
     :week => :week(weekly.State.new(@diary, @today))
+    :pages => :pages(pages.State.new(@diary))
   }
 }
+
+pub fn App.open_page(edit self, date: Date) { @screen = :write(Desk.open(@diary, date, @today)) }

@@ -21,19 +21,23 @@ pub data Desk {
   date: Date,
   editor: Editor,
   mode: Mode = :writing,
+  // Whether filled gaps are drawn with their answers, or just as she first wrote them.
+  shows_answers: Bool,
   // The first row that's on the screen.
   top_row: Size = 0,
 }
 
-pub fn Desk.open(diary: Diary, date: Date) -> Desk {
+// An earlier page keeps its answers hidden, since they would be hints. She has already seen
+// today's.
+pub fn Desk.open(diary: Diary, date: Date, today: Date) -> Desk {
   var editor = Editor.new()
   editor.paste(diary.page(date))
-  Desk { date, editor }
+  Desk { date, editor, shows_answers: date == today }
 }
 
 pub fn Desk.layout(self, columns: Size) -> Layout {
   draft = if @mode is :borrowing(typed) { "[{typed}" } else { "" }
-  Layout.new(@editor, draft, columns)
+  Layout.new(@editor, draft, @shows_answers, columns)
 }
 
 // Returns false for an event that the desk has no use for.
@@ -50,6 +54,10 @@ pub fn Desk.handle(
 
   was_writing = @mode is :writing
   is_handled = match @mode {
+    :writing if event is :key(:char('t'), :ctrl) => {
+      @toggle_answers(edit diary, today)
+      true
+    }
     :writing => @handle_writing(event, columns)
     :borrowing(typed) => @handle_borrowing(event, typed, edit diary, today)
     :answering(offer) => @handle_answering(event, offer, edit diary, today)
@@ -68,6 +76,17 @@ fn finishes_word(event: tui.Event) -> Bool {
 
 fn Desk.record_typed(self, edit diary: Diary, today: Date) {
   diary.record_typed(unaided.passages(@editor.cells), today)
+}
+
+fn Desk.toggle_answers(edit self, edit diary: Diary, today: Date) {
+  @shows_answers = not @shows_answers
+  if not @shows_answers { return }
+  @record_typed(edit diary, today)
+  for cell in @editor.cells {
+    if cell is :gap(gap) and gap.answer is some(answer) {
+      diary.record_shown(answer, :whole, today)
+    }
+  }
 }
 
 pub fn Desk.leave(edit self, edit diary: Diary, today: Date) {

@@ -15,13 +15,15 @@ pub type Layout {
 }
 
 // `draft` is what she's typing inside a bracket that's still open, and is drawn before the cursor.
-pub fn Layout.new(editor: Editor, draft: Str, columns: Size) -> Layout {
+pub fn Layout.new(editor: Editor, draft: Str, shows_answers: Bool, columns: Size) -> Layout {
   var runs = List<Run>(), text = "", cell_starts = List<Size>()
   for position in 0..=editor.cells.size {
     if position == editor.cursor { add(edit runs, edit text, draft, styles.open_gap) }
     cell_starts.push(text.size)
     match editor.cells.get(position) {
-      some(:gap(gap)) => for run in runs_of(gap) { add(edit runs, edit text, run.text, run.style) }
+      some(:gap(gap)) => for run in runs_of(gap, shows_answers) {
+        add(edit runs, edit text, run.text, run.style)
+      }
       some(:typed(char) | :given(char)) => add(edit runs, edit text, "{char}", styles.plain)
       // This space gives the cursor a row to be on, after a line break or on an empty page.
       none => add(edit runs, edit text, " ", styles.plain)
@@ -38,9 +40,10 @@ pub fn Layout.new(editor: Editor, draft: Str, columns: Size) -> Layout {
   Layout { rows, text, row_starts, cell_starts }
 }
 
-fn runs_of(gap: Gap) -> List<Run> {
+fn runs_of(gap: Gap, shows_answer: Bool) -> List<Run> {
   brackets = "[{gap.borrowed}]"
   answer = gap.answer else return [Run { text: brackets, style: styles.open_gap }]
+  if not shows_answer { return [Run { text: brackets, style: styles.answer }] }
   [Run { text: answer, style: styles.answer }, Run { text: brackets, style: styles.quiet }]
 }
 

@@ -1,7 +1,7 @@
 fn layout_of(text: Str, columns: Size) -> Layout {
   var editor = Editor.new()
   editor.paste(page.parse(text))
-  Layout.new(editor, "", columns)
+  Layout.new(editor, "", true, columns)
 }
 
 test "words wrap, and the cursor has a row after the last line break" {

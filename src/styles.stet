@@ -1,4 +1,4 @@
-// The colors that all the screens share. Nothing is said by color alone.
+// The colors that all the screens share.
 import extra/tui { Style }
 
 pub const plain = Style {}

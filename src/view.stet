@@ -2,6 +2,7 @@
 import extra/term_ui as ui
 import ./app { App, Now, Tab }
 import ./screens/gaps
+import ./screens/pages
 import ./screens/weekly
 import ./screens/write
 import ./styles
@@ -27,6 +28,7 @@ pub fn show(edit app: App, now: Now) {
     :write(desk) => write.show(edit desk, edit app.diary, app.today)
     :gaps(state) => gaps.show(edit state, edit app.diary, app.today)
     :week(state) => weekly.show(edit state, app.diary, app.today)
+    :pages(state) => if pages.show(edit state, app.diary) is some(date) { app.open_page(date) }
   })
 
   if app.save_problem is some(problem) { ui.text("Not saved: {problem}", style: styles.problem) }

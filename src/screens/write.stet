@@ -18,7 +18,7 @@ pub fn show(edit desk: Desk, edit diary: Diary, today: Date) {
     })
 
     match desk.mode {
-      :writing => advise("Stuck? Type [ and a word from your own language.")
+      :writing => advise("Stuck? Type [ and a word from your own language.{answers_key(desk)}")
       :borrowing(_) => advise("Type ] to end the word, or Esc if you just wanted a bracket.")
       :answering(offer) => offer_box(offer, diary)
     }
@@ -26,6 +26,11 @@ pub fn show(edit desk: Desk, edit diary: Diary, today: Date) {
 }
 
 fn advise(advice: Str) { ui.text(advice, style: styles.quiet) }
+
+fn answers_key(desk: Desk) -> Str {
+  if not desk.editor.cells.any(cell => cell is :gap(gap) and gap.answer is not none) { return "" }
+  if desk.shows_answers { "  Ctrl-T: hide answers" } else { "  Ctrl-T: show answers" }
+}
 
 fn offer_box(offer: Offer, diary: Diary) {
   hints = offer.hints(diary)

@@ -5,16 +5,23 @@ import ./diary { Diary }
 import ./screens/gaps
 import ./screens/pages
 import ./screens/weekly
+import ./screens/words
 
 pub table Tab | title: Str {
   write       | "Write"
   gaps        | "Gaps"
+  words       | "Words"
   week        | "Week"
   pages       | "Pages"
 }
 
 // Only the screen that's open has any state, so none can hold a stale copy of the diary.
-pub type Screen = write(Desk) | gaps(gaps.State) | week(weekly.State) | pages(pages.State)
+pub type Screen =
+  | write(Desk)
+  | gaps(gaps.State)
+  | words(words.State)
+  | week(weekly.State)
+  | pages(pages.State)
 
 // The present moment, and the date where she is.
 pub data Now { moment: Moment, date: Date }
@@ -59,6 +66,7 @@ pub fn App.tab(self) -> Tab {
   match @screen {
     :write(_) => :write
     :gaps(_) => :gaps
+    :words(_) => :words
     :week(_) => :week
     :pages(_) => :pages
   }
@@ -74,6 +82,7 @@ pub fn App.open(edit self, tab: Tab) {
   @screen = match tab {
     :write => :write(Desk.open(@diary, @today, @today))
     :gaps => :gaps(gaps.State.new(@diary))
+    :words => :words(words.State.new(@diary))
     :week => :week(weekly.State.new(@diary, @today))
     :pages => :pages(pages.State.new(@diary))
   }

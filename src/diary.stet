@@ -60,6 +60,27 @@ pub fn Diary.fill(edit self, place: Place, answer: Phrase, today: Date) {
   @record_shown(answer, :whole, today)
 }
 
+// Takes a wrong pair out of the dictionary, and opens the gaps that were filled with it.
+pub fn Diary.forget(edit self, index: Size) {
+  require index < @words.size
+  claim every date: Date { page.is_same_writing((old self).page(date), @page(date)) }
+
+  word = @words.remove(index)
+  for _, edit pieces in @pages { reopen_gaps(edit pieces, word) }
+}
+
+fn reopen_gaps(edit pieces: List<Piece>, word: Word) {
+  claim page.is_same_writing(old pieces, pieces)
+
+  for edit piece in pieces {
+    if edit piece is :gap(gap)
+        and gap.answer is some(answer)
+        and word.is_pair(gap.borrowed, answer) {
+      gap.answer = none
+    }
+  }
+}
+
 // Call this whenever an answer, or a hint at it, is put on the screen. It also counts for any other
 // word that it gives away, as "der Garten" does "Garten".
 pub fn Diary.record_shown(edit self, answer: Str, help: Help, today: Date) {

@@ -4,6 +4,7 @@ import ./app { App, Now, Tab }
 import ./screens/gaps
 import ./screens/pages
 import ./screens/weekly
+import ./screens/words
 import ./screens/write
 import ./styles
 
@@ -27,6 +28,7 @@ pub fn show(edit app: App, now: Now) {
   ui.component(app.tab().name, () => match edit app.screen {
     :write(desk) => write.show(edit desk, edit app.diary, app.today)
     :gaps(state) => gaps.show(edit state, edit app.diary, app.today)
+    :words(state) => words.show(edit state, edit app.diary, app.today)
     :week(state) => weekly.show(edit state, app.diary, app.today)
     :pages(state) => if pages.show(edit state, app.diary) is some(date) { app.open_page(date) }
   })

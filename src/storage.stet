@@ -14,7 +14,7 @@ pub fn usual_folder() -> Path {
 // Hold this for as long as the diary is open, or two copies of the program would save over each
 // other's writing.
 pub fn lock(folder: Path) -> io.Lock {
-  io.make_private_folders(folder)
+  io.make_folders(folder)
   io.lock("{folder}/", 0s)
 }
 
@@ -26,6 +26,7 @@ pub fn load(folder: Path) -> Diary {
   json.decode_saved<Diary>(saved)
 }
 
+// Only she can read the file, whoever else can see the folder.
 pub fn save(folder: Path, diary: Diary) {
   io.save_private("{folder}/diary.json", json.encode(diary))
 }

@@ -48,6 +48,11 @@ pub fn Desk.handle(
   edit diary: Diary,
   today: Date,
 ) -> Bool {
+  // Some terminals send Backspace as Ctrl-H.
+  if event is :key(:char('h'), :ctrl) {
+    return @handle(:key(:backspace, :plain), columns, edit diary, today)
+  }
+
   if @mode is :answering(offer) and offer.typed.is_empty() and carries_on(event) {
     @mode = :writing
   }

@@ -42,3 +42,14 @@ test "a hint counts for every word that it gives away, and no other" {
   expect diary.words.map(word => word.progress.hinted_days.has(tuesday))
     == [true, true, true, false]
 }
+
+test "any pair is offered again, and is recognized when it's typed" (
+  borrowed: Phrase,
+  answer: Phrase,
+) {
+  var diary = Diary.new()
+  diary.write(monday, [:gap(Gap { borrowed })])
+  diary.fill_first(answer)
+  diary.record_typed([answer], Date { ..monday, day: 5 })
+  expect diary.meanings_of(borrowed) == [0] and diary.words[0].progress.unaided_days.size == 1
+}

@@ -16,3 +16,9 @@ test "a short word isn't given away" {
 test "an accent isn't a letter of its own" {
   expect hint("e\u{301}te\u{301}", :opening) == "e\u{301}__ (3 letters)"
 }
+
+test "a smaller hint never spells out the answer" (rest: Text) {
+  answer = "x{rest.replace("_", "")}"
+  masked = hint(answer, each(Help.opening, Help.length))
+  expect masked.has('_') and not masked.starts_with(hint(answer, :whole))
+}

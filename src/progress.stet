@@ -90,6 +90,8 @@ pub fn Progress.type_out(edit self, today: Date) {
     @unaided_days.has(today)
   }
 
+  claim @good_days == old @good_days or @good_days == old @good_days + [today]
+
   if @hinted_days.has(today) { return }
   @unaided_days.add(today)
   @succeed(today)

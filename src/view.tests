@@ -1,4 +1,7 @@
-import ./user { User, backspace, down, end, home, left, pasted, up }
+import json
+import ./diary { Diary }
+import ./page
+import ./user { User, backspace, down, end, home, left, pasted, right, up }
 
 test "today's page shows the date and what's typed" {
   var user = User.new()
@@ -29,4 +32,70 @@ test "Tab and Shift-Tab go round the screens" {
 
   user.press("\x1b[Z")
   expect user.app.tab() == Tab.all.last()
+}
+
+const any_keys: List<Text> = [
+  "a",
+  "b",
+  "é",
+  " ",
+  "[",
+  "]",
+  "[a]",
+  "[b]",
+  "a\r",
+  "b\r",
+  "\r",
+  "y",
+  "\t",
+  "\t\t",
+  "\x1b[Z",
+  "\x1b",
+  "\x07",
+  "\x14",
+  "\x18",
+  "\x1b[3~",
+  "\x1b[5~",
+  "\x1b[6~",
+  backspace,
+  up,
+  down,
+  left,
+  right,
+  home,
+  end,
+]
+
+type Step = key(u8) | paste(Text) | next_day | resize(u8, u8)
+
+fn first_written(diary: Diary) -> List<Text> {
+  diary.dates().map(date => page.as_written(diary.page(date)))
+}
+
+test "whatever she does, only the Write screen changes her writing, and all of it can be saved" (
+  steps: List<Step>,
+) {
+  var user = User.who_knows("a", "b")
+  user.press("[b] [a] ")
+  for step in steps.first_items(40) {
+    before = first_written(user.app.diary)
+    was_writing = user.app.tab() is :write
+    match step {
+      :key(choice) => user.press(any_keys[choice % any_keys.size])
+      :paste(text) => user.session.send_event(:paste(text))
+      :next_day => user.next_day()
+      :resize(columns, rows) => user.session.resize((columns % 100, rows % 30))
+    }
+
+    _ = user.frame()
+    expect was_writing or first_written(user.app.diary) == before
+  }
+
+  expect json.decode_saved<Diary>(json.encode(user.app.diary)) == user.app.diary
+}
+
+test "Backspace works on terminals that send it as Ctrl-H" {
+  var user = User.new()
+  user.press("Tgg\x08\x08ag")
+  expect user.screen().contains("Tag ")
 }

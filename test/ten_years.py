@@ -1,0 +1,73 @@
+#!/usr/bin/env python3
+"""Types into the built program, $PROGRAM, with ten years of pages and 5,000 words in its diary."""
+import datetime
+import fcntl
+import json
+import os
+import pty
+import signal
+import struct
+import subprocess
+import termios
+
+signal.alarm(120)  # Give up if the program hangs.
+
+PAGES, WORDS = 3650, 5000
+dates = [str(datetime.date(2010, 1, 1) + datetime.timedelta(day)) for day in range(PAGES)]
+prose = "Heute war ich im Park, und es war schön. " * 50
+pages = {
+    date: [{"prose": prose}, {"gap": {"borrowed": f"old{day}"}}] for day, date in enumerate(dates)
+}
+words = [
+    {"borrowed": f"old{n}", "answer": f"Neu{n}", "progress": {"good_days": dates[:4]}}
+    for n in range(WORDS)
+]
+os.mkdir("mine")
+with open("mine/diary.json", "w") as file:
+    json.dump({"pages": pages, "words": words}, file)
+
+keyboard, terminal = pty.openpty()
+fcntl.ioctl(terminal, termios.TIOCSWINSZ, struct.pack("4H", 24, 80, 0, 0))
+program = subprocess.Popen([os.environ["PROGRAM"], "mine"], stdin=terminal, stdout=terminal)
+os.close(terminal)
+
+
+def press(keys, expected):
+    unsent = keys.encode()
+    while unsent:
+        unsent = unsent[os.write(keyboard, unsent) :]
+    output = b""
+    while expected.encode() not in output:
+        output += os.read(keyboard, 65536)
+
+
+def pasted(text):
+    return f"\x1b[200~{text}\x1b[201~"
+
+
+press("", "quit")
+press(f"Neu1 {pasted('Neu2')} [old3]", "____ (4 letters)")
+press("falsch\r", "Ne__ (4 letters)")
+press("Neu3\r Neu3 ", "Stuck?")
+press(pasted(prose * 50 + "ENDE"), "ENDE")
+press("\t", "with a friend")
+press("Anders\r", "is in your dictionary")
+press("\t", "(covered)")
+press("\t", "1 word unaided")
+press("\t", "Your pages")
+os.write(keyboard, b"\x11")
+try:
+    while os.read(keyboard, 65536):
+        pass
+except OSError:
+    pass  # On Linux, this is how a read says that the program has closed the terminal.
+
+assert program.wait() == 0
+with open("mine/diary.json") as file:
+    saved = json.load(file)
+
+assert [word["answer"] for word in saved["words"] if word["progress"]["unaided_days"]] == ["Neu1"]
+assert len(saved["words"]) == WORDS + 1 and len(saved["pages"]) == PAGES + 1
+pages[dates[0]][1]["gap"]["answer"] = "Anders"
+assert all(saved["pages"][date] == pieces for date, pieces in pages.items())
+assert os.stat("mine/diary.json").st_mode & 0o077 == 0

@@ -4,6 +4,7 @@
 - **How many successes shrink the help?** The spec says "successes on separate days". Each step takes two such days.
 - **How much help returns after a miss?** One step, so that a slip of the finger doesn't undo all her progress.
 - **How long does a hint last?** For the rest of that day. Otherwise she could read the hint, close it and copy the word out.
+- **Is the weekly page a hint?** It isn't counted as one, since it shows only words that she has typed unaided, and reading last week's page shouldn't keep them off this week's. Nor is her own prose. She could use either to remind herself.
 
 ## What must always hold
 1. Filling a gap never changes what I first wrote.
@@ -11,4 +12,19 @@
 3. Help shrinks only after I succeed on separate days, and one step at a time: the whole answer, its opening letters, its length.
 4. After a miss I get more help, never less.
 5. A smaller hint never gives the whole answer away.
-6. My diary is never lost: not to a crash, a full disk, a damaged file or a second copy of the program.
+6. My diary is never lost to a full disk, a damaged file or a second copy of the program, and a crash costs only the last second or so.
+
+## Other rules
+- A day is the local date. While the program stays open, it turns only after an hour without a key, and then opens the new day's page.
+- Capitals and spacing don't matter in a word, but accents do. Another form of a word is another word.
+- "won't" and "rendez-vous" are one word each, but "l'eau" has "eau" in it. In scripts without spaces, a word counts wherever its letters appear.
+- A borrowed word can have several answers. All are hinted at and any is right. A miss counts against the one that's chosen with Up and Down.
+- These are hints too: having a gap filled, uncovering an answer in the dictionary, and showing an earlier page's answers. A hint also counts for a word that it contains or is part of, as with "der Garten" and "Garten".
+- A success doesn't count on the day of a miss, or after she has seen the whole answer that day, unless that's still her usual hint.
+- An answer to a hint can't be pasted. Esc, or going on with a space or punctuation, leaves the gap open and isn't a miss.
+- The opening letters are the first third of each word, rounded up. A word of one letter has none.
+- A miss takes a word off that week's page until she types it unaided again. Weeks start on Monday.
+- Enter also closes a bracket, and so does leaving the screen. Esc keeps it as plain text. Pasted brackets make gaps, with no hint.
+- She can edit any page. Erasing a filled gap leaves its pair in the dictionary, and removing a pair opens its gaps again.
+- The diary is diary.json in its folder, and only she can read it. XDG_DATA_HOME, or else LOCALAPPDATA, moves the usual folder.
+- A failed save is shown and tried again. If it still fails at the end, the changed pages are printed.

@@ -14,17 +14,42 @@ pub type Progress {
 } where good_days.size <= 4
   // No day counts twice.
   claim every day in @good_days { @good_days.count(other => other == day) == 1 }
-  // Only typing a word out makes it unaided, and no hint is ever forgotten.
+  claim every method { @remembers(old self) }
+  // Only typing a word out makes it unaided.
   claim every method except [type_out] { identical(@unaided_days, old @unaided_days) }
-  claim every method {
-    every day in old @hinted_days { @hinted_days.has(day) }
-  }
-  // Only a success takes help away.
+  // Only a success takes help away, and only a miss brings it back.
   claim every method except [succeed, type_out] { @good_days.size <= old @good_days.size }
+  claim every method except [miss] { @good_days.size >= old @good_days.size }
 
 pub Progress is Json
 
-pub fn Progress.new() -> Progress { Progress {} }
+pub fn Progress.new() -> Progress {
+  claim result.good_days.is_empty() and result.unaided_days.is_empty()
+
+  Progress {}
+}
+
+// No miss, hint, look at the answer or unaided use has been forgotten.
+pub spec fn Progress.remembers(self, earlier: Progress) -> Bool {
+  (every day in earlier.missed_days { @missed_days.has(day) })
+    and (every day in earlier.hinted_days { @hinted_days.has(day) })
+    and (every day in earlier.looked_up_days { @looked_up_days.has(day) })
+    and (every day in earlier.unaided_days { @unaided_days.has(day) })
+}
+
+// `after` has this day and the days of `before`, and no others.
+pub spec fn adds_day(before: Set<Date>, after: Set<Date>, added: Date) -> Bool {
+  every day: Date { after.has(day) == (day == added or before.has(day)) }
+}
+
+// The days of success that she should have, once she has got the word right today.
+pub spec fn Progress.good_days_after_success(self, today: Date) -> [Date] {
+  if @good_days.size == 4 or @good_days.has(today) or @missed_days.has(today) { return @good_days }
+
+  // For her first two days the hint is the whole answer, so a look at it gives nothing away.
+  if @looked_up_days.has(today) and @good_days.size >= 2 { return @good_days }
+  @good_days + [today]
+}
 
 table help_after(good_days: Size) -> Help {
   0..=1 => :whole
@@ -50,7 +75,13 @@ fn Progress.can_count(self, today: Date) -> Bool {
 pub fn Progress.succeed(edit self, today: Date) {
   claim identical(self, Progress { ..old self, good_days: @good_days })
   claim @good_days == old @good_days or @good_days == old @good_days + [today]
+  claim @good_days == (old self).good_days_after_success(today)
+
+  // Getting it right after a miss, or after seeing more than her usual hint, earns nothing.
   claim if @missed_days.has(today) { @good_days == old @good_days }
+  claim if @looked_up_days.has(today) and (old self).help() is not :whole {
+    @good_days == old @good_days
+  }
 
   // An honest success always counts, until there's no help left to take away.
   claim if not @missed_days.has(today) and not @looked_up_days.has(today) {
@@ -62,7 +93,12 @@ pub fn Progress.succeed(edit self, today: Date) {
 
 pub fn Progress.miss(edit self, today: Date) {
   claim Int(@help()) == max(Int((old self).help()) - 1, 0)
-  claim @missed_days.has(today) and @hinted_days.has(today)
+  claim adds_day(old @missed_days, @missed_days, today)
+  claim adds_day(old @hinted_days, @hinted_days, today)
+  claim identical(@looked_up_days, old @looked_up_days)
+
+  // It takes two more days to lose that help again.
+  claim @good_days.size % 2 == 0 and @good_days.is_prefix_of(old @good_days)
 
   @good_days.truncate(if @help() is :length { 2 } else { 0 })
   @missed_days.add(today)
@@ -70,13 +106,20 @@ pub fn Progress.miss(edit self, today: Date) {
 }
 
 pub fn Progress.see_hint(edit self, today: Date) {
-  claim @hinted_days.has(today) and @good_days == old @good_days
+  claim adds_day(old @hinted_days, @hinted_days, today)
+  claim identical(self, Progress { ..old self, hinted_days: @hinted_days })
 
   @hinted_days.add(today)
 }
 
 pub fn Progress.look_up(edit self, today: Date) {
-  claim @hinted_days.has(today) and @good_days == old @good_days
+  claim adds_day(old @hinted_days, @hinted_days, today)
+  claim adds_day(old @looked_up_days, @looked_up_days, today)
+  claim identical(self, Progress {
+    ..old self,
+    hinted_days: @hinted_days,
+    looked_up_days: @looked_up_days,
+  })
 
   @hinted_days.add(today)
   @looked_up_days.add(today)
@@ -87,9 +130,11 @@ pub fn Progress.type_out(edit self, today: Date) {
   claim if (old @hinted_days).has(today) {
     identical(self, old self)
   } else {
-    @unaided_days.has(today)
+    adds_day(old @unaided_days, @unaided_days, today)
+      and @good_days == (old self).good_days_after_success(today)
   }
 
+  claim identical(self, Progress { ..old self, good_days: @good_days, unaided_days: @unaided_days })
   claim @good_days == old @good_days or @good_days == old @good_days + [today]
 
   if @hinted_days.has(today) { return }

@@ -50,3 +50,14 @@ test "a word that's typed out is unaided, and a success, only on a day without a
   progress.type_out(day(2))
   expect progress.unaided_days.keys() == [day(2)] and progress.good_days == [day(2)]
 }
+
+test "a miss is remembered through whatever else happens that day" {
+  var progress = after_successes([1, 2, 3, 4].first_items(each(0..=4)))
+  progress.miss(day(5))
+  after_miss = progress.good_days
+  if each(true, false) { progress.see_hint(day(5)) } else { progress.look_up(day(5)) }
+  progress.succeed(day(5))
+  progress.type_out(day(5))
+  expect progress.good_days == after_miss and progress.missed_days.keys() == [day(5)]
+  expect progress.unaided_days.is_empty()
+}

@@ -3,14 +3,46 @@ import json { Json }
 import time { Date }
 import ./help { Help }
 import ./page { Gap, Phrase, Piece }
+import ./progress { adds_day }
 import ./spelling
 import ./word { Word }
 
 pub type Diary { pub readonly pages: Map<Date, List<Piece>>, pub readonly words: List<Word> = [] }
+  // Only writing changes her writing.
+  claim every method except [write] {
+    every date: Date { page.is_same_writing((old self).page(date), @page(date)) }
+  }
+  // A word keeps its history until it's removed.
+  claim every method except [forget] { @remembers(old self) }
+  // Only typing a word into a page makes it unaided.
+  claim every method except [forget, record_typed] {
+    every i, was in old @words {
+      @words.get(i) is some(word)
+        and identical(word.progress.unaided_days, was.progress.unaided_days)
+    }
+  }
+  // Only a success takes help away.
+  claim every method except [forget, record_typed, record_success] {
+    every i, was in old @words {
+      @words.get(i) is some(word) and word.progress.good_days.size <= was.progress.good_days.size
+    }
+  }
 
 pub Diary is Json { is_saved = true }
 
 pub fn Diary.new() -> Diary { Diary { pages: Map() } }
+
+pub spec fn Diary.remembers(self, earlier: Diary) -> Bool {
+  earlier.words.size <= @words.size
+    and every i in 0..earlier.words.size { @words[i].remembers(earlier.words[i]) }
+}
+
+// A hint of this size has been recorded for every pair that has this answer.
+pub spec fn Diary.has_seen(self, answer: Str, shown: Help, today: Date) -> Bool {
+  every word in @words {
+    if spelling.is_same(word.answer, answer) { word.progress.has_seen(shown, today) }
+  }
+}
 
 pub fn Diary.page(self, date: Date) -> [Piece] {
   if @pages.get(date) is some(pieces) { pieces } else { [] }
@@ -18,6 +50,9 @@ pub fn Diary.page(self, date: Date) -> [Piece] {
 
 // An empty page isn't kept.
 pub fn Diary.write(edit self, date: Date, take pieces: List<Piece>) {
+  claim @page(date) == old pieces and identical(@words, old @words)
+  claim every other: Date { other == date or @page(other) == (old self).page(other) }
+
   if pieces.is_empty() { _ = @pages.swap_remove(date) } else { @pages[date] = pieces }
 }
 
@@ -50,6 +85,13 @@ pub fn Diary.fill(edit self, place: Place, answer: Phrase, today: Date) {
   claim every date: Date { page.is_same_writing((old self).page(date), @page(date)) }
   claim @gap_at(place) is some(filled) and filled.answer == answer
   claim @gap_at(place) is some(filled) and @words.any(word => word.is_pair(filled.borrowed, answer))
+  claim every other: Place { other == place or @gap_at(other) == (old self).gap_at(other) }
+  claim @has_seen(answer, :whole, today)
+
+  // A new pair starts with the whole answer as its hint, and has never been unaided.
+  claim every word in @words[old @words.size..] {
+    word.progress.good_days.is_empty() and word.progress.unaided_days.is_empty()
+  }
 
   Gap { borrowed, .. } = @gap_at(place) else panic("there's a gap here")
   @pages[place.date][place.index] = :gap(Gap { borrowed, answer })
@@ -64,6 +106,7 @@ pub fn Diary.fill(edit self, place: Place, answer: Phrase, today: Date) {
 pub fn Diary.forget(edit self, index: Size) {
   require index < @words.size
   claim every date: Date { page.is_same_writing((old self).page(date), @page(date)) }
+  claim identical(@words, (old @words).without(index))
 
   word = @words.remove(index)
   for _, edit pieces in @pages { reopen_gaps(edit pieces, word) }
@@ -90,10 +133,25 @@ pub fn Diary.record_shown(edit self, answer: Str, help: Help, today: Date) {
     @words[i].borrowed == (old @words)[i].borrowed and @words[i].answer == (old @words)[i].answer
   }
 
+  claim @has_seen(answer, help, today)
+  claim every i in 0..@words.size { @words[i].has_same_results((old @words)[i]) }
+  claim every i in 0..@words.size {
+    if (old @words)[i].is_given_away_by(spelling.key(answer)) {
+      @words[i].progress.has_seen(help, today)
+    } else {
+      identical(@words[i], (old @words)[i])
+    }
+  }
+
+  // A smaller hint doesn't stop her success from counting.
+  claim every i in 0..@words.size {
+    help is :whole
+      or identical(@words[i].progress.looked_up_days, (old @words)[i].progress.looked_up_days)
+  }
+
   shown = spelling.key(answer)
   for edit word in @words {
-    known = spelling.key(word.answer)
-    if known == shown or spelling.has_phrase(shown, known) or spelling.has_phrase(known, shown) {
+    if word.is_given_away_by(shown) {
       if help is :whole { word.progress.look_up(today) } else { word.progress.see_hint(today) }
     }
   }
@@ -122,7 +180,8 @@ pub fn Diary.record_typed(edit self, passages: [Text], today: Date) {
   claim every i in 0..@words.size {
     if (old @words)[i].is_in(keys_of(passages))
         and not (old @words)[i].progress.hinted_days.has(today) {
-      @words[i].progress.unaided_days.has(today)
+      adds_day((old @words)[i].progress.unaided_days, @words[i].progress.unaided_days, today)
+        and @words[i].progress.good_days == (old @words)[i].progress.good_days_after_success(today)
     } else {
       identical(@words[i], (old @words)[i])
     }

@@ -23,11 +23,7 @@ pub type Progress {
 
 pub Progress is Json
 
-pub fn Progress.new() -> Progress {
-  claim result.good_days.is_empty() and result.unaided_days.is_empty()
-
-  Progress {}
-}
+pub fn Progress.new() -> Progress { Progress {} }
 
 // No miss, hint, look at the answer or unaided use has been forgotten.
 pub spec fn Progress.remembers(self, earlier: Progress) -> Bool {
@@ -35,6 +31,11 @@ pub spec fn Progress.remembers(self, earlier: Progress) -> Bool {
     and (every day in earlier.hinted_days { @hinted_days.has(day) })
     and (every day in earlier.looked_up_days { @looked_up_days.has(day) })
     and (every day in earlier.unaided_days { @unaided_days.has(day) })
+}
+
+// A hint of this size has been recorded for today.
+pub spec fn Progress.has_seen(self, shown: Help, today: Date) -> Bool {
+  @hinted_days.has(today) and (shown is not :whole or @looked_up_days.has(today))
 }
 
 // `after` has this day and the days of `before`, and no others.

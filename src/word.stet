@@ -18,6 +18,20 @@ pub fn Word.new(take borrowed: Phrase, take answer: Phrase) -> Word {
   Word { borrowed, answer, progress: Progress.new() }
 }
 
+// It's the same pair, and none of its history has been lost.
+pub spec fn Word.remembers(self, earlier: Word) -> Bool {
+  @borrowed == earlier.borrowed
+    and @answer == earlier.answer
+    and @progress.remembers(earlier.progress)
+}
+
+// She may have had hints since, but no success, miss or unaided use.
+pub spec fn Word.has_same_results(self, earlier: Word) -> Bool {
+  @progress.good_days == earlier.progress.good_days
+    and identical(@progress.missed_days, earlier.progress.missed_days)
+    and identical(@progress.unaided_days, earlier.progress.unaided_days)
+}
+
 pub fn Word.is_pair(self, borrowed: Str, answer: Str) -> Bool {
   spelling.is_same(@borrowed, borrowed) and spelling.is_same(@answer, answer)
 }
@@ -26,4 +40,10 @@ pub fn Word.is_pair(self, borrowed: Str, answer: Str) -> Bool {
 pub fn Word.is_in(self, passages: [Text]) -> Bool {
   answer = spelling.key(@answer)
   passages.any(passage => spelling.has_phrase(passage, answer))
+}
+
+// Whether this text, which is a spelling key, is the answer, contains it or is part of it.
+pub fn Word.is_given_away_by(self, shown: Str) -> Bool {
+  answer = spelling.key(@answer)
+  answer == shown or spelling.has_phrase(shown, answer) or spelling.has_phrase(answer, shown)
 }

@@ -37,6 +37,12 @@ pub spec fn Diary.remembers(self, earlier: Diary) -> Bool {
     and every i in 0..earlier.words.size { @words[i].remembers(earlier.words[i]) }
 }
 
+// No word but this one has had a success, a miss or an unaided use.
+pub spec fn Diary.has_same_results(self, earlier: Diary, except: Size?) -> Bool {
+  @words.size == earlier.words.size
+    and every i in 0..@words.size { i == except or @words[i].has_same_results(earlier.words[i]) }
+}
+
 // A hint of this size has been recorded for every pair that has this answer.
 pub spec fn Diary.has_seen(self, answer: Str, shown: Help, today: Date) -> Bool {
   every word in @words {
@@ -134,7 +140,7 @@ pub fn Diary.record_shown(edit self, answer: Str, help: Help, today: Date) {
   }
 
   claim @has_seen(answer, help, today)
-  claim every i in 0..@words.size { @words[i].has_same_results((old @words)[i]) }
+  claim @has_same_results(old self, except: none)
   claim every i in 0..@words.size {
     if (old @words)[i].is_given_away_by(spelling.key(answer)) {
       @words[i].progress.has_seen(help, today)
@@ -159,6 +165,9 @@ pub fn Diary.record_shown(edit self, answer: Str, help: Help, today: Date) {
 
 // The positions of the dictionary's pairs for this word of her old language.
 pub fn Diary.meanings_of(self, borrowed: Str) -> List<Size> {
+  claim every i in result { i < @words.size }
+  claim every i, word in @words { result.has(i) == spelling.is_same(word.borrowed, borrowed) }
+
   wanted = spelling.key(borrowed)
   var meanings = List<Size>()
   for index, word in @words {
@@ -169,10 +178,21 @@ pub fn Diary.meanings_of(self, borrowed: Str) -> List<Size> {
 }
 
 pub fn Diary.record_success(edit self, word: Size, today: Date) {
+  require word < @words.size
+  claim @words[word].progress.good_days
+    == (old @words)[word].progress.good_days_after_success(today)
+  claim @has_same_results(old self, except: word)
+
   @words[word].progress.succeed(today)
 }
 
-pub fn Diary.record_miss(edit self, word: Size, today: Date) { @words[word].progress.miss(today) }
+pub fn Diary.record_miss(edit self, word: Size, today: Date) {
+  require word < @words.size
+  claim @words[word].progress.follows_miss((old @words)[word].progress, today)
+  claim @has_same_results(old self, except: word)
+
+  @words[word].progress.miss(today)
+}
 
 // Counts the dictionary's words in these passages, which she typed herself, as unaided.
 pub fn Diary.record_typed(edit self, passages: [Text], today: Date) {

@@ -18,8 +18,25 @@ pub type Offer {
 }
   claim @chosen < @meanings.size
 
+// Each hint that this offer shows has been recorded, at its present size.
+pub spec fn Offer.is_recorded(self, diary: Diary, today: Date) -> Bool {
+  every meaning in @meanings {
+    diary.words.get(meaning) is some(word) and word.progress.has_seen(word.progress.help(), today)
+  }
+}
+
 // There's no offer for a word that isn't in the dictionary.
 pub fn Offer.open(edit diary: Diary, borrowed: Str, today: Date) -> Offer? {
+  claim (result is not none) == diary.words.any(word => spelling.is_same(word.borrowed, borrowed))
+  claim if result is some(offer) {
+    every i, word in diary.words {
+      offer.meanings.has(i) == spelling.is_same(word.borrowed, borrowed)
+    }
+  }
+
+  claim if result is some(offer) { offer.is_recorded(diary, today) and offer.typed.is_empty() }
+  claim diary.has_same_results(old diary, except: none) and diary.remembers(old diary)
+
   meanings = diary.meanings_of(borrowed)
   if meanings.is_empty() { return none }
   for meaning in meanings { record_hint(edit diary, meaning, today) }
@@ -27,11 +44,22 @@ pub fn Offer.open(edit diary: Diary, borrowed: Str, today: Date) -> Offer? {
 }
 
 fn record_hint(edit diary: Diary, meaning: Size, today: Date) {
+  require meaning < diary.words.size
+  claim diary.has_same_results(old diary, except: none) and diary.remembers(old diary)
+  claim diary.words[meaning].progress.has_seen(diary.words[meaning].progress.help(), today)
+
   word = diary.words[meaning]
   diary.record_shown(word.answer, word.progress.help(), today)
 }
 
 pub fn Offer.hints(self, diary: Diary) -> List<Text> {
+  // Each meaning gets the size of hint that its own days of success have earned.
+  claim result.size == @meanings.size
+  claim every i, meaning in @meanings {
+    diary.words.get(meaning) is some(word)
+      and result[i] == help.hint(word.answer, word.progress.help())
+  }
+
   @meanings.map(meaning => {
     word = diary.words[meaning]
     help.hint(word.answer, word.progress.help())
@@ -46,14 +74,54 @@ pub fn Offer.choose_next(edit self, step: Int) {
   @chosen = (@chosen + step).floor_mod(@meanings.size)
 }
 
+// The chosen meaning has had a miss, and no other word has had any result.
+spec fn Offer.is_miss(self, before: Diary, after: Diary, today: Date) -> Bool {
+  meaning = @meanings[@chosen]
+  after.has_same_results(before, except: meaning)
+    and meaning < after.words.size
+    and after.words[meaning].progress.follows_miss(before.words[meaning].progress, today)
+}
+
+// This meaning has had a success, and no other word has had any result.
+spec fn is_success(meaning: Size, before: Diary, after: Diary, today: Date) -> Bool {
+  after.has_same_results(before, except: meaning)
+    and before.words.get(meaning) is some(was)
+    and after.words[meaning].progress.good_days == was.progress.good_days_after_success(today)
+    and identical(after.words[meaning].progress.missed_days, was.progress.missed_days)
+}
+
+spec fn is_answer(attempt: Str, meaning: Size, diary: Diary) -> Bool {
+  diary.words.get(meaning) is some(word) and spelling.is_same(word.answer, attempt)
+}
+
 // Asking for more help is a miss, as a wrong answer is.
 pub fn Offer.miss(self, edit diary: Diary, today: Date) {
+  claim @is_miss(old diary, diary, today) and diary.remembers(old diary)
+  claim if @is_recorded(old diary, today) { @is_recorded(diary, today) }
+
   diary.record_miss(@meanings[@chosen], today)
   record_hint(edit diary, @meanings[@chosen], today)
 }
 
 // Returns what she typed if it's right. Otherwise she gets more help and another try.
 pub fn Offer.check(edit self, edit diary: Diary, today: Date) -> Phrase? {
+  // A blank is ignored, any of the meanings is a success, and anything else is a miss.
+  spec entered = unicode.trim(old @typed)
+  claim if entered.is_empty() {
+    result is none and identical(diary, old diary)
+  } else if @meanings.first_where(meaning => is_answer(entered, meaning, old diary))
+      is some(right) {
+    result is some(accepted) and accepted == entered and is_success(right, old diary, diary, today)
+  } else {
+    result is none and @is_miss(old diary, diary, today)
+  }
+
+  // What she sees next, whether it's the answer or a larger hint, has been recorded.
+  claim if result is some(answer) { diary.has_seen(answer, :whole, today) }
+  claim if result is none and @is_recorded(old diary, today) { @is_recorded(diary, today) }
+  claim diary.remembers(old diary)
+  claim @meanings == old @meanings and @chosen == old @chosen
+
   attempt = try Phrase.of(unicode.trim(@typed))
   meaning = @meanings.first_where(
     meaning => spelling.is_same(diary.words[meaning].answer, attempt)

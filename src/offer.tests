@@ -1,5 +1,5 @@
 import ./page
-import ./user { User, backspace, down, escape, pasted }
+import ./user { User, backspace, down, escape, pasted, up }
 
 const more_help = "\x07"
 
@@ -63,8 +63,36 @@ test "any meaning is a right answer, and a miss counts against the chosen one" {
   user.next_day()
   user.press("[bank]")
   expect user.screen().contains("Ufer") and user.screen().contains("Sparkasse")
-  user.press("{down}Kasse\rUfer\r")
+  user.press("{each(down, up)}Kasse\rUfer\r")
   words = user.app.diary.words
   expect words.map(word => word.progress.missed_days.size) == [0, 1]
   expect words.map(word => word.progress.good_days.size) == [1, 0]
+}
+
+test "an answer is right whatever its capitals and spacing, but needs every letter and accent" {
+  (attempt, is_right) = each(
+    ("DIE  tür ", true),
+    ("die Tu\u{308}r", true),
+    ("die Tur", false),
+    ("die Tü", false),
+    ("Tür", false),
+    ("die Tür zu", false),
+  )
+  var user = User.who_knows("the door", "die Tür")
+  user.press("[the door]{attempt}\r")
+  progress = user.app.diary.words[0].progress
+  expect progress.good_days.has(user.app.today) == is_right
+  expect progress.missed_days.is_empty() == is_right
+  expect user.app.diary.open_gaps().is_empty() == is_right
+}
+
+test "an answer that she has just looked up fills the gap, but isn't a success" {
+  var user = User.who_knows("garden", "Garten")
+  user.practice("garden", "Garten", days: 3)
+  user.next_day()
+  user.go_to(:words)
+  user.press("\r")
+  user.go_to(:write)
+  user.press("[garden]Garten\r [garden]")
+  expect user.screen().contains("Garten[garden]") and user.screen().contains("Hint: Ga____")
 }

@@ -38,6 +38,11 @@ pub spec fn Progress.has_seen(self, shown: Help, today: Date) -> Bool {
   @hinted_days.has(today) and (shown is not :whole or @looked_up_days.has(today))
 }
 
+// Today's miss is on record, and has brought back one step of help.
+pub spec fn Progress.follows_miss(self, earlier: Progress, today: Date) -> Bool {
+  @missed_days.has(today) and @good_days.size == max(earlier.good_days.size / 2 - 1, 0) * 2
+}
+
 // `after` has this day and the days of `before`, and no others.
 pub spec fn adds_day(before: Set<Date>, after: Set<Date>, added: Date) -> Bool {
   every day: Date { after.has(day) == (day == added or before.has(day)) }

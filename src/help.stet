@@ -20,17 +20,48 @@ pub fn letters_shown(help: Help, letters: Size) -> Size {
   }
 }
 
-// Each word of a phrase gets its own opening letters, so that an article doesn't use them all up.
-pub fn hint(answer: Str, help: Help) -> Text {
-  var masks = List<Text>(), lengths = List<Int>()
-  for word in unicode.words(answer) {
-    letters = unicode.grapheme_count(word)
-    shown = letters_shown(help, letters)
-    masks.push(unicode.first_graphemes(word, shown) + "_".repeat(letters - shown))
-    lengths.push(letters)
+// The word, with a blank in place of each letter that isn't given away.
+fn mask(word: Str, help: Help) -> Text {
+  spec length = unicode.grapheme_count(word)
+  claim if help is :length { result == "_".repeat(length) }
+  claim if help is :opening and length > 1 {
+    third = (length + 2) / 3
+    result.bytes == unicode.first_graphemes(word, third).bytes + "_".repeat(length - third).bytes
   }
 
-  if help is :whole { return masks.join(" ") }
+  // A smaller hint always leaves her something to remember.
+  claim if help is not :whole and length == 1 { result == "_" }
+  claim if help is not :whole and length > 0 { result.ends_with("_") }
+
+  letters = unicode.grapheme_count(word)
+  shown = letters_shown(help, letters)
+  unicode.first_graphemes(word, shown) + "_".repeat(letters - shown)
+}
+
+// Each word of a phrase gets its own opening letters, so that an article doesn't use them all up.
+pub fn hint(answer: Str, help: Help) -> Text {
+  spec parts = unicode.words(answer)
+  claim if help is :whole { result == parts.join(" ") }
+
+  // All that a smaller hint takes from the answer is each word's mask and length.
+  claim if help is not :whole {
+    result == smaller_hint(
+      parts.map(word => mask(word, help)),
+      parts.map(word => unicode.grapheme_count(word)),
+    )
+  }
+
+  words = unicode.words(answer)
+  if help is :whole { return words.join(" ") }
+  smaller_hint(words.map(word => mask(word, help)), words.map(word => unicode.grapheme_count(word)))
+}
+
+fn smaller_hint(masks: [Text], lengths: [Int]) -> Text {
+  claim result.starts_with(masks.join(" "))
+  claim if masks is [only] and lengths is [length] and length > 1 {
+    result.bytes == only.bytes + " (".bytes + signed_decimal(length) + " letters)".bytes
+  }
+
   noun = if lengths == [1] { "letter" } else { "letters" }
   "{masks.join(" ")} ({lengths.map(length => "{length}").join(" + ")} {noun})"
 }

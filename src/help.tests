@@ -22,3 +22,13 @@ test "a smaller hint never spells out the answer" (rest: Text) {
   masked = hint(answer, each(Help.opening, Help.length))
   expect masked.has('_') and not masked.starts_with(hint(answer, :whole))
 }
+
+test "a word of any length shows its first third, however many characters make a letter" {
+  letter = each("a", "ß", "e\u{301}", "猫", "कि", "🇺🇦", "👩‍👩‍👧")
+  (length, shown) = each((2, 1), (3, 1), (4, 2), (6, 2), (7, 3), (10, 4), (63, 21))
+  word = letter.repeat(length)
+  expect hint(word, :whole) == word
+  expect hint(word, :opening)
+    == "{letter.repeat(shown)}{"_".repeat(length - shown)} ({length} letters)"
+  expect hint(word, :length) == "{"_".repeat(length)} ({length} letters)"
+}

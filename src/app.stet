@@ -40,7 +40,7 @@ pub data App {
 }
 
 pub fn App.new(take diary: Diary, now: Now) -> App {
-  screen = Screen.write(Desk.open(diary, now.date, now.date))
+  screen = Screen.write(Desk.open(edit diary, now.date, now.date))
   App { diary, today: now.date, last_key: now.moment, screen }
 }
 
@@ -80,7 +80,7 @@ pub fn App.leave_screen(edit self) {
 pub fn App.open(edit self, tab: Tab) {
   @leave_screen()
   @screen = match tab {
-    :write => :write(Desk.open(@diary, @today, @today))
+    :write => :write(Desk.open(edit @diary, @today, @today))
     :gaps => :gaps(gaps.State.new(@diary))
     :words => :words(words.State.new(@diary))
     :week => :week(weekly.State.new(@diary, @today))
@@ -88,4 +88,6 @@ pub fn App.open(edit self, tab: Tab) {
   }
 }
 
-pub fn App.open_page(edit self, date: Date) { @screen = :write(Desk.open(@diary, date, @today)) }
+pub fn App.open_page(edit self, date: Date) {
+  @screen = :write(Desk.open(edit @diary, date, @today))
+}

@@ -26,3 +26,15 @@ test "what she typed yesterday doesn't count today" {
   expect user.app.diary.words[0].progress.unaided_days.is_empty()
   expect user.app.diary.dates().first() == monday
 }
+
+test "answers on today's page are hints, even if the date has gone back since they were filled in" {
+  var user = User.new()
+  user.press("[garden]")
+  user.next_day()
+  user.go_to(:gaps)
+  user.press("Garten\r")
+  user.set_clock_back(24h)
+  expect user.app.today == monday and user.screen().contains("Garten[garden]")
+  user.press(" Garten ")
+  expect user.app.diary.words[0].progress.unaided_days.is_empty()
+}

@@ -3,7 +3,7 @@ import time { Date }
 import unicode
 import extra/tui
 import ./diary { Diary }
-import ./editor { Editor }
+import ./editor { Cell, Editor }
 import ./layout { Layout }
 import ./offer { Offer }
 import ./page { Gap, Phrase }
@@ -27,12 +27,40 @@ pub data Desk {
   top_row: Size = 0,
 }
 
-// An earlier page keeps its answers hidden, since they would be hints. She has already seen
-// today's.
-pub fn Desk.open(diary: Diary, date: Date, today: Date) -> Desk {
+// Every answer and hint that the desk shows has been recorded for today.
+pub spec fn Desk.is_recorded(self, diary: Diary, today: Date) -> Bool {
+  (if @shows_answers { has_seen_answers(@editor.cells, diary, today) })
+    and (if @mode is :answering(offer) { offer.is_recorded(diary, today) })
+}
+
+spec fn has_seen_answers(cells: [Cell], diary: Diary, today: Date) -> Bool {
+  every cell in cells {
+    if cell is :gap(gap) and gap.answer is some(answer) { diary.has_seen(answer, :whole, today) }
+  }
+}
+
+// An earlier page keeps its answers hidden, since they would be hints. She has usually seen today's
+// already, but not if the date has gone back since they were filled in.
+pub fn Desk.open(edit diary: Diary, date: Date, today: Date) -> Desk {
+  claim result.is_recorded(diary, today)
+  claim identical(diary.pages, old diary.pages) and diary.has_same_results(old diary, except: none)
+
   var editor = Editor.new()
   editor.paste(diary.page(date))
-  Desk { date, editor, shows_answers: date == today }
+  shows_answers = date == today
+  if shows_answers { record_answers(editor.cells, edit diary, today) }
+  Desk { date, editor, shows_answers }
+}
+
+fn record_answers(cells: [Cell], edit diary: Diary, today: Date) {
+  claim has_seen_answers(cells, diary, today) and diary.remembers(old diary)
+  claim identical(diary.pages, old diary.pages) and diary.has_same_results(old diary, except: none)
+
+  for cell in cells {
+    if cell is :gap(gap) and gap.answer is some(answer) {
+      diary.record_shown(answer, :whole, today)
+    }
+  }
 }
 
 pub fn Desk.layout(self, columns: Size) -> Layout {
@@ -87,11 +115,7 @@ fn Desk.toggle_answers(edit self, edit diary: Diary, today: Date) {
   @shows_answers = not @shows_answers
   if not @shows_answers { return }
   @record_typed(edit diary, today)
-  for cell in @editor.cells {
-    if cell is :gap(gap) and gap.answer is some(answer) {
-      diary.record_shown(answer, :whole, today)
-    }
-  }
+  record_answers(@editor.cells, edit diary, today)
 }
 
 pub fn Desk.leave(edit self, edit diary: Diary, today: Date) {

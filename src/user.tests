@@ -53,6 +53,12 @@ pub fn User.wait(edit self, time_away: Duration) {
 
 pub fn User.next_day(edit self) { @wait(24h) }
 
+// The program looks at the clock once a second.
+pub fn User.set_clock_back(edit self, amount: Duration) {
+  @moment -= amount
+  @wait(1s)
+}
+
 // She has borrowed the word, and had the gap filled.
 pub fn User.learn(edit self, borrowed: Str, answer: Str) {
   @go_to(:write)

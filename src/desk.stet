@@ -39,10 +39,16 @@ spec fn has_seen_answers(cells: [Cell], diary: Diary, today: Date) -> Bool {
   }
 }
 
+spec fn adds_no_answer(before: [Cell], after: [Cell]) -> Bool {
+  every cell in after {
+    if cell is :gap(gap) and gap.answer is not none { before.has(cell) }
+  }
+}
+
 // An earlier page keeps its answers hidden, since they would be hints. She has usually seen today's
 // already, but not if the date has gone back since they were filled in.
 pub fn Desk.open(edit diary: Diary, date: Date, today: Date) -> Desk {
-  claim result.is_recorded(diary, today)
+  claim result.is_recorded(diary, today) and result.editor.typed_count() == 0
   claim identical(diary.pages, old diary.pages) and diary.has_same_results(old diary, except: none)
 
   var editor = Editor.new()
@@ -76,6 +82,18 @@ pub fn Desk.handle(
   edit diary: Diary,
   today: Date,
 ) -> Bool {
+  claim if (old self).is_recorded(old diary, today) { @is_recorded(diary, today) }
+  claim diary.remembers(old diary)
+
+  // A paste isn't typing, and isn't an answer.
+  claim if event is :paste(_) {
+    @editor.typed_count() == (old @editor).typed_count() and identical(diary.words, old diary.words)
+  }
+
+  claim if event is :paste(_) and old @mode is :answering(was) {
+    @mode is :answering(offer) and offer.typed == was.typed
+  }
+
   // Some terminals send Backspace as Ctrl-H.
   if event is :key(:char('h'), :ctrl) {
     return @handle(:key(:backspace, :plain), columns, edit diary, today)
@@ -108,10 +126,16 @@ fn finishes_word(event: tui.Event) -> Bool {
 }
 
 fn Desk.record_typed(self, edit diary: Diary, today: Date) {
+  claim if @is_recorded(old diary, today) { @is_recorded(diary, today) }
+  claim diary.remembers(old diary)
+
   diary.record_typed(unaided.passages(@editor.cells), today)
 }
 
 fn Desk.toggle_answers(edit self, edit diary: Diary, today: Date) {
+  claim if @mode is :writing { @is_recorded(diary, today) }
+  claim diary.remembers(old diary)
+
   @shows_answers = not @shows_answers
   if not @shows_answers { return }
   @record_typed(edit diary, today)
@@ -119,6 +143,8 @@ fn Desk.toggle_answers(edit self, edit diary: Diary, today: Date) {
 }
 
 pub fn Desk.leave(edit self, edit diary: Diary, today: Date) {
+  claim if (old self).is_recorded(old diary, today) { @is_recorded(diary, today) }
+
   @record_typed(edit diary, today)
   if @mode is :borrowing(typed) {
     @close_bracket(typed)
@@ -135,6 +161,9 @@ fn Desk.pieces(self) -> List<page.Piece> {
 }
 
 fn Desk.handle_writing(edit self, event: tui.Event, columns: Size) -> Bool {
+  claim adds_no_answer(old @editor.cells, @editor.cells)
+  claim if old @mode is :writing { @mode is not :answering(_) }
+
   match event {
     // Chinese and Japanese keyboards have brackets of their own.
     :key(:char('[' | '［' | '【'), :plain) => @mode = :borrowing("")
@@ -173,6 +202,9 @@ fn Desk.handle_borrowing(
   edit diary: Diary,
   today: Date,
 ) -> Bool {
+  claim if (old self).is_recorded(old diary, today) { @is_recorded(diary, today) }
+  claim diary.remembers(old diary)
+
   match event {
     :key(:char(']' | '］' | '】') | :enter, :plain) => {
       @close_bracket(typed)
@@ -193,6 +225,8 @@ fn Desk.handle_borrowing(
 }
 
 fn Desk.close_bracket(edit self, typed: Str) {
+  claim adds_no_answer(old @editor.cells, @editor.cells) and @mode is :writing
+
   @mode = :writing
   borrowed = Phrase.of(typed) else return @editor.paste([:prose("[{typed}]")])
   @editor.paste([:gap(Gap { borrowed })])
@@ -214,6 +248,12 @@ fn Desk.handle_answering(
   edit diary: Diary,
   today: Date,
 ) -> Bool {
+  claim if (old self).is_recorded(old diary, today) and (old offer).is_recorded(old diary, today) {
+    @is_recorded(diary, today)
+  }
+
+  claim diary.remembers(old diary)
+
   offer.remark = none
   match event {
     :key(:char(char), :plain) => offer.typed.push_char(char)

@@ -22,10 +22,17 @@ const longest_letter = 64
 
 pub type Editor { pub readonly cells: List<Cell>, pub readonly cursor: Size }
   claim @cursor <= @cells.size
+  // Only a key marks anything as typed.
+  claim every method except [type_char, insert] { @typed_count() <= (old self).typed_count() }
 
 pub fn Editor.new() -> Editor { Editor { cells: [], cursor: 0 } }
 
+pub spec fn Editor.typed_count(self) -> Int { @cells.count(cell => cell is :typed(_)) }
+
 fn Editor.insert(edit self, take added: List<Cell>) {
+  claim @cells == (old @cells)[..old @cursor] + old added + (old @cells)[old @cursor..]
+  claim @cursor == old @cursor + old added.size
+
   rest = @cells.split_off(@cursor)
   @cells.append(added)
   @cursor = @cells.size
@@ -36,12 +43,18 @@ pub fn Editor.type_char(edit self, char: Char) { @insert([:typed(char)]) }
 
 pub fn Editor.paste(edit self, pieces: [Piece]) {
   claim @cells.count(cell => cell is :typed(_)) == (old @cells).count(cell => cell is :typed(_))
+  claim every cell in @cells {
+    if cell is :gap(gap) { (old @cells).has(cell) or pieces.has(:gap(gap)) }
+  }
 
   @insert(cells_of(pieces))
 }
 
 fn cells_of(pieces: [Piece]) -> List<Cell> {
   claim result.count(cell => cell is :typed(_)) == 0
+  claim every cell in result {
+    if cell is :gap(gap) { pieces.has(:gap(gap)) }
+  }
 
   var cells = List<Cell>()
   for piece in pieces {

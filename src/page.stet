@@ -23,6 +23,10 @@ pub spec fn is_same_writing(before: [Piece], after: [Piece]) -> Bool {
 
 // Makes a gap of each pair of brackets that has something between them, on one line.
 pub fn parse(text: Str) -> List<Piece> {
+  claim every piece in result {
+    if piece is :gap(gap) { gap.answer is none }
+  }
+
   var pieces = List<Piece>(), prose = ""
   for index, part in text.split('[').list() {
     (inside, rest) = part.cut(']')

@@ -27,6 +27,11 @@ pub data Desk {
   top_row: Size = 0,
 }
 
+// The editor and the diary's page have the same writing.
+spec fn Desk.matches_page(self, diary: Diary) -> Bool {
+  editor.writing(@editor.cells) == page.writing(diary.page(@date))
+}
+
 // Every answer and hint that the desk shows has been recorded for today.
 pub spec fn Desk.is_recorded(self, diary: Diary, today: Date) -> Bool {
   (if @shows_answers { has_seen_answers(@editor.cells, diary, today) })
@@ -49,6 +54,7 @@ spec fn adds_no_answer(before: [Cell], after: [Cell]) -> Bool {
 // already, but not if the date has gone back since they were filled in.
 pub fn Desk.open(edit diary: Diary, date: Date, today: Date) -> Desk {
   claim result.is_recorded(diary, today) and result.editor.typed_count() == 0
+  claim result.date == date and result.matches_page(diary)
   claim identical(diary.pages, old diary.pages) and diary.has_same_results(old diary, except: none)
 
   var editor = Editor.new()
@@ -84,6 +90,18 @@ pub fn Desk.handle(
 ) -> Bool {
   claim if (old self).is_recorded(old diary, today) { @is_recorded(diary, today) }
   claim diary.remembers(old diary)
+
+  // Each edit goes into the diary, on this page alone.
+  claim if result and @mode is not :borrowing(_) { @matches_page(diary) }
+  claim @date == old @date
+  claim every other: Date {
+    other == @date or diary.page(other) == (old diary).page(other)
+  }
+
+  // Answering a hint, rightly or wrongly, leaves her writing as it was.
+  claim if old @mode is :answering(offer) and not offer.typed.is_empty() {
+    editor.writing(@editor.cells) == editor.writing(old @editor.cells)
+  }
 
   // A paste isn't typing, and isn't an answer.
   claim if event is :paste(_) {
@@ -253,6 +271,7 @@ fn Desk.handle_answering(
   }
 
   claim diary.remembers(old diary)
+  claim editor.writing(@editor.cells) == editor.writing(old @editor.cells)
 
   offer.remark = none
   match event {

@@ -17,6 +17,16 @@ pub fn Cell.char(self) -> Char {
   }
 }
 
+// What she wrote, as `page.writing` gives it.
+pub spec fn writing(cells: [Cell]) -> [u8] { cells.flat_map(cell => cell.writing()) }
+
+spec fn Cell.writing(self) -> [u8] {
+  match self {
+    :typed(char) | :given(char) => "{char}".bytes
+    :gap(gap) => Piece.gap(gap).writing()
+  }
+}
+
 // How far the cursor looks for the other end of a letter that's made of several characters.
 const longest_letter = 64
 
@@ -42,6 +52,7 @@ fn Editor.insert(edit self, take added: List<Cell>) {
 pub fn Editor.type_char(edit self, char: Char) { @insert([:typed(char)]) }
 
 pub fn Editor.paste(edit self, pieces: [Piece]) {
+  claim if (old @cells).is_empty() { writing(@cells) == page.writing(pieces) }
   claim @cells.count(cell => cell is :typed(_)) == (old @cells).count(cell => cell is :typed(_))
   claim every cell in @cells {
     if cell is :gap(gap) { (old @cells).has(cell) or pieces.has(:gap(gap)) }
@@ -51,15 +62,22 @@ pub fn Editor.paste(edit self, pieces: [Piece]) {
 }
 
 fn cells_of(pieces: [Piece]) -> List<Cell> {
+  claim writing(result) == page.writing(pieces)
   claim result.count(cell => cell is :typed(_)) == 0
   claim every cell in result {
     if cell is :gap(gap) { pieces.has(:gap(gap)) }
   }
 
   var cells = List<Cell>()
-  for piece in pieces {
+  for at, piece in pieces {
+    invariant writing(cells) == page.writing(pieces[..at])
+
     match piece {
-      :prose(text) => for char in text.chars { cells.push(:given(char)) }
+      :prose(text) => for char in text.chars {
+        invariant writing(cells) + _rest.bytes == page.writing(pieces[..at]) + text.bytes
+
+        cells.push(:given(char))
+      }
       :gap(gap) => cells.push(:gap(gap))
     }
   }
@@ -68,6 +86,8 @@ fn cells_of(pieces: [Piece]) -> List<Cell> {
 }
 
 pub fn Editor.pieces(self) -> List<Piece> {
+  claim page.writing(result) == writing(@cells)
+
   var pieces = List<Piece>(), prose = ""
   for cell in @cells {
     match cell {
@@ -95,6 +115,7 @@ pub fn Editor.fill_gap_before_cursor(edit self, answer: Phrase) {
     and @gap_before_cursor() == Gap { borrowed: was.borrowed, answer }
   claim @cursor == old @cursor and @cells.size == old @cells.size
   claim every i in 0..@cells.size { i == @cursor - 1 or @cells[i] == (old @cells)[i] }
+  claim writing(@cells) == writing(old @cells)
 
   if edit @cells[@cursor - 1] is :gap(gap) { gap.answer = answer }
 }

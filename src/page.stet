@@ -21,6 +21,16 @@ pub spec fn is_same_writing(before: [Piece], after: [Piece]) -> Bool {
   }
 }
 
+// What she wrote: the prose, and each borrowed word in its brackets.
+pub spec fn writing(pieces: [Piece]) -> [u8] { pieces.flat_map(piece => piece.writing()) }
+
+pub spec fn Piece.writing(self) -> [u8] {
+  match self {
+    :prose(text) => text.bytes
+    :gap(gap) => "[".bytes + gap.borrowed.bytes + "]".bytes
+  }
+}
+
 // Makes a gap of each pair of brackets that has something between them, on one line.
 pub fn parse(text: Str) -> List<Piece> {
   claim every piece in result {

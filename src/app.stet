@@ -39,7 +39,14 @@ pub data App {
   save_problem: Text? = none,
 }
 
+// If a page is open, every answer and hint on it has been recorded for today.
+spec fn App.is_recorded(self) -> Bool {
+  if @screen is :write(desk) { desk.is_recorded(@diary, @today) }
+}
+
 pub fn App.new(take diary: Diary, now: Now) -> App {
+  claim result.today == now.date and result.is_recorded()
+
   screen = Screen.write(Desk.open(edit diary, now.date, now.date))
   App { diary, today: now.date, last_key: now.moment, screen }
 }
@@ -48,6 +55,22 @@ pub fn App.new(take diary: Diary, now: Now) -> App {
 // writes, and a hint from a minute ago is still a hint. A new day starts on its own page, with
 // nothing from the day before left on the screen to copy.
 pub fn App.pass_time(edit self, now: Now) {
+  claim @today
+    == if now.moment - @last_key < 1h and @last_key - now.moment < 1h {
+      old @today
+    } else {
+      now.date
+    }
+
+  claim if @today != old @today {
+    @screen is :write(desk)
+      and desk.date == @today
+      and desk.mode is :writing
+      and desk.editor.typed_count() == 0
+  }
+
+  claim if (old self).is_recorded() { @is_recorded() }
+
   // The clock may also have been set back.
   is_after_break = now.moment - @last_key >= break_time or @last_key - now.moment >= break_time
   if now.date != @today and is_after_break {
@@ -78,6 +101,8 @@ pub fn App.leave_screen(edit self) {
 }
 
 pub fn App.open(edit self, tab: Tab) {
+  claim @is_recorded()
+
   @leave_screen()
   @screen = match tab {
     :write => :write(Desk.open(edit @diary, @today, @today))
@@ -89,5 +114,7 @@ pub fn App.open(edit self, tab: Tab) {
 }
 
 pub fn App.open_page(edit self, date: Date) {
+  claim @is_recorded()
+
   @screen = :write(Desk.open(edit @diary, date, @today))
 }

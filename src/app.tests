@@ -38,3 +38,25 @@ test "answers on today's page are hints, even if the date has gone back since th
   user.press(" Garten ")
   expect user.app.diary.words[0].progress.unaided_days.is_empty()
 }
+
+test "a sitting lasts for as long as she keeps typing, and ends an hour after her last key" {
+  var user = User.new()
+  for _ in 0..6 {
+    user.wait(59m)
+    user.press("a")
+  }
+
+  user.wait(1h - 1s)
+  expect user.app.today == monday
+  user.wait(1s)
+  expect user.app.today == monday.plus_days(1)
+}
+
+test "a word that she left at the end of the page counts for the day on which she typed it" {
+  var user = User.who_knows("garden", "Garten")
+  user.next_day()
+  tuesday = user.app.today
+  user.press("Garten")
+  user.next_day()
+  expect user.app.diary.words[0].progress.unaided_days.keys() == [tuesday]
+}

@@ -54,7 +54,7 @@ spec fn adds_no_answer(before: [Cell], after: [Cell]) -> Bool {
 // already, but not if the date has gone back since they were filled in.
 pub fn Desk.open(edit diary: Diary, date: Date, today: Date) -> Desk {
   claim result.is_recorded(diary, today) and result.editor.typed_count() == 0
-  claim result.date == date and result.matches_page(diary)
+  claim result.date == date and result.matches_page(diary) and result.mode is :writing
   claim identical(diary.pages, old diary.pages) and diary.has_same_results(old diary, except: none)
 
   var editor = Editor.new()
@@ -144,6 +144,10 @@ fn finishes_word(event: tui.Event) -> Bool {
 }
 
 fn Desk.record_typed(self, edit diary: Diary, today: Date) {
+  claim before Diary.record_typed(_, passages, day) {
+    passages == unaided.passages(@editor.cells) and day == today
+  }
+
   claim if @is_recorded(old diary, today) { @is_recorded(diary, today) }
   claim diary.remembers(old diary)
 

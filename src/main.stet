@@ -10,10 +10,19 @@ import terminal
 import zone
 import extra/term_ui as ui
 import ./app { App, Now }
+import ./desk { Desk }
 import ./diary { Diary }
+import ./editor { Editor }
+import ./offer { Offer }
 import ./page
 import ./storage
 import ./view
+
+// No new screen can get around the claims on the functions that make these calls.
+claim never uses Diary.record_success except [Offer.check]
+claim never uses Diary.record_typed except [Desk.record_typed]
+claim never uses Diary.write except [Desk.handle, Desk.leave]
+claim never uses Editor.type_char except [Desk.handle_writing]
 
 // A diary in your new language, with words borrowed from your old one.
 data Options {

@@ -39,5 +39,11 @@ fn typed_spans(cells: [Cell]) -> List<Span> {
 }
 
 pub fn passages(cells: [Cell]) -> List<Text> {
+  claim every passage in result {
+    any span: Span {
+      is_all_typed(cells, span) and passage == spell(cells[span.start..span.end])
+    }
+  }
+
   typed_spans(cells).map(span => spell(cells[span.start..span.end]))
 }

@@ -37,19 +37,30 @@ const save_interval = 1s
 
 type Failure { message: LogLine }
 
-// `saved` is the diary that the file holds.
+// `saved` is the diary as of the last save that succeeded.
 type State { app: App, saved: Frozen<Diary> }
 
 fn save_changes(folder: Path, edit state: State) {
-  if state.app.diary == state.saved.value { return }
+  claim identical(state.app.diary, old state.app.diary)
+  claim if succeeds {
+    (old state.app.save_problem is none and state.app.diary == old state.saved.value)
+      or storage.save(_, state.app.diary) returned _
+  }
+
+  claim if fails { identical(state.saved.value, old state.saved.value) }
+
+  // A save that failed may still have replaced the file.
+  if state.app.save_problem is none and state.app.diary == state.saved.value { return }
   storage.save(folder, state.app.diary)
   state.saved = Frozen.of(state.app.diary)
+  state.app.save_problem = none
 }
 
 // She can go on writing after a failure, and the save is tried again.
 fn autosave(folder: Path, edit state: State) {
+  claim if storage.save failed _ { state.app.save_problem is not none }
+
   if ui.every("save", save_interval) {
-    state.app.save_problem = none
     save_changes(folder, edit state) catch e { state.app.save_problem = "{e.unquoted()}" }
   }
 }

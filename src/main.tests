@@ -124,3 +124,18 @@ test "it says so if there's no terminal" with scenarios {
     expect result.exit_code == 1 and result.stderr.contains("can't use the terminal")
   })
 }
+
+test "a save that fails at any point is made good, even if she undoes the change" with scenarios {
+  on_machine(() => {
+    diary = open_diary()
+    press(diary, "Hallo", "Hallo")
+    wait(2s)
+    set_disk_fault(:error_after(each(0, 1)))
+    press(diary, "\x7f".repeat(5), "Not saved")
+    press(diary, "Hallo", "Hallo")
+    set_disk_fault(:ok)
+    diary.type_text(quit)
+    expect diary.wait_for_exit(5s) == 0
+    press(open_diary(), "", "Hallo")
+  })
+}

@@ -24,6 +24,11 @@ claim never uses Diary.record_typed except [Desk.record_typed]
 claim never uses Diary.write except [Desk.handle, Desk.leave]
 claim never uses Editor.type_char except [Desk.handle_writing]
 
+// A diary that couldn't be read, or that another copy of the program has, is never saved over.
+claim before storage.load(folder) { storage.lock(folder) returned _ }
+claim before storage.save(_, _) { storage.load returned _ }
+claim never uses files except [files.read, storage.lock, storage.save]
+
 // A diary in your new language, with words borrowed from your old one.
 data Options {
   folder: cli.File?,  // where the diary is kept, if not in ~/.local/share/borrowed-words

@@ -139,3 +139,72 @@ test "a save that fails at any point is made good, even if she undoes the change
     press(open_diary(), "", "Hallo")
   })
 }
+
+test "she needn't pause for her writing to be saved" with scenarios {
+  on_machine(() => {
+    diary = open_diary()
+    keys = each(25..35)
+    for _ in 0..keys {
+      diary.type_text("z")
+      wait(100ms)
+    }
+
+    power_loss()
+    press(open_diary(), "", "z".repeat(keys - 11))
+  })
+}
+
+test "whatever goes wrong during a save, the page is the old one or the new one" with scenarios {
+  on_machine(() => {
+    diary = open_diary()
+    press(diary, "eins", "eins")
+    wait(2s)
+    simulate(() => {
+      diary.type_text(" zwei")
+      wait(2s)
+    })
+
+    power_loss()
+    first_row = copy screen(open_diary()).lines()[2]
+    expect first_row.replace("│", "").trim() is "eins" | "eins zwei"
+  })
+}
+
+test "a second copy is still refused after the first has saved, and let in once it has quit"
+    with scenarios {
+  on_machine(() => {
+    first = open_diary()
+    press(first, "Hallo", "Hallo")
+    wait(2s)
+    expect start_command("mine", has_terminal: true).wait_for_exit(5s) == 1
+    first.type_text(quit)
+    expect first.wait_for_exit(5s) == 0
+    press(open_diary(), "", "Hallo")
+  })
+}
+
+test "starting the program again doesn't make it forget today's hints" with scenarios {
+  on_machine(() => {
+    first = open_diary()
+    first.type_text("[garden]\tGarten\r\x1b[Z\x7f{quit}")  // She erases the filled gap, too.
+    expect first.wait_for_exit(5s) == 0
+    (time_away, summary) = each((1h, "0 words unaided"), (24h, "1 word unaided"))
+    move_clock(time_away)
+    press(open_diary(), "Garten \t\t\t", summary)
+  })
+}
+
+test "XDG_DATA_HOME, or else LOCALAPPDATA, moves the usual folder" with scenarios {
+  (setting, folder) = each(("XDG_DATA_HOME=xdg", "xdg"), ("OTHER=other", "local"))
+  scenarios.run(
+    main,
+    autostart: false,
+    settings: ["TZ=UTC", "HOME=home", "LOCALAPPDATA=local", setting],
+    () => {
+      press(open_diary(""), "Hallo", "Hallo")
+      wait(2s)
+      expect read_file("{folder}/borrowed-words/diary.json") is some(saved)
+        and saved.contains("Hallo")
+    },
+  )
+}

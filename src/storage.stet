@@ -14,11 +14,20 @@ pub fn usual_folder() -> Path {
 // Hold this for as long as the diary is open, or two copies of the program would save over each
 // other's writing.
 pub fn lock(folder: Path) -> io.Lock {
+  claim if succeeds { io.lock returned _ }
+
   io.make_folders(folder)
   io.lock("{folder}/", 0s)
 }
 
 pub fn load(folder: Path) -> Diary {
+  // Only a missing file is taken for a new diary.
+  claim if succeeds {
+    every io.read failed problem { problem.reason is :missing }
+  }
+
+  claim if succeeds { json.decode_saved never failed }
+
   saved = io.read("{folder}/diary.json") catch io.Error { reason: :missing, .. } {
     return Diary.new()
   }
@@ -28,5 +37,8 @@ pub fn load(folder: Path) -> Diary {
 
 // Only she can read the file, whoever else can see the folder.
 pub fn save(folder: Path, diary: Diary) {
+  claim if succeeds { io.save_private returned _ }
+  claim never uses files except [io.save_private]
+
   io.save_private("{folder}/diary.json", json.encode(diary))
 }

@@ -1,4 +1,5 @@
 import json
+import random
 import ./diary { Diary }
 import ./page
 import ./user { User, backspace, down, end, home, left, pasted, right, up }
@@ -98,4 +99,50 @@ test "Backspace works on terminals that send it as Ctrl-H" {
   var user = User.new()
   user.press("Tgg\x08\x08ag")
   expect user.screen().contains("Tag ")
+}
+
+// She only ever types "garten", so a capital G on the screen comes from the program.
+const keys_near_answers: List<Text> = [
+  "[garden]",
+  "[garden]x\r",
+  "garten ",
+  "\r",
+  "\r",
+  "\t",
+  "\t\t",
+  "\x1b[Z",
+  "\x1b",
+  "\x07",
+  "\x14",
+  "\x18",
+  backspace,
+  up,
+  down,
+]
+
+// The weekly page is left out, as NOTES.md explains.
+fn User.expect_screen_is_recorded(edit self) {
+  if @app.tab() is :week { return }
+  screen = @screen()
+  progress = @app.diary.words[0].progress
+  if screen.contains("____") { expect progress.hinted_days.has(@app.today) }
+  if screen.contains("Garten") { expect progress.looked_up_days.has(@app.today) }
+}
+
+test "whatever she does, no screen shows a hint or an answer that hasn't been recorded" (
+  seed: u64,
+) {
+  var rng = random.new(seed), user = User.new((60, 16))
+  user.learn("garden", "Garten")
+  user.learn("apple", "Apfel")
+  user.practice("garden", "garten", days: rng.below(5))
+  for _ in 0..30 {
+    match rng.below(12) {
+      0 => user.next_day()
+      1 => user.set_clock_back(24h)
+      else => user.press(keys_near_answers[rng.below(keys_near_answers.size)])
+    }
+
+    user.expect_screen_is_recorded()
+  }
 }

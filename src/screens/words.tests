@@ -46,3 +46,12 @@ test "a wrong pair is removed only after y, and its gap can be filled again" {
   expect user.app.diary.words.map(word => word.answer) == ["Haus", "Garten"]
   expect page.as_written(user.app.diary.page(monday)) == " [house]  [garden] "
 }
+
+test "the question about removing a pair can't be moved to one that's covered" {
+  var user = at_dictionary()
+  user.press("\r{remove}")
+  user.press(each(down, "hou"))
+  expect not user.screen().contains("Haus")
+  user.press("y")
+  expect user.app.diary.words.map(word => word.answer) == ["Haus"]
+}

@@ -13,13 +13,19 @@ fn is_edge(cells: [Cell], at: Size) -> Bool {
   spelling.is_edge(spell(cells[..at].last_items(2)), spell(cells[at..].first_items(2)))
 }
 
+// A word can start after an apostrophe, as in "l'eau". But if "won't" were cut there, what's left
+// would have "won" in it.
+fn can_cut_after(cells: [Cell], last: Size) -> Bool {
+  is_edge(cells, last + 1) and (cells[last].char() is not '\'' | '’' or is_edge(cells, last))
+}
+
 // Drops a word at either end that's only partly inside the span.
 fn whole_words(cells: [Cell], span: Span) -> Span {
   claim if span.start <= span.end { span.start <= result.start <= result.end <= span.end }
 
   var start = span.start, end = span.end
   while start < end and not is_edge(cells, start) { start += 1 }
-  while start < end and not is_edge(cells, end) { end -= 1 }
+  while start < end and not can_cut_after(cells, end - 1) { end -= 1 }
   Span { start, end }
 }
 

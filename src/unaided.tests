@@ -73,3 +73,18 @@ test "it agrees with a model that writes pasted letters as X" (steps: List<(Frag
   user.app.leave_screen()
   expect user.is_unaided_today() == model.words().has("ab")
 }
+
+test "pasting one end of a longer word doesn't make the rest of it count" {
+  word = each("Garten's", "Garten’s", "Garten-Party", "Bio-Garten", "Gartens", "Garten\u{301}")
+    .char_list()
+  cut = each(1..word.size)
+  (start, rest) = (text_from(word[..cut]), text_from(word[cut..]))
+  expect not counts(start + pasted(rest)) and not counts(pasted(start) + rest)
+}
+
+test "a pasted article or quotation mark isn't part of the word" {
+  expect counts("{pasted("l'")}Garten") and counts("{pasted("l")}'Garten")
+  expect counts("'Garten'{pasted(" ist")}") and counts("Garten{pasted("' ist")}")
+}
+
+fn text_from(chars: [Char]) -> Text { chars.map(char => "{char}").join("") }

@@ -27,4 +27,4 @@
 - Enter also closes a bracket, and so does leaving the screen. Esc keeps it as plain text. Pasted brackets make gaps, with no hint.
 - She can edit any page. Erasing a filled gap leaves its pair in the dictionary, and removing a pair opens its gaps again.
 - The diary is diary.json in its folder, and only she can read it. XDG_DATA_HOME, or else LOCALAPPDATA, moves the usual folder.
-- A failed save is shown and tried again. If it still fails at the end, the changed pages are printed.
+- A failed save is shown and tried again. If it still fails at the end, the changed pages are printed, with their answers.

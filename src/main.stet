@@ -99,6 +99,12 @@ fn print_unsaved_pages(state: State) {
     for line in page.as_written(pieces).lines() {
       Console.print(printf.replace_control_chars(line))
     }
+
+    for piece in pieces {
+      if piece is :gap(gap) and gap.answer is some(answer) {
+        Console.print(printf.replace_control_chars("  {gap.borrowed} → {answer}"))
+      }
+    }
   }
 }
 

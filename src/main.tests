@@ -208,3 +208,17 @@ test "XDG_DATA_HOME, or else LOCALAPPDATA, moves the usual folder" with scenario
     },
   )
 }
+
+test "answers that can't be saved are printed too, and a page that's saved isn't" with scenarios {
+  on_machine(() => {
+    diary = open_diary()
+    press(diary, "gestern [house]\tHaus\r", "is in your dictionary")
+    move_clock(24h)
+    wait(2s)
+    set_disk_fault(:full)
+    diary.type_text("im [garden]\tGarten\r{quit}")
+    expect diary.wait_for_exit(5s) == 1
+    expect screen(diary).contains("im [garden]") and screen(diary).contains("garden → Garten")
+    expect not screen(diary).contains("gestern") and not screen(diary).contains("Haus")
+  })
+}

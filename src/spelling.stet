@@ -55,6 +55,9 @@ pub fn finishes_word(char: Char) -> Bool {
 
 // Whether the text has the phrase in it as whole words. Both are keys.
 pub fn has_phrase(text: Str, phrase: Str) -> Bool {
+  // Part of a phrase is never enough.
+  claim if result { text.contains(phrase) }
+
   var from = 0
   while text.bytes[from..].find_bytes(phrase) is some(offset) {
     start = from + offset

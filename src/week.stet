@@ -2,6 +2,7 @@
 import time { Date }
 import ./diary { Diary }
 import ./spelling
+import ./word { Word }
 
 pub data UnaidedWord {
   borrowed: Text,
@@ -23,7 +24,19 @@ fn days_in_week(dates: [Date], monday: Date) -> List<Int> {
   dates.map(date => time.days_between(monday, date)).filter(day => 0 <= day < 7).sorted()
 }
 
+spec fn was_unaided(word: Word, monday: Date) -> Bool {
+  any date in word.progress.unaided_days { 0 <= time.days_between(monday, date) <= 6 }
+}
+
 pub fn Week.new(diary: Diary, monday: Date) -> Week {
+  claim every listed in result.unaided {
+    any word in diary.words {
+      word.borrowed == listed.borrowed
+        and word.answer == listed.answer
+        and was_unaided(word, monday)
+    }
+  }
+
   var unaided = List<UnaidedWord>(), missed = List<Text>()
   for word in diary.words {
     days = days_in_week(word.progress.unaided_days.keys(), monday)

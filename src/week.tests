@@ -31,3 +31,15 @@ test "a miss takes a word off the page, until she types it unaided again" {
 test "a later miss doesn't rewrite an earlier week" {
   expect week_after("u.....m").unaided.size == 1
 }
+
+test "new words come first, and each group is in alphabetical order" {
+  var user = User.who_knows("apple", "Apfel")
+  user.learn("house", "Haus")
+  user.learn("go", "gehen")
+  user.next_day()
+  user.press("Apfel ")
+  user.wait(24h * 6)
+  user.press("Haus Apfel gehen ")
+  expect Week.new(user.app.diary, user.app.today).unaided.map(word => word.answer)
+    == ["gehen", "Haus", "Apfel"]
+}

@@ -38,6 +38,10 @@ pub fn Word.is_pair(self, borrowed: Str, answer: Str) -> Bool {
 
 // Whether any of these passages, which are spelling keys, has the answer in it.
 pub fn Word.is_in(self, passages: [Text]) -> Bool {
+  claim if result {
+    passages.any(passage => passage.contains(spelling.key(@answer)))
+  }
+
   answer = spelling.key(@answer)
   passages.any(passage => spelling.has_phrase(passage, answer))
 }

@@ -51,17 +51,15 @@ pub fn App.new(take diary: Diary, now: Now) -> App {
   App { diary, today: now.date, last_key: now.moment, screen }
 }
 
+spec fn App.day_at(self, now: Now) -> Date {
+  if now.moment - @last_key < 1h and @last_key - now.moment < 1h { @today } else { now.date }
+}
+
 // A sitting that runs past midnight stays on one day, so that her page isn't taken away as she
 // writes, and a hint from a minute ago is still a hint. A new day starts on its own page, with
 // nothing from the day before left on the screen to copy.
 pub fn App.pass_time(edit self, now: Now) {
-  claim @today
-    == if now.moment - @last_key < 1h and @last_key - now.moment < 1h {
-      old @today
-    } else {
-      now.date
-    }
-
+  claim @today == (old self).day_at(now)
   claim if @today != old @today {
     @screen is :write(desk)
       and desk.date == @today
@@ -81,6 +79,9 @@ pub fn App.pass_time(edit self, now: Now) {
 }
 
 pub fn App.notice_key(edit self, now: Now) {
+  claim @today == (old self).day_at(now) and @last_key == now.moment
+  claim if (old self).is_recorded() { @is_recorded() }
+
   @pass_time(now)
   @last_key = now.moment
 }

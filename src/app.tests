@@ -60,3 +60,12 @@ test "a word that she left at the end of the page counts for the day on which sh
   user.next_day()
   expect user.app.diary.words[0].progress.unaided_days.keys() == [tuesday]
 }
+
+test "the first key after the computer wakes turns the day, even before any timer has run" {
+  var user = User.new()
+  user.press("gestern")
+  user.moment += 12h
+  user.press("heute")
+  expect user.screen().contains("Tuesday 5 January") and user.screen().contains("heute")
+  expect user.app.diary.page(monday) == [:prose("gestern")]
+}

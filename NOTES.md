@@ -5,6 +5,7 @@
 - **How much help returns after a miss?** One step, so that a slip of the finger doesn't undo all her progress.
 - **How long does a hint last?** For the rest of that day. Otherwise she could read the hint, close it and copy the word out.
 - **Is the weekly page a hint?** It isn't counted as one, since it shows only words that she has typed unaided, and reading last week's page shouldn't keep them off this week's. Nor is her own prose. She could use either to remind herself.
+- **Which language's capitals?** The program doesn't know what she's learning. It takes I as the capital of i, so in Turkish "Işık" doesn't match "ışık", and is a miss. Taking ı for i would accept real misspellings, so mending this needs a setting for the language.
 
 ## What must always hold
 1. Filling a gap never changes what I first wrote.

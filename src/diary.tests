@@ -53,3 +53,19 @@ test "any pair is offered again, and is recognized when it's typed" (
   diary.record_typed([answer], Date { ..monday, day: 5 })
   expect diary.meanings_of(borrowed) == [0] and diary.words[0].progress.unaided_days.size == 1
 }
+
+fn saved_word(answer: Str, days: [Int]) -> Text {
+  dates = json.encode(days.map(day => "2027-01-0{day}"))
+  `{"pages":{},"words":[{"borrowed":"garden","answer":"`
+    + answer
+    + `","progress":{"good_days":`
+    + dates
+    + `}}]}`
+}
+
+test "a saved word that breaks a rule is refused" {
+  expect json.decode_saved<Diary>(saved_word("Garten", [1, 2, 3, 4])) succeeds
+  broken =
+    each(saved_word(" ", []), saved_word("Garten", [1, 1]), saved_word("Garten", [1, 2, 3, 4, 5]))
+  expect json.decode_saved<Diary>(broken) fails _
+}

@@ -42,7 +42,10 @@ pub fn User.press(edit self, keys: Str) {
 pub fn User.screen(edit self) -> Text { @frame().text() }
 
 pub fn User.go_to(edit self, tab: Tab) {
-  while @app.tab() != tab { @press("\t") }
+  while @app.tab() != tab {
+    expect not @session.has_quit()
+    @press("\t")
+  }
 }
 
 pub fn User.wait(edit self, time_away: Duration) {

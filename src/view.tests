@@ -146,3 +146,10 @@ test "whatever she does, no screen shows a hint or an answer that hasn't been re
     user.expect_screen_is_recorded()
   }
 }
+
+test "keys do nothing once she has quit" {
+  var user = User.new()
+  user.press(each("\x03", "\x11"))
+  user.press("a\t")
+  expect user.session.has_quit() and user.app.tab() is :write and user.app.diary.pages.is_empty()
+}

@@ -96,3 +96,19 @@ test "an answer that she has just looked up fills the gap, but isn't a success" 
   user.press("[garden]Garten\r [garden]")
   expect user.screen().contains("Garten[garden]") and user.screen().contains("Hint: Ga____")
 }
+
+test "closing a quotation after a gap goes on with her sentence" {
+  var user = User.who_knows("garden", "Garten")
+  user.practice("garden", "Garten", days: 4)
+  user.next_day()
+  user.press("Sie sagte \"im [garden]\" und ging.\r")
+  expect page.as_written(user.app.diary.page(user.app.today))
+    == "Sie sagte \"im [garden]\" und ging.\n"
+  expect user.app.diary.words[0].progress.help() is :length
+}
+
+test "an answer that starts with dots can be typed" {
+  var user = User.who_knows("right?", "...oder?")
+  user.press("[right?]...oder?\r")
+  expect user.app.diary.open_gaps().is_empty()
+}

@@ -26,3 +26,40 @@ test "Esc and empty brackets leave plain text" {
   expect pieces_after("[sic{escape}") == [:prose("[sic")]
   expect pieces_after("[ ]") == [:prose("[ ]")]
 }
+
+// Every punctuation mark and symbol up to the last of the full-width forms.
+fn marks() -> List<Char> {
+  List
+    .filled_by(0xffef, code => Char.of(u32(code)))
+    .filter_map(char => char)
+    .filter(char => unicode.is_punctuation_or_symbol(char))
+}
+
+// The diary after she brackets a word that has this answer, and then types a line.
+fn diary_after(answer: Phrase, line: Str) -> Diary {
+  var diary = Diary.new()
+  diary.write(monday, page.parse("[a]"))
+  diary.fill(diary.open_gaps()[0], answer, monday)
+  diary.write(monday, [])
+  var desk = Desk.open(edit diary, monday, monday)
+  for char in "[a]{line}".chars {
+    _ = desk.handle(:key(:char(char), :plain), 80, edit diary, monday)
+  }
+
+  _ = desk.handle(:key(:enter, :plain), 80, edit diary, monday)
+  diary
+}
+
+test "going on from a hint with any punctuation keeps what she types, and isn't a miss" {
+  for mark in marks() {
+    diary = diary_after("b", "{mark}und")
+    expect page.as_written(diary.page(monday)).contains("und")
+    expect diary.words[0].progress.missed_days.is_empty()
+  }
+}
+
+test "an answer can be typed whatever punctuation it starts with" {
+  for mark in marks() {
+    expect diary_after("{mark}b", "{mark}b").words[0].progress.good_days == [monday]
+  }
+}

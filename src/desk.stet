@@ -117,7 +117,7 @@ pub fn Desk.handle(
     return @handle(:key(:backspace, :plain), columns, edit diary, today)
   }
 
-  if @mode is :answering(offer) and offer.typed.is_empty() and carries_on(event) {
+  if @mode is :answering(offer) and offer.typed.is_empty() and carries_on(event, offer, diary) {
     @mode = :writing
   }
 
@@ -255,9 +255,11 @@ fn Desk.close_bracket(edit self, typed: Str) {
 }
 
 // Whether this key goes on with her sentence, and so isn't the start of an answer.
-fn carries_on(event: tui.Event) -> Bool {
+fn carries_on(event: tui.Event, offer: Offer, diary: Diary) -> Bool {
   match event {
-    :key(:char(char), :plain) => char.is_space() or ".,;:!?)。、，".contains("{char}")
+    :key(:char(char), :plain) if unicode.is_punctuation_or_symbol(char) =>
+      not offer.has_answer_starting(char, diary)
+    :key(:char(char), :plain) => char.is_space()
     :key(:enter | :left | :right, _) => true
     else => false
   }

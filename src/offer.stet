@@ -70,6 +70,11 @@ pub fn Offer.has_more_help(self, diary: Diary) -> Bool {
   diary.words[@meanings[@chosen]].progress.help() is not :whole
 }
 
+pub fn Offer.has_answer_starting(self, first: Char, diary: Diary) -> Bool {
+  start = spelling.key("{first}")
+  @meanings.any(meaning => spelling.key(diary.words[meaning].answer).starts_with(start))
+}
+
 pub fn Offer.choose_next(edit self, step: Int) {
   @chosen = (@chosen + step).floor_mod(@meanings.size)
 }

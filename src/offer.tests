@@ -112,3 +112,14 @@ test "an answer that starts with dots can be typed" {
   user.press("[right?]...oder?\r")
   expect user.app.diary.open_gaps().is_empty()
 }
+
+test "an answer that was pasted from a dictionary with a soft hyphen in it can be got right" {
+  var user = User.new()
+  user.learn("garden", pasted("Gar\u{ad}ten"))
+  user.practice("garden", "Garten", days: 1)
+  expect user.screen().contains("Garten[garden]")
+  user.next_day()
+  user.press("Garten [garden]")
+  expect user.app.diary.words[0].progress.unaided_days.has(user.app.today)
+  expect user.screen().contains("Hint: Ga____ (6 letters)")
+}

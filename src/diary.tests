@@ -69,3 +69,27 @@ test "a saved word that breaks a rule is refused" {
     each(saved_word(" ", []), saved_word("Garten", [1, 1]), saved_word("Garten", [1, 2, 3, 4, 5]))
   expect json.decode_saved<Diary>(broken) fails _
 }
+
+// Soft hyphens, places to break or not to break, marks of direction and a byte-order mark.
+const unseen =
+  "\u{ad}\u{200b}\u{2060}\u{61c}\u{200e}\u{200f}\u{202a}\u{202b}\u{202c}\u{2067}\u{2069}\u{feff}"
+
+test "a pair that was pasted acts like the one that she can see and type" {
+  plain = "die E-Mail"
+  at = each(0..=plain.size)
+  hyphen = each("-", "\u{2010}", "\u{2011}")
+  pasted = "{plain[..at]}{each(unseen.char_list())}{plain[at..]}".replace("-", hyphen)
+  var diary = diary_of("[{pasted}]")
+  diary.fill_first(pasted)
+  diary.record_typed([plain], Date { ..monday, day: 5 })
+  expect diary.meanings_of(plain) == [0] and diary.words[0].is_pair(plain, plain)
+  expect diary.words[0].progress.unaided_days.size == 1
+  expect help.hint(pasted, :opening) == "d__ E{hyphen}____ (3 + 6 letters)"
+}
+
+test "an answer with nothing to see in it isn't found in other text" {
+  var diary = diary_of("[garden]")
+  diary.fill_first(unseen)
+  diary.record_typed(["im Garten"], Date { ..monday, day: 5 })
+  expect diary.words[0].progress.unaided_days.is_empty()
+}

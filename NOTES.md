@@ -17,7 +17,7 @@
 
 ## Other rules
 - A day is the local date. While the program stays open, it turns only after an hour without a key, and then opens the new day's page.
-- Capitals and spacing don't matter in a word, but accents do. Another form of a word is another word.
+- Capitals, spacing and invisible characters such as soft hyphens don't matter in a word, but accents and joiners (U+200C, U+200D) do. Another form of a word is another word.
 - "won't" and "rendez-vous" are one word each, but "l'eau" has "eau" in it. In scripts without spaces, a word counts wherever its letters appear.
 - A borrowed word can have several answers. All are hinted at and any is right. A miss counts against the one that's chosen with Up and Down.
 - These are hints too: having a gap filled, uncovering an answer in the dictionary, and showing an earlier page's answers. A hint also counts for a word that it contains or is part of, as with "der Garten" and "Garten".

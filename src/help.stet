@@ -1,5 +1,6 @@
 // The three sizes of help, and what each one shows.
 import unicode
+import ./spelling
 
 // From the most help to the least.
 pub type Help = whole | opening | length
@@ -40,7 +41,7 @@ fn mask(word: Str, help: Help) -> Text {
 
 // Each word of a phrase gets its own opening letters, so that an article doesn't use them all up.
 pub fn hint(answer: Str, help: Help) -> Text {
-  spec parts = unicode.words(answer)
+  spec parts = unicode.words(spelling.visible(answer))
   claim if help is :whole { result == parts.join(" ") }
 
   // All that a smaller hint takes from the answer is each word's mask and length.
@@ -51,7 +52,8 @@ pub fn hint(answer: Str, help: Help) -> Text {
     )
   }
 
-  words = unicode.words(answer)
+  visible = spelling.visible(answer)
+  words = unicode.words(visible)
   if help is :whole { return words.join(" ") }
   smaller_hint(words.map(word => mask(word, help)), words.map(word => unicode.grapheme_count(word)))
 }

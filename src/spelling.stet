@@ -1,13 +1,26 @@
 // When two spellings are the same word, and where a word ends.
 import unicode
 
-// Capitals, extra spaces and the shape of an apostrophe don't matter. Accents do, and so does ß,
-// which is why this isn't `unicode.name_key`.
+// Pasted text has characters that she can neither see nor type, such as soft hyphens. Joiners and
+// marks aren't among them, since they change how a letter is drawn.
+fn is_unseen(char: Char) -> Bool {
+  unicode.is_default_ignorable(char) and not is_mark(char) and char is not '\u{200c}' | '\u{200d}'
+}
+
+// The text as she sees it. If that would be blank it's left alone, since a blank is in any text.
+pub fn visible(text: Str) -> Text {
+  seen = unicode.split_where(text, char => is_unseen(char)).join("")
+  if unicode.trim(seen).is_empty() { text } else { seen }
+}
+
+// Capitals, extra spaces and the shape of an apostrophe or a hyphen don't matter. Accents do, and
+// so does ß, which is why this isn't `unicode.name_key`.
 pub fn key(text: Str) -> Text {
   var folded = ""
-  for char in unicode.nfc(unicode.words(text).join(" ")).chars {
+  for char in unicode.nfc(unicode.words(visible(text)).join(" ")).chars {
     folded.push_char(match char {
       '’' => '\''
+      '\u{2010}' | '\u{2011}' => '-'
       'İ' => 'i'
       else => unicode.fold_char(char)
     })

@@ -1,5 +1,6 @@
 // These tests run the real main on a simulated machine. Time is simulated too, so waiting takes no
 // time.
+import time
 import extra/tui
 import server/scenarios {
   HostProcess, becomes_true, move_clock, power_loss, read_file, run_command, set_disk_fault,
@@ -220,5 +221,26 @@ test "answers that can't be saved are printed too, and a page that's saved isn't
     expect diary.wait_for_exit(5s) == 1
     expect screen(diary).contains("im [garden]") and screen(diary).contains("garden → Garten")
     expect not screen(diary).contains("gestern") and not screen(diary).contains("Haus")
+  })
+}
+
+// Moves the clock on to this long after the next midnight but one.
+fn move_clock_to(time_of_day: Duration) {
+  now = Clock.now()
+  move_clock(time.date(now).start_of_day() + 48h + time_of_day - now)
+}
+
+test "a hint from after midnight still counts when the program is started again" with scenarios {
+  on_machine(() => {
+    first = open_diary()
+    press(first, "[garden]\tGarten\r", "is in your dictionary")
+    move_clock_to(0m - 10m)
+    press(first, " ", "Stuck?")
+    wait(2s)
+    move_clock(20m)
+    press(first, "[garden]", "Hint: Garten")
+    first.type_text(quit)
+    expect first.wait_for_exit(5s) == 0
+    press(open_diary(), "Garten \t\t\t", "0 words unaided")
   })
 }

@@ -234,7 +234,7 @@ test "a hint from after midnight still counts when the program is started again"
   on_machine(() => {
     first = open_diary()
     press(first, "[garden]\tGarten\r", "is in your dictionary")
-    move_clock_to(0m - 10m)
+    move_clock_to(-10m)
     press(first, " ", "Stuck?")
     wait(2s)
     move_clock(20m)
@@ -242,5 +242,29 @@ test "a hint from after midnight still counts when the program is started again"
     first.type_text(quit)
     expect first.wait_for_exit(5s) == 0
     press(open_diary(), "Garten \t\t\t", "0 words unaided")
+  })
+}
+
+// An unaided word, a hint, a success and a miss.
+const evening_keys: List<Text> = [" Garten ", " [garden] ", " [garden]Garten\r", " [garden]x\r "]
+
+test "a diary that's closed for a pause ends up the same as one that's left open" with scenarios {
+  on_machine(() => {
+    copies = [open_diary("open"), open_diary("closed")]
+    for diary in copies { press(diary, "[garden]\tGarten\r", "is in your dictionary") }
+    (start, pause) = each((-2m, 4m), (-2m, 58m), (-2m, 62m), (-40m, 30m), (-2m, -24h))
+    keys = each(evening_keys)
+    move_clock_to(start)
+    for diary in copies { press(diary, keys, "Stuck?") }
+    wait(2s)
+    copies[1].signal(each(:term, :kill))
+    expect copies[1].wait_for_exit(5s) is not none
+    move_clock(pause)
+    for diary in [copies[0], open_diary("closed")] {
+      diary.type_text(" Garten [garden]Garten\r{quit}")
+      expect diary.wait_for_exit(5s) == 0
+    }
+
+    expect read_file("open/diary.json") is some(saved) and read_file("closed/diary.json") == saved
   })
 }

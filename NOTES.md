@@ -16,7 +16,7 @@
 6. My diary is never lost to a full disk, a damaged file or a second copy of the program, and a crash costs only the last second or so.
 
 ## Other rules
-- A day is the local date. While the program stays open, it turns only after an hour without a key, and then opens the new day's page.
+- A day is the local date. It turns only after an hour without a key, even if the program is closed in between, and then opens the new day's page. Starting the program counts as a key.
 - Capitals, spacing and invisible characters such as soft hyphens don't matter in a word, but accents and joiners (U+200C, U+200D) do. Another form of a word is another word.
 - "won't" and "rendez-vous" are one word each, but "l'eau" has "eau" in it. In scripts without spaces, a word counts wherever its letters appear.
 - A borrowed word can have several answers. All are hinted at and any is right. A miss counts against the one that's chosen with Up and Down.
@@ -28,4 +28,5 @@
 - Enter also closes a bracket, and so does leaving the screen. Esc keeps it as plain text. Pasted brackets make gaps, with no hint.
 - She can edit any page. Erasing a filled gap leaves its pair in the dictionary, and removing a pair opens its gaps again.
 - The diary is diary.json in its folder, and only she can read it. XDG_DATA_HOME, or else LOCALAPPDATA, moves the usual folder.
-- A failed save is shown and tried again. If it still fails at the end, the changed pages are printed, with their answers.
+- sitting.json, beside it, has the day and the time of her last key. If that can't be read or saved, nothing is said, and the next start takes the clock's date.
+- A failed save of the diary is shown and tried again. If it still fails at the end, the changed pages are printed, with their answers.

@@ -6,6 +6,7 @@ import ./screens/gaps
 import ./screens/pages
 import ./screens/weekly
 import ./screens/words
+import ./sitting { Now, Sitting }
 
 pub table Tab | title: Str {
   write       | "Write"
@@ -23,12 +24,6 @@ pub type Screen =
   | week(weekly.State)
   | pages(pages.State)
 
-// The present moment, and the date where she is.
-pub data Now { moment: Moment, date: Date }
-
-// How long she has to be away from the keys for a sitting to end.
-const break_time = 1h
-
 pub data App {
   diary: Diary,
   // The day on which this sitting began.
@@ -44,20 +39,23 @@ spec fn App.is_recorded(self) -> Bool {
   if @screen is :write(desk) { desk.is_recorded(@diary, @today) }
 }
 
-pub fn App.new(take diary: Diary, now: Now) -> App {
-  claim result.today == now.date and result.is_recorded()
+// `earlier` is her last sitting, which goes on if she hasn't been away for long.
+pub fn App.new(take diary: Diary, now: Now, earlier: Sitting? = none) -> App {
+  claim result.today == if earlier is some(sitting) { sitting.day_at(now) } else { now.date }
+  claim result.last_key == now.moment and result.is_recorded()
 
-  screen = Screen.write(Desk.open(edit diary, now.date, now.date))
-  App { diary, today: now.date, last_key: now.moment, screen }
+  today = if earlier is some(sitting) { sitting.day_at(now) } else { now.date }
+  screen = Screen.write(Desk.open(edit diary, today, today))
+  App { diary, today, last_key: now.moment, screen }
 }
+
+pub fn App.sitting(self) -> Sitting { Sitting { day: @today, last_key: @last_key } }
 
 spec fn App.day_at(self, now: Now) -> Date {
   if now.moment - @last_key < 1h and @last_key - now.moment < 1h { @today } else { now.date }
 }
 
-// A sitting that runs past midnight stays on one day, so that her page isn't taken away as she
-// writes, and a hint from a minute ago is still a hint. A new day starts on its own page, with
-// nothing from the day before left on the screen to copy.
+// A new day starts on its own page, with nothing from the day before left on the screen to copy.
 pub fn App.pass_time(edit self, now: Now) {
   claim @today == (old self).day_at(now)
   claim if @today != old @today {
@@ -69,11 +67,10 @@ pub fn App.pass_time(edit self, now: Now) {
 
   claim if (old self).is_recorded() { @is_recorded() }
 
-  // The clock may also have been set back.
-  is_after_break = now.moment - @last_key >= break_time or @last_key - now.moment >= break_time
-  if now.date != @today and is_after_break {
+  day = @sitting().day_at(now)
+  if day != @today {
     @leave_screen()
-    @today = now.date
+    @today = day
     @open_page(@today)
   }
 }

@@ -9,12 +9,13 @@ import system
 import terminal
 import zone
 import extra/term_ui as ui
-import ./app { App, Now }
+import ./app { App }
 import ./desk { Desk }
 import ./diary { Diary }
 import ./editor { Editor }
 import ./offer { Offer }
 import ./page
+import ./sitting { Now, Sitting }
 import ./storage
 import ./view
 
@@ -27,7 +28,8 @@ claim never uses Editor.type_char except [Desk.handle_writing]
 // A diary that couldn't be read, or that another copy of the program has, is never saved over.
 claim before storage.load(folder) { storage.lock(folder) returned _ }
 claim before storage.save(_, _) { storage.load returned _ }
-claim never uses files except [files.read, storage.lock, storage.save]
+claim before storage.save_sitting(_, _) { storage.load returned _ }
+claim never uses files except [files.read, storage.lock, storage.save, storage.save_sitting]
 
 // A diary in your new language, with words borrowed from your old one.
 data Options {
@@ -42,8 +44,8 @@ const save_interval = 1s
 
 type Failure { message: LogLine }
 
-// `saved` is the diary as of the last save that succeeded.
-type State { app: App, saved: Frozen<Diary> }
+// `saved` and `saved_sitting` are as of the last saves that succeeded.
+type State { app: App, saved: Frozen<Diary>, saved_sitting: Sitting? = none }
 
 fn save_changes(folder: Path, edit state: State) {
   claim identical(state.app.diary, old state.app.diary)
@@ -61,12 +63,21 @@ fn save_changes(folder: Path, edit state: State) {
   state.app.save_problem = none
 }
 
+// A failure isn't shown, since it loses none of her writing. The next call tries again.
+fn save_sitting(folder: Path, edit state: State) {
+  sitting = state.app.sitting()
+  if sitting == state.saved_sitting { return }
+  storage.save_sitting(folder, sitting) catch _ { return }
+  state.saved_sitting = sitting
+}
+
 // She can go on writing after a failure, and the save is tried again.
 fn autosave(folder: Path, edit state: State) {
   claim if storage.save failed _ { state.app.save_problem is not none }
 
   if ui.every("save", save_interval) {
     save_changes(folder, edit state) catch e { state.app.save_problem = "{e.unquoted()}" }
+    save_sitting(folder, edit state)
   }
 }
 
@@ -121,7 +132,8 @@ fn run(folder: Path, local_zone: zone.Zone) -> ui.Ending {
     fail Failure { message: "can't read diary.json, so it's been left as it is: {e}" }
   }
 
-  var state = State { app: App.new(saved, now_in(local_zone)), saved: Frozen.of(saved) }
+  app = App.new(saved, now_in(local_zone), storage.load_sitting(folder))
+  var state = State { app, saved: Frozen.of(saved) }
 
   // Her writing is saved however the screen ends, even if the terminal breaks.
   var terminal_failure: Failure? = none
@@ -136,6 +148,7 @@ fn run(folder: Path, local_zone: zone.Zone) -> ui.Ending {
     fail Failure { message: "can't save the diary, so any changed pages are printed above: {e}" }
   }
 
+  save_sitting(folder, edit state)
   if terminal_failure is some(failure) { fail failure }
   ending
 }

@@ -268,3 +268,16 @@ test "a diary that's closed for a pause ends up the same as one that's left open
     expect read_file("open/diary.json") is some(saved) and read_file("closed/diary.json") == saved
   })
 }
+
+test "just reading doesn't rewrite the diary, and a damaged sitting doesn't stop it"
+    with scenarios {
+  on_machine(() => {
+    contents = `{ "pages": { "2020-01-01": [{ "prose": "Hallo" }] } }`
+    write_file("mine/diary.json", contents)
+    write_file("mine/sitting.json", each("", `{"day":"2020-01-01"`))
+    diary = open_diary()
+    press(diary, "\x1b[Z", "Hallo")
+    diary.type_text(quit)
+    expect diary.wait_for_exit(5s) == 0 and read_file("mine/diary.json") == contents
+  })
+}

@@ -2,8 +2,9 @@
 // shares no code with the program.
 import json
 import time
-import ./app { App, Now }
+import ./app { App }
 import ./diary { Diary }
+import ./sitting { Now }
 import ./user { User, escape, left, monday, pasted }
 
 table Pair | borrowed: Str | answer: Str | opening: Str         | length: Str {

@@ -1,8 +1,9 @@
-// Keeps the diary in one file, which each save replaces whole.
+// Keeps the diary in one file, which each save replaces whole, and her last sitting in another.
 import io
 import json
 import settings
 import ./diary { Diary }
+import ./sitting { Sitting }
 
 pub fn usual_folder() -> Path {
   settings.path("XDG_DATA_HOME/borrowed-words")
@@ -41,4 +42,15 @@ pub fn save(folder: Path, diary: Diary) {
   claim never uses files except [io.save_private]
 
   io.save_private("{folder}/diary.json", json.encode(diary))
+}
+
+// The sitting changes with every key, so it's kept apart, and just reading her diary doesn't
+// rewrite it. It matters for only an hour, so a file that can't be read doesn't keep her from
+// writing.
+pub fn load_sitting(folder: Path) -> Sitting? {
+  json.decode_saved<Sitting>(io.read("{folder}/sitting.json")) catch _ { none }
+}
+
+pub fn save_sitting(folder: Path, sitting: Sitting) {
+  io.save_private("{folder}/sitting.json", json.encode(sitting))
 }

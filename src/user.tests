@@ -2,8 +2,9 @@
 import time { Date }
 import extra/term_ui as ui
 import extra/tui
-import ./app { App, Now, Tab }
+import ./app { App, Tab }
 import ./diary { Diary }
+import ./sitting { Now }
 import ./view
 
 pub const up = "\x1b[A"

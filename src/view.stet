@@ -1,11 +1,12 @@
 // The whole screen, and the keys that work everywhere.
 import extra/term_ui as ui
-import ./app { App, Now, Tab }
+import ./app { App, Tab }
 import ./screens/gaps
 import ./screens/pages
 import ./screens/weekly
 import ./screens/words
 import ./screens/write
+import ./sitting { Now }
 import ./styles
 
 // This runs again after every key or timer, so change the state only inside a handler, such as

@@ -32,3 +32,8 @@ test "a word of any length shows its first third, however many characters make a
     == "{letter.repeat(shown)}{"_".repeat(length - shown)} ({length} letters)"
   expect hint(word, :length) == "{"_".repeat(length)} ({length} letters)"
 }
+
+test "a word's punctuation doesn't earn it more opening letters" {
+  expect hint("好！", :opening) == "__ (2 letters)"
+  expect hint("Ja...", :opening) == "J____ (5 letters)"
+}

@@ -37,3 +37,13 @@ test "a word's punctuation doesn't earn it more opening letters" {
   expect hint("好！", :opening) == "__ (2 letters)"
   expect hint("Ja...", :opening) == "J____ (5 letters)"
 }
+
+fn letters_in(text: Str) -> Size { text.char_list().count(char => unicode.is_letter(char)) }
+
+test "a smaller hint hides at least one real letter, whatever marks are around them" {
+  marks: List<Text> = ["", "!", "！", "...", "?!”)", " ?", "❤\u{fe0f}"]
+  word = each("y", "好", "ja", "l'a", "O.K", "e\u{301}", "Tür").repeat(each(1, 2))
+  answer = each("", "¿", "(„") + word + each(marks)
+  masks = hint(answer, :opening).cut_last('(').0
+  expect letters_in(masks) < letters_in(answer)
+}

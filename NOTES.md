@@ -23,7 +23,7 @@
 - These are hints too: having a gap filled, uncovering an answer in the dictionary, and showing an earlier page's answers. A hint also counts for a word that it contains or is part of, as with "der Garten" and "Garten".
 - A success doesn't count on the day of a miss, or after she has seen the whole answer that day, unless that's still her usual hint.
 - An answer to a hint can't be pasted. Esc, or going on with a space or punctuation, leaves the gap open and isn't a miss. A mark that one of the answers starts with, as in "¿qué?", starts an answer.
-- The opening letters are the first third of each word, rounded up. A word of one letter has none.
+- The opening letters are the first third of each word, rounded up, not counting any punctuation at its end. A word of one letter has none.
 - A miss takes a word off that week's page until she types it unaided again. Weeks start on Monday.
 - Enter also closes a bracket, and so does leaving the screen. Esc keeps it as plain text. Pasted brackets make gaps, with no hint.
 - She can edit any page. Erasing a filled gap leaves its pair in the dictionary, and removing a pair opens its gaps again.

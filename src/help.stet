@@ -21,21 +21,32 @@ pub fn letters_shown(help: Help, letters: Size) -> Size {
   }
 }
 
-// The word, with a blank in place of each letter that isn't given away.
+// How many punctuation marks and symbols come after the word's last letter or digit.
+fn closing_marks(word: Str) -> Size {
+  is_letter = unicode.graphemes(word).map(grapheme => {
+    grapheme.char_list().any(char => unicode.is_letter(char) or unicode.is_digit(char))
+  })
+
+  is_letter.reversed().find(true) else 0
+}
+
+// The word, with a blank in place of each letter that isn't given away. Closing marks earn no
+// opening letters, or "Ja..." would be "Ja___".
 fn mask(word: Str, help: Help) -> Text {
   spec length = unicode.grapheme_count(word)
   claim if help is :length { result == "_".repeat(length) }
-  claim if help is :opening and length > 1 {
-    third = (length + 2) / 3
+  claim if help is :opening and length - closing_marks(word) > 1 {
+    third = (length - closing_marks(word) + 2) / 3
     result.bytes == unicode.first_graphemes(word, third).bytes + "_".repeat(length - third).bytes
   }
 
   // A smaller hint always leaves her something to remember.
+  claim if help is not :whole and length - closing_marks(word) == 1 { result == "_".repeat(length) }
   claim if help is not :whole and length == 1 { result == "_" }
   claim if help is not :whole and length > 0 { result.ends_with("_") }
 
   letters = unicode.grapheme_count(word)
-  shown = letters_shown(help, letters)
+  shown = letters_shown(help, letters - closing_marks(word))
   unicode.first_graphemes(word, shown) + "_".repeat(letters - shown)
 }
 

@@ -63,3 +63,8 @@ test "an answer can be typed whatever punctuation it starts with" {
     expect diary_after("{mark}b", "{mark}b").words[0].progress.good_days == [monday]
   }
 }
+
+test "words that are pasted into an open bracket keep the space between them" {
+  keys = each("[the{pasted(" garden")}]", "[{pasted("the ")}garden]")
+  expect pieces_after(keys) == page.parse("[the garden]")
+}

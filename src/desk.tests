@@ -68,3 +68,16 @@ test "words that are pasted into an open bracket keep the space between them" {
   keys = each("[the{pasted(" garden")}]", "[{pasted("the ")}garden]")
   expect pieces_after(keys) == page.parse("[the garden]")
 }
+
+test "a bracket holds the same text, whichever part of it is pasted" {
+  text = " in  the garden "
+  start = each(0..text.size)
+  end = each(start..=text.size)
+  keys = "[{text[..start]}{pasted(text[start..end])}{text[end..]}]"
+  expect pieces_after(keys) == page.parse("[{text}]")
+}
+
+test "a line break that's pasted into a bracket is a space" {
+  keys = "[the{pasted(each("\r", "\n", "\r\n", "\t", "\u{2028}"))}garden]"
+  expect pieces_after(keys) == page.parse("[the garden]")
+}

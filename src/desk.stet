@@ -233,7 +233,7 @@ fn Desk.handle_borrowing(
       if Offer.open(edit diary, typed, today) is some(offer) { @mode = :answering(offer) }
     }
     :key(:char(char), :plain) => @mode = :borrowing("{typed}{char}")
-    :paste(text) => @mode = :borrowing(typed + unicode.words(text).join(" "))
+    :paste(text) => @mode = :borrowing(typed + on_one_line(text))
     :key(:backspace, _) if typed.is_empty() => @mode = :writing
     :key(:backspace, _) => @mode = :borrowing(without_last_letter(typed))
     :key(:escape, _) => {
@@ -244,6 +244,15 @@ fn Desk.handle_borrowing(
   }
 
   true
+}
+
+fn on_one_line(text: Str) -> Text {
+  var line = ""
+  for char in text.replace("\r\n", "\n").chars {
+    line.push_char(if char.is_space() { ' ' } else { char })
+  }
+
+  line
 }
 
 fn Desk.close_bracket(edit self, typed: Str) {

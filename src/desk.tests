@@ -81,3 +81,10 @@ test "a line break that's pasted into a bracket is a space" {
   keys = "[the{pasted(each("\r", "\n", "\r\n", "\t", "\u{2028}"))}garden]"
   expect pieces_after(keys) == page.parse("[the garden]")
 }
+
+test "Esc keeps a Japanese bracket as she typed it" {
+  var user = User.new()
+  user.press("【重要{escape}")
+  user.press("】")
+  expect user.app.diary.page(monday) == [:prose("【重要】")]
+}

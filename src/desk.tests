@@ -88,3 +88,17 @@ test "Esc keeps a Japanese bracket as she typed it" {
   user.press("】")
   expect user.app.diary.page(monday) == [:prose("【重要】")]
 }
+
+test "brackets that make no gap stay as she typed them" {
+  opening = each("[", "［", "【")
+  closing = each("]", "］", "】")
+  inside = each("", " ")
+  expect pieces_after(opening + inside + closing) == [:prose(opening + inside + closing)]
+  expect pieces_after("{opening}{inside}a{escape}") == [:prose("{opening}{inside}a")]
+
+  // This is what's drawn, and what a crash would leave.
+  var user = User.new()
+  user.press("{opening}{inside}ab{backspace}")
+  expect user.screen().contains("{opening}{inside}a")
+  expect user.app.diary.page(monday) == [:prose("{opening}{inside}a")]
+}

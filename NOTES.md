@@ -25,7 +25,7 @@
 - An answer to a hint can't be pasted. Esc, or going on with a space or punctuation, leaves the gap open and isn't a miss. A mark that one of the answers starts with, as in "¿qué?", starts an answer.
 - The opening letters are the first third of each word, rounded up, not counting any punctuation at its end. A word of one letter has none.
 - A miss takes a word off that week's page until she types it unaided again. Weeks start on Monday.
-- Enter also closes a bracket, and so does leaving the screen. Esc keeps it as plain text. Pasted brackets make gaps, with no hint. A line break that's pasted into an open bracket is a space.
+- Enter also closes a bracket, and so does leaving the screen. Esc keeps it as plain text. Typed ［ ］ and 【 】 work as [ ] do, and a gap is always shown in [ ]. In a paste only [ ] make a gap, with no hint. A line break that's pasted into an open bracket is a space.
 - She can edit any page. Erasing a filled gap leaves its pair in the dictionary, and removing a pair opens its gaps again.
 - The diary is diary.json in its folder, and only she can read it. XDG_DATA_HOME, or else LOCALAPPDATA, moves the usual folder.
 - sitting.json, beside it, has the day and the time of her last key. If that can't be read or saved, nothing is said, and the next start takes the clock's date.

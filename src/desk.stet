@@ -10,10 +10,14 @@ import ./page { Gap, Phrase }
 import ./spelling
 import ./unaided
 
+// A bracket that she has opened, and what she has typed inside it so far.
+pub data Bracket { opening: Char, typed: Text = "" }
+
+fn Bracket.text(self) -> Text { "{@opening}{@typed}" }
+
 pub type Mode =
   | writing
-  // She has opened a bracket, and typed this much inside it.
-  | borrowing(Text)
+  | borrowing(Bracket)
   // The gap before the cursor is a word that she's had before.
   | answering(Offer)
 
@@ -76,7 +80,7 @@ fn record_answers(cells: [Cell], edit diary: Diary, today: Date) {
 }
 
 pub fn Desk.layout(self, columns: Size) -> Layout {
-  draft = if @mode is :borrowing(typed) { "[{typed}" } else { "" }
+  draft = if @mode is :borrowing(bracket) { bracket.text() } else { "" }
   Layout.new(@editor, draft, @shows_answers, columns)
 }
 
@@ -128,7 +132,7 @@ pub fn Desk.handle(
       true
     }
     :writing => @handle_writing(event, columns)
-    :borrowing(typed) => @handle_borrowing(event, typed, edit diary, today)
+    :borrowing(bracket) => @handle_borrowing(event, bracket, edit diary, today)
     :answering(offer) => @handle_answering(event, offer, edit diary, today)
   }
 
@@ -168,17 +172,17 @@ pub fn Desk.leave(edit self, edit diary: Diary, today: Date) {
   claim if (old self).is_recorded(old diary, today) { @is_recorded(diary, today) }
 
   @record_typed(edit diary, today)
-  if @mode is :borrowing(typed) {
-    @close_bracket(typed)
+  if @mode is :borrowing(bracket) {
+    @close_bracket(bracket, ']')
     diary.write(@date, @pieces())
   }
 }
 
 // The page as she sees it, so that even what's in an open bracket is saved.
 fn Desk.pieces(self) -> List<page.Piece> {
-  :borrowing(typed) = @mode else return @editor.pieces()
+  :borrowing(bracket) = @mode else return @editor.pieces()
   var with_draft = copy @editor
-  with_draft.paste([:prose("[{typed}")])
+  with_draft.paste([:prose(bracket.text())])
   with_draft.pieces()
 }
 
@@ -188,7 +192,8 @@ fn Desk.handle_writing(edit self, event: tui.Event, columns: Size) -> Bool {
 
   match event {
     // Chinese and Japanese keyboards have brackets of their own.
-    :key(:char('[' | '［' | '【'), :plain) => @mode = :borrowing("")
+    :key(:char(opening), :plain) if opening is '[' | '［' | '【' =>
+      @mode = :borrowing(Bracket { opening })
     :key(:char(char), :plain) => @editor.type_char(char)
     :key(:enter, :plain) => @editor.type_char('\n')
     :paste(text) => @editor.paste(page.parse(text.replace("\r\n", "\n").replace("\r", "\n")))
@@ -211,7 +216,7 @@ fn Desk.handle_writing(edit self, event: tui.Event, columns: Size) -> Bool {
 // Erasing an open gap's closing bracket goes back into it, to correct what's inside.
 fn Desk.erase_before(edit self) {
   if @editor.gap_before_cursor() is some(gap) and gap.answer is none {
-    @mode = :borrowing(gap.borrowed)
+    @mode = :borrowing(Bracket { opening: '[', typed: gap.borrowed })
   }
 
   @editor.erase_before()
@@ -220,30 +225,45 @@ fn Desk.erase_before(edit self) {
 fn Desk.handle_borrowing(
   edit self,
   event: tui.Event,
-  typed: Str,
+  take bracket: Bracket,
   edit diary: Diary,
   today: Date,
 ) -> Bool {
   claim if (old self).is_recorded(old diary, today) { @is_recorded(diary, today) }
   claim diary.remembers(old diary)
 
+  if closing_mark(event) is some(closing) {
+    @close_bracket(bracket, closing)
+    if Offer.open(edit diary, bracket.typed, today) is some(offer) { @mode = :answering(offer) }
+    return true
+  }
+
   match event {
-    :key(:char(']' | '］' | '】') | :enter, :plain) => {
-      @close_bracket(typed)
-      if Offer.open(edit diary, typed, today) is some(offer) { @mode = :answering(offer) }
-    }
-    :key(:char(char), :plain) => @mode = :borrowing("{typed}{char}")
-    :paste(text) => @mode = :borrowing(typed + on_one_line(text))
-    :key(:backspace, _) if typed.is_empty() => @mode = :writing
-    :key(:backspace, _) => @mode = :borrowing(without_last_letter(typed))
-    :key(:escape, _) => {
-      @editor.paste([:prose("[{typed}")])
+    :key(:char(char), :plain) => bracket.typed.push_char(char)
+    :paste(text) => bracket.typed.add(on_one_line(text))
+    :key(:backspace, _) if bracket.typed.is_empty() => {
       @mode = :writing
+      return true
+    }
+    :key(:backspace, _) => bracket.typed = without_last_letter(bracket.typed)
+    :key(:escape, _) => {
+      @editor.paste([:prose(bracket.text())])
+      @mode = :writing
+      return true
     }
     else => return false
   }
 
+  @mode = :borrowing(bracket)
   true
+}
+
+fn closing_mark(event: tui.Event) -> Char? {
+  match event {
+    :key(:char(char), :plain) if char is ']' | '］' | '】' => char
+    :key(:enter, :plain) => ']'
+    else => none
+  }
 }
 
 fn on_one_line(text: Str) -> Text {
@@ -255,11 +275,12 @@ fn on_one_line(text: Str) -> Text {
   line
 }
 
-fn Desk.close_bracket(edit self, typed: Str) {
+fn Desk.close_bracket(edit self, bracket: Bracket, closing: Char) {
   claim adds_no_answer(old @editor.cells, @editor.cells) and @mode is :writing
 
   @mode = :writing
-  borrowed = Phrase.of(typed) else return @editor.paste([:prose("[{typed}]")])
+  borrowed =
+    Phrase.of(bracket.typed) else return @editor.paste([:prose("{bracket.text()}{closing}")])
   @editor.paste([:gap(Gap { borrowed })])
 }
 

@@ -153,3 +153,10 @@ test "keys do nothing once she has quit" {
   user.press("a\t")
   expect user.session.has_quit() and user.app.tab() is :write and user.app.diary.pages.is_empty()
 }
+
+test "Up gets past a borrowed sentence that fills a whole row" {
+  var user = User.new((40, 12))
+  user.press("eins\r[I wanted to say that the weather was much better than we had expected] zwei")
+  user.press("{up.repeat(4)}!")
+  expect user.screen().contains("!eins")
+}

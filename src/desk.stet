@@ -345,7 +345,11 @@ fn Desk.move_by_rows(edit self, rows: Int, columns: Size) {
   (column, row) = layout.place_of(@editor.cursor)
   if row + rows < 0 { return @editor.move_to(0) }
   if row + rows >= layout.rows.size { return @editor.move_to(@editor.cells.size) }
-  @editor.move_to(layout.cell_at(column, row + rows))
+
+  // A long gap can fill the whole row. Then stop on its far side.
+  cell = layout.cell_at(column, row + rows)
+  is_short_of_row = rows < 0 and layout.place_of(cell).1 > row + rows
+  @editor.move_to(if is_short_of_row { cell - 1 } else { cell })
 }
 
 fn Desk.move_along_row(edit self, column: Size, columns: Size) {

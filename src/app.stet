@@ -43,6 +43,7 @@ spec fn App.is_recorded(self) -> Bool {
 pub fn App.new(take diary: Diary, now: Now, earlier: Sitting? = none) -> App {
   claim result.today == if earlier is some(sitting) { sitting.day_at(now) } else { now.date }
   claim result.last_key == now.moment and result.is_recorded()
+  claim result.screen is :write(desk) and desk.date == result.today and desk.mode is :writing
 
   today = if earlier is some(sitting) { sitting.day_at(now) } else { now.date }
   screen = Screen.write(Desk.open(edit diary, today, today))

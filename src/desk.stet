@@ -170,6 +170,9 @@ fn Desk.toggle_answers(edit self, edit diary: Diary, today: Date) {
 
 pub fn Desk.leave(edit self, edit diary: Diary, today: Date) {
   claim if (old self).is_recorded(old diary, today) { @is_recorded(diary, today) }
+  claim every other: Date {
+    other == old @date or diary.page(other) == (old diary).page(other)
+  }
 
   @record_typed(edit diary, today)
   if @mode is :borrowing(bracket) {

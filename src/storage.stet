@@ -28,6 +28,7 @@ pub fn load(folder: Path) -> Diary {
   }
 
   claim if succeeds { json.decode_saved never failed }
+  claim if succeeds { io.read failed _ or json.decode_saved<Diary> returned result }
 
   saved = io.read("{folder}/diary.json") catch io.Error { reason: :missing, .. } {
     return Diary.new()

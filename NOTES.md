@@ -1,10 +1,13 @@
 # Notes
 
 ## Open questions
+- **What if something else replaces diary.json while the program is open?** The lock keeps out only copies on this computer. If a synced folder or a restored backup changes the file, her next change saves over it without a word. The program could stop saving and tell her, or keep both files.
+- **What if one meaning has another in it?** With both "Garten" and "der Garten" for "garden", the whole hint for the second gives the first away, beside its smaller hint. If she always answers "Garten", its help stops shrinking after one step. The two could share one history, or get the smaller of their hints.
+- **Is punctuation part of an answer?** It is: "Wie geht's" is a miss for "Wie geht's?", whose hint says "3 + 7 letters". The hint could show the marks, and the check could ignore those at either end.
 - **How many successes shrink the help?** The spec says "successes on separate days". Each step takes two such days.
 - **How much help returns after a miss?** One step, so that a slip of the finger doesn't undo all her progress.
-- **How long does a hint last?** For the rest of that day. Otherwise she could read the hint, close it and copy the word out.
-- **Is the weekly page a hint?** It isn't counted as one, since it shows only words that she has typed unaided, and reading last week's page shouldn't keep them off this week's. Nor is her own prose. She could use either to remind herself.
+- **How long does a hint last?** For the rest of that day. Otherwise she could read the hint, close it and copy the word out. Around midnight that can be just an hour: a hint at 00:20 counts for the evening before, and after an hour's break the word can be unaided and earn a second day. The day could turn at 04:00 instead.
+- **Is the weekly page a hint?** It isn't counted as one, since it shows only words that she has typed unaided, and reading last week's page shouldn't keep them off this week's. Nor is her own prose. She could use either to remind herself, and copying a word from there counts as unaided and as a success.
 - **Which language's capitals?** The program doesn't know what she's learning. It takes I as the capital of i, so in Turkish "Işık" doesn't match "ışık", and is a miss. Taking ı for i would accept real misspellings, so mending this needs a setting for the language.
 
 ## What must always hold
@@ -12,21 +15,21 @@
 2. A word counts as unaided only if I typed all of it myself, with no hint and no paste.
 3. Help shrinks only after I succeed on separate days, and one step at a time: the whole answer, its opening letters, its length.
 4. After a miss I get more help, never less.
-5. A smaller hint never gives the whole answer away.
-6. My diary is never lost to a full disk, a damaged file or a second copy of the program, and a crash costs only the last second or so.
+5. A smaller hint never gives its whole answer away.
+6. My diary is never lost to a full disk, a damaged file or a second copy of the program on this computer, and a crash costs only the last second or so.
 
 ## Other rules
 - A day is the local date. It turns only after an hour without a key, even if the program is closed in between, and then opens the new day's page. Starting the program counts as a key.
 - Capitals, spacing and invisible characters such as soft hyphens don't matter in a word, but accents and joiners (U+200C, U+200D) do. Another form of a word is another word.
-- "won't" and "rendez-vous" are one word each, but "l'eau" has "eau" in it. In scripts without spaces, a word counts wherever its letters appear.
+- "won't" and "rendez-vous" are one word each, but "l'eau" has "eau" in it, and so "o'clock" has "clock". In scripts without spaces, a word counts wherever its letters appear.
 - A borrowed word can have several answers. All are hinted at and any is right. A miss counts against the one that's chosen with Up and Down.
 - These are hints too: having a gap filled, uncovering an answer in the dictionary, and showing an earlier page's answers. A hint also counts for a word that it contains or is part of, as with "der Garten" and "Garten".
 - A success doesn't count on the day of a miss, or after she has seen the whole answer that day, unless that's still her usual hint.
 - An answer to a hint can't be pasted. Esc, or going on with a space or punctuation, leaves the gap open and isn't a miss. A mark that one of the answers starts with, as in "¿qué?", starts an answer.
 - The opening letters are the first third of each word, rounded up, not counting any punctuation at its end. A word of one letter has none.
 - A miss takes a word off that week's page until she types it unaided again. Weeks start on Monday.
-- Enter also closes a bracket, and so does leaving the screen. Esc keeps it as plain text. Typed ［ ］ and 【 】 work as [ ] do, and a gap is always shown in [ ]. In a paste only [ ] make a gap, with no hint. A line break that's pasted into an open bracket is a space.
+- Enter also closes a bracket, and so does leaving the screen. Esc keeps it as plain text, and so does a crash. Typed ［ ］ and 【 】 work as [ ] do, and a gap is always shown in [ ]. In a paste only [ ] make a gap, with no hint. A line break that's pasted into an open bracket is a space.
 - She can edit any page. Erasing a filled gap leaves its pair in the dictionary, and removing a pair opens its gaps again.
-- The diary is diary.json in its folder, and only she can read it. XDG_DATA_HOME, or else LOCALAPPDATA, moves the usual folder.
+- The diary is diary.json in its folder, and only she can read it. The folder can be a link, but a diary.json that links out of it is refused. XDG_DATA_HOME, or else LOCALAPPDATA, moves the usual folder.
 - sitting.json, beside it, has the day and the time of her last key. If that can't be read or saved, nothing is said, and the next start takes the clock's date.
 - A failed save of the diary is shown and tried again. If it still fails at the end, the changed pages are printed, with their answers.

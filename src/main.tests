@@ -281,3 +281,55 @@ test "just reading doesn't rewrite the diary, and a damaged sitting doesn't stop
     expect diary.wait_for_exit(5s) == 0 and read_file("mine/diary.json") == contents
   })
 }
+
+// A diary with this on today's page, and a page from her laptop for yesterday.
+fn laptop_diary(today: Str) -> Text {
+  now = Clock.now()
+  pages = [(time.date(now - 24h), "Vom Laptop."), (time.date(now), today)].map(
+    ((date, text)) => "\"{date}\": [\{ \"prose\": \"{text}\" }]"
+  )
+  "\{ \"pages\": \{ {pages.join(", ")} } }"
+}
+
+test "a diary that's put in the place of the open one is kept, and can be opened" with scenarios {
+  on_machine(() => {
+    diary = open_diary()
+    press(diary, "Hallo.", "Hallo.")
+    wait(2s)
+    replacement = laptop_diary("Hallo.")
+    write_file("mine/diary.json", replacement)
+    diary.type_text(" Mehr.")
+    wait(2s)
+    expect read_file("mine/other-1/diary.json") == replacement
+    expect read_file("mine/diary.json") is some(saved)
+      and saved.contains("Hallo. Mehr.")
+      and not saved.contains("Laptop")
+    diary.type_text(" Noch mehr.")
+    wait(2s)
+    for _ in 0..5 {
+      expect screen(diary).contains("other-1") and not screen(diary).contains("other-2")
+      diary.type_text("\t")
+      wait(1s)
+    }
+
+    expect read_file("mine/other-2/diary.json") is none
+    press(open_diary("mine/other-1"), "\x1b[Z", "Vom Laptop.")
+  })
+}
+
+test "a damaged file is kept under the first free number, and named on quitting" with scenarios {
+  on_machine(() => {
+    write_file("mine/other-1/diary.json", "earlier")
+    write_file("mine/other-3/diary.json", "later")
+    diary = open_diary()
+    press(diary, "Hallo", "Hallo")
+    wait(2s)
+    write_file("mine/diary.json", "not json")
+    diary.type_text("!{quit}")
+    expect diary.wait_for_exit(5s) == 0
+    expect read_file("mine/other-2/diary.json") == "not json"
+    expect read_file("mine/other-1/diary.json") == "earlier"
+    expect read_file("mine/diary.json") is some(saved) and saved.contains("Hallo!")
+    expect screen(diary).contains("mine/other-2/diary.json")
+  })
+}

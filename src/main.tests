@@ -1,10 +1,11 @@
 // These tests run the real main on a simulated machine. Time is simulated too, so waiting takes no
 // time.
+import io
 import time
 import extra/tui
 import server/scenarios {
-  HostProcess, becomes_true, move_clock, power_loss, read_file, run_command, set_disk_fault,
-  start_command, wait, write_file,
+  HostProcess, becomes_true, main_host, move_clock, read_file_bytes, remove_file, power_loss,
+  read_file, run_command, set_disk_fault, start_command, wait, write_file,
 }
 
 const quit = "\x11"
@@ -331,5 +332,105 @@ test "a damaged file is kept under the first free number, and named on quitting"
     expect read_file("mine/other-1/diary.json") == "earlier"
     expect read_file("mine/diary.json") is some(saved) and saved.contains("Hallo!")
     expect screen(diary).contains("mine/other-2/diary.json")
+  })
+}
+
+// What something else does to diary.json.
+type Meddling = leave | remove | rewrite | change_a_letter | restore_first | replace(List<u8>)
+
+// A `full` or `failing` disk works again after a few tries at saving.
+type DiskState = working | full | failing(syncs: u8)
+type Rounds = List<(Meddling, DiskState)> where it.size <= 4
+
+fn saved_bytes() -> List<u8> {
+  read_file_bytes("mine/diary.json") else panic("it was saved")
+}
+
+fn other_folders() -> List<Text> {
+  main_host().run_function(() => io.list_names("mine")).filter(name => name.starts_with("other"))
+}
+
+test "whatever is put in the diary's place is kept once, and nothing else is" (rounds: Rounds)
+    with scenarios {
+  on_machine(() => {
+    diary = open_diary()
+    press(diary, "Hallo", "Hallo")
+    wait(2s)
+    first = saved_bytes()
+    var kept = List<List<u8>>()
+    for index, (meddling, disk) in rounds {
+      own = saved_bytes()
+      put: List<u8>? = match meddling {
+        :leave | :remove => none
+        :rewrite => own
+        :change_a_letter => own.replace("Hallo", "Hello")
+        :restore_first => first
+        :replace(contents) => contents
+      }
+
+      if meddling is :remove { remove_file("mine/diary.json") }
+      if put is some(contents) {
+        write_file("mine/diary.json", contents)
+        if contents != own { kept.push(contents) }
+      }
+
+      match disk {
+        :working => {}
+        :full => set_disk_fault(:full)
+        :failing(syncs) => set_disk_fault(:error_after(syncs % 8), optional: true)
+      }
+
+      diary.type_text("!")
+      wait(3s)
+      set_disk_fault(:ok)
+      wait(2s)
+      expect saved_bytes().contains("Hallo{"!".repeat(index + 1)}")
+      expect other_folders().size == kept.size
+      for at, contents in kept {
+        expect read_file_bytes("mine/other-{at + 1}/diary.json") == contents
+        expect screen(diary).contains("other-{at + 1}")
+      }
+    }
+  })
+}
+
+test "a file that can't be kept is left as it is, and the save has failed" with scenarios {
+  on_machine(() => {
+    diary = open_diary()
+    write_file("mine/diary.json", "x".repeat(100_000))
+
+    // There's room for her diary, but not for a copy of that file.
+    main_host().edit_disk(disk => disk.free_bytes = 50_000)
+    press(diary, "Hallo", "Not saved")
+    diary.type_text(quit)
+    expect diary.wait_for_exit(5s) == 1 and screen(diary).contains("Hallo")
+    expect read_file("mine/diary.json") == "x".repeat(100_000) and other_folders().is_empty()
+  })
+}
+
+test "a file that's kept is named on quitting, even if her own diary can't be saved"
+    with scenarios {
+  on_machine(() => {
+    diary = open_diary()
+    write_file("mine/diary.json", "x")
+    main_host().edit_disk(disk => disk.free_bytes = 10)
+    diary.type_text("Hallo{quit}")
+    expect diary.wait_for_exit(5s) == 1 and screen(diary).contains("mine/other-1/diary.json")
+    expect read_file("mine/other-1/diary.json") == "x"
+  })
+}
+
+test "whatever goes wrong during a save, a file that was put there isn't lost" with scenarios {
+  on_machine(() => {
+    diary = open_diary()
+    main_host().run_function(() => io.save("mine/diary.json", "not json"))
+    simulate(() => {
+      diary.type_text("Hallo")
+      wait(2s)
+    })
+
+    power_loss()
+    expect read_file("mine/diary.json") == "not json"
+      or other_folders().any(name => read_file("mine/{name}/diary.json") == "not json")
   })
 }

@@ -1,7 +1,6 @@
 # Notes
 
 ## Open questions
-- **What if something else replaces diary.json while the program is open?** The lock keeps out only copies on this computer. If a synced folder or a restored backup changes the file, her next change saves over it without a word. The program could stop saving and tell her, or keep both files.
 - **What if one meaning has another in it?** With both "Garten" and "der Garten" for "garden", the whole hint for the second gives the first away, beside its smaller hint. If she always answers "Garten", its help stops shrinking after one step. The two could share one history, or get the smaller of their hints.
 - **Is punctuation part of an answer?** It is: "Wie geht's" is a miss for "Wie geht's?", whose hint says "3 + 7 letters". The hint could show the marks, and the check could ignore those at either end.
 - **How many successes shrink the help?** The spec says "successes on separate days". Each step takes two such days.
@@ -16,7 +15,7 @@
 3. Help shrinks only after I succeed on separate days, and one step at a time: the whole answer, its opening letters, its length.
 4. After a miss I get more help, never less.
 5. A smaller hint never gives its whole answer away.
-6. My diary is never lost to a full disk, a damaged file or a second copy of the program on this computer, and a crash costs only the last second or so.
+6. My diary is never lost to a full disk, a damaged file, a second copy of the program or a file put in its place, and a crash costs only the last second or so.
 
 ## Other rules
 - A day is the local date. It turns only after an hour without a key, even if the program is closed in between, and then opens the new day's page. Starting the program counts as a key.
@@ -32,4 +31,5 @@
 - She can edit any page. Erasing a filled gap leaves its pair in the dictionary, and removing a pair opens its gaps again.
 - The diary is diary.json in its folder, and only she can read it. The folder can be a link, but a diary.json that links out of it is refused. XDG_DATA_HOME, or else LOCALAPPDATA, moves the usual folder.
 - sitting.json, beside it, has the day and the time of her last key. If that can't be read or saved, nothing is said, and the next start takes the clock's date.
+- A file that's found in diary.json's place is kept once, however often the save is tried, in the first other-N that nothing has as its name. If it can't be read or kept, it's left as it is and the save has failed. A missing file is just written again.
 - A failed save of the diary is shown and tried again. If it still fails at the end, the changed pages are printed, with their answers.

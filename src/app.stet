@@ -32,6 +32,8 @@ pub data App {
   screen: Screen,
   // Why the last save failed, if it did.
   save_problem: Text? = none,
+  // Where the files that replaced diary.json have been kept.
+  kept_folders: List<Text> = [],
 }
 
 // If a page is open, every answer and hint on it has been recorded for today.

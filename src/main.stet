@@ -16,7 +16,7 @@ import ./editor { Editor }
 import ./offer { Offer }
 import ./page
 import ./sitting { Now, Sitting }
-import ./storage
+import ./storage { DiaryFile }
 import ./view
 
 // No new screen can get around the claims on the functions that make these calls.
@@ -27,7 +27,7 @@ claim never uses Editor.type_char except [Desk.handle_writing]
 
 // A diary that couldn't be read, or that another copy of the program has, is never saved over.
 claim before storage.load(folder) { storage.lock(folder) returned _ }
-claim before storage.save(_, _) { storage.load returned _ }
+claim before storage.save(_, _, _) { storage.load returned _ }
 claim before storage.save_sitting(_, _) { storage.load returned _ }
 claim never uses files except [files.read, storage.lock, storage.save, storage.save_sitting]
 
@@ -45,20 +45,20 @@ const save_interval = 1s
 type Failure { message: LogLine }
 
 // `saved` and `saved_sitting` are as of the last saves that succeeded.
-type State { app: App, saved: Frozen<Diary>, saved_sitting: Sitting? = none }
+type State { app: App, file: DiaryFile, saved: Frozen<Diary>, saved_sitting: Sitting? = none }
 
 fn save_changes(folder: Path, edit state: State) {
   claim identical(state.app.diary, old state.app.diary)
   claim if succeeds {
     (old state.app.save_problem is none and state.app.diary == old state.saved.value)
-      or storage.save(_, state.app.diary) returned _
+      or storage.save(_, state.app.diary, _) returned _
   }
 
   claim if fails { identical(state.saved.value, old state.saved.value) }
 
   // A save that failed may still have replaced the file.
   if state.app.save_problem is none and state.app.diary == state.saved.value { return }
-  storage.save(folder, state.app.diary)
+  storage.save(folder, state.app.diary, edit state.file)
   state.saved = Frozen.of(state.app.diary)
   state.app.save_problem = none
 }
@@ -77,6 +77,7 @@ fn autosave(folder: Path, edit state: State) {
 
   if ui.every("save", save_interval) {
     save_changes(folder, edit state) catch e { state.app.save_problem = "{e.unquoted()}" }
+    state.app.kept_folders = state.file.kept
     save_sitting(folder, edit state)
   }
 }
@@ -119,6 +120,13 @@ fn print_unsaved_pages(state: State) {
   }
 }
 
+fn report_kept_files(folder: Path, file: DiaryFile) {
+  for name in file.kept {
+    path: Path = "{folder}/{name}/diary.json"
+    io.print_error("diary: something replaced diary.json. That file is kept as\n{path.display()}")
+  }
+}
+
 fn run(folder: Path, local_zone: zone.Zone) -> ui.Ending {
   _lock = storage.lock(folder) catch e {
     if e.reason is :busy {
@@ -128,12 +136,12 @@ fn run(folder: Path, local_zone: zone.Zone) -> ui.Ending {
     fail Failure { message: "can't open the diary: {e}" }
   }
 
-  saved = storage.load(folder) catch e {
+  (saved, file) = storage.load(folder) catch e {
     fail Failure { message: "can't read diary.json, so it's been left as it is: {e}" }
   }
 
   app = App.new(saved, now_in(local_zone), storage.load_sitting(folder))
-  var state = State { app, saved: Frozen.of(saved) }
+  var state = State { app, file, saved: Frozen.of(saved) }
 
   // Her writing is saved however the screen ends, even if the terminal breaks.
   var terminal_failure: Failure? = none
@@ -145,9 +153,11 @@ fn run(folder: Path, local_zone: zone.Zone) -> ui.Ending {
   state.app.leave_screen()
   save_changes(folder, edit state) catch e {
     print_unsaved_pages(state)
+    report_kept_files(folder, state.file)
     fail Failure { message: "can't save the diary, so any changed pages are printed above: {e}" }
   }
 
+  report_kept_files(folder, state.file)
   save_sitting(folder, edit state)
   if terminal_failure is some(failure) { fail failure }
   ending

@@ -1,4 +1,5 @@
 // Keeps the diary in one file, which each save replaces whole, and her last sitting in another.
+import file_details
 import io
 import json
 import settings
@@ -21,28 +22,91 @@ pub fn lock(folder: Path) -> io.Lock {
   io.lock("{folder}/", 0s)
 }
 
-pub fn load(folder: Path) -> Diary {
+// What this run of the program knows of diary.json. The lock doesn't keep a synced folder or a
+// restored backup from replacing it.
+pub type DiaryFile {
+  // What was last read there or written. After a failed save it could be either.
+  known: List<Frozen<List<u8>>> = [],
+  // The folders, such as other-1, that have the files which were found in its place.
+  pub readonly kept: List<Text> = [],
+}
+
+fn read_diary(folder: Path) -> List<u8>? {
+  // Only a missing file is taken for no file.
+  claim if succeeds {
+    if result is some(contents) {
+      io.read returned contents
+    } else {
+      any io.read failed problem { problem.reason is :missing }
+    }
+  }
+
+  io.read("{folder}/diary.json") catch io.Error { reason: :missing, .. } { none }
+}
+
+pub fn load(folder: Path) -> (Diary, DiaryFile) {
   // Only a missing file is taken for a new diary.
   claim if succeeds {
     every io.read failed problem { problem.reason is :missing }
   }
 
   claim if succeeds { json.decode_saved never failed }
-  claim if succeeds { io.read failed _ or json.decode_saved<Diary> returned result }
-
-  saved = io.read("{folder}/diary.json") catch io.Error { reason: :missing, .. } {
-    return Diary.new()
+  claim if succeeds {
+    io.read failed _ or any json.decode_saved<Diary> returned diary { diary == result.0 }
   }
 
-  json.decode_saved<Diary>(saved)
+  contents = read_diary(folder) else return (Diary.new(), DiaryFile {})
+  (json.decode_saved<Diary>(contents), DiaryFile { known: [Frozen.of(contents)] })
 }
 
-// Only she can read the file, whoever else can see the folder.
-pub fn save(folder: Path, diary: Diary) {
-  claim if succeeds { io.save_private returned _ }
-  claim never uses files except [io.save_private]
+fn DiaryFile.knows(self, contents: [u8]) -> Bool { @known.any(known => known.value == contents) }
 
-  io.save_private("{folder}/diary.json", json.encode(diary))
+// Only she can read the file, whoever else can see the folder.
+pub fn save(folder: Path, diary: Diary, edit file: DiaryFile) {
+  claim if succeeds { io.save_private returned _ }
+  claim never uses files except [files.read, io.save_private, keep]
+
+  // A file that something else put there is never saved over until it has been kept.
+  claim before io.save_private(_, _) {
+    read_diary returned _ and every read_diary returned found {
+      if found is some(contents) { (old file).knows(contents) or keep(_, contents) returned _ }
+    }
+  }
+
+  // This is slow, so it comes before the look at the file, and not between that and the save.
+  encoded = Frozen.of(json.encode(diary).into_bytes())
+  if read_diary(folder) is some(found) {
+    if not file.knows(found) { file.kept.push(keep(folder, found)) }
+    file.known = [Frozen.of(found), encoded]
+  } else {
+    file.known = [encoded]
+  }
+
+  io.save_private("{folder}/diary.json", encoded.value)
+  file.known = [encoded]
+}
+
+// Saves these bytes as the diary of a new folder inside hers, and returns that folder's name.
+fn keep(folder: Path, contents: [u8]) -> Text {
+  claim if succeeds {
+    io.save_new_private(_, contents, _) returned _ and io.sync returned _
+  }
+
+  var number = 1
+  while io.exists("{folder}/other-{number}") { number += 1 }
+  name = "other-{number}"
+  other: Path = "{folder}/{name}"
+  file_details.make_folder(other, 0o700, durable: false)
+  {
+    io.save_new_private("{other}/diary.json", contents)
+    io.sync(folder)
+  } catch e {
+    // Otherwise each try would use up a number. But a file that was there already isn't ours.
+    if e.reason is not :exists { as_cleanup(() => io.remove_tree(other, durable: false)) }
+    fail e
+  }
+
+  name
 }
 
 // The sitting changes with every key, so it's kept apart, and just reading her diary doesn't

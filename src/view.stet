@@ -34,6 +34,14 @@ pub fn show(edit app: App, now: Now) {
     :pages(state) => if pages.show(edit state, app.diary) is some(date) { app.open_page(date) }
   })
 
+  if not app.kept_folders.is_empty() {
+    folders = app.kept_folders.join(", ")
+    ui.text(
+      "diary.json was replaced. That file is kept in your diary's folder, in {folders}.",
+      style: styles.open_gap,
+    )
+  }
+
   if app.save_problem is some(problem) { ui.text("Not saved: {problem}", style: styles.problem) }
 }
 

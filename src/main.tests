@@ -434,3 +434,15 @@ test "whatever goes wrong during a save, a file that was put there isn't lost" w
       or other_folders().any(name => read_file("mine/{name}/diary.json") == "not json")
   })
 }
+
+test "her diary outlasts a file that's put in its place after her last key" with scenarios {
+  on_machine(() => {
+    diary = open_diary()
+    press(diary, "Hallo", "Hallo")
+    wait(2s)
+    write_file("mine/diary.json", "not json")
+    diary.type_text(quit)
+    expect diary.wait_for_exit(5s) == 0 and read_file("mine/other-1/diary.json") == "not json"
+    press(open_diary(), "", "Hallo")
+  })
+}

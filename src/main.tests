@@ -446,3 +446,53 @@ test "her diary outlasts a file that's put in its place after her last key" with
     press(open_diary(), "", "Hallo")
   })
 }
+
+test "when she quits, every page and pair is in diary.json, or else her pages are printed"
+    with scenarios {
+  page = `"2020-01-01": [{ "prose": "Hallo" }]`
+  words = `"words": [{ "borrowed": "garden", "answer": "Garten", "progress": {} }]`
+  own = "\{ \"pages\": \{ {page} }, {words} }"
+  without_pair = own.replace("Garten", "Hof")
+  replacements: List<Text?> = [
+    none,
+    "",
+    `{"pages":{}}`,
+    own.replace("Hallo", "Hello"),
+    without_pair,
+  ]
+  on_machine(() => {
+    write_file("mine/diary.json", own)
+    diary = open_diary()
+    put = each(replacements)
+    if put is some(contents) {
+      write_file("mine/diary.json", contents)
+    } else {
+      remove_file("mine/diary.json")
+    }
+
+    is_full = each(false, true)
+    if is_full { set_disk_fault(:full) }
+    diary.type_text(quit)
+    expect diary.wait_for_exit(5s) == if is_full { 1 } else { 0 }
+    if is_full {
+      expect read_file("mine/diary.json") == put
+      expect screen(diary).contains("Hallo") == (put != without_pair)
+    } else {
+      expect saved_bytes().contains("Hallo") and saved_bytes().contains("Garten")
+      expect read_file("mine/other-1/diary.json") == put
+    }
+  })
+}
+
+test "just reading doesn't displace a newer diary that has all of hers in it" with scenarios {
+  on_machine(() => {
+    diary = open_diary()
+    press(diary, "Hallo.", "Hallo.")
+    wait(2s)
+    newer = laptop_diary("Hallo.")
+    write_file("mine/diary.json", newer)
+    diary.type_text(quit)
+    expect diary.wait_for_exit(5s) == 0
+    expect read_file("mine/diary.json") == newer and other_folders().is_empty()
+  })
+}

@@ -32,4 +32,5 @@
 - The diary is diary.json in its folder, and only she can read it. The folder can be a link, but a diary.json that links out of it is refused. XDG_DATA_HOME, or else LOCALAPPDATA, moves the usual folder.
 - sitting.json, beside it, has the day and the time of her last key. If that can't be read or saved, nothing is said, and the next start takes the clock's date.
 - A file that's found in diary.json's place is kept once, however often the save is tried, in the first other-N that nothing has as its name. If it can't be read or kept, it's left as it is and the save has failed. A missing file is just written again.
-- A failed save of the diary is shown and tried again. If it still fails at the end, the changed pages are printed, with their answers.
+- A failed save of the diary is shown and tried again. If it still fails at the end, the pages that have changed or that diary.json lacks are printed, with their answers.
+- Quitting saves even an unchanged diary if diary.json no longer has all of it. A replacement that only adds pages and pairs is left in place until she changes something.

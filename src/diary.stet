@@ -54,6 +54,12 @@ pub fn Diary.page(self, date: Date) -> [Piece] {
   if @pages.get(date) is some(pieces) { pieces } else { [] }
 }
 
+// Whether this is the other diary, with at most some pages and pairs added.
+pub fn Diary.has_all_of(self, other: Diary) -> Bool {
+  other.pages.all((date, pieces) => @page(date) == pieces)
+    and @words.first_items(other.words.size) == other.words
+}
+
 // An empty page isn't kept.
 pub fn Diary.write(edit self, date: Date, take pieces: List<Piece>) {
   claim @page(date) == old pieces and identical(@words, old @words)

@@ -47,17 +47,23 @@ type Failure { message: LogLine }
 // `saved` and `saved_sitting` are as of the last saves that succeeded.
 type State { app: App, file: DiaryFile, saved: Frozen<Diary>, saved_sitting: Sitting? = none }
 
-fn save_changes(folder: Path, edit state: State) {
+// `is_lost` says that diary.json no longer has all that was saved in it.
+fn save_changes(folder: Path, edit state: State, is_lost: Bool = false) {
   claim identical(state.app.diary, old state.app.diary)
   claim if succeeds {
-    (old state.app.save_problem is none and state.app.diary == old state.saved.value)
+    (not is_lost
+        and old state.app.save_problem is none
+        and state.app.diary == old state.saved.value)
       or storage.save(_, state.app.diary, _) returned _
   }
 
   claim if fails { identical(state.saved.value, old state.saved.value) }
 
   // A save that failed may still have replaced the file.
-  if state.app.save_problem is none and state.app.diary == state.saved.value { return }
+  if not is_lost and state.app.save_problem is none and state.app.diary == state.saved.value {
+    return
+  }
+
   storage.save(folder, state.app.diary, edit state.file)
   state.saved = Frozen.of(state.app.diary)
   state.app.save_problem = none
@@ -103,10 +109,16 @@ fn run_on_screen(folder: Path, local_zone: zone.Zone, edit state: State) -> ui.E
   ending
 }
 
-fn print_unsaved_pages(state: State) {
+// The diary that the next start would find. A file that can't be read has none of hers in it.
+fn diary_on_disk(folder: Path, state: State) -> Frozen<Diary> {
+  if storage.is_as_saved(folder, state.file) { return state.saved }
+  Frozen.of(storage.load(folder).0 catch _ { Diary.new() })
+}
+
+fn print_unsaved_pages(state: State, on_disk: Diary) {
   for date in state.app.diary.dates() {
     pieces = state.app.diary.page(date)
-    if pieces == state.saved.page(date) { continue }
+    if pieces == state.saved.page(date) and pieces == on_disk.page(date) { continue }
     Console.print("{date}")
     for line in page.as_written(pieces).lines() {
       Console.print(printf.replace_control_chars(line))
@@ -151,8 +163,9 @@ fn run(folder: Path, local_zone: zone.Zone) -> ui.Ending {
   }
 
   state.app.leave_screen()
-  save_changes(folder, edit state) catch e {
-    print_unsaved_pages(state)
+  on_disk = diary_on_disk(folder, state)
+  save_changes(folder, edit state, is_lost: not on_disk.has_all_of(state.saved.value)) catch e {
+    print_unsaved_pages(state, on_disk.value)
     report_kept_files(folder, state.file)
     fail Failure { message: "can't save the diary, so any changed pages are printed above: {e}" }
   }

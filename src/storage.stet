@@ -61,6 +61,11 @@ pub fn load(folder: Path) -> (Diary, DiaryFile) {
 
 fn DiaryFile.knows(self, contents: [u8]) -> Bool { @known.any(known => known.value == contents) }
 
+// Whether diary.json is surely the file that was loaded, or the last one that was saved.
+pub fn is_as_saved(folder: Path, file: DiaryFile) -> Bool {
+  file.known is [only] and (read_diary(folder) catch _ { none }) == only.value
+}
+
 // Only she can read the file, whoever else can see the folder.
 pub fn save(folder: Path, diary: Diary, edit file: DiaryFile) {
   claim if succeeds { io.save_private returned _ }

@@ -123,3 +123,16 @@ test "an answer that was pasted from a dictionary with a soft hyphen in it can b
   expect user.app.diary.words[0].progress.unaided_days.has(user.app.today)
   expect user.screen().contains("Hint: Ga____ (6 letters)")
 }
+
+test "an answer is right without its question mark, and removing the pair opens either gap" {
+  var user = User.who_knows("how are you", "Wie geht's?")
+  user.next_day()
+  user.press("[how are you]Wie geht's\r [how are you]Wie geht's?\r")
+  expect user.screen().contains("Wie geht's[how are you] Wie geht's?[how are you]")
+  expect user.app.diary.words[0].progress.missed_days.is_empty()
+  user.press(" [how are you]Wie gehts\r")
+  expect user.app.diary.words[0].progress.missed_days.has(user.app.today)
+  user.go_to(:words)
+  user.press("\r\x18y")
+  expect user.app.diary.open_gaps().size == 4
+}

@@ -43,3 +43,10 @@ test "new words come first, and each group is in alphabetical order" {
   expect Week.new(user.app.diary, user.app.today).unaided.map(word => word.answer)
     == ["gehen", "Haus", "Apfel"]
 }
+
+test "a word is unaided without the exclamation mark that her friend gave it" {
+  var user = User.who_knows("sorry", "Entschuldigung!")
+  user.next_day()
+  user.press("Ich sagte Entschuldigung und ging.")
+  expect Week.new(user.app.diary, monday).unaided.map(word => word.answer) == ["Entschuldigung!"]
+}

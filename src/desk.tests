@@ -125,3 +125,28 @@ test "Up and Down always reach another row, until the page ends" (seed: u64) {
     }
   }
 }
+
+// The marks that are part of a word's spelling wherever they stand.
+fn is_spelling(mark: Char) -> Bool {
+  unicode.category(mark).label.starts_with("S") or "'’-\u{2010}\u{2011}#%&@§‰".char_list().has(mark)
+}
+
+test "any punctuation is optional at an answer's ends, and no other mark is" {
+  tuesday = Date { ..monday, day: 5 }
+  for mark in marks() {
+    for answer in ["{mark}b", "b{mark}", "{mark} b {mark}{mark}", "b{mark}c"] {
+      bare = answer.replace("{mark}", "").trim()
+      is_right = bare == "b" and not is_spelling(mark)
+      var diary = diary_after(Phrase.of(answer) else panic("it has a letter"), bare)
+      expect diary.words[0].progress.missed_days.is_empty() == is_right
+      diary.record_typed(["a {bare} a"], tuesday)
+      expect diary.words[0].progress.unaided_days.has(tuesday) == is_right
+    }
+  }
+}
+
+test "an answer can start with whatever follows its optional punctuation" {
+  bare = each("'s ist", "-chen", "€5")
+  answer = Phrase.of("({bare})") else panic("it has a letter")
+  expect diary_after(answer, bare).words[0].progress.good_days == [monday]
+}

@@ -93,3 +93,28 @@ test "an answer with nothing to see in it isn't found in other text" {
   diary.record_typed(["im Garten"], Date { ..monday, day: 5 })
   expect diary.words[0].progress.unaided_days.is_empty()
 }
+
+test "a hint counts for the same words, whatever punctuation is at their ends" {
+  forms: List<Phrase> = ["Garten", "Garten!", "„Garten“", "der Garten.", "¿der Garten ?"]
+  var diary = diary_of("[garden]")
+  diary.fill_first(each(forms))
+  tuesday = Date { ..monday, day: 5 }
+  diary.record_shown(each(forms), :length, tuesday)
+  expect diary.words[0].progress.hinted_days.has(tuesday)
+}
+
+test "removing one of two pairs that differ in punctuation leaves the other's gaps filled" {
+  var diary = diary_of("[dog] [dog]")
+  diary.fill_first("Hund")
+  diary.fill_first("Hund.")
+  removed = each(0, 1)
+  diary.forget(removed)
+  expect diary.open_gaps().map(place => place.index) == [2 * removed]
+}
+
+test "borrowed words that differ in punctuation are different words" {
+  var diary = diary_of("[right] [right?]")
+  diary.fill_first("rechts")
+  diary.fill_first("oder?")
+  expect diary.meanings_of("right") == [0] and diary.meanings_of("right?") == [1]
+}

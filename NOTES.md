@@ -2,7 +2,7 @@
 
 ## Open questions
 - **What if one meaning has another in it?** With both "Garten" and "der Garten" for "garden", the whole hint for the second gives the first away, beside its smaller hint. If she always answers "Garten", its help stops shrinking after one step. The two could share one history, or get the smaller of their hints.
-- **Is punctuation part of an answer?** It is: "Wie geht's" is a miss for "Wie geht's?", whose hint says "3 + 7 letters". The hint could show the marks, and the check could ignore those at either end.
+- **Is an apostrophe or a hyphen at an answer's end optional?** It's taken as spelling, like a symbol, so "po" is a miss for "po'". So are # % & @ § and ‰, which Unicode calls punctuation, so "C" is a miss for "C#".
 - **How many successes shrink the help?** The spec says "successes on separate days". Each step takes two such days.
 - **How much help returns after a miss?** One step, so that a slip of the finger doesn't undo all her progress.
 - **How long does a hint last?** For the rest of that day. Otherwise she could read the hint, close it and copy the word out. Around midnight that can be just an hour: a hint at 00:20 counts for the evening before, and after an hour's break the word can be unaided and earn a second day. The day could turn at 04:00 instead.
@@ -20,15 +20,16 @@
 ## Other rules
 - A day is the local date. It turns only after an hour without a key, even if the program is closed in between, and then opens the new day's page. Starting the program counts as a key.
 - Capitals, spacing and invisible characters such as soft hyphens don't matter in a word, but accents and joiners (U+200C, U+200D) do. Another form of a word is another word.
+- Punctuation at either end of an answer is optional, in the box and for being unaided. Apostrophes, hyphens, symbols and marks inside it matter, and so does all of a borrowed word, or of an answer with no letter or digit. If her friend gives both "Hund" and "Hund.", they're two pairs.
 - "won't" and "rendez-vous" are one word each, but "l'eau" has "eau" in it, and so "o'clock" has "clock". In scripts without spaces, a word counts wherever its letters appear.
 - A borrowed word can have several answers. All are hinted at and any is right. A miss counts against the one that's chosen with Up and Down.
 - These are hints too: having a gap filled, uncovering an answer in the dictionary, and showing an earlier page's answers. A hint also counts for a word that it contains or is part of, as with "der Garten" and "Garten".
 - A success doesn't count on the day of a miss, or after she has seen the whole answer that day, unless that's still her usual hint.
-- An answer to a hint can't be pasted. Esc, or going on with a space or punctuation, leaves the gap open and isn't a miss. A mark that one of the answers starts with, as in "¿qué?", starts an answer.
+- An answer to a hint can't be pasted. Esc, or going on with a space or punctuation, leaves the gap open and isn't a miss. A mark that one of the answers starts with, as in "¿qué?", starts an answer, and so does one that follows its optional punctuation.
 - The opening letters are the first third of each word, rounded up, not counting any punctuation at its end. A word of one letter has none.
 - A miss takes a word off that week's page until she types it unaided again. Weeks start on Monday.
 - Enter also closes a bracket, and so does leaving the screen. Esc keeps it as plain text, and so does a crash. Typed ［ ］ and 【 】 work as [ ] do, and a gap is always shown in [ ]. In a paste only [ ] make a gap, with no hint. A line break that's pasted into an open bracket is a space.
-- She can edit any page. Erasing a filled gap leaves its pair in the dictionary, and removing a pair opens its gaps again.
+- She can edit any page. Erasing a filled gap leaves its pair in the dictionary, and removing a pair opens its gaps again, with or without their punctuation, unless they belong to a pair that's left.
 - The diary is diary.json in its folder, and only she can read it. The folder can be a link, but a diary.json that links out of it is refused. XDG_DATA_HOME, or else LOCALAPPDATA, moves the usual folder.
 - sitting.json, beside it, has the day and the time of her last key. If that can't be read or saved, nothing is said, and the next start takes the clock's date.
 - A file that's found in diary.json's place is kept once, however often the save is tried, in the first other-N that nothing has as its name. If it can't be read or kept, it's left as it is and the save has failed. A missing file is just written again.

@@ -46,7 +46,7 @@ pub spec fn Diary.has_same_results(self, earlier: Diary, except: Size?) -> Bool 
 // A hint of this size has been recorded for every pair that has this answer.
 pub spec fn Diary.has_seen(self, answer: Str, shown: Help, today: Date) -> Bool {
   every word in @words {
-    if spelling.is_same(word.answer, answer) { word.progress.has_seen(shown, today) }
+    if spelling.is_same_answer(word.answer, answer) { word.progress.has_seen(shown, today) }
   }
 }
 
@@ -121,16 +121,19 @@ pub fn Diary.forget(edit self, index: Size) {
   claim identical(@words, (old @words).without(index))
 
   word = @words.remove(index)
-  for _, edit pieces in @pages { reopen_gaps(edit pieces, word) }
+  for _, edit pieces in @pages { reopen_gaps(edit pieces, word, @words) }
 }
 
-fn reopen_gaps(edit pieces: List<Piece>, word: Word) {
+// An answer whose punctuation differs may have come from one of the other pairs, and then it stays.
+fn reopen_gaps(edit pieces: List<Piece>, word: Word, others: [Word]) {
   claim page.is_same_writing(old pieces, pieces)
 
   for edit piece in pieces {
     if edit piece is :gap(gap)
         and gap.answer is some(answer)
-        and word.is_pair(gap.borrowed, answer) {
+        and word.accepts(gap.borrowed, answer)
+        and (word.is_pair(gap.borrowed, answer)
+          or not others.any(other => other.accepts(gap.borrowed, answer))) {
       gap.answer = none
     }
   }

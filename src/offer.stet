@@ -72,7 +72,10 @@ pub fn Offer.has_more_help(self, diary: Diary) -> Bool {
 
 pub fn Offer.has_answer_starting(self, first: Char, diary: Diary) -> Bool {
   start = spelling.key("{first}")
-  @meanings.any(meaning => spelling.key(diary.words[meaning].answer).starts_with(start))
+  @meanings.any(meaning => {
+    answer = spelling.key(diary.words[meaning].answer)
+    answer.starts_with(start) or spelling.bare(answer).starts_with(start)
+  })
 }
 
 pub fn Offer.choose_next(edit self, step: Int) {
@@ -96,7 +99,7 @@ spec fn is_success(meaning: Size, before: Diary, after: Diary, today: Date) -> B
 }
 
 spec fn is_answer(attempt: Str, meaning: Size, diary: Diary) -> Bool {
-  diary.words.get(meaning) is some(word) and spelling.is_same(word.answer, attempt)
+  diary.words.get(meaning) is some(word) and spelling.is_same_answer(word.answer, attempt)
 }
 
 // Asking for more help is a miss, as a wrong answer is.
@@ -129,7 +132,7 @@ pub fn Offer.check(edit self, edit diary: Diary, today: Date) -> Phrase? {
 
   attempt = try Phrase.of(unicode.trim(@typed))
   meaning = @meanings.first_where(
-    meaning => spelling.is_same(diary.words[meaning].answer, attempt)
+    meaning => spelling.is_same_answer(diary.words[meaning].answer, attempt)
   ) else {
     @miss(edit diary, today)
     @remark = :missed(attempt)

@@ -31,6 +31,42 @@ pub fn key(text: Str) -> Text {
 
 pub fn is_same(a: Str, b: Str) -> Bool { key(a) == key(b) }
 
+// Whether the text has a letter or a digit in it. In some scripts a vowel sign stands by itself.
+pub fn has_letter(text: Str) -> Bool {
+  for char in text.chars {
+    if unicode.is_letter(char)
+        or unicode.is_digit(char)
+        or unicode.category(char) is :spacing_mark {
+      return true
+    }
+  }
+
+  false
+}
+
+// A space or punctuation. Apostrophes and hyphens are part of a word's spelling, and so are
+// symbols, including the ones that Unicode calls punctuation, as in "C#" and "50%".
+fn is_separator(char: Char) -> Bool {
+  if char is '\'' | '’' | '-' | '\u{2010}' | '\u{2011}' { return false }
+  if char is '#' | '%' | '&' | '@' | '§' | '‰' { return false }
+  char.is_space() or unicode.category(char).label.starts_with("P")
+}
+
+// The part of an answer's key that she has to type, which leaves out punctuation at either end. If
+// it has no letters, she has to type all of it.
+pub fn bare(answer: Str) -> Str {
+  if not has_letter(answer) { return answer }
+  opening = unicode.split_prefix_where(answer, char => is_separator(char)).0
+
+  // A word can't start between a mark and its accent.
+  start = if opening.is_empty() { 0 } else { unicode.grapheme_start(answer, opening.size) }
+  unicode.split_suffix_where(answer[start..], char => is_separator(char)).0
+}
+
+pub fn answer_key(answer: Str) -> Text { bare(key(answer)) }
+
+pub fn is_same_answer(a: Str, b: Str) -> Bool { answer_key(a) == answer_key(b) }
+
 fn is_mark(char: Char) -> Bool {
   unicode.category(char) is :nonspacing_mark | :spacing_mark | :enclosing_mark
 }

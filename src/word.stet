@@ -36,18 +36,25 @@ pub fn Word.is_pair(self, borrowed: Str, answer: Str) -> Bool {
   spelling.is_same(@borrowed, borrowed) and spelling.is_same(@answer, answer)
 }
 
+// Whether this answer is right for the pair, with or without the punctuation at its ends.
+pub fn Word.accepts(self, borrowed: Str, answer: Str) -> Bool {
+  spelling.is_same(@borrowed, borrowed) and spelling.is_same_answer(@answer, answer)
+}
+
 // Whether any of these passages, which are spelling keys, has the answer in it.
 pub fn Word.is_in(self, passages: [Text]) -> Bool {
   claim if result {
-    passages.any(passage => passage.contains(spelling.key(@answer)))
+    passages.any(passage => passage.contains(spelling.answer_key(@answer)))
   }
 
-  answer = spelling.key(@answer)
+  answer = spelling.answer_key(@answer)
   passages.any(passage => spelling.has_phrase(passage, answer))
 }
 
 // Whether this text, which is a spelling key, is the answer, contains it or is part of it.
 pub fn Word.is_given_away_by(self, shown: Str) -> Bool {
   answer = spelling.key(@answer)
-  answer == shown or spelling.has_phrase(shown, answer) or spelling.has_phrase(answer, shown)
+  spelling.bare(answer) == spelling.bare(shown)
+    or spelling.has_phrase(shown, spelling.bare(answer))
+    or spelling.has_phrase(answer, spelling.bare(shown))
 }

@@ -136,3 +136,26 @@ test "an answer is right without its question mark, and removing the pair opens 
   user.press("\r\x18y")
   expect user.app.diary.open_gaps().size == 4
 }
+
+// "dog" has "Hund", with two days of success, and it's the next day.
+fn who_knows_hund() -> User {
+  var user = User.who_knows("dog", "Hund")
+  user.practice("dog", "Hund", days: 2)
+  user.next_day()
+  user
+}
+
+test "she can finish her sentence before she presses Enter" {
+  var user = who_knows_hund()
+  user.press("Der [dog]Hund war laut.\r")
+  expect user.screen().contains("Der Hund[dog] war laut.")
+  expect user.app.diary.words[0].progress.good_days.size == 3
+  user.press("!")
+  expect page.as_written(user.app.diary.page(user.app.today)) == "Der [dog] war laut.!"
+}
+
+test "a longer word, or a sentence that starts with another, is a miss" {
+  var user = who_knows_hund()
+  user.press("[dog]{each("Hunde", "Hund-Haus", "Katze Hund", "Hund's", "Hund€")}\r")
+  expect user.app.diary.words[0].progress.missed_days.has(user.app.today)
+}

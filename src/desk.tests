@@ -1,5 +1,5 @@
 import random
-import ./user { User, backspace, escape, monday, pasted }
+import ./user { User, backspace, escape, home, monday, pasted }
 
 fn pieces_after(keys: Str) -> List<page.Piece> {
   var user = User.new()
@@ -149,4 +149,50 @@ test "an answer can start with whatever follows its optional punctuation" {
   bare = each("'s ist", "-chen", "€5")
   answer = Phrase.of("({bare})") else panic("it has a letter")
   expect diary_after(answer, bare).words[0].progress.good_days == [monday]
+}
+
+test "after a right answer, any punctuation goes on with her sentence" {
+  for mark in marks() {
+    diary = diary_after("b", "b{mark}und")
+    expect diary.words[0].progress.missed_days.is_empty() == not is_spelling(mark)
+    expect page.as_written(diary.page(monday)).ends_with("und") == not is_spelling(mark)
+  }
+}
+
+type Fragment = word | known_word | space | stop | opening | closing | wide_opening | wide_closing
+
+table keys_of(fragment: Fragment) -> Str {
+  :word         => "laut"
+  :known_word   => "Garten"
+  :space        => " "
+  :stop         => "."
+  :opening      => "["
+  :closing      => "]"
+  :wide_opening => "【"
+  :wide_closing => "】"
+}
+
+type Fragments = List<Fragment> where it.size <= 10
+
+// Her diary after these keys, typed in front of "Ende" on the day after she learned two words.
+fn diary_after_keys(keys: Str) -> Diary {
+  var user = User.who_knows("dog", "Hund")
+  user.learn("garden", "Garten")
+  user.next_day()
+  user.press("{pasted(" Ende")}{home}{keys}")
+  user.app.diary
+}
+
+test "what follows a right answer ends up as if she'd pressed Enter before it" (
+  fragments: Fragments,
+) {
+  rest = each(" ", ",", "[") + fragments.map(fragment => keys_of(fragment)).join("")
+  next = each("", "haus ")
+  expect diary_after_keys("[dog]Hund{rest}\r{next}") == diary_after_keys("[dog]Hund\r{rest}{next}")
+}
+
+test "a bracket after a right answer makes a gap with no hint" {
+  diary = diary_after_keys("[dog]Hund im {each("[garden]", "【garden】")}\r")
+  expect diary.open_gaps().map(place => diary.gap_at(place)?.borrowed else "") == ["garden"]
+  expect diary.words[1].progress.hinted_days.keys() == [monday]
 }

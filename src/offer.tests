@@ -159,3 +159,34 @@ test "a longer word, or a sentence that starts with another, is a miss" {
   user.press("[dog]{each("Hunde", "Hund-Haus", "Katze Hund", "Hund's", "Hund€")}\r")
   expect user.app.diary.words[0].progress.missed_days.has(user.app.today)
 }
+
+test "the longest right answer goes in the gap, as she typed it" {
+  (answers, typed, in_gap) = each(
+    ("Hund", "hund.", "hund"),
+    ("Hund", "Hund  ", "Hund"),
+    ("Hund|Hund und Katze", "Hund und Katze, ja", "Hund und Katze"),
+    ("Hund und Katze|Hund", "Hund und Katzen", "Hund"),
+    ("Wie geht's?", "Wie geht's? Gut.", "Wie geht's?"),
+    ("Wie geht's?", "Wie geht's?!", "Wie geht's?"),
+    ("Wie geht's?", "Wie geht's, Anna?", "Wie geht's"),
+    ("Ça va ?", "Ça va ? Oui", "Ça va ?"),
+    ("Ça va ?", "Ça va? Oui", "Ça va?"),
+    ("Ça va ?", "Ça va bien", "Ça va"),
+    ("¿qué?", "¿qué pasa?", "¿qué"),
+    ("z.B.", "z.B. so", "z.B."),
+  )
+  var user = User.new()
+  for answer in answers.split('|') { user.learn("a", answer) }
+  user.next_day()
+  user.press("[a]{typed}\r")
+  expect user.app.diary.page(user.app.today)
+    == [:gap(page.Gap { borrowed: "a", answer: page.Phrase.of(in_gap) }), :prose(typed[in_gap.size..])]
+}
+
+test "an answer with no letters has to be all that she types" {
+  (answer, typed, is_right) =
+    each(("€", "€", true), ("€", "€.", false), ("€", "€ ja", false), ("?!", "?!", true), ("?!", "?", false))
+  var user = User.who_knows("a", answer)
+  user.press("[a]{typed}\r")
+  expect user.app.diary.open_gaps().is_empty() == is_right
+}

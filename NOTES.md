@@ -16,6 +16,7 @@
 4. After a miss I get more help, never less.
 5. A smaller hint never gives its whole answer away.
 6. My diary is never lost to a full disk, a damaged file, a second copy of the program or a file put in its place, and a crash costs only the last second or so.
+7. A right answer is never a miss, and what I typed after it is kept.
 
 ## Other rules
 - A day is the local date. It turns only after an hour without a key, even if the program is closed in between, and then opens the new day's page. Starting the program counts as a key.
@@ -25,6 +26,7 @@
 - A borrowed word can have several answers. All are hinted at and any is right. A miss counts against the one that's chosen with Up and Down.
 - These are hints too: having a gap filled, uncovering an answer in the dictionary, and showing an earlier page's answers. A hint also counts for a word that it contains or is part of, as with "der Garten" and "Garten".
 - A success doesn't count on the day of a miss, or after she has seen the whole answer that day, unless that's still her usual hint.
+- On Enter, text that starts with a right answer is right if a space or punctuation follows, other than an apostrophe or a hyphen. The longest such answer goes in the gap as she typed it, with as much of its own closing punctuation as she typed. The rest follows as typed text, with no line break. Its brackets make gaps with no hint, and one that she hadn't closed is still open. An answer with no letter or digit has to be all that she types.
 - An answer to a hint can't be pasted. Esc, or going on with a space or punctuation, leaves the gap open and isn't a miss. A mark that one of the answers starts with, as in "¿qué?", starts an answer, and so does one that follows its optional punctuation.
 - The opening letters are the first third of each word, rounded up, not counting any punctuation at its end. A word of one letter has none.
 - A miss takes a word off that week's page until she types it unaided again. Weeks start on Monday.

@@ -102,9 +102,10 @@ pub fn Desk.handle(
     other == @date or diary.page(other) == (old diary).page(other)
   }
 
-  // Answering a hint, rightly or wrongly, leaves her writing as it was.
+  // Answering a hint, rightly or wrongly, leaves what she had written as it was.
   claim if old @mode is :answering(offer) and not offer.typed.is_empty() {
-    editor.writing(@editor.cells) == editor.writing(old @editor.cells)
+    @editor.adds_to(old @editor)
+      and (event is :key(:enter, :plain) or @editor.cells == old @editor.cells)
   }
 
   // A paste isn't typing, and isn't an answer.
@@ -194,11 +195,8 @@ fn Desk.handle_writing(edit self, event: tui.Event, columns: Size) -> Bool {
   claim if old @mode is :writing { @mode is not :answering(_) }
 
   match event {
-    // Chinese and Japanese keyboards have brackets of their own.
-    :key(:char(opening), :plain) if opening is '[' | '［' | '【' =>
-      @mode = :borrowing(Bracket { opening })
-    :key(:char(char), :plain) => @editor.type_char(char)
-    :key(:enter, :plain) => @editor.type_char('\n')
+    :key(:char(char), :plain) => @type_char(char)
+    :key(:enter, :plain) => @type_char('\n')
     :paste(text) => @editor.paste(page.parse(text.replace("\r\n", "\n").replace("\r", "\n")))
     :key(:backspace, _) => @erase_before()
     :key(:delete, _) => @editor.erase_after()
@@ -214,6 +212,15 @@ fn Desk.handle_writing(edit self, event: tui.Event, columns: Size) -> Bool {
   }
 
   true
+}
+
+fn Desk.type_char(edit self, char: Char) {
+  // Chinese and Japanese keyboards have brackets of their own.
+  if char is '[' | '［' | '【' {
+    @mode = :borrowing(Bracket { opening: char })
+  } else {
+    @editor.type_char(char)
+  }
 }
 
 // Erasing an open gap's closing bracket goes back into it, to correct what's inside.
@@ -261,9 +268,11 @@ fn Desk.handle_borrowing(
   true
 }
 
+fn is_closing(char: Char) -> Bool { char is ']' | '］' | '】' }
+
 fn closing_mark(event: tui.Event) -> Char? {
   match event {
-    :key(:char(char), :plain) if char is ']' | '］' | '】' => char
+    :key(:char(char), :plain) if is_closing(char) => char
     :key(:enter, :plain) => ']'
     else => none
   }
@@ -310,7 +319,8 @@ fn Desk.handle_answering(
   }
 
   claim diary.remembers(old diary)
-  claim editor.writing(@editor.cells) == editor.writing(old @editor.cells)
+  claim @editor.adds_to(old @editor)
+  claim event is :key(:enter, :plain) or @editor.cells == old @editor.cells
 
   offer.remark = none
   match event {
@@ -320,9 +330,10 @@ fn Desk.handle_answering(
     :key(:up, _) => offer.choose_next(-1)
     :key(:down, _) => offer.choose_next(1)
     :key(:char('g'), :ctrl) if offer.has_more_help(diary) => offer.miss(edit diary, today)
-    :key(:enter, :plain) => if offer.check(edit diary, today) is some(answer) {
-      @editor.fill_gap_before_cursor(answer)
+    :key(:enter, :plain) => if offer.check(edit diary, today) is some(right) {
+      @editor.fill_gap_before_cursor(right.answer)
       @mode = :writing
+      @go_on(right.rest, edit diary, today)
       return true
     }
     :key(:escape, _) => {
@@ -334,6 +345,33 @@ fn Desk.handle_answering(
 
   @mode = :answering(offer)
   true
+}
+
+// Puts what she typed after a right answer into her page. Its last word doesn't count yet, since
+// she may not have finished it.
+fn Desk.go_on(edit self, rest: Str, edit diary: Diary, today: Date) {
+  require @mode is :writing
+  claim if (old self).is_recorded(old diary, today) { @is_recorded(diary, today) }
+  claim diary.remembers(old diary) and @editor.adds_to(old @editor)
+
+  (finished, last_word) = unicode.split_suffix_where(rest, char => not spelling.finishes_word(char))
+  @type_without_hints(finished)
+  if not finished.is_empty() { @record_typed(edit diary, today) }
+  @type_without_hints(last_word)
+}
+
+fn Desk.type_without_hints(edit self, text: Str) {
+  claim adds_no_answer(old @editor.cells, @editor.cells) and @editor.adds_to(old @editor)
+  claim if old @mode is not :answering(_) { @mode is not :answering(_) }
+
+  for char in text.chars {
+    match @mode {
+      :borrowing(bracket) if is_closing(char) => @close_bracket(bracket, char)
+      :borrowing(bracket) =>
+        @mode = :borrowing(Bracket { ..bracket, typed: "{bracket.typed}{char}" })
+      else => @type_char(char)
+    }
+  }
 }
 
 fn without_last_letter(text: Str) -> Str {

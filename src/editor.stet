@@ -39,6 +39,13 @@ pub fn Editor.new() -> Editor { Editor { cells: [], cursor: 0 } }
 
 pub spec fn Editor.typed_count(self) -> Int { @cells.count(cell => cell is :typed(_)) }
 
+// Her writing before and after the cursor is as it was, though some may have been added there.
+pub spec fn Editor.adds_to(self, earlier: Editor) -> Bool {
+  earlier.cursor <= @cursor
+    and writing(@cells[..earlier.cursor]) == writing(earlier.cells[..earlier.cursor])
+    and @cells[@cursor..] == earlier.cells[earlier.cursor..]
+}
+
 fn Editor.insert(edit self, take added: List<Cell>) {
   claim @cells == (old @cells)[..old @cursor] + old added + (old @cells)[old @cursor..]
   claim @cursor == old @cursor + old added.size

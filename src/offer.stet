@@ -98,8 +98,45 @@ spec fn is_success(meaning: Size, before: Diary, after: Diary, today: Date) -> B
     and identical(after.words[meaning].progress.missed_days, was.progress.missed_days)
 }
 
-spec fn is_answer(attempt: Str, meaning: Size, diary: Diary) -> Bool {
-  diary.words.get(meaning) is some(word) and spelling.is_same_answer(word.answer, attempt)
+// A right answer for one of the meanings, and what she typed after it.
+pub data Accepted { meaning: Size, answer: Phrase, rest: Text }
+
+// The right answer that ends at this byte of what she typed, if there is one.
+fn Offer.answer_ending_at(self, end: Size, diary: Diary) -> Accepted? {
+  claim if result is some(right) {
+    right.answer.bytes + right.rest.bytes == @typed.bytes
+      and right.answer.size == end
+      and @meanings.has(right.meaning)
+      and diary.words.get(right.meaning) is some(word)
+      and spelling.is_same_answer(right.answer, word.answer)
+  }
+
+  claim if result is none and @typed.slice(0, end) is some(start) and Phrase.of(start) is not none {
+    every meaning in @meanings {
+      diary.words.get(meaning) is some(word)
+        and not spelling.is_right(start, @typed[end..], word.answer)
+    }
+  }
+
+  answer = try Phrase.of(try @typed.slice(0, end))
+  rest = @typed[end..]
+  meaning = try @meanings.first_where(
+    meaning => spelling.is_right(answer, rest, diary.words[meaning].answer)
+  )
+  Accepted { meaning, answer, rest }
+}
+
+fn Offer.longest_answer(self, diary: Diary) -> Accepted? {
+  claim if result is some(right) { result == @answer_ending_at(right.answer.size, diary) }
+  claim every end in (result?.answer.size else 0) + 1..=@typed.size {
+    @answer_ending_at(end, diary) is none
+  }
+
+  for end in reverse 1..@typed.size + 1 {
+    if @answer_ending_at(end, diary) is some(right) { return right }
+  }
+
+  none
 }
 
 // Asking for more help is a miss, as a wrong answer is.
@@ -111,36 +148,35 @@ pub fn Offer.miss(self, edit diary: Diary, today: Date) {
   record_hint(edit diary, @meanings[@chosen], today)
 }
 
-// Returns what she typed if it's right. Otherwise she gets more help and another try.
-pub fn Offer.check(edit self, edit diary: Diary, today: Date) -> Phrase? {
+// Returns the right answer that her text starts with. Otherwise she gets more help and another try.
+pub fn Offer.check(edit self, edit diary: Diary, today: Date) -> Accepted? {
   // A blank is ignored, any of the meanings is a success, and anything else is a miss.
-  spec entered = unicode.trim(old @typed)
-  claim if entered.is_empty() {
+  claim if unicode.trim(old @typed).is_empty() {
     result is none and identical(diary, old diary)
-  } else if @meanings.first_where(meaning => is_answer(entered, meaning, old diary))
-      is some(right) {
-    result is some(accepted) and accepted == entered and is_success(right, old diary, diary, today)
+  } else if (old self).longest_answer(old diary) is some(right) {
+    result == right and is_success(right.meaning, old diary, diary, today)
   } else {
     result is none and @is_miss(old diary, diary, today)
   }
 
+  // None of what she typed with a right answer is dropped.
+  claim if result is some(right) { right.answer.bytes + right.rest.bytes == (old @typed).bytes }
+
   // What she sees next, whether it's the answer or a larger hint, has been recorded.
-  claim if result is some(answer) { diary.has_seen(answer, :whole, today) }
+  claim if result is some(right) { diary.has_seen(right.answer, :whole, today) }
   claim if result is none and @is_recorded(old diary, today) { @is_recorded(diary, today) }
   claim diary.remembers(old diary)
   claim @meanings == old @meanings and @chosen == old @chosen
 
   attempt = try Phrase.of(unicode.trim(@typed))
-  meaning = @meanings.first_where(
-    meaning => spelling.is_same_answer(diary.words[meaning].answer, attempt)
-  ) else {
+  right = @longest_answer(diary) else {
     @miss(edit diary, today)
     @remark = :missed(attempt)
     @typed.clear()
     return none
   }
 
-  diary.record_success(meaning, today)
-  diary.record_shown(attempt, :whole, today)
-  attempt
+  diary.record_success(right.meaning, today)
+  diary.record_shown(right.answer, :whole, today)
+  right
 }

@@ -76,7 +76,8 @@ test "an answer is right whatever its capitals and spacing, but needs every lett
     ("die Tur", false),
     ("die Tü", false),
     ("Tür", false),
-    ("die Tür zu", false),
+    ("die Türen", false),
+    ("die Tür zu", true),
   )
   var user = User.who_knows("the door", "die Tür")
   user.press("[the door]{attempt}\r")
@@ -179,13 +180,20 @@ test "the longest right answer goes in the gap, as she typed it" {
   for answer in answers.split('|') { user.learn("a", answer) }
   user.next_day()
   user.press("[a]{typed}\r")
-  expect user.app.diary.page(user.app.today)
-    == [:gap(page.Gap { borrowed: "a", answer: page.Phrase.of(in_gap) }), :prose(typed[in_gap.size..])]
+  expect user.app.diary.page(user.app.today) == [
+    :gap(page.Gap { borrowed: "a", answer: page.Phrase.of(in_gap) }),
+    :prose(typed[in_gap.size..]),
+  ]
 }
 
 test "an answer with no letters has to be all that she types" {
-  (answer, typed, is_right) =
-    each(("€", "€", true), ("€", "€.", false), ("€", "€ ja", false), ("?!", "?!", true), ("?!", "?", false))
+  (answer, typed, is_right) = each(
+    ("€", "€", true),
+    ("€", "€.", false),
+    ("€", "€ ja", false),
+    ("?!", "?!", true),
+    ("?!", "?", false),
+  )
   var user = User.who_knows("a", answer)
   user.press("[a]{typed}\r")
   expect user.app.diary.open_gaps().is_empty() == is_right

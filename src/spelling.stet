@@ -67,6 +67,22 @@ pub fn answer_key(answer: Str) -> Text { bare(key(answer)) }
 
 pub fn is_same_answer(a: Str, b: Str) -> Bool { answer_key(a) == answer_key(b) }
 
+// The punctuation at the end of a key, without its spaces.
+fn closing_marks(text: Str) -> Text {
+  unicode.split_suffix_where(text, char => is_separator(char)).1.replace(" ", "")
+}
+
+// Whether `typed` is right for this answer, given that she went on with `rest`. Closing punctuation
+// that the answer doesn't have belongs to her sentence, and so do spaces.
+pub fn is_right(typed: Str, rest: Str, answer: Str) -> Bool {
+  claim if result { is_same_answer(typed, answer) }
+
+  if rest.chars.first() is some(next) and not is_separator(next) { return false }
+  if unicode.trim(typed).size < typed.size or not is_same_answer(typed, answer) { return false }
+  if not has_letter(key(answer)) { return unicode.trim(rest).is_empty() }
+  closing_marks(key(answer)).starts_with(closing_marks(key(typed)))
+}
+
 fn is_mark(char: Char) -> Bool {
   unicode.category(char) is :nonspacing_mark | :spacing_mark | :enclosing_mark
 }

@@ -47,3 +47,15 @@ test "a smaller hint hides at least one real letter, whatever marks are around t
   masks = hint(answer, :opening).cut_last('(').0
   expect letters_in(masks) < letters_in(answer)
 }
+
+test "a smaller hint hides and counts only letters, and shows the marks where they stand" {
+  (answer, opening, length, count) = each(
+    ("Wie geht's?", "W__ ge__'_?", "___ ____'_?", "3 + 5 letters"),
+    ("rendez-vous", "rend__-____", "______-____", "10 letters"),
+    ("¿qué?", "¿q__?", "¿___?", "3 letters"),
+    ("Ça va ?", "Ç_ v_ ?", "__ __ ?", "2 + 2 letters"),
+    ("€", "_", "_", "1 letter"),
+  )
+  expect hint(answer, :opening) == "{opening} ({count})"
+  expect hint(answer, :length) == "{length} ({count})"
+}

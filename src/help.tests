@@ -1,3 +1,5 @@
+import random
+
 test "the hint is the whole answer, then its opening letters, then its length" {
   expect hint("Garten", :whole) == "Garten"
   expect hint("Garten", :opening) == "Ga____ (6 letters)"
@@ -58,4 +60,39 @@ test "a smaller hint hides and counts only letters, and shows the marks where th
   )
   expect hint(answer, :opening) == "{opening} ({count})"
   expect hint(answer, :length) == "{length} ({count})"
+}
+
+const some_letters: List<Text> = ["a", "7", "e\u{301}", "猫", "कि"]
+const some_marks: List<Text> = ["'", "-", "?", "¿", "€", "！", "❤\u{fe0f}"]
+
+test "wherever marks are put among the letters, they're shown and change nothing else" (seed: u64) {
+  var rng = random.new(seed), answer = "", opening = "", length = "", counts = List<Text>()
+  for word in 0..1 + rng.below(3) {
+    count = rng.below(8) + if word == 0 { 1 } else { 0 }
+    if count > 0 { counts.push("{count}") }
+    for at in 0..=count {
+      if count == 0 or rng.below(3) == 0 {
+        mark = some_marks[rng.below(some_marks.size)]
+        (answer, opening, length) = (answer + mark, opening + mark, length + mark)
+      }
+
+      letter = if at < count { some_letters[rng.below(some_letters.size)] } else { " " }
+      blank = if at < count { "_" } else { " " }
+      answer.add(letter)
+      opening.add(if count > 1 and 3 * at < count { letter } else { blank })
+      length.add(blank)
+    }
+  }
+
+  ending = if counts == ["1"] { "(1 letter)" } else { "({counts.join(" + ")} letters)" }
+  expect hint(answer, :opening) == opening + ending and hint(answer, :length) == length + ending
+}
+
+test "an answer with no letters has its marks hidden and counted" {
+  expect hint("?!? :-)", :opening) == "?__ :__ (3 + 3 letters)"
+  expect hint("?!? :-)", :length) == "___ ___ (3 + 3 letters)"
+}
+
+test "a vowel sign that stands by itself is hidden like a letter" {
+  expect hint("ကာ", :length) == "__ (2 letters)"
 }

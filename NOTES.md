@@ -28,7 +28,7 @@
 - A success doesn't count on the day of a miss, or after she has seen the whole answer that day, unless that's still her usual hint.
 - On Enter, text that starts with a right answer is right if a space or punctuation follows, other than an apostrophe or a hyphen. The longest such answer goes in the gap as she typed it, with as much of its own closing punctuation as she typed. The rest follows as typed text, with no line break. Its brackets make gaps with no hint, and one that she hadn't closed is still open. An answer with no letter or digit has to be all that she types.
 - An answer to a hint can't be pasted. Esc, or going on with a space or punctuation, leaves the gap open and isn't a miss. A mark that one of the answers starts with, as in "¿qué?", starts an answer, and so does one that follows its optional punctuation.
-- The opening letters are the first third of each word, rounded up, not counting any punctuation at its end. A word of one letter has none.
+- A smaller hint hides and counts only letters and digits, and shows other marks where they stand. The opening letters are the first third of each word's letters, rounded up, and a word of one letter has none. A word with no letters adds no count, but in an answer with none at all, every character counts as one.
 - A miss takes a word off that week's page until she types it unaided again. Weeks start on Monday.
 - Enter also closes a bracket, and so does leaving the screen. Esc keeps it as plain text, and so does a crash. Typed ［ ］ and 【 】 work as [ ] do, and a gap is always shown in [ ]. In a paste only [ ] make a gap, with no hint. A line break that's pasted into an open bracket is a space.
 - She can edit any page. Erasing a filled gap leaves its pair in the dictionary, and removing a pair opens its gaps again, with or without their punctuation, unless they belong to a pair that's left.

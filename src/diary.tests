@@ -84,7 +84,7 @@ test "a pair that was pasted acts like the one that she can see and type" {
   diary.record_typed([plain], Date { ..monday, day: 5 })
   expect diary.meanings_of(plain) == [0] and diary.words[0].is_pair(plain, plain)
   expect diary.words[0].progress.unaided_days.size == 1
-  expect help.hint(pasted, :opening) == "d__ E{hyphen}____ (3 + 6 letters)"
+  expect help.hint(pasted, :opening) == "d__ E{hyphen}M___ (3 + 5 letters)"
 }
 
 test "an answer with nothing to see in it isn't found in other text" {

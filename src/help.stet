@@ -21,52 +21,69 @@ pub fn letters_shown(help: Help, letters: Size) -> Size {
   }
 }
 
-// How many punctuation marks and symbols come after the word's last letter or digit.
-fn closing_marks(word: Str) -> Size {
-  is_letter = unicode.graphemes(word).map(grapheme => {
-    grapheme.char_list().any(char => unicode.is_letter(char) or unicode.is_digit(char))
-  })
+// One character of an answer, with its accents. A smaller hint hides and counts only letters.
+data Character { text: Text, is_letter: Bool }
 
-  is_letter.reversed().find(true) else 0
+// Digits count as letters, and so does everything in an answer that has neither.
+fn words_of(answer: Str) -> List<List<Character>> {
+  is_all_marks = not spelling.has_letter(spelling.visible(answer))
+  unicode.words(spelling.visible(answer)).map(word => {
+    unicode.graphemes(word)
+      .map(text => Character { text, is_letter: is_all_marks or spelling.has_letter(text) })
+  })
 }
 
-// The word, with a blank in place of each letter that isn't given away. Closing marks earn no
-// opening letters, or "Ja..." would be "Ja___".
-fn mask(word: Str, help: Help) -> Text {
-  spec length = unicode.grapheme_count(word)
-  claim if help is :length { result == "_".repeat(length) }
-  claim if help is :opening and length - closing_marks(word) > 1 {
-    third = (length - closing_marks(word) + 2) / 3
-    result.bytes == unicode.first_graphemes(word, third).bytes + "_".repeat(length - third).bytes
+fn letter_count(word: [Character]) -> Size { word.count(character => character.is_letter) }
+
+// The word's characters, with a blank in place of each letter that isn't given away.
+fn mask(word: [Character], help: Help) -> List<Text> {
+  spec letters = letter_count(word)
+  spec third = if letters > 1 { (letters + 2) / 3 } else { 0 }
+  claim result.size == word.size
+  claim every i, character in word {
+    is_shown = not character.is_letter
+      or help is :whole
+      or (help is :opening and letter_count(word[..i]) < third)
+    result[i] == if is_shown { character.text } else { "_" }
   }
 
-  // A smaller hint always leaves her something to remember.
-  claim if help is not :whole and length - closing_marks(word) == 1 { result == "_".repeat(length) }
-  claim if help is not :whole and length == 1 { result == "_" }
-  claim if help is not :whole and length > 0 { result.ends_with("_") }
+  // A smaller hint always leaves her something to remember: the word's last letter is a blank.
+  claim every i, character in word {
+    if help is not :whole and character.is_letter and letter_count(word[..i]) == letters - 1 {
+      result[i] == "_"
+    }
+  }
 
-  letters = unicode.grapheme_count(word)
-  shown = letters_shown(help, letters - closing_marks(word))
-  unicode.first_graphemes(word, shown) + "_".repeat(letters - shown)
+  shown = letters_shown(help, letter_count(word))
+  var masked = List<Text>(), letters_before = 0
+  for at, character in word {
+    invariant masked.size == at and letters_before == letter_count(word[..at])
+
+    masked.push(if character.is_letter and letters_before >= shown { "_" } else { character.text })
+    if character.is_letter { letters_before += 1 }
+  }
+
+  masked
 }
 
 // Each word of a phrase gets its own opening letters, so that an article doesn't use them all up.
 pub fn hint(answer: Str, help: Help) -> Text {
-  spec parts = unicode.words(spelling.visible(answer))
-  claim if help is :whole { result == parts.join(" ") }
+  claim if help is :whole { result == unicode.words(spelling.visible(answer)).join(" ") }
 
-  // All that a smaller hint takes from the answer is each word's mask and length.
+  // All that a smaller hint takes from the answer is each word's mask and number of letters.
   claim if help is not :whole {
     result == smaller_hint(
-      parts.map(word => mask(word, help)),
-      parts.map(word => unicode.grapheme_count(word)),
+      words_of(answer).map(word => mask(word, help).join("")),
+      words_of(answer).map(word => letter_count(word)).filter(count => count > 0),
     )
   }
 
-  visible = spelling.visible(answer)
-  words = unicode.words(visible)
-  if help is :whole { return words.join(" ") }
-  smaller_hint(words.map(word => mask(word, help)), words.map(word => unicode.grapheme_count(word)))
+  if help is :whole { return unicode.words(spelling.visible(answer)).join(" ") }
+  words = words_of(answer)
+  smaller_hint(
+    words.map(word => mask(word, help).join("")),
+    words.map(word => letter_count(word)).filter(count => count > 0),
+  )
 }
 
 fn smaller_hint(masks: [Text], lengths: [Int]) -> Text {

@@ -36,8 +36,8 @@ test "a word of any length shows its first third, however many characters make a
 }
 
 test "a word's punctuation doesn't earn it more opening letters" {
-  expect hint("好！", :opening) == "__ (2 letters)"
-  expect hint("Ja...", :opening) == "J____ (5 letters)"
+  expect hint("好！", :opening) == "_！ (1 letter)"
+  expect hint("Ja...", :opening) == "J_... (2 letters)"
 }
 
 fn letters_in(text: Str) -> Size { text.char_list().count(char => unicode.is_letter(char)) }

@@ -2,8 +2,9 @@
 import json
 import ./app { App }
 import ./diary { Diary }
+import ./help
 import ./sitting { Now }
-import ./user { User, escape, monday }
+import ./user { User, down, escape, monday }
 
 // Her diary is from before meanings went together. "a" has these answers, each with its own number
 // of days of success.
@@ -51,4 +52,113 @@ test "meanings that go together get the most help that any is due, and others ke
   user.press(escape)
   user.go_to(:words)
   expect user.screen().count("whole answer") == 2 and user.screen().count("length only") == 1
+}
+
+// "Haus" and "Tür" go together only if "Haustür" is there too.
+const all_answers: List<Text> = ["Haus", "Tür", "Haustür", "die Tür!", "Hof", "Höfe", "Hof."]
+
+// Which of those have each other in them, by position.
+const links: List<(Int, Int)> = [(0, 2), (1, 2), (1, 3), (4, 6)]
+
+// A plain model of one meaning. Those that go together have the same `family`.
+data Meaning { answer: Int, family: Int, days: Int }
+
+fn meanings_of(drawn: [(u8, u8)]) -> List<Meaning> {
+  var meanings = List<Meaning>()
+  for (choice, days) in drawn {
+    answer = Int(choice) % all_answers.size
+    if meanings.any(other => other.answer == answer) { continue }
+    joined = meanings
+      .filter(other => links.has((min(answer, other.answer), max(answer, other.answer))))
+      .map(other => other.family)
+    for edit other in meanings {
+      if joined.has(other.family) { other.family = answer }
+    }
+
+    meanings.push(Meaning { answer, family: answer, days: Int(days) % 5 })
+  }
+
+  meanings
+}
+
+fn level_of(meaning: Meaning, meanings: [Meaning]) -> Int {
+  var level = 2
+  for other in meanings {
+    if other.family == meaning.family { level = min(level, other.days / 2) }
+  }
+
+  level
+}
+
+// What she does with one of the meanings, on a day of its own.
+type Action = get_right | get_wrong | ask_for_more | type_out | look_up_and_get_right
+
+type Drawn = List<(u8, u8)> where 1 <= it.size <= 5
+type Days = List<(Action, u8)> where it.size <= 6
+
+test "the hints for any meanings agree with a model, whatever she does each day" (
+  drawn: Drawn,
+  days: Days,
+) {
+  var meanings = meanings_of(drawn)
+  var user = who_has(meanings.map(meaning => (all_answers[meaning.answer][..], meaning.days)))
+  for (action, choice) in days {
+    at = Int(choice) % meanings.size
+    Meaning { answer, family, .. } = meanings[at]
+    level = level_of(meanings[at], meanings)
+    user.next_day()
+    if action is :look_up_and_get_right {
+      user.go_to(:words)
+      user.press("{down.repeat(at)}\r")
+      user.go_to(:write)
+    }
+
+    user.press(match action {
+      :get_right | :look_up_and_get_right => "[a]{all_answers[answer]}\r"
+      :get_wrong => "[a]{down.repeat(at)}x\r"
+      :ask_for_more => "[a]{down.repeat(at)}\x07"
+      :type_out => "{all_answers[answer]} "
+    })
+
+    is_miss = action is :get_wrong or (action is :ask_for_more and level > 0)
+    is_success =
+      action is :get_right | :type_out or (action is :look_up_and_get_right and level == 0)
+    for index, edit meaning in meanings {
+      is_in_family = meaning.family == family
+      if is_in_family and is_miss { meaning.days = max(meaning.days / 2 - 1, 0) * 2 }
+      if is_in_family and is_success { meaning.days = min(meaning.days + 1, 4) }
+      progress = user.app.diary.words[index].progress
+      expect progress.good_days.size == meaning.days
+      expect progress.missed_days.has(user.app.today) == (is_in_family and is_miss)
+      is_typed = meaning.answer == answer or [(3, 1), (4, 6), (6, 4)].has((answer, meaning.answer))
+      expect progress.unaided_days.has(user.app.today) == (action is :type_out and is_typed)
+    }
+
+    expect user.next_hints() == meanings.map(
+      meaning => help.hint(all_answers[meaning.answer], help.Help.all[level_of(meaning, meanings)])
+    )
+  }
+}
+
+test "a look at one of the meanings stops a success with another from counting" {
+  var user = who_has([("Freund", 2), ("Freundin", 2)])
+  user.go_to(:words)
+  user.press("{each("", down)}\r")
+  user.go_to(:write)
+  user.press("[a]{each("Freund", "Freundin")}\r")
+  expect user.app.diary.words.all(word => word.progress.good_days.size == 2)
+}
+
+test "meanings of different words don't go together" {
+  var user = who_has([("Freund", 4)])
+  user.learn("girlfriend", "Freundin")
+  expect user.next_hints() == ["______ (6 letters)"]
+}
+
+test "a meaning has its own help again once the other is removed" {
+  var user = who_has([("Freundin", 0), ("Freund", 4)])
+  user.go_to(:words)
+  user.press("\r\x18y")
+  expect user.screen().contains("length only")
+  expect user.next_hints() == ["______ (6 letters)"]
 }

@@ -1,7 +1,6 @@
 # Notes
 
 ## Open questions
-- **What if one meaning has another in it?** With both "Garten" and "der Garten" for "garden", the whole hint for the second gives the first away, beside its smaller hint. If she always answers "Garten", its help stops shrinking after one step. The two could share one history, or get the smaller of their hints.
 - **Is an apostrophe or a hyphen at an answer's end optional?** It's taken as spelling, like a symbol, so "po" is a miss for "po'". So are # % & @ § and ‰, which Unicode calls punctuation, so "C" is a miss for "C#".
 - **How many successes shrink the help?** The spec says "successes on separate days". Each step takes two such days.
 - **How much help returns after a miss?** One step, so that a slip of the finger doesn't undo all her progress.
@@ -14,7 +13,7 @@
 2. A word counts as unaided only if I typed all of it myself, with no hint and no paste.
 3. Help shrinks only after I succeed on separate days, and one step at a time: the whole answer, its opening letters, its length.
 4. After a miss I get more help, never less.
-5. A smaller hint never gives its whole answer away.
+5. Neither a smaller hint nor the hints beside it give its whole answer away.
 6. My diary is never lost to a full disk, a damaged file, a second copy of the program or a file put in its place, and a crash costs only the last second or so.
 7. A right answer is never a miss, and what I typed after it is kept.
 
@@ -24,8 +23,9 @@
 - Punctuation at either end of an answer is optional, in the box and for being unaided. Apostrophes, hyphens, symbols and marks inside it matter, and so does all of a borrowed word, or of an answer with no letter or digit. If her friend gives both "Hund" and "Hund.", they're two pairs.
 - "won't" and "rendez-vous" are one word each, but "l'eau" has "eau" in it, and so "o'clock" has "clock". In scripts without spaces, a word counts wherever its letters appear.
 - A borrowed word can have several answers. All are hinted at and any is right. A miss counts against the one that's chosen with Up and Down.
+- Meanings of one borrowed word go together when one is spelled inside the other, as "Freund" is in "Freundin", or when both go with a third. They all get the most help that any is due, and a success or a miss with one counts for all. Each is unaided only when it's typed in full. Each keeps its own days of success, so removing one can leave another with less help.
 - These are hints too: having a gap filled, uncovering an answer in the dictionary, and showing an earlier page's answers. A hint also counts for a word that it contains or is part of, as with "der Garten" and "Garten".
-- A success doesn't count on the day of a miss, or after she has seen the whole answer that day, unless that's still her usual hint.
+- A success doesn't count on the day of a miss, or after she has seen the whole answer that day, or one that goes with it, unless that's still her usual hint.
 - On Enter, text that starts with a right answer is right if a space or punctuation follows, other than an apostrophe or a hyphen. The longest such answer goes in the gap as she typed it, with as much of its own closing punctuation as she typed. The rest follows as typed text, with no line break. Its brackets make gaps with no hint, and one that she hadn't closed is still open. An answer with no letter or digit has to be all that she types.
 - An answer to a hint can't be pasted. Esc, or going on with a space or punctuation, leaves the gap open and isn't a miss. A mark that one of the answers starts with, as in "¿qué?", starts an answer, and so does one that follows its optional punctuation.
 - A smaller hint hides and counts only letters and digits, and shows other marks where they stand. The opening letters are the first third of each word's letters, rounded up, and a word of one letter has none. A word with no letters adds no count, but in an answer with none at all, every character counts as one.

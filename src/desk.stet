@@ -59,7 +59,7 @@ spec fn adds_no_answer(before: [Cell], after: [Cell]) -> Bool {
 pub fn Desk.open(edit diary: Diary, date: Date, today: Date) -> Desk {
   claim result.is_recorded(diary, today) and result.editor.typed_count() == 0
   claim result.date == date and result.matches_page(diary) and result.mode is :writing
-  claim identical(diary.pages, old diary.pages) and diary.has_same_results(old diary, except: none)
+  claim identical(diary.pages, old diary.pages) and diary.has_same_results(old diary, except: [])
 
   var editor = Editor.new()
   editor.paste(diary.page(date))
@@ -70,7 +70,7 @@ pub fn Desk.open(edit diary: Diary, date: Date, today: Date) -> Desk {
 
 fn record_answers(cells: [Cell], edit diary: Diary, today: Date) {
   claim has_seen_answers(cells, diary, today) and diary.remembers(old diary)
-  claim identical(diary.pages, old diary.pages) and diary.has_same_results(old diary, except: none)
+  claim identical(diary.pages, old diary.pages) and diary.has_same_results(old diary, except: [])
 
   for cell in cells {
     if cell is :gap(gap) and gap.answer is some(answer) {

@@ -37,10 +37,11 @@ pub spec fn Diary.remembers(self, earlier: Diary) -> Bool {
     and every i in 0..earlier.words.size { @words[i].remembers(earlier.words[i]) }
 }
 
-// No word but this one has had a success, a miss or an unaided use.
-pub spec fn Diary.has_same_results(self, earlier: Diary, except: Size?) -> Bool {
-  @words.size == earlier.words.size
-    and every i in 0..@words.size { i == except or @words[i].has_same_results(earlier.words[i]) }
+// No word but these has had a success, a miss or an unaided use.
+pub spec fn Diary.has_same_results(self, earlier: Diary, except: [Size]) -> Bool {
+  @words.size == earlier.words.size and every i in 0..@words.size {
+    except.has(i) or @words[i].has_same_results(earlier.words[i])
+  }
 }
 
 // A hint of this size has been recorded for every pair that has this answer.
@@ -149,7 +150,7 @@ pub fn Diary.record_shown(edit self, answer: Str, help: Help, today: Date) {
   }
 
   claim @has_seen(answer, help, today)
-  claim @has_same_results(old self, except: none)
+  claim @has_same_results(old self, except: [])
   claim every i in 0..@words.size {
     if (old @words)[i].is_given_away_by(spelling.key(answer)) {
       @words[i].progress.has_seen(help, today)
@@ -186,39 +187,152 @@ pub fn Diary.meanings_of(self, borrowed: Str) -> List<Size> {
   meanings
 }
 
+// This word, and those of its meanings that go together with it. They do if one is spelled inside
+// the other, or if both go with a third.
+pub fn Diary.group_among(self, word: Size, meanings: [Size]) -> List<Size> {
+  require word < @words.size, every i in meanings { i < @words.size }
+  claim result.first() == word and every i in result { i == word or meanings.has(i) }
+
+  // None is left out, and none is there without a reason.
+  claim every i in result {
+    every other in meanings {
+      if @words[i].overlaps(@words[other]) { result.has(other) }
+    }
+  }
+
+  claim every at in 1..result.size {
+    any earlier in 0..at { @words[result[earlier]].overlaps(@words[result[at]]) }
+  }
+
+  var group: List<Size> = [word], searched = 0
+  while searched < group.size {
+    member = group[searched]
+    for other in meanings {
+      if not group.has(other) and @words[member].overlaps(@words[other]) { group.push(other) }
+    }
+
+    searched += 1
+  }
+
+  group
+}
+
+pub fn Diary.group_of(self, word: Size) -> List<Size> {
+  require word < @words.size
+  claim result.has(word) and every i in result { i < @words.size }
+
+  @group_among(word, @meanings_of(@words[word].borrowed))
+}
+
+// Meanings that go together all get the most help that any of them is due.
+pub fn Diary.help_for(self, group: [Size]) -> Help {
+  claim every i in group {
+    @words.get(i) is some(word) and Int(result) <= Int(word.progress.help())
+  }
+
+  claim result is :length or any i in group {
+    @words.get(i) is some(word) and result == word.progress.help()
+  }
+
+  var most = Help.length
+  for i in group {
+    due = @words[i].progress.help()
+    if Int(due) < Int(most) { most = due }
+  }
+
+  most
+}
+
+// The words that a success with this one counts for. A look at any answer in its group gives her
+// more than a smaller hint does, so getting it right afterward shows nothing.
+pub fn Diary.credited_by(self, word: Size, today: Date) -> List<Size> {
+  require word < @words.size
+
+  group = @group_of(word)
+  has_looked = group.any(i => @words[i].progress.looked_up_days.has(today))
+  if has_looked and @help_for(group) is not :whole { [] } else { group }
+}
+
+// These words have had a success, and no other has had any result.
+pub spec fn Diary.follows_success(self, earlier: Diary, credited: [Size], today: Date) -> Bool {
+  @has_same_results(earlier, except: credited) and every i in 0..@words.size {
+    if credited.has(i) {
+      @words[i].progress.good_days == earlier.words[i].progress.good_days_after_success(today)
+        and identical(@words[i].progress.missed_days, earlier.words[i].progress.missed_days)
+    }
+  }
+}
+
+// These words have had a miss, and no other has had any result.
+pub spec fn Diary.follows_miss(self, earlier: Diary, missed: [Size], today: Date) -> Bool {
+  @has_same_results(earlier, except: missed) and every i in 0..@words.size {
+    if missed.has(i) {
+      @words[i].progress.follows_miss(earlier.words[i].progress, today)
+    }
+  }
+}
+
 pub fn Diary.record_success(edit self, word: Size, today: Date) {
   require word < @words.size
-  claim @words[word].progress.good_days
-    == (old @words)[word].progress.good_days_after_success(today)
-  claim @has_same_results(old self, except: word)
+  claim @follows_success(old self, (old self).credited_by(word, today), today)
 
-  @words[word].progress.succeed(today)
+  credited = @credited_by(word, today)
+  for index, edit other in @words {
+    if credited.has(index) { other.progress.succeed(today) }
+  }
 }
 
 pub fn Diary.record_miss(edit self, word: Size, today: Date) {
   require word < @words.size
-  claim @words[word].progress.follows_miss((old @words)[word].progress, today)
-  claim @has_same_results(old self, except: word)
+  claim @follows_miss(old self, (old self).group_of(word), today)
 
-  @words[word].progress.miss(today)
+  group = @group_of(word)
+  for index, edit other in @words {
+    if group.has(index) { other.progress.miss(today) }
+  }
 }
 
-// Counts the dictionary's words in these passages, which she typed herself, as unaided.
-pub fn Diary.record_typed(edit self, passages: [Text], today: Date) {
-  claim identical(@pages, old @pages) and @words.size == old @words.size
-  claim every i in 0..@words.size {
-    if (old @words)[i].is_in(keys_of(passages))
-        and not (old @words)[i].progress.hinted_days.has(today) {
-      adds_day((old @words)[i].progress.unaided_days, @words[i].progress.unaided_days, today)
-        and @words[i].progress.good_days == (old @words)[i].progress.good_days_after_success(today)
-    } else {
-      identical(@words[i], (old @words)[i])
-    }
+// The dictionary's words in these passages, but for those that have had a hint or been counted.
+fn Diary.newly_unaided(self, passages: [Text], today: Date) -> List<Size> {
+  claim every i in result { i < @words.size }
+  claim every i, word in @words {
+    result.has(i) == (word.progress.can_be_unaided(today) and word.is_in(keys_of(passages)))
   }
 
   keys = keys_of(passages)
-  for edit word in @words {
-    if word.is_in(keys) { word.progress.type_out(today) }
+  var found = List<Size>()
+  for index, word in @words {
+    if word.progress.can_be_unaided(today) and word.is_in(keys) { found.push(index) }
+  }
+
+  found
+}
+
+// Counts the dictionary's words in these passages, which she typed herself, as unaided. Each of
+// those is also a success.
+pub fn Diary.record_typed(edit self, passages: [Text], today: Date) {
+  spec typed = (old self).newly_unaided(passages, today)
+  spec succeeded = typed.flat_map(word => (old self).credited_by(word, today))
+  claim identical(@pages, old @pages) and @words.size == old @words.size
+  claim every i in 0..@words.size {
+    (was, now) = ((old @words)[i].progress, @words[i].progress)
+    identical(now.missed_days, was.missed_days)
+      and identical(now.hinted_days, was.hinted_days)
+      and identical(now.looked_up_days, was.looked_up_days)
+      and (if typed.has(i) {
+        adds_day(was.unaided_days, now.unaided_days, today)
+      } else {
+        identical(now.unaided_days, was.unaided_days)
+      })
+      and now.good_days
+        == if succeeded.has(i) { was.good_days_after_success(today) } else { was.good_days }
+  }
+
+  unaided = @newly_unaided(passages, today)
+  credited = unaided.flat_map(word => @credited_by(word, today))
+  for index, edit word in @words {
+    if unaided.has(index) { word.progress.type_out(today) }
+    if credited.has(index) { word.progress.succeed(today) }
   }
 }
 

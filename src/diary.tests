@@ -118,3 +118,24 @@ test "borrowed words that differ in punctuation are different words" {
   diary.fill_first("oder?")
   expect diary.meanings_of("right") == [0] and diary.meanings_of("right?") == [1]
 }
+
+fn january(day: Int) -> Date { monday.plus_days(day - monday.day) else panic("it's a date") }
+
+test "a success after looking the answer up counts only while the hint is the whole answer" {
+  var diary = diary_of("[garden]")
+  diary.fill_first("Garten")
+  for day in 5..=8 {
+    diary.record_shown("Garten", :whole, january(day))
+    diary.record_success(0, january(day))
+  }
+
+  expect diary.words[0].progress.good_days == [january(5), january(6)]
+}
+
+test "a word that's typed out is a success only on a day without a hint" {
+  var diary = diary_of("[garden]")
+  diary.fill_first("Garten")
+  diary.record_shown("Garten", :length, january(5))
+  for day in 5..=6 { diary.record_typed(["Garten"], january(day)) }
+  expect diary.words[0].progress.good_days == [january(6)]
+}

@@ -11,18 +11,29 @@ pub type Remark = missed(attempt: Text) | pasted
 pub type Offer {
   // The word's meanings, as positions in the dictionary. She may answer with any of them.
   meanings: List<Size>,
+  // For each of those, the ones that go together with it.
+  groups: List<List<Size>>,
   // The meaning that she's trying for, which is the one that a miss counts against.
   pub readonly chosen: Size = 0,
   pub typed: Text = "",
   pub remark: Remark? = none,
 }
-  claim @chosen < @meanings.size
+  claim @chosen < @meanings.size and @groups.size == @meanings.size
 
 // Each hint that this offer shows has been recorded, at its present size.
 pub spec fn Offer.is_recorded(self, diary: Diary, today: Date) -> Bool {
-  every meaning in @meanings {
-    diary.words.get(meaning) is some(word) and word.progress.has_seen(word.progress.help(), today)
-  }
+  every at in 0..@meanings.size { @has_seen_hint(at, diary, today) }
+}
+
+// The hint is the whole answer if any meaning in its group is due that.
+spec fn Offer.has_seen_hint(self, at: Size, diary: Diary, today: Date) -> Bool {
+  at < @meanings.size
+    and diary.words.get(@meanings[at]) is some(word)
+    and word.progress.hinted_days.has(today)
+    and every member in @groups[at] {
+      diary.words.get(member) is some(other)
+        and word.progress.has_seen(other.progress.help(), today)
+    }
 }
 
 // There's no offer for a word that isn't in the dictionary.
@@ -34,40 +45,47 @@ pub fn Offer.open(edit diary: Diary, borrowed: Str, today: Date) -> Offer? {
     }
   }
 
+  claim if result is some(offer) {
+    offer.groups == offer.meanings.map(meaning => (old diary).group_of(meaning))
+  }
+
   claim if result is some(offer) { offer.is_recorded(diary, today) and offer.typed.is_empty() }
-  claim diary.has_same_results(old diary, except: none) and diary.remembers(old diary)
+  claim diary.has_same_results(old diary, except: []) and diary.remembers(old diary)
 
   meanings = diary.meanings_of(borrowed)
   if meanings.is_empty() { return none }
-  for meaning in meanings { record_hint(edit diary, meaning, today) }
-  Offer { meanings }
+  offer = Offer { meanings, groups: meanings.map(meaning => diary.group_of(meaning)) }
+  offer.record_hints(edit diary, today)
+  offer
 }
 
-fn record_hint(edit diary: Diary, meaning: Size, today: Date) {
-  require meaning < diary.words.size
-  claim diary.has_same_results(old diary, except: none) and diary.remembers(old diary)
-  claim diary.words[meaning].progress.has_seen(diary.words[meaning].progress.help(), today)
+fn Offer.record_hints(self, edit diary: Diary, today: Date) {
+  claim diary.has_same_results(old diary, except: []) and diary.remembers(old diary)
+  claim @is_recorded(diary, today)
 
-  word = diary.words[meaning]
-  diary.record_shown(word.answer, word.progress.help(), today)
+  for at, meaning in @meanings {
+    invariant diary.has_same_results(old diary, except: []) and diary.remembers(old diary)
+    invariant every earlier in 0..at { @has_seen_hint(earlier, diary, today) }
+
+    diary.record_shown(diary.words[meaning].answer, diary.help_for(@groups[at]), today)
+  }
 }
 
 pub fn Offer.hints(self, diary: Diary) -> List<Text> {
-  // Each meaning gets the size of hint that its own days of success have earned.
+  // Each meaning gets the size of hint that its group's days of success have earned.
   claim result.size == @meanings.size
-  claim every i, meaning in @meanings {
+  claim every at, meaning in @meanings {
     diary.words.get(meaning) is some(word)
-      and result[i] == help.hint(word.answer, word.progress.help())
+      and result[at] == help.hint(word.answer, diary.help_for(@groups[at]))
   }
 
-  @meanings.map(meaning => {
-    word = diary.words[meaning]
-    help.hint(word.answer, word.progress.help())
+  List.filled_by(@meanings.size, at => {
+    help.hint(diary.words[@meanings[at]].answer, diary.help_for(@groups[at]))
   })
 }
 
 pub fn Offer.has_more_help(self, diary: Diary) -> Bool {
-  diary.words[@meanings[@chosen]].progress.help() is not :whole
+  diary.help_for(@groups[@chosen]) is not :whole
 }
 
 pub fn Offer.has_answer_starting(self, first: Char, diary: Diary) -> Bool {
@@ -80,22 +98,6 @@ pub fn Offer.has_answer_starting(self, first: Char, diary: Diary) -> Bool {
 
 pub fn Offer.choose_next(edit self, step: Int) {
   @chosen = (@chosen + step).floor_mod(@meanings.size)
-}
-
-// The chosen meaning has had a miss, and no other word has had any result.
-spec fn Offer.is_miss(self, before: Diary, after: Diary, today: Date) -> Bool {
-  meaning = @meanings[@chosen]
-  after.has_same_results(before, except: meaning)
-    and meaning < after.words.size
-    and after.words[meaning].progress.follows_miss(before.words[meaning].progress, today)
-}
-
-// This meaning has had a success, and no other word has had any result.
-spec fn is_success(meaning: Size, before: Diary, after: Diary, today: Date) -> Bool {
-  after.has_same_results(before, except: meaning)
-    and before.words.get(meaning) is some(was)
-    and after.words[meaning].progress.good_days == was.progress.good_days_after_success(today)
-    and identical(after.words[meaning].progress.missed_days, was.progress.missed_days)
 }
 
 // A right answer for one of the meanings, and what she typed after it.
@@ -141,11 +143,11 @@ fn Offer.longest_answer(self, diary: Diary) -> Accepted? {
 
 // Asking for more help is a miss, as a wrong answer is.
 pub fn Offer.miss(self, edit diary: Diary, today: Date) {
-  claim @is_miss(old diary, diary, today) and diary.remembers(old diary)
-  claim if @is_recorded(old diary, today) { @is_recorded(diary, today) }
+  claim diary.follows_miss(old diary, (old diary).group_of(@meanings[@chosen]), today)
+  claim @is_recorded(diary, today) and diary.remembers(old diary)
 
   diary.record_miss(@meanings[@chosen], today)
-  record_hint(edit diary, @meanings[@chosen], today)
+  @record_hints(edit diary, today)
 }
 
 // Returns the right answer that her text starts with. Otherwise she gets more help and another try.
@@ -154,9 +156,11 @@ pub fn Offer.check(edit self, edit diary: Diary, today: Date) -> Accepted? {
   claim if unicode.trim(old @typed).is_empty() {
     result is none and identical(diary, old diary)
   } else if (old self).longest_answer(old diary) is some(right) {
-    result == right and is_success(right.meaning, old diary, diary, today)
+    result == right
+      and diary.follows_success(old diary, (old diary).credited_by(right.meaning, today), today)
   } else {
-    result is none and @is_miss(old diary, diary, today)
+    result is none
+      and diary.follows_miss(old diary, (old diary).group_of(@meanings[@chosen]), today)
   }
 
   // None of what she typed with a right answer is dropped.

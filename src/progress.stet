@@ -18,7 +18,7 @@ pub type Progress {
   // Only typing a word out makes it unaided.
   claim every method except [type_out] { identical(@unaided_days, old @unaided_days) }
   // Only a success takes help away, and only a miss brings it back.
-  claim every method except [succeed, type_out] { @good_days.size <= old @good_days.size }
+  claim every method except [succeed] { @good_days.size <= old @good_days.size }
   claim every method except [miss] { @good_days.size >= old @good_days.size }
 
 pub Progress is Json
@@ -48,12 +48,9 @@ pub spec fn adds_day(before: Set<Date>, after: Set<Date>, added: Date) -> Bool {
   every day: Date { after.has(day) == (day == added or before.has(day)) }
 }
 
-// The days of success that she should have, once she has got the word right today.
+// The days of success that she should have, once a success today has been credited to the word.
 pub spec fn Progress.good_days_after_success(self, today: Date) -> [Date] {
   if @good_days.size == 4 or @good_days.has(today) or @missed_days.has(today) { return @good_days }
-
-  // For her first two days the hint is the whole answer, so a look at it gives nothing away.
-  if @looked_up_days.has(today) and @good_days.size >= 2 { return @good_days }
   @good_days + [today]
 }
 
@@ -63,6 +60,7 @@ table help_after(good_days: Size) -> Help {
   else  => :length
 }
 
+// The help that this word is due. It gets more if it goes with a meaning that's due more.
 pub fn Progress.help(self) -> Help {
   // Each step down takes two separate days.
   claim Int(result) == @good_days.size / 2
@@ -70,31 +68,19 @@ pub fn Progress.help(self) -> Help {
   help_after(@good_days.size)
 }
 
-// A miss or a look at the answer gives her more than the hint does, so getting it right afterward
-// shows nothing.
-fn Progress.can_count(self, today: Date) -> Bool {
-  not @good_days.has(today)
-    and not @missed_days.has(today)
-    and (@help() is :whole or not @looked_up_days.has(today))
-}
-
 pub fn Progress.succeed(edit self, today: Date) {
   claim identical(self, Progress { ..old self, good_days: @good_days })
   claim @good_days == old @good_days or @good_days == old @good_days + [today]
   claim @good_days == (old self).good_days_after_success(today)
 
-  // Getting it right after a miss, or after seeing more than her usual hint, earns nothing.
+  // Getting it right after a miss earns nothing.
   claim if @missed_days.has(today) { @good_days == old @good_days }
-  claim if @looked_up_days.has(today) and (old self).help() is not :whole {
-    @good_days == old @good_days
-  }
 
-  // An honest success always counts, until there's no help left to take away.
-  claim if not @missed_days.has(today) and not @looked_up_days.has(today) {
-    @good_days.has(today) or (old self).help() is :length
-  }
+  // Otherwise a success always counts, until there's no help left to take away.
+  claim if not @missed_days.has(today) { @good_days.has(today) or (old self).help() is :length }
 
-  if @help() is not :length and @can_count(today) { @good_days.push(today) }
+  if @help() is :length or @good_days.has(today) or @missed_days.has(today) { return }
+  @good_days.push(today)
 }
 
 pub fn Progress.miss(edit self, today: Date) {
@@ -131,19 +117,20 @@ pub fn Progress.look_up(edit self, today: Date) {
   @looked_up_days.add(today)
 }
 
+// A word is unaided at most once a day, and not after a hint.
+pub fn Progress.can_be_unaided(self, today: Date) -> Bool {
+  not @hinted_days.has(today) and not @unaided_days.has(today)
+}
+
 // She has typed the word in her page. It's unaided unless she's had a hint today.
 pub fn Progress.type_out(edit self, today: Date) {
   claim if (old @hinted_days).has(today) {
     identical(self, old self)
   } else {
     adds_day(old @unaided_days, @unaided_days, today)
-      and @good_days == (old self).good_days_after_success(today)
   }
 
-  claim identical(self, Progress { ..old self, good_days: @good_days, unaided_days: @unaided_days })
-  claim @good_days == old @good_days or @good_days == old @good_days + [today]
+  claim identical(self, Progress { ..old self, unaided_days: @unaided_days })
 
-  if @hinted_days.has(today) { return }
-  @unaided_days.add(today)
-  @succeed(today)
+  if not @hinted_days.has(today) { @unaided_days.add(today) }
 }

@@ -33,22 +33,12 @@ test "a miss brings back one step, which takes two new days to lose again" {
   expect progress.help() is :length
 }
 
-test "a success after looking the answer up counts only while the hint is the whole answer" {
-  var progress = Progress.new()
-  for number in 1..=4 {
-    progress.look_up(day(number))
-    progress.succeed(day(number))
-  }
-
-  expect progress.good_days == [day(1), day(2)]
-}
-
-test "a word that's typed out is unaided, and a success, only on a day without a hint" {
+test "a word that's typed out is unaided only on a day without a hint" {
   var progress = Progress.new()
   progress.see_hint(day(1))
   progress.type_out(day(1))
   progress.type_out(day(2))
-  expect progress.unaided_days.keys() == [day(2)] and progress.good_days == [day(2)]
+  expect progress.unaided_days.keys() == [day(2)]
 }
 
 test "a miss is remembered through whatever else happens that day" {

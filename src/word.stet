@@ -51,6 +51,12 @@ pub fn Word.is_in(self, passages: [Text]) -> Bool {
   passages.any(passage => spelling.has_phrase(passage, answer))
 }
 
+// Whether either answer is spelled inside the other, even as part of a word.
+pub fn Word.overlaps(self, other: Word) -> Bool {
+  (own, others) = (spelling.key(@answer), spelling.key(other.answer))
+  own.contains(spelling.bare(others)) or others.contains(spelling.bare(own))
+}
+
 // Whether this text, which is a spelling key, is the answer, contains it or is part of it.
 pub fn Word.is_given_away_by(self, shown: Str) -> Bool {
   answer = spelling.key(@answer)

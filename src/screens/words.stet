@@ -10,6 +10,8 @@ pub type State {
   search: Text = "",
   // The pairs that match the search, as positions in the dictionary.
   found: List<Size>,
+  // The next hint for each of those.
+  hints: List<Help>,
   selected: Size = 0,
   is_uncovered: Bool = false,
   is_confirming_removal: Bool = false,
@@ -24,7 +26,14 @@ pub fn State.new(diary: Diary, search: Str = "") -> State {
   }
 
   found.sort_by(index => keys[index][..])
-  State { search, found }
+  var hints = List<Help>()
+  for meanings in found.chunks_by(index => keys[index][..]) {
+    for meaning in meanings {
+      hints.push(diary.help_for(diary.group_among(meaning, meanings)))
+    }
+  }
+
+  State { search, found, hints }
 }
 
 const columns = [
@@ -80,7 +89,7 @@ fn word_table(edit state: State, diary: Diary) {
         1 if state.is_uncovered and row == state.selected =>
           ui.label(word.answer, style: styles.answer)
         1 => ui.label("(covered)", style: styles.quiet)
-        else => ui.label(describe(word.progress.help()))
+        else => ui.label(describe(state.hints[row]))
       }
     },
   )

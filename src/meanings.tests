@@ -162,3 +162,8 @@ test "a meaning has its own help again once the other is removed" {
   expect user.screen().contains("length only")
   expect user.next_hints() == ["______ (6 letters)"]
 }
+
+test "a long meaning's opening letters stop short of a short meaning that's hidden beside it" {
+  var user = who_has([("Ei", 2), ("Eidotter", 2)])
+  expect user.next_hints() == ["E_ (2 letters)", "E_______ (8 letters)"]
+}

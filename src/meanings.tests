@@ -1,5 +1,6 @@
 // Meanings of one word that go together, since one is spelled inside another.
 import json
+import random
 import ./app { App }
 import ./diary { Diary }
 import ./help
@@ -166,4 +167,42 @@ test "a meaning has its own help again once the other is removed" {
 test "a long meaning's opening letters stop short of a short meaning that's hidden beside it" {
   var user = who_has([("Ei", 2), ("Eidotter", 2)])
   expect user.next_hints() == ["E_ (2 letters)", "E_______ (8 letters)"]
+}
+
+const parts: List<Text> = ["a", "b", "A", "ab", "bab", " ", "$", "'", "!"]
+const punctuation = ascii_set("! ")
+
+test "no smaller hint's answer can be read anywhere in the box" (seed: u64) {
+  var rng = random.new(seed), answers = List<Text>()
+  for _ in 0..3 {
+    text = List.filled_by(1 + rng.below(5), _ => parts[rng.below(parts.size)]).join("")
+    if not text.is_blank() { answers.push(text) }
+  }
+
+  var user = who_has(answers.map(answer => (answer[..], 1 + rng.below(4))))
+  hints = user.next_hints()
+  masks = hints.map(hint => hint.cut_text(" (").0.lower_ascii())
+  for at, answer in answers {
+    if not hints[at].has('_') { continue }
+    spelled = answer.lower_ascii().words().list().join(" ")
+    needed = if spelled.has('a') or spelled.has('b') {
+      spelled.trim_chars(punctuation)
+    } else {
+      spelled
+    }
+
+    expect not masks.any(mask => mask.contains(needed))
+  }
+}
+
+test "only what would give the other meaning away is held back" {
+  (short, long, shown) = each(
+    ("Tür", "die Türschlösser", "d__ Tü_________ (3 + 11 letters)"),
+    ("Tür", "Türschloss ist-zu", "Tü________ is_-__ (10 + 5 letters)"),
+    ("Tür", "Haustür", "Hau____ (7 letters)"),
+    ("a", "an", "__ (2 letters)"),
+    ("$", "US$", "U__ (2 letters)"),
+  )
+  var user = who_has([(short, 2), (long, 2)])
+  expect user.next_hints()[1] == shown
 }

@@ -1,6 +1,7 @@
 # Notes
 
 ## Open questions
+- **What if a word's first third spells another meaning?** `Eid_____` would give away "Ei" beside it. Rule 5 wins, so the hint stops one letter short, as `E_______`. A symbol is blanked in the same way, so "US$" beside "$" is `U__`.
 - **Is an apostrophe or a hyphen at an answer's end optional?** It's taken as spelling, like a symbol, so "po" is a miss for "po'". So are # % & @ § and ‰, which Unicode calls punctuation, so "C" is a miss for "C#".
 - **How many successes shrink the help?** The spec says "successes on separate days". Each step takes two such days.
 - **How much help returns after a miss?** One step, so that a slip of the finger doesn't undo all her progress.

@@ -66,14 +66,41 @@ fn mask(word: [Character], help: Help) -> List<Text> {
   masked
 }
 
+fn masks_of(words: [List<Character>], help: Help) -> Text {
+  words.map(word => mask(word, help).join("")).join(" ")
+}
+
+// Whether any of these answers can be read in the text.
+fn spells_any(text: Str, answers: [Text]) -> Bool {
+  answers.any(answer => spelling.key(text).contains(spelling.answer_key(answer)))
+}
+
+// Blanks whatever would finish spelling one of these answers, and the letters after it in its word.
+// Otherwise the opening letters of "Eidotter" would give "Ei" away.
+fn hold_back(masks: Str, answers: [Text]) -> Text {
+  claim if not spells_any(masks, answers) { result == masks }
+
+  if not spells_any(masks, answers) { return masks }
+  var shown = "", is_word_cut = false
+  for character in unicode.graphemes(masks) {
+    is_held =
+      spells_any("{shown}{character}", answers) or (is_word_cut and spelling.has_letter(character))
+    shown.add(if is_held { "_" } else { character })
+    is_word_cut = is_held or (is_word_cut and character != " ")
+  }
+
+  shown
+}
+
 // Each word of a phrase gets its own opening letters, so that an article doesn't use them all up.
-pub fn hint(answer: Str, help: Help) -> Text {
+// `beside` has the answers whose hints are shown with this one, at the same size.
+pub fn hint(answer: Str, help: Help, beside: [Text] = []) -> Text {
   claim if help is :whole { result == unicode.words(spelling.visible(answer)).join(" ") }
 
   // All that a smaller hint takes from the answer is each word's mask and number of letters.
   claim if help is not :whole {
     result == smaller_hint(
-      words_of(answer).map(word => mask(word, help).join("")),
+      hold_back(masks_of(words_of(answer), help), beside),
       words_of(answer).map(word => letter_count(word)).filter(count => count > 0),
     )
   }
@@ -81,17 +108,17 @@ pub fn hint(answer: Str, help: Help) -> Text {
   if help is :whole { return unicode.words(spelling.visible(answer)).join(" ") }
   words = words_of(answer)
   smaller_hint(
-    words.map(word => mask(word, help).join("")),
+    hold_back(masks_of(words, help), beside),
     words.map(word => letter_count(word)).filter(count => count > 0),
   )
 }
 
-fn smaller_hint(masks: [Text], lengths: [Int]) -> Text {
-  claim result.starts_with(masks.join(" "))
-  claim if masks is [only] and lengths is [length] and length > 1 {
-    result.bytes == only.bytes + " (".bytes + signed_decimal(length) + " letters)".bytes
+fn smaller_hint(masks: Str, lengths: [Int]) -> Text {
+  claim result.starts_with(masks)
+  claim if lengths is [length] and length > 1 {
+    result.bytes == masks.bytes + " (".bytes + signed_decimal(length) + " letters)".bytes
   }
 
   noun = if lengths == [1] { "letter" } else { "letters" }
-  "{masks.join(" ")} ({lengths.map(length => "{length}").join(" + ")} {noun})"
+  "{masks} ({lengths.map(length => "{length}").join(" + ")} {noun})"
 }

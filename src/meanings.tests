@@ -197,7 +197,7 @@ test "no smaller hint's answer can be read anywhere in the box" (seed: u64) {
 
 test "only what would give the other meaning away is held back" {
   (short, long, shown) = each(
-    ("Tür", "die Türschlösser", "d__ Tü_________ (3 + 11 letters)"),
+    ("Tür", "die Türschlösser", "d__ Tü__________ (3 + 12 letters)"),
     ("Tür", "Türschloss ist-zu", "Tü________ is_-__ (10 + 5 letters)"),
     ("Tür", "Haustür", "Hau____ (7 letters)"),
     ("a", "an", "__ (2 letters)"),

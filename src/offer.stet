@@ -71,16 +71,26 @@ fn Offer.record_hints(self, edit diary: Diary, today: Date) {
   }
 }
 
+// The other answers in this meaning's group, which are the only ones that its hint could spell.
+fn Offer.answers_beside(self, at: Size, diary: Diary) -> List<Text> {
+  @groups[at].filter(other => other != @meanings[at]).map(other => diary.words[other].answer)
+}
+
 pub fn Offer.hints(self, diary: Diary) -> List<Text> {
   // Each meaning gets the size of hint that its group's days of success have earned.
   claim result.size == @meanings.size
   claim every at, meaning in @meanings {
     diary.words.get(meaning) is some(word)
-      and result[at] == help.hint(word.answer, diary.help_for(@groups[at]))
+      and result[at]
+        == help.hint(word.answer, diary.help_for(@groups[at]), @answers_beside(at, diary))
   }
 
   List.filled_by(@meanings.size, at => {
-    help.hint(diary.words[@meanings[at]].answer, diary.help_for(@groups[at]))
+    help.hint(
+      diary.words[@meanings[at]].answer,
+      diary.help_for(@groups[at]),
+      @answers_beside(at, diary),
+    )
   })
 }
 

@@ -333,6 +333,7 @@ fn Desk.handle_answering(
     :key(:enter, :plain) => if offer.check(edit diary, today) is some(right) {
       @editor.fill_gap_before_cursor(right.answer)
       @mode = :writing
+      prove if (old self).is_recorded(old diary, today) { @is_recorded(diary, today) }
       @go_on(right.rest, edit diary, today)
       return true
     }

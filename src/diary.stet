@@ -220,6 +220,8 @@ pub fn Diary.group_among(self, word: Size, meanings: [Size]) -> List<Size> {
 pub fn Diary.group_of(self, word: Size) -> List<Size> {
   require word < @words.size
   claim result.has(word) and every i in result { i < @words.size }
+  claim result == @group_among(word, @meanings_of(@words[word].borrowed))
+  claim every i in result { spelling.is_same(@words[i].borrowed, @words[word].borrowed) }
 
   @group_among(word, @meanings_of(@words[word].borrowed))
 }
@@ -247,6 +249,14 @@ pub fn Diary.help_for(self, group: [Size]) -> Help {
 // more than a smaller hint does, so getting it right afterward shows nothing.
 pub fn Diary.credited_by(self, word: Size, today: Date) -> List<Size> {
   require word < @words.size
+
+  // Until each has two days the hint is the whole answer, so a look at it gives nothing away.
+  claim if (any i in @group_of(word) { @words[i].progress.looked_up_days.has(today) })
+      and (every i in @group_of(word) { @words[i].progress.good_days.size >= 2 }) {
+    result.is_empty()
+  } else {
+    result == @group_of(word)
+  }
 
   group = @group_of(word)
   has_looked = group.any(i => @words[i].progress.looked_up_days.has(today))

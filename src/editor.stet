@@ -42,8 +42,8 @@ pub spec fn Editor.typed_count(self) -> Int { @cells.count(cell => cell is :type
 // Her writing before and after the cursor is as it was, though some may have been added there.
 pub spec fn Editor.adds_to(self, earlier: Editor) -> Bool {
   earlier.cursor <= @cursor
-    and writing(@cells[..earlier.cursor]) == writing(earlier.cells[..earlier.cursor])
     and @cells[@cursor..] == earlier.cells[earlier.cursor..]
+    and every i in 0..earlier.cursor { @cells[i].writing() == earlier.cells[i].writing() }
 }
 
 fn Editor.insert(edit self, take added: List<Cell>) {

@@ -3,11 +3,6 @@
 ## Open questions
 - **What if a word's first third spells another meaning?** `Eid_____` would give away "Ei" beside it. Rule 5 wins, so the hint stops one letter short, as `E_______`. A symbol is blanked in the same way, so "US$" beside "$" is `U__`.
 - **Is an apostrophe or a hyphen at an answer's end optional?** It's taken as spelling, like a symbol, so "po" is a miss for "po'". So are # % & @ § and ‰, which Unicode calls punctuation, so "C" is a miss for "C#".
-- **How many successes shrink the help?** The spec says "successes on separate days". Each step takes two such days.
-- **How much help returns after a miss?** One step, so that a slip of the finger doesn't undo all her progress.
-- **How long does a hint last?** For the rest of that day. Otherwise she could read the hint, close it and copy the word out. Around midnight that can be just an hour: a hint at 00:20 counts for the evening before, and after an hour's break the word can be unaided and earn a second day. The day could turn at 04:00 instead.
-- **Is the weekly page a hint?** It isn't counted as one, since it shows only words that she has typed unaided, and reading last week's page shouldn't keep them off this week's. Nor is her own prose. She could use either to remind herself, and copying a word from there counts as unaided and as a success.
-- **Which language's capitals?** The program doesn't know what she's learning. It takes I as the capital of i, so in Turkish "Işık" doesn't match "ışık", and is a miss. Taking ı for i would accept real misspellings, so mending this needs a setting for the language.
 
 ## What must always hold
 1. Filling a gap never changes what I first wrote.
@@ -20,6 +15,10 @@
 
 ## Other rules
 - A day is the local date. It turns only after an hour without a key, even if the program is closed in between, and then opens the new day's page. Starting the program counts as a key.
+- Each step down in help takes two separate days of success, and a miss brings back one step.
+- A hint lasts for the rest of that day. One at 00:20 counts for the evening before, so after an hour's break the word can be unaided.
+- The weekly page and her own prose aren't hints.
+- I is always the capital of i, whatever the language.
 - Capitals, spacing and invisible characters such as soft hyphens don't matter in a word, but accents and joiners (U+200C, U+200D) do. Another form of a word is another word.
 - Punctuation at either end of an answer is optional, in the box and for being unaided. Apostrophes, hyphens, symbols and marks inside it matter, and so does all of a borrowed word, or of an answer with no letter or digit. If her friend gives both "Hund" and "Hund.", they're two pairs.
 - "won't" and "rendez-vous" are one word each, but "l'eau" has "eau" in it, and so "o'clock" has "clock". In scripts without spaces, a word counts wherever its letters appear.

@@ -4,11 +4,13 @@ import datetime
 import fcntl
 import json
 import os
+import pathlib
 import pty
 import signal
 import struct
 import subprocess
 import termios
+import time
 
 signal.alarm(120)  # Give up if the program hangs.
 
@@ -49,12 +51,21 @@ press("", "quit")
 press(f"Neu1 {pasted('Neu2')} [old3]", "____ (4 letters)")
 press("falsch\r", "Ne__ (4 letters)")
 press("Neu3\r Neu3 ", "Stuck?")
+press("[old4]", "(4 letters)")
+press("Neu4, dann Neu5 und Neu6.\r", "Stuck?")
 press(pasted(prose * 50 + "ENDE"), "ENDE")
 press("\t", "with a friend")
 press("Anders\r", "is in your dictionary")
 press("\t", "(covered)")
-press("\t", "1 word unaided")
+press("\t", "3 words unaided")
 press("\t", "Your pages")
+
+# Once the last change is saved, a sync puts an older diary in this one's place.
+while b"Anders" not in pathlib.Path("mine/diary.json").read_bytes():
+    time.sleep(0.1)
+older = json.dumps({"pages": pages, "words": words}).encode()
+pathlib.Path("older.json").write_bytes(older)
+os.replace("older.json", "mine/diary.json")
 os.write(keyboard, b"\x11")
 try:
     while os.read(keyboard, 65536):
@@ -66,8 +77,11 @@ assert program.wait() == 0
 with open("mine/diary.json") as file:
     saved = json.load(file)
 
-assert [word["answer"] for word in saved["words"] if word["progress"]["unaided_days"]] == ["Neu1"]
+unaided = [word["answer"] for word in saved["words"] if word["progress"]["unaided_days"]]
+assert unaided == ["Neu1", "Neu5", "Neu6"]
 assert len(saved["words"]) == WORDS + 1 and len(saved["pages"]) == PAGES + 1
 pages[dates[0]][1]["gap"]["answer"] = "Anders"
 assert all(saved["pages"][date] == pieces for date, pieces in pages.items())
-assert os.stat("mine/diary.json").st_mode & 0o077 == 0
+assert pathlib.Path("mine/other-1/diary.json").read_bytes() == older
+for path in ["mine/diary.json", "mine/other-1", "mine/other-1/diary.json"]:
+    assert os.stat(path).st_mode & 0o077 == 0

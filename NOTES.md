@@ -24,7 +24,7 @@
 - "won't" and "rendez-vous" are one word each, but "l'eau" has "eau" in it, and so "o'clock" has "clock". In scripts without spaces, a word counts wherever its letters appear.
 - A borrowed word can have several answers. All are hinted at and any is right. A miss counts against the one that's chosen with Up and Down.
 - Meanings of one borrowed word go together when one is spelled inside the other, as "Freund" is in "Freundin", or when both go with a third. They all get the most help that any is due, and a success or a miss with one counts for all. Each is unaided only when it's typed in full. Each keeps its own days of success, so removing one can leave another with less help.
-- These are hints too: having a gap filled, uncovering an answer in the dictionary, and showing an earlier page's answers. A hint also counts for a word that it contains or is part of, as with "der Garten" and "Garten".
+- These are hints too: having a gap filled, uncovering an answer in the dictionary, and showing an earlier page's answers. A hint also counts for a word that it contains or is part of, as with "der Garten" and "Garten". That takes whole words, so "Freund" can still be unaided after a look at "Freundin".
 - A success doesn't count on the day of a miss, or after she has seen the whole answer that day, or one that goes with it, unless that's still her usual hint.
 - On Enter, text that starts with a right answer is right if a space or punctuation follows, other than an apostrophe or a hyphen. The longest such answer goes in the gap as she typed it, with as much of its own closing punctuation as she typed. The rest follows as typed text, with no line break. Its brackets make gaps with no hint, and one that she hadn't closed is still open. An answer with no letter or digit has to be all that she types.
 - An answer to a hint can't be pasted. Esc, or going on with a space or punctuation, leaves the gap open and isn't a miss. A mark that one of the answers starts with, as in "¿qué?", starts an answer, and so does one that follows its optional punctuation.

@@ -5,7 +5,7 @@ import extra/tui
 import ./diary { Diary }
 import ./editor { Cell, Editor }
 import ./layout { Layout }
-import ./offer { Offer }
+import ./offer { Accepted, Offer }
 import ./page { Gap, Phrase }
 import ./spelling
 import ./unaided
@@ -46,6 +46,11 @@ spec fn has_seen_answers(cells: [Cell], diary: Diary, today: Date) -> Bool {
   every cell in cells {
     if cell is :gap(gap) and gap.answer is some(answer) { diary.has_seen(answer, :whole, today) }
   }
+}
+
+proof fn answers_stay_seen(cells: [Cell], before: Diary, after: Diary, today: Date) {
+  require after.remembers(before) and after.words.size == before.words.size
+  claim if has_seen_answers(cells, before, today) { has_seen_answers(cells, after, today) }
 }
 
 spec fn adds_no_answer(before: [Cell], after: [Cell]) -> Bool {
@@ -331,10 +336,8 @@ fn Desk.handle_answering(
     :key(:down, _) => offer.choose_next(1)
     :key(:char('g'), :ctrl) if offer.has_more_help(diary) => offer.miss(edit diary, today)
     :key(:enter, :plain) => if offer.check(edit diary, today) is some(right) {
-      @editor.fill_gap_before_cursor(right.answer)
-      @mode = :writing
-      prove if (old self).is_recorded(old diary, today) { @is_recorded(diary, today) }
-      @go_on(right.rest, edit diary, today)
+      proof answers_stay_seen(@editor.cells, old diary, diary, today)
+      @accept(right, edit diary, today)
       return true
     }
     :key(:escape, _) => {
@@ -344,18 +347,25 @@ fn Desk.handle_answering(
     else => return false
   }
 
+  proof answers_stay_seen(@editor.cells, old diary, diary, today)
   @mode = :answering(offer)
   true
 }
 
-// Puts what she typed after a right answer into her page. Its last word doesn't count yet, since
-// she may not have finished it.
-fn Desk.go_on(edit self, rest: Str, edit diary: Diary, today: Date) {
-  require @mode is :writing
-  claim if (old self).is_recorded(old diary, today) { @is_recorded(diary, today) }
+// Fills the gap, and puts what she typed after the answer into her page. The last word of that
+// doesn't count yet, since she may not have finished it.
+fn Desk.accept(edit self, right: Accepted, edit diary: Diary, today: Date) {
+  claim if (old diary).has_seen(right.answer, :whole, today)
+      and (if old @shows_answers { has_seen_answers(old @editor.cells, old diary, today) }) {
+    @is_recorded(diary, today)
+  }
+
   claim diary.remembers(old diary) and @editor.adds_to(old @editor)
 
-  (finished, last_word) = unicode.split_suffix_where(rest, char => not spelling.finishes_word(char))
+  @editor.fill_gap_before_cursor(right.answer)
+  @mode = :writing
+  (finished, last_word) =
+    unicode.split_suffix_where(right.rest, char => not spelling.finishes_word(char))
   @type_without_hints(finished)
   if not finished.is_empty() { @record_typed(edit diary, today) }
   @type_without_hints(last_word)

@@ -72,7 +72,8 @@ fn masks_of(words: [List<Character>], help: Help) -> Text {
 
 // Whether any of these answers can be read in the text.
 fn spells_any(text: Str, answers: [Text]) -> Bool {
-  answers.any(answer => spelling.key(text).contains(spelling.answer_key(answer)))
+  shown = spelling.key(text)
+  answers.any(answer => shown.contains(spelling.answer_key(answer)))
 }
 
 // Blanks whatever would finish spelling one of these answers, and the letters after it in its word.

@@ -303,16 +303,17 @@ pub fn Diary.record_miss(edit self, word: Size, today: Date) {
 }
 
 // The dictionary's words in these passages, but for those that have had a hint or been counted.
-fn Diary.newly_unaided(self, passages: [Text], today: Date) -> List<Size> {
+// The page is searched after every word, and finding each one's group again would be slow.
+fn Diary.words_to_count(self, passages: [Text], today: Date) -> List<Size> {
   claim every i in result { i < @words.size }
   claim every i, word in @words {
-    result.has(i) == (word.progress.can_be_unaided(today) and word.is_in(keys_of(passages)))
+    result.has(i) == (word.progress.gains_by_typing(today) and word.is_in(keys_of(passages)))
   }
 
   keys = keys_of(passages)
   var found = List<Size>()
   for index, word in @words {
-    if word.progress.can_be_unaided(today) and word.is_in(keys) { found.push(index) }
+    if word.progress.gains_by_typing(today) and word.is_in(keys) { found.push(index) }
   }
 
   found
@@ -321,9 +322,15 @@ fn Diary.newly_unaided(self, passages: [Text], today: Date) -> List<Size> {
 // Counts the dictionary's words in these passages, which she typed herself, as unaided. Each of
 // those is also a success.
 pub fn Diary.record_typed(edit self, passages: [Text], today: Date) {
-  spec typed = (old self).newly_unaided(passages, today)
+  spec typed = (old self).words_to_count(passages, today)
   spec succeeded = typed.flat_map(word => (old self).credited_by(word, today))
   claim identical(@pages, old @pages) and @words.size == old @words.size
+  claim every i, was in old @words {
+    is_unaided = was.is_in(keys_of(passages)) and not was.progress.hinted_days.has(today)
+    @words[i].progress.unaided_days.has(today)
+      == (is_unaided or was.progress.unaided_days.has(today))
+  }
+
   claim every i in 0..@words.size {
     (was, now) = ((old @words)[i].progress, @words[i].progress)
     identical(now.missed_days, was.missed_days)
@@ -338,7 +345,7 @@ pub fn Diary.record_typed(edit self, passages: [Text], today: Date) {
         == if succeeded.has(i) { was.good_days_after_success(today) } else { was.good_days }
   }
 
-  unaided = @newly_unaided(passages, today)
+  unaided = @words_to_count(passages, today)
   credited = unaided.flat_map(word => @credited_by(word, today))
   for index, edit word in @words {
     if unaided.has(index) { word.progress.type_out(today) }

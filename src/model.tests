@@ -166,3 +166,8 @@ test "they agree for any action that's followed by a success on the same day" {
   second = Step { pause: each(Pause.no_pause, :restart), action: each(Action.type_out, :get_right) }
   compare(each(0..=4), [first, second])
 }
+
+test "they agree when a miss on an earlier date has taken away the success of an unaided day" {
+  typed = Step { pause: :next_day, action: :type_out }
+  compare(each(0..=4), [typed, Step { pause: :previous_day, action: :get_wrong }, typed])
+}

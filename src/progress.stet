@@ -117,9 +117,10 @@ pub fn Progress.look_up(edit self, today: Date) {
   @looked_up_days.add(today)
 }
 
-// A word is unaided at most once a day, and not after a hint.
-pub fn Progress.can_be_unaided(self, today: Date) -> Bool {
-  not @hinted_days.has(today) and not @unaided_days.has(today)
+// Whether typing the word out today has anything left to earn it.
+pub fn Progress.gains_by_typing(self, today: Date) -> Bool {
+  has_had_success = @good_days.has(today) or @help() is :length
+  not @hinted_days.has(today) and not (@unaided_days.has(today) and has_had_success)
 }
 
 // She has typed the word in her page. It's unaided unless she's had a hint today.

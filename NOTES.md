@@ -1,8 +1,8 @@
 # Notes
 
 ## Open questions
-- **What if a word's first third spells another meaning?** `Eid_____` would give away "Ei" beside it. Rule 5 wins, so the hint stops one letter short, as `E_______`. A symbol is blanked in the same way, so "US$" beside "$" is `U__`.
-- **Is an apostrophe or a hyphen at an answer's end optional?** It's taken as spelling, like a symbol, so "po" is a miss for "po'". So are # % & @ § and ‰, which Unicode calls punctuation, so "C" is a miss for "C#".
+- **Is a try judged when she fills its gap herself?** She can go back into the gap with Backspace, close it again and answer the hint. That fills it, so a wrong try is a miss then too, and her right answer earns no success that day.
+- **Does a try outlast a change to its borrowed word?** It's kept if she goes back into the gap and closes it on the same word. It's dropped if "dog" has become "cat", or it would be a miss for a word that she never tried.
 
 ## What must always hold
 1. Filling a gap never changes what I first wrote.
@@ -12,6 +12,8 @@
 5. Neither a smaller hint nor the hints beside it give its whole answer away.
 6. My diary is never lost to a full disk, a damaged file, a second copy of the program or a file put in its place, and a crash costs only the last second or so.
 7. A right answer is never a miss, and what I typed after it is kept.
+8. A word's forms are one word: changing form never gets me around a hint, or a second success in a day.
+9. Teaching a form or joining two words never takes help away, forgets a miss or changes what I first wrote.
 
 ## Other rules
 - A day is the local date. It turns only after an hour without a key, even if the program is closed in between, and then opens the new day's page. Starting the program counts as a key.
@@ -19,21 +21,29 @@
 - A hint lasts for the rest of that day. One at 00:20 counts for the evening before, so after an hour's break the word can be unaided.
 - The weekly page and her own prose aren't hints.
 - I is always the capital of i, whatever the language.
-- Capitals, spacing and invisible characters such as soft hyphens don't matter in a word, but accents and joiners (U+200C, U+200D) do. Another form of a word is another word.
-- Punctuation at either end of an answer is optional, in the box and for being unaided. Apostrophes, hyphens, symbols and marks inside it matter, and so does all of a borrowed word, or of an answer with no letter or digit. If her friend gives both "Hund" and "Hund.", they're two pairs.
+- Capitals, spacing and invisible characters such as soft hyphens don't matter in a word, but accents and joiners (U+200C, U+200D) do. The program never guesses a form, so one that nobody has taught is another word.
+- Punctuation at either end of an answer is optional, in the box and for being unaided. Apostrophes, hyphens, symbols and marks inside it matter, and so does all of a borrowed word, or of an answer with no letter or digit. If her friend gives both "Hund" and "Hund.", they're two pairs, or two forms.
+- An apostrophe or a hyphen at an answer's end is spelling, so "po" is a miss for "po'". So are # % & @ § and ‰, which Unicode calls punctuation, so "C" is a miss for "C#".
+- A word has one dictionary form, any number of other forms, and one history. The box hints at the dictionary form alone, and Week lists that. Any form is right, and makes the word unaided. Each answer in an older diary is a dictionary form.
+- On Gaps, `Hunde = Hund` fills the gap with the left side, and makes the right side the dictionary form, even if the word had another. A plain answer that's already a form changes no word's forms, and nor does Ctrl-F on Words change a dictionary form. A form keeps the capitals that it was first taught with.
+- A blank side or a second `=` is refused, and so is a form with `=` in it on Words. The text stays, to be corrected. An older answer with `=` in it still works.
+- Teaching that links two words of one borrowed word joins them. The word has all the forms, misses, hints and unaided days of both, and the days of success of whichever has fewer, or on a tie those of the one with the dictionary form.
+- Ctrl-F in the box keeps what she has typed as the gap's try, in place of any earlier one. A try isn't a hint, a success or unaided, and no screen but Gaps shows it.
+- A try is judged once, when its gap is filled, and then dropped. It's right if the box would now take it, for any meaning and with whatever follows it. Otherwise it's a miss on the day of the filling, for the word that fills the gap and those that go with it, unless that word is new. Erasing the gap drops the try unjudged.
 - "won't" and "rendez-vous" are one word each, but "l'eau" has "eau" in it, and so "o'clock" has "clock". In scripts without spaces, a word counts wherever its letters appear.
 - A borrowed word can have several answers. All are hinted at and any is right. A miss counts against the one that's chosen with Up and Down.
-- Meanings of one borrowed word go together when one is spelled inside the other, as "Freund" is in "Freundin", or when both go with a third. They all get the most help that any is due, and a success or a miss with one counts for all. Each is unaided only when it's typed in full. Each keeps its own days of success, so removing one can leave another with less help.
-- These are hints too: having a gap filled, uncovering an answer in the dictionary, and showing an earlier page's answers. A hint also counts for a word that it contains or is part of, as with "der Garten" and "Garten". That takes whole words, so "Freund" can still be unaided after a look at "Freundin".
+- Meanings of one borrowed word go together when any form of one is spelled inside any form of the other, as "Freund" is in "Freundin", or when both go with a third. They all get the most help that any is due, and a success or a miss with one counts for all. Each is unaided only when it's typed in full. Each keeps its own days of success, so removing one, or the form that links them, can leave another with less help.
+- These are hints too: having a gap filled, teaching a form, uncovering a word in the dictionary, and showing an earlier page's answers. A hint at any form is a hint at the whole word. Each form that's shown also counts for a word with a form that it contains or is part of, as with "der Garten" and "Garten". That takes whole words, so "Freund" can still be unaided after a look at "Freundin".
 - A success doesn't count on the day of a miss, or after she has seen the whole answer that day, or one that goes with it, unless that's still her usual hint.
 - On Enter, text that starts with a right answer is right if a space or punctuation follows, other than an apostrophe or a hyphen. The longest such answer goes in the gap as she typed it, with as much of its own closing punctuation as she typed. The rest follows as typed text, with no line break. Its brackets make gaps with no hint, and one that she hadn't closed is still open. An answer with no letter or digit has to be all that she types.
 - An answer to a hint can't be pasted. Esc, or going on with a space or punctuation, leaves the gap open and isn't a miss. A mark that one of the answers starts with, as in "¿qué?", starts an answer, and so does one that follows its optional punctuation.
 - A smaller hint hides and counts only letters and digits, and shows other marks where they stand. The opening letters are the first third of each word's letters, rounded up, and a word of one letter has none. A word with no letters adds no count, but in an answer with none at all, every character counts as one.
+- A smaller hint stops one letter short of spelling a form of its own word or of another meaning, so "Eidotter" beside "Ei" is `E_______`. A symbol is blanked in the same way, so "US$" beside "$" is `U__`.
 - A miss takes a word off that week's page until she types it unaided again. Weeks start on Monday.
 - Enter also closes a bracket, and so does leaving the screen. Esc keeps it as plain text, and so does a crash. Typed ［ ］ and 【 】 work as [ ] do, and a gap is always shown in [ ]. In a paste only [ ] make a gap, with no hint. A line break that's pasted into an open bracket is a space.
-- She can edit any page. Erasing a filled gap leaves its pair in the dictionary, and removing a pair opens its gaps again, with or without their punctuation, unless they belong to a pair that's left.
+- She can edit any page. Erasing a filled gap leaves its pair in the dictionary, and removing a word opens the gaps of all its forms, with or without their punctuation, unless they belong to a form that's left. Removing one form opens just its own gaps in that way, and keeps the history. The dictionary form goes only with its word.
 - The diary is diary.json in its folder, and only she can read it. The folder can be a link, but a diary.json that links out of it is refused. XDG_DATA_HOME, or else LOCALAPPDATA, moves the usual folder.
 - sitting.json, beside it, has the day and the time of her last key. If that can't be read or saved, nothing is said, and the next start takes the clock's date.
 - A file that's found in diary.json's place is kept once, however often the save is tried, in the first other-N that nothing has as its name. If it can't be read or kept, it's left as it is and the save has failed. A missing file is just written again.
-- A failed save of the diary is shown and tried again. If it still fails at the end, the pages that have changed or that diary.json lacks are printed, with their answers.
+- A failed save of the diary is shown and tried again. If it still fails at the end, the pages that have changed or that diary.json lacks are printed, with their answers and tries.
 - Quitting saves even an unchanged diary if diary.json no longer has all of it. A replacement that only adds pages and pairs is left in place until she changes something.

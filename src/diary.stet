@@ -44,10 +44,10 @@ pub spec fn Diary.has_same_results(self, earlier: Diary, except: [Size]) -> Bool
   }
 }
 
-// A hint of this size has been recorded for every pair that has this answer.
+// A hint of this size has been recorded for every word that has this answer as a form.
 pub spec fn Diary.has_seen(self, answer: Str, shown: Help, today: Date) -> Bool {
   every word in @words {
-    if spelling.is_same_answer(word.answer, answer) { word.progress.has_seen(shown, today) }
+    if word.has_answer(answer) { word.progress.has_seen(shown, today) }
   }
 }
 
@@ -145,10 +145,7 @@ fn reopen_gaps(edit pieces: List<Piece>, word: Word, others: [Word]) {
 pub fn Diary.record_shown(edit self, answer: Str, help: Help, today: Date) {
   claim identical(@pages, old @pages)
   claim @words.size == old @words.size
-  claim every i in 0..@words.size {
-    @words[i].borrowed == (old @words)[i].borrowed and @words[i].answer == (old @words)[i].answer
-  }
-
+  claim every i in 0..@words.size { @words[i].has_same_forms((old @words)[i]) }
   claim @has_seen(answer, help, today)
   claim @has_same_results(old self, except: [])
   claim every i in 0..@words.size {
@@ -187,8 +184,8 @@ pub fn Diary.meanings_of(self, borrowed: Str) -> List<Size> {
   meanings
 }
 
-// This word, and those of its meanings that go together with it. They do if one is spelled inside
-// the other, or if both go with a third.
+// This word, and those of its meanings that go together with it. They do if a form of one is
+// spelled inside a form of the other, or if both go with a third.
 pub fn Diary.group_among(self, word: Size, meanings: [Size]) -> List<Size> {
   require word < @words.size, every i in meanings { i < @words.size }
   claim result.first() == word and every i in result { i == word or meanings.has(i) }

@@ -94,7 +94,7 @@ fn hold_back(masks: Str, answers: [Text]) -> Text {
 }
 
 // Each word of a phrase gets its own opening letters, so that an article doesn't use them all up.
-// `beside` has the answers whose hints are shown with this one, at the same size.
+// `beside` has the other forms and meanings, which this hint mustn't give away.
 pub fn hint(answer: Str, help: Help, beside: [Text] = []) -> Text {
   claim if help is :whole { result == unicode.words(spelling.visible(answer)).join(" ") }
 

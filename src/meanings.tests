@@ -1,11 +1,8 @@
 // Meanings of one word that go together, since one is spelled inside another.
 import json
 import random
-import ./app { App }
-import ./diary { Diary }
 import ./help
-import ./sitting { Now }
-import ./user { User, down, escape, monday }
+import ./user { User, down, escape }
 
 // Her diary is from before meanings went together. "a" has these answers, each with its own number
 // of days of success.
@@ -15,18 +12,7 @@ fn who_has(answers: [(Str, Int)]) -> User {
     `{"borrowed":"a","answer":"` + answer + `","progress":{"good_days":` + dates + "}}"
   })
 
-  var user = User.new()
-  diary = json.decode_saved<Diary>(`{"pages":{},"words":[` + words.join(",") + "]}")
-  user.app = App.new(diary, Now { moment: user.moment, date: monday })
-  user
-}
-
-// The hints in the box.
-fn User.hints(edit self) -> List<Text> {
-  @screen()
-    .lines()
-    .filter_map(line => line.cut_text("Hint: ").1 else line.cut_text("  or: ").1)
-    .map(hint => copy hint.replace("│", "").trim())
+  User.who_opens(`{"pages":{},"words":[` + words.join(",") + "]}")
 }
 
 // The hints that she gets for "a" on the next day.

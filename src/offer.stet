@@ -71,9 +71,10 @@ fn Offer.record_hints(self, edit diary: Diary, today: Date) {
   }
 }
 
-// The other answers in this meaning's group, which are the only ones that its hint could spell.
-fn Offer.answers_beside(self, at: Size, diary: Diary) -> List<Text> {
-  @groups[at].filter(other => other != @meanings[at]).map(other => diary.words[other].answer)
+// The other forms in this meaning's group, which are the only ones that its hint could spell.
+fn Offer.answers_beside(self, at: Size, diary: Diary) -> List<Phrase> {
+  others = @groups[at].filter(other => other != @meanings[at])
+  diary.words[@meanings[at]].other_forms + others.flat_map(other => diary.words[other].forms())
 }
 
 pub fn Offer.hints(self, diary: Diary) -> List<Text> {
@@ -100,10 +101,10 @@ pub fn Offer.has_more_help(self, diary: Diary) -> Bool {
 
 pub fn Offer.has_answer_starting(self, first: Char, diary: Diary) -> Bool {
   start = spelling.key("{first}")
-  @meanings.any(meaning => {
-    answer = spelling.key(diary.words[meaning].answer)
+  @meanings.any(meaning => diary.words[meaning].any_form(form => {
+    answer = spelling.key(form)
     answer.starts_with(start) or spelling.bare(answer).starts_with(start)
-  })
+  }))
 }
 
 pub fn Offer.choose_next(edit self, step: Int) {
@@ -120,20 +121,20 @@ fn Offer.answer_ending_at(self, end: Size, diary: Diary) -> Accepted? {
       and right.answer.size == end
       and @meanings.has(right.meaning)
       and diary.words.get(right.meaning) is some(word)
-      and spelling.is_same_answer(right.answer, word.answer)
+      and word.has_answer(right.answer)
   }
 
   claim if result is none and @typed.slice(0, end) is some(start) and Phrase.of(start) is not none {
     every meaning in @meanings {
       diary.words.get(meaning) is some(word)
-        and not spelling.is_right(start, @typed[end..], word.answer)
+        and not word.any_form(form => spelling.is_right(start, @typed[end..], form))
     }
   }
 
   answer = try Phrase.of(try @typed.slice(0, end))
   rest = @typed[end..]
   meaning = try @meanings.first_where(
-    meaning => spelling.is_right(answer, rest, diary.words[meaning].answer)
+    meaning => diary.words[meaning].any_form(form => spelling.is_right(answer, rest, form))
   )
   Accepted { meaning, answer, rest }
 }

@@ -1,4 +1,5 @@
 // Someone at the keyboard, for tests of the screens. A Session runs the view with no terminal.
+import json
 import time { Date }
 import extra/term_ui as ui
 import extra/tui
@@ -84,4 +85,35 @@ pub fn User.practice(edit self, borrowed: Str, answer: Str, days: Size) {
     @next_day()
     @press("[{borrowed}]{answer}\r")
   }
+}
+
+// Her diary has just these words. Each is a borrowed word, its forms with "|" between them and the
+// dictionary form first, and its number of days of success.
+pub fn User.who_has(words: [(Str, Str, Int)]) -> User {
+  saved = words.map(((borrowed, forms, days)) => {
+    all_forms = forms.split('|').map(form => copy form)
+    dates = json.encode(List.filled_by(days, day => "2026-12-0{day + 1}"))
+    json.object()
+      .put("borrowed", borrowed)
+      .put("answer", all_forms[0])
+      .put("other_forms", copy all_forms[1..])
+      .put("progress", json.parse(`{"good_days":` + dates + "}").root().raw())
+      .finish()
+  })
+
+  User.who_opens(`{"pages":{},"words":[` + saved.join(",") + "]}")
+}
+
+pub fn User.who_opens(saved: Str) -> User {
+  var user = User.new()
+  user.app = App.new(json.decode_saved<Diary>(saved), now_at(user.moment))
+  user
+}
+
+// The hints in the box.
+pub fn User.hints(edit self) -> List<Text> {
+  @screen()
+    .lines()
+    .filter_map(line => line.cut_text("Hint: ").1 else line.cut_text("  or: ").1)
+    .map(hint => copy hint.replace("│", "").trim())
 }

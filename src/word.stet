@@ -1,4 +1,4 @@
-// One pair in her dictionary.
+// One word in her dictionary, with all its forms.
 import json { Json }
 import ./page { Phrase }
 import ./progress { Progress }
@@ -7,8 +7,9 @@ import ./spelling
 pub type Word {
   // In her old language.
   pub readonly borrowed: Phrase,
-  // In her new one.
+  // In her new one. This is the dictionary form, which is the one that's hinted at.
   pub readonly answer: Phrase,
+  pub readonly other_forms: List<Phrase> = [],
   pub progress: Progress,
 }
 
@@ -18,11 +19,23 @@ pub fn Word.new(take borrowed: Phrase, take answer: Phrase) -> Word {
   Word { borrowed, answer, progress: Progress.new() }
 }
 
-// It's the same pair, and none of its history has been lost.
-pub spec fn Word.remembers(self, earlier: Word) -> Bool {
+// The dictionary form comes first.
+pub fn Word.forms(self) -> List<Phrase> { [@answer] + @other_forms }
+
+// This copies nothing, since every word is searched as she types.
+pub fn Word.any_form(self, is_wanted: fn(Str) -> Bool) -> Bool {
+  is_wanted(@answer) or @other_forms.any(form => is_wanted(form))
+}
+
+pub spec fn Word.has_same_forms(self, earlier: Word) -> Bool {
   @borrowed == earlier.borrowed
     and @answer == earlier.answer
-    and @progress.remembers(earlier.progress)
+    and @other_forms == earlier.other_forms
+}
+
+// It's the same word, and none of its history has been lost.
+pub spec fn Word.remembers(self, earlier: Word) -> Bool {
+  @has_same_forms(earlier) and @progress.remembers(earlier.progress)
 }
 
 // She may have had hints since, but no success, miss or unaided use.
@@ -32,35 +45,50 @@ pub spec fn Word.has_same_results(self, earlier: Word) -> Bool {
     and identical(@progress.unaided_days, earlier.progress.unaided_days)
 }
 
+pub fn Word.has_form(self, wanted: Str) -> Bool {
+  @any_form(form => spelling.is_same(form, wanted))
+}
+
 pub fn Word.is_pair(self, borrowed: Str, answer: Str) -> Bool {
-  spelling.is_same(@borrowed, borrowed) and spelling.is_same(@answer, answer)
+  spelling.is_same(@borrowed, borrowed) and @has_form(answer)
 }
 
-// Whether this answer is right for the pair, with or without the punctuation at its ends.
+// Whether this answer is one of the forms, with or without the punctuation at its ends.
+pub fn Word.has_answer(self, answer: Str) -> Bool {
+  @any_form(form => spelling.is_same_answer(form, answer))
+}
+
 pub fn Word.accepts(self, borrowed: Str, answer: Str) -> Bool {
-  spelling.is_same(@borrowed, borrowed) and spelling.is_same_answer(@answer, answer)
+  spelling.is_same(@borrowed, borrowed) and @has_answer(answer)
 }
 
-// Whether any of these passages, which are spelling keys, has the answer in it.
+// Whether any of these passages, which are spelling keys, has one of the forms in it.
 pub fn Word.is_in(self, passages: [Text]) -> Bool {
   claim if result {
-    passages.any(passage => passage.contains(spelling.answer_key(@answer)))
+    @any_form(form => passages.any(passage => passage.contains(spelling.answer_key(form))))
   }
 
-  answer = spelling.answer_key(@answer)
-  passages.any(passage => spelling.has_phrase(passage, answer))
+  @any_form(form => {
+    wanted = spelling.answer_key(form)
+    passages.any(passage => spelling.has_phrase(passage, wanted))
+  })
 }
 
-// Whether either answer is spelled inside the other, even as part of a word.
+// Whether a form of either word is spelled inside a form of the other, even as part of a word.
 pub fn Word.overlaps(self, other: Word) -> Bool {
-  (own, others) = (spelling.key(@answer), spelling.key(other.answer))
-  own.contains(spelling.bare(others)) or others.contains(spelling.bare(own))
+  other_keys = other.forms().map(form => spelling.key(form))
+  @any_form(form => {
+    own = spelling.key(form)
+    other_keys.any(key => own.contains(spelling.bare(key)) or key.contains(spelling.bare(own)))
+  })
 }
 
-// Whether this text, which is a spelling key, is the answer, contains it or is part of it.
+// Whether this text, which is a spelling key, is one of the forms, contains one or is part of one.
 pub fn Word.is_given_away_by(self, shown: Str) -> Bool {
-  answer = spelling.key(@answer)
-  spelling.bare(answer) == spelling.bare(shown)
-    or spelling.has_phrase(shown, spelling.bare(answer))
-    or spelling.has_phrase(answer, spelling.bare(shown))
+  @any_form(form => {
+    own = spelling.key(form)
+    spelling.bare(own) == spelling.bare(shown)
+      or spelling.has_phrase(shown, spelling.bare(own))
+      or spelling.has_phrase(own, spelling.bare(shown))
+  })
 }

@@ -1,4 +1,5 @@
 import random
+import ./teaching { Lesson }
 import ./user { User, backspace, escape, home, monday, pasted }
 
 fn pieces_after(keys: Str) -> List<page.Piece> {
@@ -40,7 +41,7 @@ fn marks() -> List<Char> {
 fn diary_after(answer: Phrase, line: Str) -> Diary {
   var diary = Diary.new()
   diary.write(monday, page.parse("[a]"))
-  diary.fill(diary.open_gaps()[0], answer, monday)
+  diary.fill(diary.open_gaps()[0], Lesson { answer }, monday)
   diary.write(monday, [])
   var desk = Desk.open(edit diary, monday, monday)
   for char in "[a]{line}".chars {

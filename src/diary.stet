@@ -5,6 +5,7 @@ import ./help { Help }
 import ./page { Gap, Phrase, Piece }
 import ./progress { adds_day }
 import ./spelling
+import ./teaching { Lesson }
 import ./word { Word }
 
 pub type Diary { pub readonly pages: Map<Date, List<Piece>>, pub readonly words: List<Word> = [] }
@@ -13,16 +14,16 @@ pub type Diary { pub readonly pages: Map<Date, List<Piece>>, pub readonly words:
     every date: Date { page.is_same_writing((old self).page(date), @page(date)) }
   }
   // A word keeps its history until it's removed.
-  claim every method except [forget] { @remembers(old self) }
+  claim every method except [fill, forget] { @remembers(old self) }
   // Only typing a word into a page makes it unaided.
-  claim every method except [forget, record_typed] {
+  claim every method except [fill, forget, record_typed] {
     every i, was in old @words {
       @words.get(i) is some(word)
         and identical(word.progress.unaided_days, was.progress.unaided_days)
     }
   }
   // Only a success takes help away.
-  claim every method except [forget, record_typed, record_success] {
+  claim every method except [fill, forget, record_typed, record_success] {
     every i, was in old @words {
       @words.get(i) is some(word) and word.progress.good_days.size <= was.progress.good_days.size
     }
@@ -91,28 +92,28 @@ pub fn Diary.open_gaps(self) -> List<Place> {
   places
 }
 
-// Gives a gap its answer, and puts the pair in the dictionary if it's new. She has just been told
-// the answer, so it can't be unaided today.
-pub fn Diary.fill(edit self, place: Place, answer: Phrase, today: Date) {
+// Gives a gap its answer, and puts any new form in the dictionary. She has just been told the
+// answer, so the word can't be unaided today.
+pub fn Diary.fill(edit self, place: Place, lesson: Lesson, today: Date) {
   require @gap_at(place) is not none
   claim every date: Date { page.is_same_writing((old self).page(date), @page(date)) }
-  claim @gap_at(place) is some(filled) and filled.answer == answer
-  claim @gap_at(place) is some(filled) and @words.any(word => word.is_pair(filled.borrowed, answer))
+  claim @gap_at(place) is some(filled) and filled.answer == lesson.answer
+  claim @gap_at(place) is some(filled)
+    and @words.any(word => word.is_pair(filled.borrowed, lesson.answer))
   claim every other: Place { other == place or @gap_at(other) == (old self).gap_at(other) }
-  claim @has_seen(answer, :whole, today)
+  claim @has_seen(lesson.answer, :whole, today)
+  claim if lesson.dictionary_form is some(form) { @has_seen(form, :whole, today) }
 
-  // A new pair starts with the whole answer as its hint, and has never been unaided.
-  claim every word in @words[old @words.size..] {
-    word.progress.good_days.is_empty() and word.progress.unaided_days.is_empty()
+  // A new word starts with the whole answer as its hint, and has never been unaided.
+  claim every i in old @words.size..@words.size {
+    @words[i].progress.good_days.is_empty() and @words[i].progress.unaided_days.is_empty()
   }
 
   Gap { borrowed, .. } = @gap_at(place) else panic("there's a gap here")
-  @pages[place.date][place.index] = :gap(Gap { borrowed, answer })
-  if not @words.any(word => word.is_pair(borrowed, answer)) {
-    @words.push(Word.new(borrowed, answer))
-  }
-
-  @record_shown(answer, :whole, today)
+  @pages[place.date][place.index] = :gap(Gap { borrowed, answer: lesson.answer })
+  _ = teaching.teach(edit @words, borrowed, lesson)
+  @record_shown(lesson.answer, :whole, today)
+  if lesson.dictionary_form is some(form) { @record_shown(form, :whole, today) }
 }
 
 // Takes a wrong pair out of the dictionary, and opens the gaps that were filled with it.

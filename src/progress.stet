@@ -68,6 +68,29 @@ pub fn Progress.help(self) -> Help {
   help_after(@good_days.size)
 }
 
+// The history of two words that have become one. On a tie, this one's days of success are kept.
+pub fn Progress.joined_with(take self, other: Progress) -> Progress {
+  spec own = old self
+  claim result.remembers(own) and result.remembers(other)
+  claim result.good_days
+    == if own.good_days.size <= other.good_days.size { own.good_days } else { other.good_days }
+
+  // Joining takes no help away from either, and makes up no miss or unaided day.
+  claim Int(result.help()) <= Int(own.help()) and Int(result.help()) <= Int(other.help())
+  claim every day in result.missed_days { own.missed_days.has(day) or other.missed_days.has(day) }
+  claim every day in result.unaided_days {
+    own.unaided_days.has(day) or other.unaided_days.has(day)
+  }
+
+  Progress {
+    good_days: if other.good_days.size < @good_days.size { other.good_days } else { @good_days },
+    missed_days: @missed_days.union(other.missed_days),
+    hinted_days: @hinted_days.union(other.hinted_days),
+    looked_up_days: @looked_up_days.union(other.looked_up_days),
+    unaided_days: @unaided_days.union(other.unaided_days),
+  }
+}
+
 pub fn Progress.succeed(edit self, today: Date) {
   claim identical(self, Progress { ..old self, good_days: @good_days })
   claim @good_days == old @good_days or @good_days == old @good_days + [today]

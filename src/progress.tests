@@ -51,3 +51,16 @@ test "a miss is remembered through whatever else happens that day" {
   expect progress.good_days == after_miss and progress.missed_days.keys() == [day(5)]
   expect progress.unaided_days.is_empty()
 }
+
+test "a joined history has all of both, but only the fewer days of success" {
+  var first = after_successes([1, 2, 3, 4]), second = after_successes([5, 6, 7])
+  first.miss(day(8))
+  first.type_out(day(9))
+  second.type_out(day(10))
+  second.look_up(day(11))
+  joined = if each(true, false) { first.joined_with(second) } else { second.joined_with(first) }
+  expect joined.good_days == [day(1), day(2)] and joined.missed_days == Set.of([day(8)])
+  expect joined.unaided_days == Set.of([day(9), day(10)])
+  expect joined.hinted_days == Set.of([day(8), day(11)])
+  expect joined.looked_up_days == Set.of([day(11)])
+}

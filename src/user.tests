@@ -117,3 +117,6 @@ pub fn User.hints(edit self) -> List<Text> {
     .filter_map(line => line.cut_text("Hint: ").1 else line.cut_text("  or: ").1)
     .map(hint => copy hint.replace("│", "").trim())
 }
+
+// Each word's forms, as `who_has` takes them.
+pub fn User.forms(self) -> List<Text> { @app.diary.words.map(word => word.forms().join("|")) }

@@ -62,6 +62,24 @@ pub fn Word.accepts(self, borrowed: Str, answer: Str) -> Bool {
   spelling.is_same(@borrowed, borrowed) and @has_answer(answer)
 }
 
+pub fn Word.add_form(edit self, form: Phrase) {
+  if not @has_form(form) { @other_forms.push(form) }
+}
+
+// The old dictionary form stays, as one of the others.
+pub fn Word.set_dictionary_form(edit self, form: Phrase) {
+  @add_form(form)
+  if @other_forms.find_where(other => spelling.is_same(other, form)) is some(at) {
+    swap(edit @answer, edit @other_forms[at])
+  }
+}
+
+// This word keeps its dictionary form.
+pub fn Word.join(edit self, other: Word) {
+  for form in other.forms() { @add_form(form) }
+  @progress = @progress.joined_with(other.progress)
+}
+
 // Whether any of these passages, which are spelling keys, has one of the forms in it.
 pub fn Word.is_in(self, passages: [Text]) -> Bool {
   claim if result {

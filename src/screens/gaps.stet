@@ -7,11 +7,18 @@ import ../dates
 import ../diary { Diary, Place }
 import ../page { Phrase }
 import ../styles
+import ../teaching { Lesson, Refusal }
 
 // How much of the page is shown on each side of a gap.
 const context_bytes = 120
 
-pub type State { gaps: List<Place>, selected: Size = 0, typed: Text = "", last_filled: Text = "" }
+pub type State {
+  gaps: List<Place>,
+  selected: Size = 0,
+  typed: Text = "",
+  last_filled: Text = "",
+  refusal: Refusal? = none,
+}
 
 pub fn State.new(diary: Diary) -> State { State { gaps: diary.open_gaps() } }
 
@@ -25,7 +32,11 @@ pub fn show(edit state: State, edit diary: Diary, today: Date) {
       answer_input(edit state, edit diary, today)
     }
 
-    ui.label(state.last_filled, style: styles.answer)
+    if state.refusal is some(refusal) {
+      ui.text(refusal.message, style: styles.problem)
+    } else {
+      ui.label(state.last_filled, style: styles.answer)
+    }
   })
 }
 
@@ -40,7 +51,7 @@ fn gap_list(edit state: State, diary: Diary) {
   })
 
   // An answer that's half typed belongs to the gap that she's leaving.
-  if selected != state.selected { state.typed.clear() }
+  if selected != state.selected { (state.typed, state.refusal) = ("", none) }
   state.selected = selected
 }
 
@@ -61,19 +72,30 @@ fn context(diary: Diary, place: Place) -> List<Run> {
 }
 
 fn answer_input(edit state: State, edit diary: Diary, today: Date) {
-  ui.row(gap: 1, () => {
-    ui.label("Answer:")
-    if ui.text_input("answer", edit state.typed, placeholder: "type it, then press Enter")
-        and Phrase.of(unicode.trim(state.typed)) is some(answer) {
-      fill_selected(edit state, edit diary, answer, today)
-    }
+  ui.column(() => {
+    ui.row(gap: 1, () => {
+      ui.label("Answer:")
+      if ui.text_input("answer", edit state.typed, placeholder: "type it, then press Enter") {
+        state.refusal = none
+        lesson = Lesson.parse(state.typed) catch refusal {
+          state.refusal = refusal
+          none
+        }
+
+        if lesson is some(taught) { fill_selected(edit state, edit diary, taught, today) }
+      }
+    })
+
+    // A real word as an example could be one of her answers.
+    ui.text("To teach a form, type: the form that fits = its dictionary form", style: styles.quiet)
   })
 }
 
-fn fill_selected(edit state: State, edit diary: Diary, answer: Phrase, today: Date) {
+fn fill_selected(edit state: State, edit diary: Diary, lesson: Lesson, today: Date) {
   place = state.gaps.remove(state.selected)
-  diary.fill(place, answer, today)
-  state.last_filled = "{borrowed_at(diary, place)} → {answer} is in your dictionary."
+  diary.fill(place, lesson, today)
+  head = if lesson.dictionary_form is some(form) { ", a form of {form}," } else { "" }
+  state.last_filled = "{borrowed_at(diary, place)} → {lesson.answer}{head} is in your dictionary."
   state.typed.clear()
   if state.selected == state.gaps.size { state.selected = 0 }
 }

@@ -14,16 +14,16 @@ pub type Diary { pub readonly pages: Map<Date, List<Piece>>, pub readonly words:
     every date: Date { page.is_same_writing((old self).page(date), @page(date)) }
   }
   // A word keeps its history until it's removed.
-  claim every method except [fill, forget] { @remembers(old self) }
+  claim every method except [fill, add_form, forget] { @remembers(old self) }
   // Only typing a word into a page makes it unaided.
-  claim every method except [fill, forget, record_typed] {
+  claim every method except [fill, add_form, forget, record_typed] {
     every i, was in old @words {
       @words.get(i) is some(word)
         and identical(word.progress.unaided_days, was.progress.unaided_days)
     }
   }
   // Only a success takes help away.
-  claim every method except [fill, forget, record_typed, record_success] {
+  claim every method except [fill, add_form, forget, record_typed, record_success] {
     every i, was in old @words {
       @words.get(i) is some(word) and word.progress.good_days.size <= was.progress.good_days.size
     }
@@ -114,6 +114,22 @@ pub fn Diary.fill(edit self, place: Place, lesson: Lesson, today: Date) {
   _ = teaching.teach(edit @words, borrowed, lesson)
   @record_shown(lesson.answer, :whole, today)
   if lesson.dictionary_form is some(form) { @record_shown(form, :whole, today) }
+}
+
+// Returns the word's position, which may change if the form joins it with another.
+pub fn Diary.add_form(edit self, word: Size, form: Phrase, today: Date) -> Size {
+  require word < @words.size
+
+  taught = teaching.add_form(edit @words, word, form)
+  @record_uncovered(taught, today)
+  taught
+}
+
+// Call this whenever all of a word's forms are put on the screen.
+pub fn Diary.record_uncovered(edit self, word: Size, today: Date) {
+  require word < @words.size
+
+  for form in @words[word].forms() { @record_shown(form, :whole, today) }
 }
 
 // Takes a wrong pair out of the dictionary, and opens the gaps that were filled with it.

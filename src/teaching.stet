@@ -9,6 +9,7 @@ pub data Lesson { answer: Phrase, dictionary_form: Phrase? = none }
 pub table Refusal | message: Str {
   blank_side      | "Put a form on each side of the =."
   second_equals   | "Use just one =. An answer can't contain it."
+  any_equals      | "A form can't contain =."
 }
 
 // Returns none for a blank.
@@ -21,6 +22,12 @@ pub fn Lesson.parse(typed: Str) -> Lesson? {
     (answer, Phrase.of(unicode.trim(right))) else fail Refusal.blank_side
 
   Lesson { answer: form, dictionary_form }
+}
+
+// A form that she adds herself. Returns none for a blank.
+pub fn parse_form(typed: Str) -> Phrase? {
+  if typed.has('=') { fail Refusal.any_equals }
+  Phrase.of(unicode.trim(typed))
 }
 
 fn find(words: [Word], borrowed: Str, form: Str) -> Size? {

@@ -5,16 +5,23 @@ import ../diary { Diary }
 import ../help { Help }
 import ../spelling
 import ../styles
+import ../teaching { Refusal }
+import ../word { Word }
+
+// What she's being asked about the word that's uncovered.
+type Dialog = new_form(Draft) | remove_word
+
+data Draft { typed: Text = "", refusal: Refusal? = none }
 
 pub type State {
   search: Text = "",
-  // The pairs that match the search, as positions in the dictionary.
+  // The words that match the search, as positions in the dictionary.
   found: List<Size>,
   // The next hint for each of those.
   hints: List<Help>,
   selected: Size = 0,
   is_uncovered: Bool = false,
-  is_confirming_removal: Bool = false,
+  dialog: Dialog? = none,
 }
 
 pub fn State.new(diary: Diary, search: Str = "") -> State {
@@ -59,19 +66,62 @@ pub fn show(edit state: State, edit diary: Diary, today: Date) {
     word_table(edit state, diary)
 
     if state.is_uncovered {
-      ui.text("Ctrl-X: remove this pair, if it's wrong", style: styles.quiet)
-      if ui.is_pressed(:char('x'), mods: :ctrl) { state.is_confirming_removal = true }
+      word_actions(edit state, diary.words[state.found[state.selected]])
     } else {
       ui.text("Enter: look it up (it then can't count as unaided today)", style: styles.quiet)
     }
 
     if is_entered and state.found.get(state.selected) is some(index) {
-      diary.record_shown(diary.words[index].answer, :whole, today)
+      diary.record_uncovered(index, today)
       state.is_uncovered = true
     }
   })
 
-  if state.is_confirming_removal { removal_dialog(edit state, edit diary) }
+  match state.dialog {
+    some(:new_form(draft)) => new_form_dialog(edit state, draft, edit diary, today)
+    some(:remove_word) => removal_dialog(edit state, edit diary)
+    none => {}
+  }
+}
+
+fn all_forms(word: Word) -> Text { word.forms().join(" · ") }
+
+fn word_actions(edit state: State, word: Word) {
+  // The table may have no room for them all.
+  if not word.other_forms.is_empty() { ui.text(all_forms(word), style: styles.answer) }
+  ui.text("Ctrl-F: add a form  Ctrl-X: remove this pair, if it's wrong", style: styles.quiet)
+  if ui.is_pressed(:char('x'), mods: :ctrl) { state.dialog = :remove_word }
+
+  // Otherwise the search field would take this key, to move its cursor.
+  ui.intercept_keys(event => {
+    if state.dialog is not none or event is not :key(:char('f'), :ctrl) { return false }
+    state.dialog = :new_form(Draft {})
+    true
+  })
+}
+
+// Lists the words again after one has changed, and leaves that one uncovered.
+fn State.return_to(edit self, word: Size, diary: Diary) {
+  self = State.new(diary, @search)
+  @selected = @found.find(word) else panic("its borrowed word still matches the search")
+  @is_uncovered = true
+}
+
+fn new_form_dialog(edit state: State, take draft: Draft, edit diary: Diary, today: Date) {
+  index = state.found[state.selected]
+  ui.dialog("new form", "Add a form", gap: 1, () => {
+    ui.text("Type another form of {diary.words[index].answer}, and press Enter.")
+    is_entered = ui.text_input("form", edit draft.typed)
+    form = (if is_entered { teaching.parse_form(draft.typed) } else { none }) catch refusal {
+      draft.refusal = refusal
+      none
+    }
+
+    if draft.refusal is some(refusal) { ui.text(refusal.message, style: styles.problem) }
+    state.dialog = if ui.is_pressed(:escape, help: "cancel") { none } else { :new_form(draft) }
+    if form is some(taught) { state.return_to(diary.add_form(index, taught, today), diary) }
+    ui.key_help()
+  })
 }
 
 fn word_table(edit state: State, diary: Diary) {
@@ -87,7 +137,7 @@ fn word_table(edit state: State, diary: Diary) {
       match column {
         0 => ui.label(word.borrowed)
         1 if state.is_uncovered and row == state.selected =>
-          ui.label(word.answer, style: styles.answer)
+          ui.label(all_forms(word), style: styles.answer)
         1 => ui.label("(covered)", style: styles.quiet)
         else => ui.label(describe(state.hints[row]))
       }
@@ -104,7 +154,7 @@ fn removal_dialog(edit state: State, edit diary: Diary) {
   question = "Remove {word.borrowed} → {word.answer}? Its gaps will be open again, to fill afresh."
   ui.dialog("remove", "Remove this pair", gap: 1, () => {
     ui.text(question)
-    if ui.is_pressed(:escape, help: "keep") { state.is_confirming_removal = false }
+    if ui.is_pressed(:escape, help: "keep") { state.dialog = none }
     if ui.is_pressed(:char('y'), help: "remove") {
       diary.forget(index)
       state = State.new(diary, state.search)

@@ -1,7 +1,8 @@
 import ../page
-import ../user { User, down, escape, monday }
+import ../user { User, down, escape, left, monday }
 
 const remove = "\x18"
+const add_form = "\x06"
 
 fn at_dictionary() -> User {
   var user = User.who_knows("house", "Haus")
@@ -54,4 +55,80 @@ test "the question about removing a pair can't be moved to one that's covered" {
   expect not user.screen().contains("Haus")
   user.press("y")
   expect user.app.diary.words.map(word => word.answer) == ["Haus"]
+}
+
+test "a word has one row, and uncovering it shows and records all its forms" {
+  var user = User.who_has([("dog", "Hund|Hunde", 2), ("pack", "Rudel|viele Hunde", 2)])
+  user.go_to(:words)
+  expect user.screen().count("dog") == 1 and not user.screen().contains("Hund")
+  user.press("\r")
+  expect user.screen().count("dog") == 1 and user.screen().contains("Hund · Hunde")
+  expect user.hinted_today() == [true, true]
+}
+
+test "all of a word's forms are shown, even if they don't fit in its row" {
+  forms = List.filled_by(40, number => "Form{number}x")
+  var user = User.who_has([("a", forms.join("|"), 0)])
+  user.go_to(:words)
+  user.press("\r")
+  screen = user.screen()
+  expect forms.all(form => screen.contains(form))
+}
+
+test "Ctrl-F adds a form to a word that's uncovered, and the form takes its history" {
+  var user = User.who_has([("dog", "Hund", 4), ("pack", "Hunde", 2)])
+  user.go_to(:words)
+  user.press(add_form)
+  expect not user.screen().contains("Add a form")
+  user.press("do\r{add_form} Hunde \r{add_form}HUNDE\r")
+  expect user.forms() == ["Hund|Hunde", "Hunde"] and user.hinted_today() == [true, true]
+  expect user.screen().contains("Hund · Hunde") and user.screen().contains("length only")
+  expect not user.screen().contains("pack")
+}
+
+test "Esc cancels a new form, and a blank or one with = adds nothing" {
+  var user = User.who_has([("dog", "Hund", 4)])
+  user.go_to(:words)
+  user.press("\r{add_form} \ra=b\r")
+  expect user.screen().contains("can't contain =")
+  user.press(escape)
+  user.press("{add_form}Hunde")
+  user.press(escape)
+  expect user.forms() == ["Hund"] and not user.screen().contains("Add a form")
+}
+
+test "a new form can't be moved to a word that's covered" {
+  var user = at_dictionary()
+  user.press("\r{add_form}{down}Garten\r")
+  expect user.forms() == ["Haus", "Gatren|Garten"] and not user.screen().contains("Haus")
+}
+
+test "adding another meaning as a form joins the two, in an older diary" {
+  gaps = `[{"gap":{"borrowed":"wait","answer":"warten"}},{"gap":{"borrowed":"wait","answer":"gewartet"}}]`
+  warten = `{"borrowed":"wait","answer":"warten","progress":{"good_days":`
+    + `["2026-12-01","2026-12-02","2026-12-03","2026-12-04"]}}`
+  gewartet = `{"borrowed":"wait","answer":"gewartet","progress":{"good_days":`
+    + `["2026-12-05","2026-12-30"],"unaided_days":["2026-12-30"]}}`
+  (words, moves) = each(("{warten},{gewartet}", ""), ("{gewartet},{warten}", down))
+  var user = User.who_opens(`{"pages":{"2026-12-01":` + gaps + `},"words":[` + words + "]}")
+  user.go_to(:words)
+  user.press("{moves}\r{add_form}gewartet\r")
+  expect user.screen().count("wait") == 1 and user.screen().contains("warten · gewartet")
+  expect user.app.diary.open_gaps().is_empty()
+  user.go_to(:week)
+  user.press(left)
+  expect user.screen()
+    .lines()
+    .any(line => line.contains("warten") and line.contains("· · ● · · · ·"))
+  expect not user.screen().contains("gewartet")
+  user.go_to(:write)
+  user.press("[wait]")
+  expect user.hints() == ["wa____ (6 letters)"]
+}
+
+test "the forms that a joined word brings are recorded, since they're shown" {
+  var user = User.who_has([("go", "gehen", 2), ("go", "ging|gingen", 2), ("went", "gingen", 2)])
+  user.go_to(:words)
+  user.press("\r{add_form}ging\r")
+  expect user.screen().contains("gingen") and user.hinted_today() == [true, true]
 }

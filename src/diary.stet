@@ -14,7 +14,7 @@ pub type Diary { pub readonly pages: Map<Date, List<Piece>>, pub readonly words:
     every date: Date { page.is_same_writing((old self).page(date), @page(date)) }
   }
   // A word keeps its history until it's removed.
-  claim every method except [fill, add_form, forget] { @remembers(old self) }
+  claim every method except [fill, add_form, forget, forget_form] { @remembers(old self) }
   // Only typing a word into a page makes it unaided.
   claim every method except [fill, add_form, forget, record_typed] {
     every i, was in old @words {
@@ -132,7 +132,7 @@ pub fn Diary.record_uncovered(edit self, word: Size, today: Date) {
   for form in @words[word].forms() { @record_shown(form, :whole, today) }
 }
 
-// Takes a wrong pair out of the dictionary, and opens the gaps that were filled with it.
+// Takes a wrong word out of the dictionary, and opens the gaps of all its forms.
 pub fn Diary.forget(edit self, index: Size) {
   require index < @words.size
   claim every date: Date { page.is_same_writing((old self).page(date), @page(date)) }
@@ -142,7 +142,24 @@ pub fn Diary.forget(edit self, index: Size) {
   for _, edit pieces in @pages { reopen_gaps(edit pieces, word, @words) }
 }
 
-// An answer whose punctuation differs may have come from one of the other pairs, and then it stays.
+// Takes one of a word's other forms away, and opens the gaps that were filled with it.
+pub fn Diary.forget_form(edit self, index: Size, at: Size) {
+  require index < @words.size, at < @words[index].other_forms.size
+  claim @words.size == old @words.size
+  claim every i, was in old @words {
+    identical(@words[i].progress, was.progress)
+      and @words[i].borrowed == was.borrowed
+      and @words[i].answer == was.answer
+      and @words[i].other_forms
+        == if i == index { was.other_forms.without(at) } else { was.other_forms }
+  }
+
+  form = @words[index].remove_form(at)
+  removed = Word.new(@words[index].borrowed, form)
+  for _, edit pieces in @pages { reopen_gaps(edit pieces, removed, @words) }
+}
+
+// An answer whose punctuation differs may have come from a form that's left, and then it stays.
 fn reopen_gaps(edit pieces: List<Piece>, word: Word, others: [Word]) {
   claim page.is_same_writing(old pieces, pieces)
 

@@ -66,6 +66,13 @@ pub fn Word.add_form(edit self, form: Phrase) {
   if not @has_form(form) { @other_forms.push(form) }
 }
 
+// `at` is a position among the other forms, so the dictionary form can't be removed.
+pub fn Word.remove_form(edit self, at: Size) -> Phrase {
+  require at < @other_forms.size
+
+  @other_forms.remove(at)
+}
+
 // The old dictionary form stays, as one of the others.
 pub fn Word.set_dictionary_form(edit self, form: Phrase) {
   @add_form(form)

@@ -9,7 +9,7 @@ import ../teaching { Refusal }
 import ../word { Word }
 
 // What she's being asked about the word that's uncovered.
-type Dialog = new_form(Draft) | remove_word
+type Dialog = new_form(Draft) | remove_form(chosen: Size) | remove_word
 
 data Draft { typed: Text = "", refusal: Refusal? = none }
 
@@ -79,6 +79,7 @@ pub fn show(edit state: State, edit diary: Diary, today: Date) {
 
   match state.dialog {
     some(:new_form(draft)) => new_form_dialog(edit state, draft, edit diary, today)
+    some(:remove_form(chosen)) => form_removal_dialog(edit state, chosen, edit diary)
     some(:remove_word) => removal_dialog(edit state, edit diary)
     none => {}
   }
@@ -87,9 +88,18 @@ pub fn show(edit state: State, edit diary: Diary, today: Date) {
 fn all_forms(word: Word) -> Text { word.forms().join(" · ") }
 
 fn word_actions(edit state: State, word: Word) {
+  has_forms = not word.other_forms.is_empty()
+
   // The table may have no room for them all.
-  if not word.other_forms.is_empty() { ui.text(all_forms(word), style: styles.answer) }
-  ui.text("Ctrl-F: add a form  Ctrl-X: remove this pair, if it's wrong", style: styles.quiet)
+  if has_forms { ui.text(all_forms(word), style: styles.answer) }
+  removal = if has_forms {
+    "Ctrl-R: remove a form  Ctrl-X: remove the word"
+  } else {
+    "Ctrl-X: remove this pair, if it's wrong"
+  }
+
+  ui.text("Ctrl-F: add a form  {removal}", style: styles.quiet)
+  if has_forms and ui.is_pressed(:char('r'), mods: :ctrl) { state.dialog = :remove_form(0) }
   if ui.is_pressed(:char('x'), mods: :ctrl) { state.dialog = :remove_word }
 
   // Otherwise the search field would take this key, to move its cursor.
@@ -151,13 +161,32 @@ fn word_table(edit state: State, diary: Diary) {
 fn removal_dialog(edit state: State, edit diary: Diary) {
   index = state.found[state.selected]
   word = diary.words[index]
-  question = "Remove {word.borrowed} → {word.answer}? Its gaps will be open again, to fill afresh."
+  forms = if word.other_forms.is_empty() { "" } else { ", with all its forms" }
+  question =
+    "Remove {word.borrowed} → {word.answer}{forms}? Its gaps will be open again, to fill afresh."
   ui.dialog("remove", "Remove this pair", gap: 1, () => {
     ui.text(question)
     if ui.is_pressed(:escape, help: "keep") { state.dialog = none }
     if ui.is_pressed(:char('y'), help: "remove") {
       diary.forget(index)
       state = State.new(diary, state.search)
+    }
+
+    ui.key_help()
+  })
+}
+
+fn form_removal_dialog(edit state: State, chosen: Size, edit diary: Diary) {
+  index = state.found[state.selected]
+  forms = diary.words[index].other_forms
+  ui.dialog("remove form", "Remove a form", gap: 1, () => {
+    at = ui.list("forms", forms.size, chosen, height: :at_most(8), row => ui.label(forms[row]))
+    state.dialog = :remove_form(at)
+    ui.text("Remove the form {forms[at]}? Its gaps will be open again, to fill afresh.")
+    if ui.is_pressed(:escape, help: "keep") { state.dialog = none }
+    if ui.is_pressed(:char('y'), help: "remove") {
+      diary.forget_form(index, at)
+      state.return_to(index, diary)
     }
 
     ui.key_help()

@@ -1,7 +1,8 @@
 import ../page
-import ../user { User, down, escape, left, monday }
+import ../user { User, down, escape, left, monday, up }
 
 const remove = "\x18"
+const remove_form = "\x12"
 const add_form = "\x06"
 
 fn at_dictionary() -> User {
@@ -131,4 +132,50 @@ test "the forms that a joined word brings are recorded, since they're shown" {
   user.go_to(:words)
   user.press("\r{add_form}ging\r")
   expect user.screen().contains("gingen") and user.hinted_today() == [true, true]
+}
+
+fn User.open_gap_positions(self) -> List<Size> { @app.diary.open_gaps().map(place => place.index) }
+
+test "removing a form opens only its gaps, and removing the word opens the rest" {
+  var user = User.who_has([("dog", "Hund|Hunde|Hunds", 4)])
+  user.press("[dog]Hund\r[dog]Hunde\r[dog]hunds\r")
+  user.go_to(:words)
+  user.press("\r{remove_form}{down}")
+  expect user.screen().contains("Remove the form Hunds?")
+  user.press(escape)
+  expect user.forms() == ["Hund|Hunde|Hunds"]
+  history = copy user.app.diary.words[0].progress
+  user.press("{remove_form}{down}y")
+  expect user.forms() == ["Hund|Hunde"] and user.open_gap_positions() == [2]
+  expect user.app.diary.words[0].progress == history
+  user.next_day()
+  user.press("[dog]")
+  expect user.hints() == ["____ (4 letters)"]
+  user.press("Hunds\r")
+  expect user.app.diary.words[0].progress.missed_days.has(user.app.today)
+  user.go_to(:words)
+  user.press("\r{remove}y")
+  expect user.forms().is_empty() and user.open_gap_positions() == [0, 1, 2, 0]
+}
+
+test "the dictionary form can't be removed by itself" {
+  var user = User.who_has([("dog", "Hund|Hunde", 4)])
+  user.go_to(:words)
+  user.press("\r{remove_form}{each("", up, down)}y{remove_form}")
+  expect user.forms() == ["Hund"] and not user.screen().contains("Remove")
+}
+
+test "removing a form opens its gaps without their punctuation, unless a form that's left fits" {
+  var user = User.who_has([("go", "gehen|Geh!|Gehen!", 0), ("walk", "Geh!", 0)])
+  user.press("[go]geh\r[go]gehen\r[go]gehen!\r[walk]geh\r")
+  user.go_to(:words)
+  user.press("\r{remove_form}y{remove_form}y")
+  expect user.open_gap_positions() == [0, 2]
+}
+
+test "the question about removing a word can be answered, however many forms it has" {
+  var user = User.who_has([("a", List.filled_by(200, number => "Form{number}").join("|"), 0)])
+  user.go_to(:words)
+  user.press("\r{remove}")
+  expect user.screen().contains("Remove a → Form0") and user.screen().contains("keep")
 }

@@ -10,10 +10,17 @@ import ./page { Gap, Phrase }
 import ./spelling
 import ./unaided
 
-// A bracket that she has opened, and what she has typed inside it so far.
-pub data Bracket { opening: Char, typed: Text = "" }
+// A bracket that she has opened, and what she has typed inside it so far. `reopened` is the gap
+// that it was, if she has gone back into one.
+pub data Bracket { opening: Char, typed: Text = "", reopened: Gap? = none }
 
 fn Bracket.text(self) -> Text { "{@opening}{@typed}" }
+
+// A try stays with its gap, unless she has changed the word that it was a try for.
+fn Bracket.tried(self) -> Phrase? {
+  gap = try @reopened
+  if spelling.is_same(gap.borrowed, @typed) { gap.tried } else { none }
+}
 
 pub type Mode =
   | writing
@@ -110,7 +117,8 @@ pub fn Desk.handle(
   // Answering a hint, rightly or wrongly, leaves what she had written as it was.
   claim if old @mode is :answering(offer) and not offer.typed.is_empty() {
     @editor.adds_to(old @editor)
-      and (event is :key(:enter, :plain) or @editor.cells == old @editor.cells)
+      and (event is :key(:enter, :plain) | :key(:char('f'), :ctrl)
+        or @editor.cells == old @editor.cells)
   }
 
   // A paste isn't typing, and isn't an answer.
@@ -231,7 +239,7 @@ fn Desk.type_char(edit self, char: Char) {
 // Erasing an open gap's closing bracket goes back into it, to correct what's inside.
 fn Desk.erase_before(edit self) {
   if @editor.gap_before_cursor() is some(gap) and gap.answer is none {
-    @mode = :borrowing(Bracket { opening: '[', typed: gap.borrowed })
+    @mode = :borrowing(Bracket { opening: '[', typed: gap.borrowed, reopened: gap })
   }
 
   @editor.erase_before()
@@ -298,7 +306,7 @@ fn Desk.close_bracket(edit self, bracket: Bracket, closing: Char) {
   @mode = :writing
   borrowed =
     Phrase.of(bracket.typed) else return @editor.paste([:prose("{bracket.text()}{closing}")])
-  @editor.paste([:gap(Gap { borrowed })])
+  @editor.paste([:gap(Gap { borrowed, tried: bracket.tried() })])
 }
 
 // Whether this key goes on with her sentence, and so isn't the start of an answer.
@@ -325,7 +333,15 @@ fn Desk.handle_answering(
 
   claim diary.remembers(old diary)
   claim @editor.adds_to(old @editor)
-  claim event is :key(:enter, :plain) or @editor.cells == old @editor.cells
+  claim event is :key(:enter, :plain) | :key(:char('f'), :ctrl)
+    or @editor.cells == old @editor.cells
+
+  // A try leaves the gap open, and isn't typing, a hint, a success or a miss.
+  claim if event is :key(:char('f'), :ctrl) {
+    identical(diary, old diary)
+      and adds_no_answer(old @editor.cells, @editor.cells)
+      and @editor.typed_count() <= (old @editor).typed_count()
+  }
 
   offer.remark = none
   match event {
@@ -335,6 +351,12 @@ fn Desk.handle_answering(
     :key(:up, _) => offer.choose_next(-1)
     :key(:down, _) => offer.choose_next(1)
     :key(:char('g'), :ctrl) if offer.has_more_help(diary) => offer.miss(edit diary, today)
+    :key(:char('f'), :ctrl) => {
+      tried = Phrase.of(unicode.trim(offer.typed)) else return false
+      @editor.keep_try_before_cursor(tried)
+      @mode = :writing
+      return true
+    }
     :key(:enter, :plain) => if offer.check(edit diary, today) is some(right) {
       proof answers_stay_seen(@editor.cells, old diary, diary, today)
       @accept(right, edit diary, today)

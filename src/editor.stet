@@ -117,14 +117,23 @@ pub fn Editor.gap_before_cursor(self) -> Gap? {
 pub fn Editor.fill_gap_before_cursor(edit self, answer: Phrase) {
   require @gap_before_cursor() is not none
 
-  // The gap keeps its borrowed word, and nothing else changes.
+  // The gap keeps its borrowed word and drops any try, and nothing else changes.
   claim (old self).gap_before_cursor() is some(was)
     and @gap_before_cursor() == Gap { borrowed: was.borrowed, answer }
   claim @cursor == old @cursor and @cells.size == old @cells.size
   claim every i in 0..@cells.size { i == @cursor - 1 or @cells[i] == (old @cells)[i] }
   claim writing(@cells) == writing(old @cells)
 
-  if edit @cells[@cursor - 1] is :gap(gap) { gap.answer = answer }
+  if edit @cells[@cursor - 1] is :gap(gap) { (gap.answer, gap.tried) = (answer, none) }
+}
+
+pub fn Editor.keep_try_before_cursor(edit self, tried: Phrase) {
+  require @gap_before_cursor() is not none
+  claim (old self).gap_before_cursor() is some(was) and @gap_before_cursor() == Gap { ..was, tried }
+  claim @cursor == old @cursor and @cells.size == old @cells.size
+  claim every i in 0..@cells.size { i == @cursor - 1 or @cells[i] == (old @cells)[i] }
+
+  if edit @cells[@cursor - 1] is :gap(gap) { gap.tried = tried }
 }
 
 pub fn spell(cells: [Cell]) -> Text {

@@ -128,6 +128,10 @@ fn print_unsaved_pages(state: State, on_disk: Diary) {
       if piece is :gap(gap) and gap.answer is some(answer) {
         Console.print(printf.replace_control_chars("  {gap.borrowed} → {answer}"))
       }
+
+      if piece is :gap(gap) and gap.tried is some(tried) {
+        Console.print(printf.replace_control_chars("  {gap.borrowed}, your try: {tried}"))
+      }
     }
   }
 }

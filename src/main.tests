@@ -102,6 +102,22 @@ test "a full disk is reported, and the writing is saved once there's room" with 
   })
 }
 
+test "a try is there next time, or is printed if it can't be saved" with scenarios {
+  on_machine(() => {
+    diary = open_diary()
+    press(diary, "[dog]\tHund\r", "is in your dictionary")
+    is_full = each(false, true)
+    if is_full { set_disk_fault(:full) }
+    diary.type_text("\x1b[Z[dog]Hunde\x06{quit}")
+    if is_full {
+      expect diary.wait_for_exit(5s) == 1 and screen(diary).contains("dog, your try: Hunde")
+    } else {
+      expect diary.wait_for_exit(5s) == 0
+      press(open_diary(), "\t", "Your try: Hunde")
+    }
+  })
+}
+
 test "writing that can't be saved is printed at the end" with scenarios {
   on_machine(() => {
     diary = open_diary()

@@ -1,10 +1,6 @@
 // Compares the program, driven by its keys, with a plain model of the rules in NOTES.md. The model
 // shares no code with the program.
-import json
 import time
-import ./app { App }
-import ./diary { Diary }
-import ./sitting { Now }
 import ./user { User, escape, left, monday, pasted }
 
 table Pair | borrowed: Str | answer: Str | opening: Str         | length: Str {
@@ -117,11 +113,7 @@ fn User.pause(edit self, pause: Pause) {
     :no_pause => {}
     :next_day => @next_day()
     :previous_day => @set_clock_back(24h)
-    :restart => {
-      @app.leave_screen()
-      saved = json.decode_saved<Diary>(json.encode(@app.diary))
-      @app = App.new(saved, Now { moment: @moment, date: time.date(@moment) })
-    }
+    :restart => @restart()
   }
 }
 

@@ -4,8 +4,9 @@ import unicode
 pub type Phrase = Text where not unicode.trim(it).is_empty(), "can't be blank"
 
 // A place where she was stuck. The answer is kept beside what she wrote between the brackets, and
-// never in its place.
-pub data Gap { borrowed: Phrase, answer: Phrase? = none }
+// never in its place. `tried` is a form that she wasn't sure of, which waits until the gap is
+// filled.
+pub data Gap { borrowed: Phrase, answer: Phrase? = none, tried: Phrase? = none }
 
 pub type Piece = prose(Text) | gap(Gap)
 

@@ -110,6 +110,11 @@ pub fn User.who_opens(saved: Str) -> User {
   user
 }
 
+pub fn User.restart(edit self) {
+  @app.leave_screen()
+  @app = App.new(json.decode_saved<Diary>(json.encode(@app.diary)), now_at(@moment))
+}
+
 // The hints in the box.
 pub fn User.hints(edit self) -> List<Text> {
   @screen()

@@ -28,7 +28,9 @@ pub fn show(edit state: State, edit diary: Diary, today: Date) {
       ui.text("There are no gaps to fill. Words that you put in [brackets] will wait here.")
     } else {
       gap_list(edit state, diary)
-      ui.styled_text(context(diary, state.gaps[state.selected]))
+      place = state.gaps[state.selected]
+      ui.styled_text(context(diary, place))
+      if diary.gap_at(place)?.tried is some(tried) { ui.text("Your try: {tried}") }
       answer_input(edit state, edit diary, today)
     }
 

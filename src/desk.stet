@@ -2,10 +2,11 @@
 import time { Date }
 import unicode
 import extra/tui
+import ./answers { Accepted }
 import ./diary { Diary }
 import ./editor { Cell, Editor }
 import ./layout { Layout }
-import ./offer { Accepted, Offer }
+import ./offer { Offer }
 import ./page { Gap, Phrase }
 import ./spelling
 import ./unaided

@@ -1,6 +1,7 @@
 // The help that's offered when she brackets a word that's in her dictionary.
 import time { Date }
 import unicode
+import ./answers { Accepted }
 import ./diary { Diary }
 import ./help
 import ./page { Phrase }
@@ -111,47 +112,6 @@ pub fn Offer.choose_next(edit self, step: Int) {
   @chosen = (@chosen + step).floor_mod(@meanings.size)
 }
 
-// A right answer for one of the meanings, and what she typed after it.
-pub data Accepted { meaning: Size, answer: Phrase, rest: Text }
-
-// The right answer that ends at this byte of what she typed, if there is one.
-fn Offer.answer_ending_at(self, end: Size, diary: Diary) -> Accepted? {
-  claim if result is some(right) {
-    right.answer.bytes + right.rest.bytes == @typed.bytes
-      and right.answer.size == end
-      and @meanings.has(right.meaning)
-      and diary.words.get(right.meaning) is some(word)
-      and word.has_answer(right.answer)
-  }
-
-  claim if result is none and @typed.slice(0, end) is some(start) and Phrase.of(start) is not none {
-    every meaning in @meanings {
-      diary.words.get(meaning) is some(word)
-        and not word.any_form(form => spelling.is_right(start, @typed[end..], form))
-    }
-  }
-
-  answer = try Phrase.of(try @typed.slice(0, end))
-  rest = @typed[end..]
-  meaning = try @meanings.first_where(
-    meaning => diary.words[meaning].any_form(form => spelling.is_right(answer, rest, form))
-  )
-  Accepted { meaning, answer, rest }
-}
-
-fn Offer.longest_answer(self, diary: Diary) -> Accepted? {
-  claim if result is some(right) { result == @answer_ending_at(right.answer.size, diary) }
-  claim every end in (result?.answer.size else 0) + 1..=@typed.size {
-    @answer_ending_at(end, diary) is none
-  }
-
-  for end in reverse 1..@typed.size + 1 {
-    if @answer_ending_at(end, diary) is some(right) { return right }
-  }
-
-  none
-}
-
 // Asking for more help is a miss, as a wrong answer is.
 pub fn Offer.miss(self, edit diary: Diary, today: Date) {
   claim diary.follows_miss(old diary, (old diary).group_of(@meanings[@chosen]), today)
@@ -166,7 +126,7 @@ pub fn Offer.check(edit self, edit diary: Diary, today: Date) -> Accepted? {
   // A blank is ignored, any of the meanings is a success, and anything else is a miss.
   claim if unicode.trim(old @typed).is_empty() {
     result is none and identical(diary, old diary)
-  } else if (old self).longest_answer(old diary) is some(right) {
+  } else if answers.longest(old @typed, @meanings, old diary.words) is some(right) {
     result == right
       and diary.follows_success(old diary, (old diary).credited_by(right.meaning, today), today)
   } else {
@@ -184,7 +144,7 @@ pub fn Offer.check(edit self, edit diary: Diary, today: Date) -> Accepted? {
   claim @meanings == old @meanings and @chosen == old @chosen
 
   attempt = try Phrase.of(unicode.trim(@typed))
-  right = @longest_answer(diary) else {
+  right = answers.longest(@typed, @meanings, diary.words) else {
     @miss(edit diary, today)
     @remark = :missed(attempt)
     @typed.clear()

@@ -321,6 +321,10 @@ fn carries_on(event: tui.Event, offer: Offer, diary: Diary) -> Bool {
   }
 }
 
+fn Desk.offered_gap(self) -> Gap {
+  @editor.gap_before_cursor() else panic("the cursor stays after the gap while she answers")
+}
+
 fn Desk.handle_answering(
   edit self,
   event: tui.Event,
@@ -358,7 +362,7 @@ fn Desk.handle_answering(
       @mode = :writing
       return true
     }
-    :key(:enter, :plain) => if offer.check(edit diary, today) is some(right) {
+    :key(:enter, :plain) => if offer.check(@offered_gap(), edit diary, today) is some(right) {
       proof answers_stay_seen(@editor.cells, old diary, diary, today)
       @accept(right, edit diary, today)
       return true

@@ -41,7 +41,7 @@ fn marks() -> List<Char> {
 fn diary_after(answer: Phrase, line: Str) -> Diary {
   var diary = Diary.new()
   diary.write(monday, page.parse("[a]"))
-  diary.fill(diary.open_gaps()[0], Lesson { answer }, monday)
+  _ = diary.fill(diary.open_gaps()[0], Lesson { answer }, monday)
   diary.write(monday, [])
   var desk = Desk.open(edit diary, monday, monday)
   for char in "[a]{line}".chars {

@@ -1,6 +1,7 @@
 // All that's saved: a page for each day on which she wrote, and her dictionary.
 import json { Json }
 import time { Date }
+import ./answers
 import ./help { Help }
 import ./page { Gap, Phrase, Piece }
 import ./progress { adds_day }
@@ -92,12 +93,17 @@ pub fn Diary.open_gaps(self) -> List<Place> {
   places
 }
 
+// Whether the gap has a try that wouldn't be right in the box.
+pub fn Diary.has_wrong_try(self, gap: Gap) -> Bool {
+  gap.tried is some(tried) and answers.longest(tried, @meanings_of(gap.borrowed), @words) is none
+}
+
 // Gives a gap its answer, and puts any new form in the dictionary. She has just been told the
-// answer, so the word can't be unaided today.
-pub fn Diary.fill(edit self, place: Place, lesson: Lesson, today: Date) {
+// answer, so the word can't be unaided today. Returns whether the gap's try was a miss.
+pub fn Diary.fill(edit self, place: Place, lesson: Lesson, today: Date) -> Bool {
   require @gap_at(place) is not none
   claim every date: Date { page.is_same_writing((old self).page(date), @page(date)) }
-  claim @gap_at(place) is some(filled) and filled.answer == lesson.answer
+  claim @gap_at(place) is some(filled) and filled.answer == lesson.answer and filled.tried is none
   claim @gap_at(place) is some(filled)
     and @words.any(word => word.is_pair(filled.borrowed, lesson.answer))
   claim every other: Place { other == place or @gap_at(other) == (old self).gap_at(other) }
@@ -109,11 +115,15 @@ pub fn Diary.fill(edit self, place: Place, lesson: Lesson, today: Date) {
     @words[i].progress.good_days.is_empty() and @words[i].progress.unaided_days.is_empty()
   }
 
-  Gap { borrowed, .. } = @gap_at(place) else panic("there's a gap here")
-  @pages[place.date][place.index] = :gap(Gap { borrowed, answer: lesson.answer })
-  _ = teaching.teach(edit @words, borrowed, lesson)
+  gap = @gap_at(place) else panic("there's a gap here")
+  @pages[place.date][place.index] = :gap(Gap { ..gap, answer: lesson.answer, tried: none })
+  is_known = lesson.known_word(@words, gap.borrowed) is not none
+  word = teaching.teach(edit @words, gap.borrowed, lesson)
+  is_miss = is_known and @has_wrong_try(gap)
+  if is_miss { @record_miss(word, today) }
   @record_shown(lesson.answer, :whole, today)
   if lesson.dictionary_form is some(form) { @record_shown(form, :whole, today) }
+  is_miss
 }
 
 // Returns the word's position, which may change if the form joins it with another.

@@ -6,7 +6,9 @@ fn diary_of(text: Str) -> Diary {
   diary
 }
 
-fn Diary.fill_first(edit self, answer: Phrase) { @fill(@open_gaps()[0], Lesson { answer }, monday) }
+fn Diary.fill_first(edit self, answer: Phrase) {
+  _ = @fill(@open_gaps()[0], Lesson { answer }, monday)
+}
 
 fn Diary.pairs(self) -> List<Text> { @words.map(word => "{word.borrowed}={word.answer}") }
 

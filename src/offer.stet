@@ -4,7 +4,7 @@ import unicode
 import ./answers { Accepted }
 import ./diary { Diary }
 import ./help
-import ./page { Phrase }
+import ./page { Gap, Phrase }
 import ./spelling
 
 pub type Remark = missed(attempt: Text) | pasted
@@ -121,14 +121,20 @@ pub fn Offer.miss(self, edit diary: Diary, today: Date) {
   @record_hints(edit diary, today)
 }
 
-// Returns the right answer that her text starts with. Otherwise she gets more help and another try.
-pub fn Offer.check(edit self, edit diary: Diary, today: Date) -> Accepted? {
-  // A blank is ignored, any of the meanings is a success, and anything else is a miss.
+// Returns the right answer that her text starts with. Otherwise she gets more help and another go.
+// `gap` is the one that a right answer fills.
+pub fn Offer.check(edit self, gap: Gap, edit diary: Diary, today: Date) -> Accepted? {
+  // A blank is ignored, any of the meanings is a success, and anything else is a miss. A wrong
+  // try in the gap is a miss too, and there's no success on the day of one.
   claim if unicode.trim(old @typed).is_empty() {
     result is none and identical(diary, old diary)
   } else if answers.longest(old @typed, @meanings, old diary.words) is some(right) {
     result == right
-      and diary.follows_success(old diary, (old diary).credited_by(right.meaning, today), today)
+      and if (old diary).has_wrong_try(gap) {
+        diary.follows_miss(old diary, (old diary).group_of(right.meaning), today)
+      } else {
+        diary.follows_success(old diary, (old diary).credited_by(right.meaning, today), today)
+      }
   } else {
     result is none
       and diary.follows_miss(old diary, (old diary).group_of(@meanings[@chosen]), today)
@@ -151,7 +157,12 @@ pub fn Offer.check(edit self, edit diary: Diary, today: Date) -> Accepted? {
     return none
   }
 
-  diary.record_success(right.meaning, today)
+  if diary.has_wrong_try(gap) {
+    diary.record_miss(right.meaning, today)
+  } else {
+    diary.record_success(right.meaning, today)
+  }
+
   diary.record_shown(right.answer, :whole, today)
   right
 }

@@ -78,3 +78,86 @@ test "a try goes with its gap or its borrowed word, and a second try replaces it
   user.press(keys)
   expect user.tries() == List.filled(tries, "Hunds")
 }
+
+fn User.enter_on_gaps(edit self, entered: Str) {
+  @go_to(:gaps)
+  @press("{entered}\r")
+}
+
+fn User.missed_today(self) -> List<Bool> {
+  @app.diary.words.map(word => word.progress.missed_days.has(@app.today))
+}
+
+test "a try that's right once her friend has taught the form is no miss and no success" {
+  var user = who_tried(each("Hunde", "Hund", "hunde bellen."))
+  user.restart()
+  user.enter_on_gaps("Hunde = Hund")
+  expect not user.screen().contains("miss")
+  user.go_to(:write)
+  expect user.screen().contains("Zwei Hunde[dog]") and user.tries().is_empty()
+  progress = user.app.diary.words[0].progress
+  expect progress.good_days.size == 2 and progress.missed_days.is_empty()
+  expect progress.unaided_days.is_empty()
+}
+
+test "a try that's still wrong is a miss on the day when the gap is filled" {
+  var user = who_tried(each("Hunds", "Hunde-Haus", "die Hunde"))
+  if each(true, false) { user.next_day() }
+  user.enter_on_gaps(each("Hunde = Hund", "Hund"))
+  expect user.screen().contains("Your try was a miss.")
+  expect user.app.diary.words[0].progress.missed_days.keys() == [user.app.today]
+  user.go_to(:write)
+  user.press("[dog]")
+  expect user.hints() == ["Hund"]
+}
+
+test "a wrong try counts against the word that fills the gap and its group, unless it's new" {
+  (entered, missed) = each(
+    ("Köter", "Köter"),
+    ("Kötern = Köter", "Köter"),
+    ("Köter = Töle", "Töle"),
+    ("Hund", "Hund|Hundchen"),
+    ("Hunde", ""),
+    ("Tölen = Töle", ""),
+  )
+  var user = User.who_has([("dog", "Hund", 2), ("dog", "Hundchen", 2), ("dog", "Köter", 2)])
+  user.press("[dog]Katze{keep_try}")
+  user.enter_on_gaps(entered)
+  words = user.app.diary.words.filter(word => word.progress.missed_days.has(monday))
+  expect words.map(word => word.answer).join("|") == missed
+}
+
+test "a try at another meaning is no miss, and nor is a form that she has added since" {
+  var user = User.who_has([("dog", "Hund", 2), ("dog", "Köter", 2)])
+  user.press("[dog]{each("Köter", "Hunde")}{keep_try}")
+  user.go_to(:words)
+  user.press("\r\x06Hunde\r")
+  user.enter_on_gaps("Hund")
+  expect user.missed_today() == [false, false]
+}
+
+test "a wrong try is a miss for two words that its answer joins" {
+  var user = User.who_has([("go", "ging", 4), ("go", "gehen", 4)])
+  user.press("[go]gang{keep_try}")
+  user.enter_on_gaps("ging = gehen")
+  expect user.missed_today() == [true] and user.app.diary.words[0].progress.good_days.size == 2
+}
+
+test "a try is judged once, even if its gap is opened and filled again" {
+  var user = who_tried("Hunds")
+  user.enter_on_gaps("Hunde = Hund")
+  user.next_day()
+  user.go_to(:words)
+  user.press("\r\x12y")
+  user.enter_on_gaps("Hund")
+  expect user.app.diary.open_gaps().is_empty() and user.missed_today() == [false]
+}
+
+test "a try is judged when she fills its gap from the box" {
+  (tried, is_miss, days) = each(("Hunds", true, 0), ("Hund", false, 4))
+  var user = User.who_has([("dog", "Hund", 3)])
+  user.press("[dog]{tried}{keep_try}{backspace}]Hund ja\r")
+  expect user.screen().contains("Hund[dog] ja") and user.tries().is_empty()
+  expect user.missed_today() == [is_miss]
+    and user.app.diary.words[0].progress.good_days.size == days
+}

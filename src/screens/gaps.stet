@@ -37,7 +37,7 @@ pub fn show(edit state: State, edit diary: Diary, today: Date) {
     if state.refusal is some(refusal) {
       ui.text(refusal.message, style: styles.problem)
     } else {
-      ui.label(state.last_filled, style: styles.answer)
+      ui.text(state.last_filled, style: styles.answer)
     }
   })
 }
@@ -95,9 +95,10 @@ fn answer_input(edit state: State, edit diary: Diary, today: Date) {
 
 fn fill_selected(edit state: State, edit diary: Diary, lesson: Lesson, today: Date) {
   place = state.gaps.remove(state.selected)
-  diary.fill(place, lesson, today)
+  is_miss = diary.fill(place, lesson, today)
   head = if lesson.dictionary_form is some(form) { ", a form of {form}," } else { "" }
   state.last_filled = "{borrowed_at(diary, place)} → {lesson.answer}{head} is in your dictionary."
+  if is_miss { state.last_filled.add(" Your try was a miss.") }
   state.typed.clear()
   if state.selected == state.gaps.size { state.selected = 0 }
 }

@@ -48,6 +48,9 @@ const any_keys: List<Text> = [
   "b\r",
   "\r",
   "y",
+  "a=b\r",
+  "\x06",
+  "\x12",
   "\t",
   "\t\t",
   "\x1b[Z",
@@ -101,11 +104,14 @@ test "Backspace works on terminals that send it as Ctrl-H" {
   expect user.screen().contains("Tag ")
 }
 
-// She only ever types "garten", so a capital G on the screen comes from the program.
+// She only ever types "garten" and "gärten", so a capital G on the screen comes from the program.
 const keys_near_answers: List<Text> = [
   "[garden]",
   "[garden]x\r",
   "garten ",
+  "gärten",
+  "\x06",
+  "\x12",
   "\r",
   "\r",
   "\t",
@@ -126,14 +132,16 @@ fn User.expect_screen_is_recorded(edit self) {
   screen = @screen()
   progress = @app.diary.words[0].progress
   if screen.contains("____") { expect progress.hinted_days.has(@app.today) }
-  if screen.contains("Garten") { expect progress.looked_up_days.has(@app.today) }
+  if screen.contains("Garten") or screen.contains("Gärten") {
+    expect progress.looked_up_days.has(@app.today)
+  }
 }
 
 test "whatever she does, no screen shows a hint or an answer that hasn't been recorded" (
   seed: u64,
 ) {
   var rng = random.new(seed), user = User.new((60, 16))
-  user.learn("garden", "Garten")
+  user.learn("garden", each("Garten", "Gärten = Garten"))
   user.learn("apple", "Apfel")
   user.practice("garden", "garten", days: rng.below(5))
   for _ in 0..30 {

@@ -1,5 +1,5 @@
 #!/usr/bin/env python3
-"""Types into the built program, $PROGRAM, with ten years of pages and 5,000 words in its diary."""
+"""Types into the built program, $PROGRAM, with ten years of pages and 5,000 words of four forms."""
 import datetime
 import fcntl
 import json
@@ -21,7 +21,12 @@ pages = {
     date: [{"prose": prose}, {"gap": {"borrowed": f"old{day}"}}] for day, date in enumerate(dates)
 }
 words = [
-    {"borrowed": f"old{n}", "answer": f"Neu{n}", "progress": {"good_days": dates[:4]}}
+    {
+        "borrowed": f"old{n}",
+        "answer": f"Neu{n}",
+        "other_forms": [f"Neu{n}{ending}" for ending in ["e", "en", "ä"]],
+        "progress": {"good_days": dates[:4]},
+    }
     for n in range(WORDS)
 ]
 os.mkdir("mine")
@@ -52,16 +57,29 @@ press(f"Neu1 {pasted('Neu2')} [old3]", "____ (4 letters)")
 press("falsch\r", "Ne__ (4 letters)")
 press("Neu3\r Neu3 ", "Stuck?")
 press("[old4]", "(4 letters)")
-press("Neu4, dann Neu5 und Neu6.\r", "Stuck?")
+press("Neu4en, dann Neu5 und Neu6ä.\r", "Stuck?")
+press("[old7]", "(4 letters)")
+press("Neu7s\x06", "Stuck?")
+
+# Each space has every form looked for. This allows several times what it should take.
+start = time.monotonic()
+press(" ja" * 100 + " @", "@")
+assert time.monotonic() - start < 10
+
 press(pasted(prose * 50 + "ENDE"), "ENDE")
 press("\t", "with a friend")
 press("Anders\r", "is in your dictionary")
+press("Andere = Neu1\r", "Andere,")
 press("\t", "(covered)")
+press("old4999\r", "Neu4999en")
+press("\x06", "Add a form")
+press("Extra\r\x12", "Remove the form")
+press("y", "")
 press("\t", "3 words unaided")
 press("\t", "Your pages")
 
 # Once the last change is saved, a sync puts an older diary in this one's place.
-while b"Anders" not in pathlib.Path("mine/diary.json").read_bytes():
+while b'["Neu4999en"' not in pathlib.Path("mine/diary.json").read_bytes():
     time.sleep(0.1)
 older = json.dumps({"pages": pages, "words": words}).encode()
 pathlib.Path("older.json").write_bytes(older)
@@ -81,6 +99,10 @@ unaided = [word["answer"] for word in saved["words"] if word["progress"]["unaide
 assert unaided == ["Neu1", "Neu5", "Neu6"]
 assert len(saved["words"]) == WORDS + 1 and len(saved["pages"]) == PAGES + 1
 pages[dates[0]][1]["gap"]["answer"] = "Anders"
+pages[dates[1]][1]["gap"]["answer"] = "Andere"
+assert saved["words"][1]["other_forms"] == ["Neu1e", "Neu1en", "Neu1ä", "Andere"]
+assert saved["words"][4999]["other_forms"] == ["Neu4999en", "Neu4999ä", "Extra"]
+assert {"gap": {"borrowed": "old7", "tried": "Neu7s"}} in saved["pages"][max(saved["pages"])]
 assert all(saved["pages"][date] == pieces for date, pieces in pages.items())
 assert pathlib.Path("mine/other-1/diary.json").read_bytes() == older
 for path in ["mine/diary.json", "mine/other-1", "mine/other-1/diary.json"]:

@@ -1,6 +1,5 @@
 // Finds a right answer at the start of what she typed.
 import ./page { Phrase }
-import ./spelling
 import ./word { Word }
 
 // A right answer for one of the meanings, and what she typed after it.
@@ -18,16 +17,13 @@ fn ending_at(end: Size, typed: Str, meanings: [Size], words: [Word]) -> Accepted
 
   claim if result is none and typed.slice(0, end) is some(start) and Phrase.of(start) is not none {
     every meaning in meanings {
-      words.get(meaning) is some(word)
-        and not word.any_form(form => spelling.is_right(start, typed[end..], form))
+      words.get(meaning) is some(word) and not word.is_right(start, typed[end..])
     }
   }
 
   answer = try Phrase.of(try typed.slice(0, end))
   rest = typed[end..]
-  meaning = try meanings.first_where(
-    meaning => words[meaning].any_form(form => spelling.is_right(answer, rest, form))
-  )
+  meaning = try meanings.first_where(meaning => words[meaning].is_right(answer, rest))
   Accepted { meaning, answer, rest }
 }
 

@@ -258,7 +258,9 @@ fn Desk.handle_borrowing(
 
   if closing_mark(event) is some(closing) {
     @close_bracket(bracket, closing)
+    prove if (old self).is_recorded(old diary, today) { @is_recorded(diary, today) }
     if Offer.open(edit diary, bracket.typed, today) is some(offer) { @mode = :answering(offer) }
+    proof answers_stay_seen(@editor.cells, old diary, diary, today)
     return true
   }
 
@@ -344,8 +346,8 @@ fn Desk.handle_answering(
   // A try leaves the gap open, and isn't typing, a hint, a success or a miss.
   claim if event is :key(:char('f'), :ctrl) {
     identical(diary, old diary)
-      and adds_no_answer(old @editor.cells, @editor.cells)
       and @editor.typed_count() <= (old @editor).typed_count()
+      and @editor.gap_before_cursor()?.answer == (old @editor).gap_before_cursor()?.answer
   }
 
   offer.remark = none

@@ -102,7 +102,7 @@ pub fn Offer.has_more_help(self, diary: Diary) -> Bool {
 
 pub fn Offer.has_answer_starting(self, first: Char, diary: Diary) -> Bool {
   start = spelling.key("{first}")
-  @meanings.any(meaning => diary.words[meaning].any_form(form => {
+  @meanings.any(meaning => diary.words[meaning].forms().any(form => {
     answer = spelling.key(form)
     answer.starts_with(start) or spelling.bare(answer).starts_with(start)
   }))
@@ -157,12 +157,7 @@ pub fn Offer.check(edit self, gap: Gap, edit diary: Diary, today: Date) -> Accep
     return none
   }
 
-  if diary.has_wrong_try(gap) {
-    diary.record_miss(right.meaning, today)
-  } else {
-    diary.record_success(right.meaning, today)
-  }
-
+  if not diary.judge_try(gap, right.meaning, today) { diary.record_success(right.meaning, today) }
   diary.record_shown(right.answer, :whole, today)
   right
 }

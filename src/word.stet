@@ -22,11 +22,6 @@ pub fn Word.new(take borrowed: Phrase, take answer: Phrase) -> Word {
 // The dictionary form comes first.
 pub fn Word.forms(self) -> List<Phrase> { [@answer] + @other_forms }
 
-// This copies nothing, since every word is searched as she types.
-pub fn Word.any_form(self, is_wanted: fn(Str) -> Bool) -> Bool {
-  is_wanted(@answer) or @other_forms.any(form => is_wanted(form))
-}
-
 pub spec fn Word.has_same_forms(self, earlier: Word) -> Bool {
   @borrowed == earlier.borrowed
     and @answer == earlier.answer
@@ -38,6 +33,16 @@ pub spec fn Word.remembers(self, earlier: Word) -> Bool {
   @has_same_forms(earlier) and @progress.remembers(earlier.progress)
 }
 
+// The earlier word is now this one, or part of it. No form or history has been lost, and no help.
+pub spec fn Word.takes_in(self, earlier: Word) -> Bool {
+  spelling.key(@borrowed) == spelling.key(earlier.borrowed)
+    and (every key: Text {
+      if earlier.has_key(key) { @has_key(key) }
+    })
+    and @progress.remembers(earlier.progress)
+    and @progress.good_days.size <= earlier.progress.good_days.size
+}
+
 // She may have had hints since, but no success, miss or unaided use.
 pub spec fn Word.has_same_results(self, earlier: Word) -> Bool {
   @progress.good_days == earlier.progress.good_days
@@ -45,24 +50,56 @@ pub spec fn Word.has_same_results(self, earlier: Word) -> Bool {
     and identical(@progress.unaided_days, earlier.progress.unaided_days)
 }
 
+// Whether one of the forms has this spelling key.
+pub spec fn Word.has_key(self, key: Str) -> Bool {
+  spelling.key(@answer) == key or any form in @other_forms { spelling.key(form) == key }
+}
+
 pub fn Word.has_form(self, wanted: Str) -> Bool {
-  @any_form(form => spelling.is_same(form, wanted))
+  claim result == @has_key(spelling.key(wanted))
+
+  spelling.is_same(@answer, wanted) or @other_forms.any(form => spelling.is_same(form, wanted))
+}
+
+pub spec fn Word.has_pair(self, borrowed: Str, answer: Str) -> Bool {
+  spelling.key(@borrowed) == spelling.key(borrowed) and @has_key(spelling.key(answer))
 }
 
 pub fn Word.is_pair(self, borrowed: Str, answer: Str) -> Bool {
+  claim result == @has_pair(borrowed, answer)
+
   spelling.is_same(@borrowed, borrowed) and @has_form(answer)
 }
 
 // Whether this answer is one of the forms, with or without the punctuation at its ends.
 pub fn Word.has_answer(self, answer: Str) -> Bool {
-  @any_form(form => spelling.is_same_answer(form, answer))
+  spelling.is_same_answer(@answer, answer)
+    or @other_forms.any(form => spelling.is_same_answer(form, answer))
+}
+
+// Whether `typed` is right for one of the forms, given that she went on with `rest`.
+pub fn Word.is_right(self, typed: Str, rest: Str) -> Bool {
+  claim if result { @has_answer(typed) }
+
+  spelling.is_right(typed, rest, @answer)
+    or @other_forms.any(form => spelling.is_right(typed, rest, form))
 }
 
 pub fn Word.accepts(self, borrowed: Str, answer: Str) -> Bool {
   spelling.is_same(@borrowed, borrowed) and @has_answer(answer)
 }
 
+// It has the forms that it had and this one, and no other.
+spec fn Word.adds_form(self, earlier: Word, added: Str) -> Bool {
+  every key: Text {
+    @has_key(key) == (earlier.has_key(key) or spelling.key(added) == key)
+  }
+}
+
 pub fn Word.add_form(edit self, form: Phrase) {
+  claim @adds_form(old self, form)
+  claim identical(self, Word { ..old self, other_forms: @other_forms })
+
   if not @has_form(form) { @other_forms.push(form) }
 }
 
@@ -75,6 +112,9 @@ pub fn Word.remove_form(edit self, at: Size) -> Phrase {
 
 // The old dictionary form stays, as one of the others.
 pub fn Word.set_dictionary_form(edit self, form: Phrase) {
+  claim @adds_form(old self, form) and spelling.is_same(@answer, form)
+  claim @borrowed == old @borrowed and identical(@progress, old @progress)
+
   @add_form(form)
   if @other_forms.find_where(other => spelling.is_same(other, form)) is some(at) {
     swap(edit @answer, edit @other_forms[at])
@@ -83,26 +123,49 @@ pub fn Word.set_dictionary_form(edit self, form: Phrase) {
 
 // This word keeps its dictionary form.
 pub fn Word.join(edit self, other: Word) {
-  for form in other.forms() { @add_form(form) }
+  claim every key: Text {
+    @has_key(key) == ((old self).has_key(key) or other.has_key(key))
+  }
+
+  claim @borrowed == old @borrowed and @answer == old @answer
+  claim identical(@progress, (old @progress).joined_with(other.progress))
+
+  @add_form(other.answer)
+  for at, form in other.other_forms {
+    invariant @borrowed == old @borrowed
+      and @answer == old @answer
+      and identical(@progress, old @progress)
+    invariant every key: Text {
+      @has_key(key)
+        == ((old self).has_key(key)
+          or spelling.key(other.answer) == key
+          or any i in 0..at { spelling.key(other.other_forms[i]) == key })
+    }
+
+    @add_form(form)
+  }
+
   @progress = @progress.joined_with(other.progress)
 }
 
 // Whether any of these passages, which are spelling keys, has one of the forms in it.
 pub fn Word.is_in(self, passages: [Text]) -> Bool {
+  is_form_in(@answer, passages) or @other_forms.any(form => is_form_in(form, passages))
+}
+
+fn is_form_in(form: Str, passages: [Text]) -> Bool {
   claim if result {
-    @any_form(form => passages.any(passage => passage.contains(spelling.answer_key(form))))
+    passages.any(passage => passage.contains(spelling.answer_key(form)))
   }
 
-  @any_form(form => {
-    wanted = spelling.answer_key(form)
-    passages.any(passage => spelling.has_phrase(passage, wanted))
-  })
+  wanted = spelling.answer_key(form)
+  passages.any(passage => spelling.has_phrase(passage, wanted))
 }
 
 // Whether a form of either word is spelled inside a form of the other, even as part of a word.
 pub fn Word.overlaps(self, other: Word) -> Bool {
   other_keys = other.forms().map(form => spelling.key(form))
-  @any_form(form => {
+  @forms().any(form => {
     own = spelling.key(form)
     other_keys.any(key => own.contains(spelling.bare(key)) or key.contains(spelling.bare(own)))
   })
@@ -110,10 +173,12 @@ pub fn Word.overlaps(self, other: Word) -> Bool {
 
 // Whether this text, which is a spelling key, is one of the forms, contains one or is part of one.
 pub fn Word.is_given_away_by(self, shown: Str) -> Bool {
-  @any_form(form => {
-    own = spelling.key(form)
-    spelling.bare(own) == spelling.bare(shown)
-      or spelling.has_phrase(shown, spelling.bare(own))
-      or spelling.has_phrase(own, spelling.bare(shown))
-  })
+  gives_away(shown, @answer) or @other_forms.any(form => gives_away(shown, form))
+}
+
+fn gives_away(shown: Str, form: Str) -> Bool {
+  own = spelling.key(form)
+  spelling.bare(own) == spelling.bare(shown)
+    or spelling.has_phrase(shown, spelling.bare(own))
+    or spelling.has_phrase(own, spelling.bare(shown))
 }

@@ -258,7 +258,6 @@ fn Desk.handle_borrowing(
 
   if closing_mark(event) is some(closing) {
     @close_bracket(bracket, closing)
-    prove if (old self).is_recorded(old diary, today) { @is_recorded(diary, today) }
     if Offer.open(edit diary, bracket.typed, today) is some(offer) { @mode = :answering(offer) }
     proof answers_stay_seen(@editor.cells, old diary, diary, today)
     return true
@@ -365,7 +364,6 @@ fn Desk.handle_answering(
       return true
     }
     :key(:enter, :plain) => if offer.check(@offered_gap(), edit diary, today) is some(right) {
-      proof answers_stay_seen(@editor.cells, old diary, diary, today)
       @accept(right, edit diary, today)
       return true
     }

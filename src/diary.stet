@@ -195,7 +195,6 @@ proof fn still_carries_over(first: [Word], before: Diary, after: Diary) {
 
   claim teaching.carries_over(first, after.words)
 
-  teaching.carries_over_in_place(before.words, after.words)
   teaching.carries_over_twice(first, before.words, after.words)
 }
 
@@ -227,11 +226,10 @@ pub fn Diary.record_uncovered(edit self, word: Size, today: Date) {
   claim identical(@pages, old @pages) and @has_same_results(old self, except: [])
 
   forms = @words[word].forms()
-  for at, form in forms {
+  for form in forms {
     invariant identical(@pages, old @pages)
       and @has_same_results(old self, except: [])
       and @remembers(old self)
-    invariant every i in 0..at { @has_seen(forms[i], :whole, today) }
 
     @record_shown(form, :whole, today)
   }

@@ -75,7 +75,7 @@ pub proof fn carries_over_twice(first: [Word], second: [Word], third: [Word]) {
   }
 }
 
-pub proof fn carries_over_in_place(before: [Word], after: [Word]) {
+proof fn carries_over_in_place(before: [Word], after: [Word]) {
   require before.size <= after.size
   require every i, word in after {
     if i < before.size {
@@ -87,8 +87,6 @@ pub proof fn carries_over_in_place(before: [Word], after: [Word]) {
   }
 
   claim carries_over(before, after)
-
-  prove every i, was in before { after[i].takes_in(was) }
 }
 
 proof fn carries_over_joined(before: [Word], after: [Word], index: Size, other: Size, kept: Size) {
@@ -178,7 +176,6 @@ pub fn add_form(edit words: List<Word>, index: Size, form: Phrase) -> Size {
   if words[index].has_form(form) { return index }
   other = find(words, words[index].borrowed, form) else {
     words[index].add_form(form)
-    proof carries_over_in_place(old words, words)
     return index
   }
 

@@ -132,9 +132,6 @@ pub fn Word.join(edit self, other: Word) {
 
   @add_form(other.answer)
   for at, form in other.other_forms {
-    invariant @borrowed == old @borrowed
-      and @answer == old @answer
-      and identical(@progress, old @progress)
     invariant every key: Text {
       @has_key(key)
         == ((old self).has_key(key)

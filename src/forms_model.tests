@@ -1,6 +1,7 @@
 // Compares the program, driven by its keys, with a plain model of the rules for forms and tries.
 // The model shares no code with the program. All the words are meanings of "go".
 import time { Date }
+import ./diary { Diary }
 import ./user { User, down, escape, monday, pasted }
 
 table Form | text: Str  | opening: Str               | length: Str {
@@ -244,6 +245,16 @@ fn expect_same(user: User, model: Model) {
     == model.gaps.map(gap => "{gap.answer?.text else ""}/{gap.tried?.text else ""}")
 }
 
+// This doesn't rest on the model: whichever form she thinks of, teaching takes no help from it.
+fn expect_no_less_help(before: Diary, after: Diary) {
+  for at, was in before.words {
+    for form in was.forms() {
+      now = after.words.find_where(word => word.has_form(form)) else panic("no form is lost")
+      expect Int(after.help_for(after.group_of(now))) <= Int(before.help_for(before.group_of(at)))
+    }
+  }
+}
+
 type Successes = Int where 0 <= it <= 4
 type Known = List<(Form, Successes)> where it.size <= 5
 type Steps = List<Step> where it.size <= 14
@@ -259,7 +270,9 @@ fn compare(known: [(Form, Successes)], steps: [Step]) {
 
   var user = User.who_has(model.words.map(word => ("go", word.forms[0].text, word.successes.size)))
   for step in steps {
+    before = copy user.app.diary
     act(edit user, edit model, step)
+    if step is :fill(_, _) | :add_form(_, _) { expect_no_less_help(before, user.app.diary) }
     expect_same(user, model)
   }
 }

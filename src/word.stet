@@ -80,6 +80,8 @@ pub fn Word.has_answer(self, answer: Str) -> Bool {
 // Whether `typed` is right for one of the forms, given that she went on with `rest`.
 pub fn Word.is_right(self, typed: Str, rest: Str) -> Bool {
   claim if result { @has_answer(typed) }
+  claim result
+    or every form in [@answer] + @other_forms { not spelling.is_right(typed, rest, form) }
 
   spelling.is_right(typed, rest, @answer)
     or @other_forms.any(form => spelling.is_right(typed, rest, form))
@@ -147,13 +149,19 @@ pub fn Word.join(edit self, other: Word) {
 
 // Whether any of these passages, which are spelling keys, has one of the forms in it.
 pub fn Word.is_in(self, passages: [Text]) -> Bool {
+  claim if result {
+    has_all_of(passages, @answer) or any form in @other_forms { has_all_of(passages, form) }
+  }
+
   is_form_in(@answer, passages) or @other_forms.any(form => is_form_in(form, passages))
 }
 
+spec fn has_all_of(passages: [Text], form: Str) -> Bool {
+  any passage in passages { passage.contains(spelling.answer_key(form)) }
+}
+
 fn is_form_in(form: Str, passages: [Text]) -> Bool {
-  claim if result {
-    passages.any(passage => passage.contains(spelling.answer_key(form)))
-  }
+  claim if result { has_all_of(passages, form) }
 
   wanted = spelling.answer_key(form)
   passages.any(passage => spelling.has_phrase(passage, wanted))

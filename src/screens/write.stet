@@ -52,7 +52,7 @@ fn offer_box(offer: Offer, diary: Diary) {
 
   more_help = if offer.has_more_help(diary) { "  Ctrl-G: more help" } else { "" }
   meanings = if hints.size > 1 { "  ↑↓: meaning" } else { "" }
-  advise("Enter: check  Ctrl-F: keep as a try{more_help}{meanings}  Esc: leave the gap")
+  advise("Enter: check{more_help}{meanings}  Esc: leave the gap  Ctrl-F: keep as a try")
 }
 
 fn answer_line(line: Str) {

@@ -1,8 +1,7 @@
 # Notes
 
 ## Open questions
-- **Is a try judged when she fills its gap herself?** She can go back into the gap with Backspace, close it again and answer the hint. That fills it, so a wrong try is a miss then too, and her right answer earns no success that day.
-- **Does a try outlast a change to its borrowed word?** It's kept if she goes back into the gap and closes it on the same word. It's dropped if "dog" has become "cat", or it would be a miss for a word that she never tried.
+- **Is the list on Gaps a hint?** The ticket doesn't say. It shows whole answers, so by rule 2 it's taken to be a look at each word that it shows, even if only her friend is at the screen or the answer is never entered. So one key in the field costs those words that day's chance of being unaided, and of a success under a smaller hint.
 
 ## What must always hold
 1. Filling a gap never changes what I first wrote.
@@ -14,6 +13,8 @@
 7. A right answer is never a miss, and what I typed after it is kept.
 8. A word's forms are one word: changing form never gets me around a hint, or a second success in a day.
 9. Teaching a form or joining two words never takes help away, forgets a miss or changes what I first wrote.
+10. The list on Gaps is what my dictionary has at that moment for the chosen gap's word, and for no other.
+11. Only Enter fills a gap or teaches a form.
 
 ## Other rules
 - A day is the local date. It turns only after an hour without a key, even if the program is closed in between, and then opens the new day's page. Starting the program counts as a key.
@@ -27,13 +28,16 @@
 - A word has one dictionary form, any number of other forms, and one history. The box hints at the dictionary form alone, and Week lists that. Any form is right, and makes the word unaided. Each answer in an older diary is a dictionary form.
 - On Gaps, `Hunde = Hund` fills the gap with the left side, and makes the right side the dictionary form, even if the word had another. A plain answer that's already a form changes no word's forms, and nor does Ctrl-F on Words change a dictionary form. A form keeps the capitals that it was first taught with.
 - A blank side or a second `=` is refused, and so is a form with `=` in it on Words. The text stays, to be corrected. An older answer with `=` in it still works.
+- While the field on Gaps holds anything but spaces, even a refused answer, the words for the gap's borrowed word are listed under it, in the order of Words. What's typed doesn't narrow the list, and with no words there's no heading.
+- A word that's too wide for that list goes on in the next row. The list takes its room from the list of gaps, and never from the sentence, the try, the field or a message. If it doesn't fit, its last row is `…`, and a form that's wholly cut off isn't a hint.
 - Teaching that links two words of one borrowed word joins them. The word has all the forms, misses, hints and unaided days of both, and the days of success of whichever has fewer, or on a tie those of the one with the dictionary form.
 - Ctrl-F in the box keeps what she has typed as the gap's try, in place of any earlier one. A try isn't a hint, a success or unaided, and no screen but Gaps shows it.
-- A try is judged once, when its gap is filled, and then dropped. It's right if the box would now take it, for any meaning and with whatever follows it. Otherwise it's a miss on the day of the filling, for the word that fills the gap and those that go with it, unless that word is new. Erasing the gap drops the try unjudged.
+- A try is judged once, when its gap is filled on Gaps, and then dropped. It's right if the box would now take it, for any meaning and with whatever follows it. Otherwise it's a miss on the day of the filling, for the word that fills the gap and those that go with it, unless that word is new.
+- A try is dropped unjudged if she fills its gap herself from the box, and her answer counts like any other. It's also dropped if she erases the gap or changes its borrowed word, but not if she goes back into the gap and closes it on the same word.
 - "won't" and "rendez-vous" are one word each, but "l'eau" has "eau" in it, and so "o'clock" has "clock". In scripts without spaces, a word counts wherever its letters appear.
 - A borrowed word can have several answers. All are hinted at and any is right. A miss counts against the one that's chosen with Up and Down.
 - Meanings of one borrowed word go together when any form of one is spelled inside any form of the other, as "Freund" is in "Freundin", or when both go with a third. They all get the most help that any is due, and a success or a miss with one counts for all. Each is unaided only when it's typed in full. Each keeps its own days of success, so removing one, or the form that links them, can leave another with less help.
-- These are hints too: having a gap filled, teaching a form, uncovering a word in the dictionary, and showing an earlier page's answers. A hint at any form is a hint at the whole word. Each form that's shown also counts for a word with a form that it contains or is part of, as with "der Garten" and "Garten". That takes whole words, so "Freund" can still be unaided after a look at "Freundin".
+- These are hints too: having a gap filled, teaching a form, the list on Gaps, uncovering a word in the dictionary, and showing an earlier page's answers. A hint at any form is a hint at the whole word. Each form that's shown also counts for a word with a form that it contains or is part of, as with "der Garten" and "Garten". That takes whole words, so "Freund" can still be unaided after a look at "Freundin".
 - A success doesn't count on the day of a miss, or after she has seen the whole answer that day, or one that goes with it, unless that's still her usual hint.
 - On Enter, text that starts with a right answer is right if a space or punctuation follows, other than an apostrophe or a hyphen. The longest such answer goes in the gap as she typed it, with as much of its own closing punctuation as she typed. The rest follows as typed text, with no line break. Its brackets make gaps with no hint, and one that she hadn't closed is still open. An answer with no letter or digit has to be all that she types.
 - An answer to a hint can't be pasted. Esc, or going on with a space or punctuation, leaves the gap open and isn't a miss. A mark that one of the answers starts with, as in "¿qué?", starts an answer, and so does one that follows its optional punctuation.

@@ -322,10 +322,6 @@ fn carries_on(event: tui.Event, offer: Offer, diary: Diary) -> Bool {
   }
 }
 
-fn Desk.offered_gap(self) -> Gap {
-  @editor.gap_before_cursor() else panic("the cursor stays after the gap while she answers")
-}
-
 fn Desk.handle_answering(
   edit self,
   event: tui.Event,
@@ -363,7 +359,7 @@ fn Desk.handle_answering(
       @mode = :writing
       return true
     }
-    :key(:enter, :plain) => if offer.check(@offered_gap(), edit diary, today) is some(right) {
+    :key(:enter, :plain) => if offer.check(edit diary, today) is some(right) {
       @accept(right, edit diary, today)
       return true
     }

@@ -94,12 +94,12 @@ pub fn Diary.open_gaps(self) -> List<Place> {
 }
 
 // Whether the gap has a try that wouldn't be right in the box.
-pub fn Diary.has_wrong_try(self, gap: Gap) -> Bool {
+fn Diary.has_wrong_try(self, gap: Gap) -> Bool {
   gap.tried is some(tried) and answers.longest(tried, @meanings_of(gap.borrowed), @words) is none
 }
 
 // Returns whether the gap's try was a miss for this word, which fills it.
-pub fn Diary.judge_try(edit self, gap: Gap, word: Size, today: Date) -> Bool {
+fn Diary.judge_try(edit self, gap: Gap, word: Size, today: Date) -> Bool {
   require word < @words.size
   claim if result {
     gap.tried is not none and @words[word].progress.missed_days.has(today)

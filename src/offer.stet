@@ -4,7 +4,7 @@ import unicode
 import ./answers { Accepted }
 import ./diary { Diary }
 import ./help
-import ./page { Gap, Phrase }
+import ./page { Phrase }
 import ./spelling
 
 pub type Remark = missed(attempt: Text) | pasted
@@ -122,19 +122,13 @@ pub fn Offer.miss(self, edit diary: Diary, today: Date) {
 }
 
 // Returns the right answer that her text starts with. Otherwise she gets more help and another go.
-// `gap` is the one that a right answer fills.
-pub fn Offer.check(edit self, gap: Gap, edit diary: Diary, today: Date) -> Accepted? {
-  // A blank is ignored, any of the meanings is a success, and anything else is a miss. A wrong
-  // try in the gap is a miss too, and there's no success on the day of one.
+pub fn Offer.check(edit self, edit diary: Diary, today: Date) -> Accepted? {
+  // A blank is ignored, any of the meanings is a success, and anything else is a miss.
   claim if unicode.trim(old @typed).is_empty() {
     result is none and identical(diary, old diary)
   } else if answers.longest(old @typed, @meanings, old diary.words) is some(right) {
     result == right
-      and if (old diary).has_wrong_try(gap) {
-        diary.follows_miss(old diary, (old diary).group_of(right.meaning), today)
-      } else {
-        diary.follows_success(old diary, (old diary).credited_by(right.meaning, today), today)
-      }
+      and diary.follows_success(old diary, (old diary).credited_by(right.meaning, today), today)
   } else {
     result is none
       and diary.follows_miss(old diary, (old diary).group_of(@meanings[@chosen]), today)
@@ -157,7 +151,7 @@ pub fn Offer.check(edit self, gap: Gap, edit diary: Diary, today: Date) -> Accep
     return none
   }
 
-  if not diary.judge_try(gap, right.meaning, today) { diary.record_success(right.meaning, today) }
+  diary.record_success(right.meaning, today)
   diary.record_shown(right.answer, :whole, today)
   right
 }

@@ -153,11 +153,18 @@ test "a try is judged once, even if its gap is opened and filled again" {
   expect user.app.diary.open_gaps().is_empty() and user.missed_today() == [false]
 }
 
-test "a try is judged when she fills its gap from the box" {
-  (tried, is_miss, days) = each(("Hunds", true, 0), ("Hund", false, 4))
-  var user = User.who_has([("dog", "Hund", 3)])
-  user.press("[dog]{tried}{keep_try}{backspace}]Hund ja\r")
-  expect user.screen().contains("Hund[dog] ja") and user.tries().is_empty()
-  expect user.missed_today() == [is_miss]
-    and user.app.diary.words[0].progress.good_days.size == days
+test "a try is dropped unjudged when she fills its gap from the box" {
+  var user = User.who_has([("dog", "Hund", 2)])
+  user.press("Ein [dog]{each("Hunds", "Hund")}{keep_try}{backspace}]Hund\r")
+  expect user.screen().contains("Ein Hund[dog]") and user.tries().is_empty()
+  expect user.missed_today() == [false] and user.app.diary.words[0].progress.good_days.size == 3
+}
+
+test "her answer counts as it would with no try in the gap" {
+  days = each(0..=4)
+  answer = each("Hund ja\r", "Katze\rHund\r")
+  var user = User.who_has([("dog", "Hund", days)]), other = User.who_has([("dog", "Hund", days)])
+  user.press("[dog]{each("Hunds", "Hund")}{keep_try}{backspace}]{answer}")
+  other.press("[dog]{answer}")
+  expect user.app.diary == other.app.diary and user.screen() == other.screen()
 }

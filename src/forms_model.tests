@@ -197,6 +197,9 @@ fn act(edit user: User, edit model: Model, step: Step) {
       user.press(
         pasted(if head is some(right) { "{form.text}={right.text}" } else { form.text }) + "\r"
       )
+
+      // All the words were listed while the answer was in the field.
+      for at in 0..model.words.size { model.uncover(at) }
       model.fill(gap, form, head)
     }
     :add_form(known, form) => if model.find(known) is some(at) {

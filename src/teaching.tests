@@ -87,9 +87,14 @@ test "on a tie, the days of success are those of the word with the dictionary fo
 test "teaching a form is a look at the whole word, and both sides count for other words" {
   var user =
     User.who_has([("go", "gehen|geht", 2), ("a", "gehen", 2), ("b", "ging", 2), ("c", "geht", 2)])
-  user.ask_friend("go", "ging = gehen")
+  user.press(pasted("[go]"))
+
+  // This goes around the Gaps screen, whose list would show "geht" too.
+  lesson = Lesson { answer: "ging", dictionary_form: "gehen" }
+  _ = user.app.diary.fill(user.app.diary.open_gaps()[0], lesson, monday)
   expect user.app.diary.words.map(word => word.progress.looked_up_days.has(monday))
     == [true, true, true, false]
+  user.go_to(:gaps)
   user.go_to(:write)
   user.press(" geht [go]geht\r")
   progress = user.app.diary.words[0].progress

@@ -5,6 +5,7 @@ import extra/term_ui as ui
 import extra/tui { Run }
 import ../dates
 import ../diary { Diary, Place }
+import ../listing { Listing }
 import ../page { Phrase }
 import ../styles
 import ../teaching { Lesson, Refusal }
@@ -18,6 +19,9 @@ pub type State {
   typed: Text = "",
   last_filled: Text = "",
   refusal: Refusal? = none,
+  // The forms that have been listed and recorded since a gap was last filled. Recording one
+  // searches the whole dictionary, which is too slow to do at every key.
+  recorded: Set<Text> = Set(),
 }
 
 pub fn State.new(diary: Diary) -> State { State { gaps: diary.open_gaps() } }
@@ -90,7 +94,23 @@ fn answer_input(edit state: State, edit diary: Diary, today: Date) {
 
     // A real word as an example could be one of her answers.
     ui.text("To teach a form, type: the form that fits = its dictionary form", style: styles.quiet)
+    if not unicode.trim(state.typed).is_empty() { known_words(edit state, edit diary, today) }
   })
+}
+
+fn known_words(edit state: State, edit diary: Diary, today: Date) {
+  listing = Listing.new(diary, borrowed_at(diary, state.gaps[state.selected]))
+  state.record_listed(listing.forms, edit diary, today)
+  for row in listing.rows { ui.styled_text(row) }
+}
+
+// She may be looking too, so the list is a hint like any other.
+fn State.record_listed(edit self, forms: [Phrase], edit diary: Diary, today: Date) {
+  for form in forms {
+    if @recorded.has(form) { continue }
+    diary.record_shown(form, :whole, today)
+    @recorded.add(form)
+  }
 }
 
 fn fill_selected(edit state: State, edit diary: Diary, lesson: Lesson, today: Date) {
@@ -100,5 +120,6 @@ fn fill_selected(edit state: State, edit diary: Diary, lesson: Lesson, today: Da
   state.last_filled = "{borrowed_at(diary, place)} → {lesson.answer}{head} is in your dictionary."
   if is_miss { state.last_filled.add(" Your try was a miss.") }
   state.typed.clear()
+  state.recorded.clear()
   if state.selected == state.gaps.size { state.selected = 0 }
 }

@@ -1,0 +1,120 @@
+// The list under the field on Gaps.
+import ./user { User, backspace, down, monday, pasted, up }
+
+// The page is pasted, so that she has had no hint.
+fn on_gaps(words: [(Str, Str, Int)], written: Str) -> User {
+  var user = User.who_has(words)
+  user.press(pasted(written))
+  user.go_to(:gaps)
+  user
+}
+
+fn User.rows(edit self) -> List<Text> {
+  @screen().lines().map(line => copy line.replace("│", "").trim())
+}
+
+// The rows between the heading and the next blank one, or none if there's no heading.
+fn User.listed(edit self) -> List<Text>? {
+  rows = @rows()
+  below = rows[(try rows.find("Already in the dictionary:")) + 1..]
+  copy below[..below.find("") else below.size]
+}
+
+fn User.looked_up(self) -> List<Bool> {
+  @app.diary.words.map(word => word.progress.looked_up_days.has(@app.today))
+}
+
+test "the list is there while the field holds anything but spaces" {
+  var user = on_gaps([("dog", "Hund|Hunde", 2)], "Mit den [dog]")
+  empty = user.screen()
+  expect user.listed() is none and not empty.contains("Hund")
+  user.press("H")
+  expect user.listed() == ["Hund · Hunde"]
+  expect user.screen().cut_text("Answer: H").1?.contains("Hund · Hunde") == true
+  user.press(backspace)
+  expect user.screen() == empty
+  user.press(each(" ", "\u{3000}", pasted(" \u{a0}")))
+  expect user.listed() is none and not user.screen().contains("Hund")
+}
+
+test "it has a line for each of the borrowed word's words, whatever is typed or pasted" {
+  words = [("go", "gehen|ging", 0), ("dog", "Hund", 0), ("go", "fahren", 4), ("gone", "weg", 0)]
+  var user = on_gaps(words, "[Go]")
+  user.press(each("x", pasted("x"), "fahr", " ging = gehen"))
+  expect user.listed() == ["gehen · ging", "fahren"] and not user.screen().contains("Hund")
+}
+
+test "its order is that of the Words screen" {
+  var user = on_gaps([("go", "ziehen", 0), ("GO", "fahren", 0), ("Go", "gehen", 0)], "[go]")
+  user.press("x")
+  listed = user.listed() else panic("there's a list")
+  expect listed.size == 3
+  user.go_to(:words)
+  for answer in listed {
+    user.press("\r")
+    expect user.screen().contains(answer)
+    user.press(down)
+  }
+}
+
+test "there's none for a word with no answers, and then it has what was just taught" {
+  var user = on_gaps([], "Zwei [dog] und ein [dog].")
+  for char in "Hunde = Hund\r".chars {
+    user.press("{char}")
+    expect user.listed() is none
+  }
+
+  user.press("H")
+  expect user.listed() == ["Hund · Hunde"]
+}
+
+test "it stays while a refused answer is corrected, and follows the chosen gap" {
+  var user = on_gaps([("dog", "Hund", 2), ("cat", "Katze", 2)], "[dog] [cat]")
+  user.press("Hunde =\r")
+  expect user.screen().contains("a form on each side") and user.listed() == ["Hund"]
+  user.press(backspace)
+  expect user.listed() == ["Hund"]
+  user.press(down)
+  expect user.listed() is none and user.looked_up() == [true, false]
+  user.press("K")
+  expect user.listed() == ["Katze"] and user.app.diary.open_gaps().size == 2
+}
+
+test "passing gaps with a blank field is no hint" {
+  var user = on_gaps([("dog", "Hund", 2), ("cat", "Katze", 2)], "[dog] [cat]")
+  before = copy user.app.diary
+  user.press(" \r{down} {up}")
+  expect user.app.diary == before
+}
+
+test "a word that has been listed isn't unaided or a success that day, but is the next" {
+  var user = on_gaps([("dog", "Hund|Hunde", 2), ("dog", "Köter", 2)], "[dog]")
+  user.press(each("x", "x{backspace}", "Töle\r", pasted("Töle") + "\r"))
+  user.restart()
+  user.press(" Hunde [dog]Köter\r")
+  for word in user.app.diary.words[..2] {
+    expect word.progress.good_days.size == 2 and word.progress.missed_days.is_empty()
+    expect word.progress.unaided_days.is_empty()
+  }
+
+  user.next_day()
+  user.press("Hunde ")
+  expect user.app.diary.words[0].progress.unaided_days.keys() == [user.app.today]
+}
+
+test "each form that's listed counts for the other words that it gives away" {
+  words = [("dog", "Hund|die Hunde", 2), ("dogs", "Hunde", 2), ("kennel", "Hundehütte", 2)]
+  var user = on_gaps(words, "[dog]")
+  user.press("x")
+  expect user.looked_up() == [true, true, false]
+}
+
+test "a list that's left open goes when the day turns, and is a hint again if it's shown again" {
+  var user = on_gaps([("dog", "Hund", 2)], "[dog]")
+  user.press("x")
+  user.next_day()
+  expect not user.screen().contains("Hund") and user.looked_up() == [false]
+  user.go_to(:gaps)
+  user.press("x")
+  expect user.app.diary.words[0].progress.looked_up_days.keys() == [monday, user.app.today]
+}

@@ -5,8 +5,11 @@ import ./page { Phrase }
 import ./spelling
 import ./styles
 
-// `forms` are the ones that can be seen in `rows`.
-pub data Listing { rows: List<List<Run>> = [], forms: List<Phrase> = [] }
+// A row of the screen, and the forms that start in it.
+pub data Row { runs: List<Run>, forms: List<Phrase> = [] }
+
+const heading = "Already in the dictionary:"
+const separator = " · "
 
 // Each word's forms. The Words screen keeps one borrowed word's meanings in this order too.
 fn entries_for(diary: Diary, borrowed: Str) -> List<List<Phrase>> {
@@ -14,14 +17,37 @@ fn entries_for(diary: Diary, borrowed: Str) -> List<List<Phrase>> {
   diary.words.filter(word => spelling.key(word.borrowed) == wanted).map(word => word.forms())
 }
 
-pub fn Listing.new(diary: Diary, borrowed: Str) -> Listing {
+// `room` is how many rows the list may take.
+pub fn rows(diary: Diary, borrowed: Str, columns: Size, room: Size) -> List<Row> {
   entries = entries_for(diary, borrowed)
-  if entries.is_empty() { return Listing {} }
-  var listing = Listing { rows: [[Run { text: "Already in the dictionary:" }]] }
-  for forms in entries {
-    listing.rows.push([Run { text: forms.join(" · "), style: styles.answer }])
-    listing.forms.extend(forms)
+  if entries.is_empty() or columns == 0 or room == 0 { return [] }
+  var listed = tui.wrap([Run { text: heading }], columns).map(runs => Row { runs })
+  for forms in entries { listed.append(wrap_entry(forms, columns)) }
+  if listed.size > room {
+    listed.truncate(room - 1)
+    listed.push(Row { runs: [Run { text: "…" }] })
   }
 
-  listing
+  listed
+}
+
+fn wrap_entry(forms: [Phrase], columns: Size) -> List<Row> {
+  line = Run { text: forms.join(separator), style: styles.answer }
+  var wrapped = List<Row>(), next = 0
+
+  // These count the bytes of the line.
+  var next_start = 0, row_end = 0
+  for runs in tui.wrap([line], columns) {
+    var row = Row { runs }
+    row_end += runs.sum(run => run.text.size)
+    while next < forms.size and next_start < row_end {
+      row.forms.push(forms[next])
+      next_start += forms[next].size + separator.size
+      next += 1
+    }
+
+    wrapped.push(row)
+  }
+
+  wrapped
 }

@@ -1,4 +1,5 @@
 // The list under the field on Gaps.
+import json
 import ./user { User, backspace, down, monday, pasted, up }
 
 // The page is pasted, so that she has had no hint.
@@ -117,4 +118,80 @@ test "a list that's left open goes when the day turns, and is a hint again if it
   user.go_to(:gaps)
   user.press("x")
   expect user.app.diary.words[0].progress.looked_up_days.keys() == [monday, user.app.today]
+}
+
+// "get" has thirty words, from "Wort00" to "Wort29", and its gap has a try.
+fn with_many_words(before: Str = "Ich", after: Str = "es.", tried: Str = "krieg") -> User {
+  words = List.filled_by(
+    30,
+    n => json.object()
+      .put("borrowed", "get")
+      .put("answer", "Wort{n.zero_pad(2)}")
+      .put("progress", json.parse(`{}`).root().raw())
+      .finish(),
+  )
+  var user = User.who_opens(`{"pages":{},"words":[` + words.join(",") + "]}")
+  gap = page.Gap { borrowed: "get", tried: page.Phrase.of(tried) }
+  user.app.diary.write(monday, [:prose("{before} "), :gap(gap), :prose(" {after}")])
+  user.go_to(:gaps)
+  user
+}
+
+test "a list that doesn't fit is cut short, and only what's shown is a hint" {
+  var user = with_many_words()
+  user.press("a = b = c\r")
+  for kept in ["Ich [get] es.", "Your try: krieg", "Answer: a = b = c", "Use just one =."] {
+    expect user.screen().contains(kept)
+  }
+
+  expect user.listed() == List.filled_by(9, n => "Wort0{n}") + ["…"]
+  expect user.looked_up() == List.filled_by(30, n => n < 9)
+}
+
+test "a taller screen shows more of it, which is then a hint too" {
+  var user = with_many_words()
+  user.press("x")
+  (height, shown) = each((43, 28), (44, 30), (60, 30))
+  user.session.resize((80, height))
+  expect user.listed()?.last() == if shown == 30 { "Wort29" } else { "…" }
+  expect user.looked_up() == List.filled_by(30, n => n < shown)
+}
+
+test "at any size, the list pushes nothing else out of view, and records just what it shows" {
+  (before, after, tried) = each(
+    ("Ich", "es.", ""),
+    ("Heute war ich im Park. ".repeat(9), "und\tso\x01 weiter 犬犬 ".repeat(9), "krieg ".repeat(9)),
+  )
+  var user = with_many_words(before, after, tried)
+  user.session.resize((each(20, 41, 80), each(0..34)))
+  user.app.save_problem = if each(false, true) { "the disk is full" } else { none }
+  without_list = user.rows()
+  user.press("x")
+  rows = user.rows()
+  for row in without_list {
+    // The field's own row has changed.
+    expect rows.has(row)
+      or (row.starts_with("Answer:") and rows.any(now => now.starts_with("Answer: x")))
+  }
+
+  var seen = List.filled_by(30, n => rows.has("Wort{n.zero_pad(2)}"))
+  expect user.looked_up() == seen
+  user.press("==\r")
+  for n, edit is_seen in seen { is_seen = is_seen or user.rows().has("Wort{n.zero_pad(2)}") }
+  expect user.looked_up() == seen
+  if user.listed() is some(listed) { expect listed.last() == "…" }
+}
+
+test "a word that's too wide goes on in the next row, and a form that's cut off isn't a hint" {
+  forms = "eins|zwei|drei|vier|fünf und sechs|sieben|achthundertachtzig|neunhundertneun"
+  var user = on_gaps([("a", forms, 0), ("b", "sieben", 0), ("c", "achthundertachtzig", 0)], "[a]")
+  start = "eins · zwei · drei · vier ·/fünf und sechs · sieben ·"
+  (height, listed, looked_up) = each(
+    (18, "{start}/achthundertachtzig ·/neunhundertneun", [true, true, true]),
+    (17, "{start}/…", [true, true, false]),
+    (15, "…", [false, false, false]),
+  )
+  user.session.resize((31, height))
+  user.press("x")
+  expect user.listed()?.join("/") == listed and user.looked_up() == looked_up
 }

@@ -5,13 +5,16 @@ import extra/term_ui as ui
 import extra/tui { Run }
 import ../dates
 import ../diary { Diary, Place }
-import ../listing { Listing }
+import ../listing
 import ../page { Phrase }
 import ../styles
 import ../teaching { Lesson, Refusal }
 
 // How much of the page is shown on each side of a gap.
 const context_bytes = 120
+
+// A real word as an example could be one of her answers.
+const advice = "To teach a form, type: the form that fits = its dictionary form"
 
 pub type State {
   gaps: List<Place>,
@@ -27,23 +30,27 @@ pub type State {
 pub fn State.new(diary: Diary) -> State { State { gaps: diary.open_gaps() } }
 
 pub fn show(edit state: State, edit diary: Diary, today: Date) {
-  ui.panel("Fill the gaps with a friend", height: :fill, gap: 1, padding: (1, 0), () => {
-    if state.gaps.is_empty() {
-      ui.text("There are no gaps to fill. Words that you put in [brackets] will wait here.")
-    } else {
-      gap_list(edit state, diary)
-      place = state.gaps[state.selected]
-      ui.styled_text(context(diary, place))
-      if diary.gap_at(place)?.tried is some(tried) { ui.text("Your try: {tried}") }
-      answer_input(edit state, edit diary, today)
-    }
+  ui.panel("Fill the gaps with a friend", height: :fill, padding: (1, 0), () => {
+    ui.with_size((columns, rows) => ui.column(height: :fill, gap: 1, () => {
+      if state.gaps.is_empty() {
+        ui.text("There are no gaps to fill. Words that you put in [brackets] will wait here.")
+      } else {
+        gap_list(edit state, diary)
+        for paragraph in about_gap(diary, state.gaps[state.selected]) { ui.styled_text(paragraph) }
+        ui.column(() => {
+          answer_input(edit state, edit diary, today)
+          known_words(edit state, edit diary, today, columns, rows)
+        })
+      }
 
-    if state.refusal is some(refusal) {
-      ui.text(refusal.message, style: styles.problem)
-    } else {
-      ui.text(state.last_filled, style: styles.answer)
-    }
+      ui.styled_text([state.message()])
+    }))
   })
+}
+
+fn State.message(self) -> Run {
+  refusal = @refusal else return Run { text: @last_filled, style: styles.answer }
+  Run { text: refusal.message, style: styles.problem }
 }
 
 fn borrowed_at(diary: Diary, place: Place) -> Phrase {
@@ -77,31 +84,48 @@ fn context(diary: Diary, place: Place) -> List<Run> {
   ]
 }
 
+// The gap's sentence, and its try if it has one.
+fn about_gap(diary: Diary, place: Place) -> List<List<Run>> {
+  sentence = context(diary, place)
+  tried = diary.gap_at(place)?.tried else return [sentence]
+  [sentence, [Run { text: "Your try: {tried}" }]]
+}
+
 fn answer_input(edit state: State, edit diary: Diary, today: Date) {
-  ui.column(() => {
-    ui.row(gap: 1, () => {
-      ui.label("Answer:")
-      if ui.text_input("answer", edit state.typed, placeholder: "type it, then press Enter") {
-        state.refusal = none
-        lesson = Lesson.parse(state.typed) catch refusal {
-          state.refusal = refusal
-          none
-        }
-
-        if lesson is some(taught) { fill_selected(edit state, edit diary, taught, today) }
+  ui.row(gap: 1, () => {
+    ui.label("Answer:")
+    if ui.text_input("answer", edit state.typed, placeholder: "type it, then press Enter") {
+      state.refusal = none
+      lesson = Lesson.parse(state.typed) catch refusal {
+        state.refusal = refusal
+        none
       }
-    })
 
-    // A real word as an example could be one of her answers.
-    ui.text("To teach a form, type: the form that fits = its dictionary form", style: styles.quiet)
-    if not unicode.trim(state.typed).is_empty() { known_words(edit state, edit diary, today) }
+      if lesson is some(taught) { fill_selected(edit state, edit diary, taught, today) }
+    }
+  })
+
+  ui.text(advice, style: styles.quiet)
+}
+
+// `columns` and `rows` are the size of the panel's inside.
+fn known_words(edit state: State, edit diary: Diary, today: Date, columns: Size, rows: Size) {
+  if unicode.trim(state.typed).is_empty() { return }
+  borrowed = borrowed_at(diary, state.gaps[state.selected])
+  listed = listing.rows(diary, borrowed, columns, max(rows - state.rows_kept(diary, columns), 0))
+  state.record_listed(listed.flat_map(row => row.forms), edit diary, today)
+  ui.canvas(height: :fixed(listed.size), (edit frame) => {
+    for at, row in listed { frame.put_row(0, at, row.runs) }
   })
 }
 
-fn known_words(edit state: State, edit diary: Diary, today: Date) {
-  listing = Listing.new(diary, borrowed_at(diary, state.gaps[state.selected]))
-  state.record_listed(listing.forms, edit diary, today)
-  for row in listing.rows { ui.styled_text(row) }
+// The rows that the dictionary's list has to leave for the rest of the panel. If it asked for more
+// than there's room for, layout would cut the sentence short.
+fn State.rows_kept(self, diary: Diary, columns: Size) -> Int {
+  paragraphs = about_gap(diary, @gaps[@selected]) + [[Run { text: advice }], [@message()]]
+
+  // A blank row comes before each paragraph. The chosen gap and the field have one row each.
+  paragraphs.sum(runs => 1 + max(tui.wrap(runs, columns).size, 1)) + 2
 }
 
 // She may be looking too, so the list is a hint like any other.

@@ -150,6 +150,17 @@ fn uncover(edit user: User, edit model: Model, at: Size) {
   model.uncover(at)
 }
 
+// The model doesn't keep the order of a word's other forms.
+fn expect_list(edit user: User, model: Model) {
+  lines = user.listed() else []
+  expect lines.size == model.words.size
+  for at, entry in model.words {
+    forms = lines[at].split_text(" · ").map(form => form[..])
+    expect forms[0] == entry.forms[0].text
+    expect forms.sorted() == entry.forms.map(form => form.text).sorted()
+  }
+}
+
 fn act(edit user: User, edit model: Model, step: Step) {
   match step {
     :next_day => {
@@ -194,12 +205,11 @@ fn act(edit user: User, edit model: Model, step: Step) {
 
       user.go_to(:gaps)
       user.press(down.repeat(model.gaps[..gap].count(earlier => earlier.answer is none)))
-      user.press(
-        pasted(if head is some(right) { "{form.text}={right.text}" } else { form.text }) + "\r"
-      )
-
-      // All the words were listed while the answer was in the field.
+      expect user.listed() is none
+      user.press(pasted(if head is some(right) { "{form.text}={right.text}" } else { form.text }))
+      expect_list(edit user, model)
       for at in 0..model.words.size { model.uncover(at) }
+      user.press("\r")
       model.fill(gap, form, head)
     }
     :add_form(known, form) => if model.find(known) is some(at) {

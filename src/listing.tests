@@ -10,17 +10,6 @@ fn on_gaps(words: [(Str, Str, Int)], written: Str) -> User {
   user
 }
 
-fn User.rows(edit self) -> List<Text> {
-  @screen().lines().map(line => copy line.replace("│", "").trim())
-}
-
-// The rows between the heading and the next blank one, or none if there's no heading.
-fn User.listed(edit self) -> List<Text>? {
-  rows = @rows()
-  below = rows[(try rows.find("Already in the dictionary:")) + 1..]
-  copy below[..below.find("") else below.size]
-}
-
 fn User.looked_up(self) -> List<Bool> {
   @app.diary.words.map(word => word.progress.looked_up_days.has(@app.today))
 }
@@ -194,4 +183,54 @@ test "a word that's too wide goes on in the next row, and a form that's cut off 
   user.session.resize((31, height))
   user.press("x")
   expect user.listed()?.join("/") == listed and user.looked_up() == looked_up
+}
+
+// Every control key but Enter, Tab and those that quit or suspend, and some others.
+fn any_key_but_enter() -> List<Text> {
+  controls =
+    List.filled_by(26, n => "{Char(u8(n + 1))}").filter(key => not "\r\t\x03\x11\x1a".contains(key))
+  controls + [" ", "x", "=", "Hunde = Hund", "\x1b", "\x1b[5~", "\x1b[6~", backspace, down, up]
+}
+
+type Step = key(u8) | paste(Text) | paste_line
+type Steps = List<Step> where it.size <= 30
+
+test "without Enter nothing is filled or taught, and any list is the chosen gap's" (steps: Steps) {
+  var user = on_gaps([("dog", "Hund|Hunde", 2), ("cat", "Katze", 2)], "[dog]\n[cat]\n[cow]")
+  (pages, keys) = (copy user.app.diary.pages, any_key_but_enter())
+  for step in steps {
+    match step {
+      :key(choice) => user.press(keys[choice % keys.size])
+      :paste(text) => user.session.send_event(:paste(text))
+      :paste_line => user.press(pasted("Köter = Hund\r\n"))
+    }
+
+    if user.listed() is some(listed) {
+      expect user.rows().has("[dog]") and listed == ["Hund · Hunde"]
+        or user.rows().has("[cat]") and listed == ["Katze"]
+    }
+
+    expect user.app.diary.pages == pages and user.forms() == ["Hund|Hunde", "Katze"]
+  }
+}
+
+test "no key but Enter takes an answer that's ready" {
+  var user = on_gaps([("dog", "Hund", 2)], "[dog]")
+  user.press("Hunde = Hund")
+  user.press(each(any_key_but_enter() + ["\t", "\x11", pasted("\r"), pasted("\n")]))
+  user.next_day()
+  expect user.app.diary.open_gaps().size == 1 and user.forms() == ["Hund"]
+}
+
+test "whatever the sentence and the try are, the list leaves them in view" (
+  before: Text,
+  tried: Text,
+  columns: u8,
+) {
+  var user = with_many_words(before, "es.", tried.first_bytes(200))
+  user.session.resize((20 + columns % 80, 30))
+  without_list = user.rows().filter(row => not row.starts_with("Answer:"))
+  user.press("x")
+  rows = user.rows()
+  expect without_list.all(row => rows.has(row))
 }

@@ -125,3 +125,14 @@ pub fn User.hints(edit self) -> List<Text> {
 
 // Each word's forms, as `who_has` takes them.
 pub fn User.forms(self) -> List<Text> { @app.diary.words.map(word => word.forms().join("|")) }
+
+pub fn User.rows(edit self) -> List<Text> {
+  @screen().lines().map(line => copy line.replace("│", "").trim())
+}
+
+// The list under the field on Gaps, or none if there's no heading.
+pub fn User.listed(edit self) -> List<Text>? {
+  rows = @rows()
+  below = rows[(try rows.find("Already in the dictionary:")) + 1..]
+  copy below[..below.find("") else below.size]
+}

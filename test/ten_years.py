@@ -68,7 +68,14 @@ assert time.monotonic() - start < 10
 
 press(pasted(prose * 50 + "ENDE"), "ENDE")
 press("\t", "with a friend")
-press("Anders\r", "is in your dictionary")
+press("A", "Neu0 · Neu0e · Neu0en · Neu0ä")
+
+# Each key has the list looked up again.
+start = time.monotonic()
+press("x\x7f" * 50 + "@", "@")
+assert time.monotonic() - start < 10
+
+press("\x7fnders\r", "is in your dictionary")
 press("Andere = Neu1\r", "Andere,")
 press("\t", "(covered)")
 press("old4999\r", "Neu4999en")
@@ -97,6 +104,7 @@ with open("mine/diary.json") as file:
 
 unaided = [word["answer"] for word in saved["words"] if word["progress"]["unaided_days"]]
 assert unaided == ["Neu1", "Neu5", "Neu6"]
+assert saved["words"][0]["progress"]["looked_up_days"] == [max(saved["pages"])]
 assert len(saved["words"]) == WORDS + 1 and len(saved["pages"]) == PAGES + 1
 pages[dates[0]][1]["gap"]["answer"] = "Anders"
 pages[dates[1]][1]["gap"]["answer"] = "Andere"

@@ -36,9 +36,11 @@ pub data App {
   kept_folders: List<Text> = [],
 }
 
-// If a page is open, every answer and hint on it has been recorded for today.
+// Every answer and hint on an open page has been recorded for today, and so has whatever Gaps takes
+// to be recorded.
 spec fn App.is_recorded(self) -> Bool {
-  if @screen is :write(desk) { desk.is_recorded(@diary, @today) }
+  (if @screen is :write(desk) { desk.is_recorded(@diary, @today) })
+    and (if @screen is :gaps(state) { state.is_recorded(@diary, @today) })
 }
 
 // `earlier` is her last sitting, which goes on if she hasn't been away for long.

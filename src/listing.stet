@@ -13,12 +13,27 @@ const separator = " · "
 
 // Each word's forms. The Words screen keeps one borrowed word's meanings in this order too.
 fn entries_for(diary: Diary, borrowed: Str) -> List<List<Phrase>> {
+  claim result == diary.words
+    .filter(word => spelling.is_same(word.borrowed, borrowed))
+    .map(word => word.forms())
+
   wanted = spelling.key(borrowed)
   diary.words.filter(word => spelling.key(word.borrowed) == wanted).map(word => word.forms())
 }
 
 // `room` is how many rows the list may take.
 pub fn rows(diary: Diary, borrowed: Str, columns: Size, room: Size) -> List<Row> {
+  claim every row in result {
+    every form in row.forms {
+      any forms in entries_for(diary, borrowed) { forms.has(form) }
+    }
+  }
+
+  claim result.size <= room
+  claim if not diary.words.any(word => spelling.is_same(word.borrowed, borrowed)) {
+    result.is_empty()
+  }
+
   entries = entries_for(diary, borrowed)
   if entries.is_empty() or columns == 0 or room == 0 { return [] }
   var listed = tui.wrap([Run { text: heading }], columns).map(runs => Row { runs })
@@ -32,6 +47,10 @@ pub fn rows(diary: Diary, borrowed: Str, columns: Size, room: Size) -> List<Row>
 }
 
 fn wrap_entry(forms: [Phrase], columns: Size) -> List<Row> {
+  claim every row in result {
+    every form in row.forms { forms.has(form) }
+  }
+
   line = Run { text: forms.join(separator), style: styles.answer }
   var wrapped = List<Row>(), next = 0
 

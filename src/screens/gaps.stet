@@ -27,9 +27,20 @@ pub type State {
   recorded: Set<Text> = Set(),
 }
 
+// Nothing is skipped as recorded unless the diary has it for today.
+pub spec fn State.is_recorded(self, diary: Diary, today: Date) -> Bool {
+  every form in @recorded { diary.has_seen(form, :whole, today) }
+}
+
 pub fn State.new(diary: Diary) -> State { State { gaps: diary.open_gaps() } }
 
 pub fn show(edit state: State, edit diary: Diary, today: Date) {
+  // The field returns true when Enter is pressed.
+  claim before Diary.fill(_, _, _, _) { last ui.text_input returned true }
+  claim never uses teaching.teach except [Diary.fill]
+  claim never uses Diary.add_form
+  claim if (old state).is_recorded(old diary, today) { state.is_recorded(diary, today) }
+
   ui.panel("Fill the gaps with a friend", height: :fill, padding: (1, 0), () => {
     ui.with_size((columns, rows) => ui.column(height: :fill, gap: 1, () => {
       if state.gaps.is_empty() {
@@ -110,6 +121,20 @@ fn answer_input(edit state: State, edit diary: Diary, today: Date) {
 
 // `columns` and `rows` are the size of the panel's inside.
 fn known_words(edit state: State, edit diary: Diary, today: Date, columns: Size, rows: Size) {
+  claim before listing.rows(_, word, _, _) {
+    word == borrowed_at(old diary, (old state).gaps[old state.selected])
+  }
+
+  claim identical(diary.pages, old diary.pages) and diary.remembers(old diary)
+  claim diary.has_same_results(old diary, except: [])
+  claim if unicode.trim(old state.typed).is_empty() { identical(diary, old diary) }
+  claim if (old state).is_recorded(old diary, today) { state.is_recorded(diary, today) }
+  claim if last listing.rows returned listed {
+    every row in listed {
+      every form in row.forms { state.recorded.has(form) }
+    }
+  }
+
   if unicode.trim(state.typed).is_empty() { return }
   borrowed = borrowed_at(diary, state.gaps[state.selected])
   listed = listing.rows(diary, borrowed, columns, max(rows - state.rows_kept(diary, columns), 0))
@@ -130,6 +155,11 @@ fn State.rows_kept(self, diary: Diary, columns: Size) -> Int {
 
 // She may be looking too, so the list is a hint like any other.
 fn State.record_listed(edit self, forms: [Phrase], edit diary: Diary, today: Date) {
+  claim every form in forms { @recorded.has(form) }
+  claim if (old self).is_recorded(old diary, today) { @is_recorded(diary, today) }
+  claim identical(diary.pages, old diary.pages) and diary.remembers(old diary)
+  claim diary.has_same_results(old diary, except: [])
+
   for form in forms {
     if @recorded.has(form) { continue }
     diary.record_shown(form, :whole, today)
@@ -138,6 +168,8 @@ fn State.record_listed(edit self, forms: [Phrase], edit diary: Diary, today: Dat
 }
 
 fn fill_selected(edit state: State, edit diary: Diary, lesson: Lesson, today: Date) {
+  claim state.is_recorded(diary, today)
+
   place = state.gaps.remove(state.selected)
   is_miss = diary.fill(place, lesson, today)
   head = if lesson.dictionary_form is some(form) { ", a form of {form}," } else { "" }

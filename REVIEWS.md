@@ -34,3 +34,46 @@ I saw each of these. README.md or NOTES.md allows it, or doesn't rule it out, bu
 5. **One stray key on Gaps costs a word its day.** With "Hund" at two days and `[dog]` open, `x` and Backspace there mean that "Hund" is neither unaided nor a success that day. This is NOTES.md's open question.
 6. **Help can shrink without being earned.** A word that's copied from Week is unaided, and a success. Removing a new "Freundin" takes a well-known "Freund" from the whole answer to its length in one step.
 7. **A full-width `＝` doesn't teach a form,** though ［ ］ work as brackets. `Hundes＝Hund` goes into the gap whole, and becomes a new word.
+
+## 9 January 2027, second review, at dc6b7f2
+The code is the same as in the review above, so I looked elsewhere. I drove the built program in a terminal of 80 by 24, and found three more bugs. None of them destroys any writing.
+
+**What I tried**
+- Two copies of a diary with a sync between them, opening other-1 beside its diary, a save that fails for lack of room, and Ctrl-Z followed by `fg`, a second start or a closed window.
+- The usual folder through links, odd folder names and values of XDG_DATA_HOME, another program's diary.json, a date that's in it twice, and a damaged sitting.json.
+- A diary written by the program as it was before forms (ef58cbf), opened by this one and then by that one again.
+- Words and its three dialogs, Week, editing an earlier page, the field's editing keys on Gaps, and pastes that arrive slowly or have control characters in them.
+- Long answers, one-letter answers, articles, and Chinese, Greek, Catalan and Ukrainian spelling.
+- Ten years of pages and 5,000 words with full histories, 20 MB in all. No key took a quarter of a second.
+
+### Bug 1: closing an idle window puts an older diary in place of a newer one, and she's never told
+**Input.** Her diary has one page, and "dog" has "Hund", with two days of success. She leaves it open on one computer. On another, she types `Heute war mein Hund im Park. ` and quits, and a sync brings that diary.json to the first. Without pressing a key there, she closes its terminal window, and later starts the program again.
+
+**Right answer.** The new page is still in her diary, or else she's told where it went. The newer file has all that the idle copy has, and NOTES.md says that quitting saves an unchanged diary "if diary.json no longer has all of it". Of a file that's set aside, README.md says "The screen says so, and so does a message when you quit."
+
+**What it did.** The screen said nothing while the window was open. On the hang-up, the older diary was saved over the newer one. The next start shows an empty page, with "Hund" back at two days, and no message. The page is in other-1/diary.json, but nothing tells her to look there. Ctrl-Q puts the older diary back too, though it does print the message.
+
+### Bug 2: looking up a long answer costs her the day, and doesn't show all of it
+**Input.** "speed limit" has "die Geschwindigkeitsbegrenzung", with two days of success and no other form. On Words, press Enter.
+
+**Right answer.** She can read the whole answer. README.md says that "Enter uncovers a word with all its forms", and the screen has many empty rows. The same word is shown in full once it has a second form.
+
+**What it did.** It shows `die Geschwindigkeitsbegrenzu…`, and Right and End don't scroll it. The look-up is recorded all the same, so a right answer in the box later that day earned nothing. Any answer that's wider than 29 columns is cut, as in `Ich freue mich darauf, von I…` and `今年もどうぞよろしくお願いい…`. To read the rest there, she has to widen the window or open a dialog that changes the word.
+
+### Bug 3: a word that she typed before any hint isn't unaided, if she next goes back into a gap for it
+**Input.** "dog" has "Hund", with two days of success and no hint today. An earlier page reads `Ein [dog]. `, with the gap open. Open it from Pages and type `Mein Hund`. Press Left 11 times, then Backspace and `]`, and go to Week.
+
+**Right answer.** "Hund" is unaided, and has three days of success. README.md says that a word is unaided "when you type all of it into a page, with nothing pasted, before you've had any hint at it that day".
+
+**What it did.** Week says "0 words unaided", and "Hund" still has two days. It does count if she leaves out the Backspace and `]`, or types a full stop after `Hund`.
+
+### For the owner to decide
+I saw each of these. README.md or NOTES.md allows it, or doesn't clearly rule it out, but it could hurt a user.
+
+1. **A miss can bring no more help, despite rule 4.** "dog" has "狗", with four days of success. The hint is `_ (1 letter)` both before and after a wrong answer. It's the same after "Ctrl-G: more help", which seems to do nothing but takes two days away. That covers a great many Chinese and Japanese words. "an", with the form "a", likewise stays `__ (2 letters)`.
+2. **A short word takes the help away from meanings that she has never used.** "to" has "a", "para", "hacia" and "hasta", all new. After `Voy a casa.` on four days, `[to]` gives just the length of all four, since each has the letter a in it.
+3. **A hint at an article counts against every noun that has it.** "the" has "der", and "der Hund" and "der Garten" have two days each. After `[the]der` and Enter, typing `Der Hund` isn't unaided, and answering `d__ Ga____` rightly isn't a success. Nothing says why.
+4. **A space or the shape of an apostrophe can make a right answer a miss.** `z.B.` is a miss for "z. B.", though NOTES.md says that spacing doesn't matter. `п'ять` is a miss for "пʼять", which has the Ukrainian apostrophe (U+02BC), though ’ and ' count as the same.
+5. **A typo on the right of `=` becomes the dictionary form, and Words can't remove it.** With "Hund" and "Hunde" at four days, `Hunde = Hudn` makes "Hudn" the word that's hinted at. Ctrl-R offers only the two good forms, and Ctrl-X takes the history too.
+6. **One mistake, tried in two gaps, is two misses.** After `[dog]Hunds` and Ctrl-F twice, filling both gaps takes "Hund" from four days to none, though nobody had corrected her in between.
+7. **Esc, after Backspace into an open gap, drops the gap and its try.** The page is left with `[dog` as plain text. NOTES.md doesn't list that among the ways to lose a try.

@@ -1,7 +1,7 @@
 # Notes
 
 ## Open questions
-- **Is the list on Gaps a hint?** The ticket doesn't say. It shows whole answers, so by rule 2 it's taken to be a look at each word that it shows, even if only her friend is at the screen or the answer is never entered. So one key in the field costs those words that day's chance of being unaided, and of a success under a smaller hint.
+None.
 
 ## What must always hold
 1. Filling a gap never changes what I first wrote.
@@ -29,6 +29,7 @@
 - On Gaps, `Hunde = Hund` fills the gap with the left side, and makes the right side the dictionary form, even if the word had another. A plain answer that's already a form changes no word's forms, and nor does Ctrl-F on Words change a dictionary form. A form keeps the capitals that it was first taught with.
 - A blank side or a second `=` is refused, and so is a form with `=` in it on Words. The text stays, to be corrected. An older answer with `=` in it still works.
 - While the field on Gaps holds anything but spaces, even a refused answer, the words for the gap's borrowed word are listed under it, in the order of Words. What's typed doesn't narrow the list, and with no words there's no heading.
+- That list is a look at each word that it shows, even if only her friend is at the screen or the answer is never entered. So one key in the field costs those words that day's chance of being unaided, and of a success under a smaller hint.
 - A word that's too wide for that list goes on in the next row. The list takes its room from the list of gaps, and never from the sentence, the try, the field or a message. If it doesn't fit, its last row is `…`, and a form that's wholly cut off isn't a hint.
 - Teaching that links two words of one borrowed word joins them. The word has all the forms, misses, hints and unaided days of both, and the days of success of whichever has fewer, or on a tie those of the one with the dictionary form.
 - Ctrl-F in the box keeps what she has typed as the gap's try, in place of any earlier one. A try isn't a hint, a success or unaided, and no screen but Gaps shows it.

@@ -56,6 +56,35 @@ test "what she writes is there next time, however she leaves" with scenarios {
   })
 }
 
+// A diary in which "dog" has "Hund", with two days of success.
+fn diary_with_hund(pages: Str = "") -> Text {
+  word = `{"borrowed":"dog","answer":"Hund","progress":{"good_days":["2026-12-01","2026-12-02"]}}`
+  `{"pages":{` + pages + `},"words":[` + word + "]}"
+}
+
+test "what she types in the box is there next time, however the program ends" with scenarios {
+  on_machine(() => {
+    write_file("mine/diary.json", diary_with_hund())
+    diary = open_diary()
+    sentence = "Ich habe einen [dog]Hund und er ist sehr lieb."
+    press(diary, sentence, "lieb.")
+    match each("Ctrl-Q", "Ctrl-C", "SIGHUP", "SIGKILL") {
+      "Ctrl-Q" => diary.type_text(quit)
+      "Ctrl-C" => diary.type_text("\x03")
+      "SIGHUP" => diary.signal(:hup)
+      else => {
+        wait(5s)
+        diary.signal(:kill)
+      }
+    }
+
+    expect diary.wait_for_exit(5s) is not none
+    next = open_diary()
+    expect screen(next).lines()[2].replace("│", "").trim() == sentence
+    press(next, "\t", "Answer:")
+  })
+}
+
 test "a power cut loses only the last moment's writing" with scenarios {
   on_machine(() => {
     diary = open_diary()

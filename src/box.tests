@@ -1,6 +1,6 @@
 // What becomes of the text that she types in the box.
 import ./page
-import ./user { User, escape, monday }
+import ./user { User, escape, home, monday, pasted }
 
 fn User.written(self) -> Text { page.as_written(@app.diary.page(monday)) }
 
@@ -28,4 +28,45 @@ test "a sentence that's left in the box follows its open gap, and isn't judged" 
   progress = user.app.diary.words[0].progress
   expect progress.good_days.size == 2 and progress.missed_days.is_empty()
   expect progress.unaided_days.is_empty()
+}
+
+table Fragment | keys: Str {
+  answer       | "Hund"
+  known_word   | "Garten"
+  word         | "laut"
+  unspaced     | "好き"
+  space        | " "
+  stop         | "."
+  opening      | "["
+  closing      | "]"
+  wide_closing | "】"
+}
+
+type Fragments = List<Fragment> where it.size <= 10
+
+fn text_of(fragments: [Fragment]) -> Text { fragments.map(fragment => fragment.keys).join("") }
+
+// The box is open for a gap in the middle of her page.
+fn in_the_box() -> User {
+  var user = User.who_has([("dog", "Hund", 4), ("garden", "Garten", 2)])
+  user.press("{pasted(" Ende")}{home}Ein [dog]")
+  user
+}
+
+test "however the box closes, her diary is as if she'd typed its text on the page" (
+  fragments: Fragments,
+) {
+  text = each("Hund", "Garten") + text_of(fragments)
+  var user = in_the_box(), on_page = in_the_box()
+  user.press(text)
+  on_page.press(escape)
+  on_page.press(text)
+  exit = each(Exit.all)
+  user.exit_by(exit)
+  if exit is not :esc { on_page.exit_by(exit) }
+  expect user.app.diary.pages == on_page.app.diary.pages
+
+  // Words in the box count only once it has closed.
+  expect user.app.diary.words
+    == if exit is :crash { in_the_box().app.diary.words } else { on_page.app.diary.words }
 }

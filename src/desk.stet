@@ -2,7 +2,6 @@
 import time { Date }
 import unicode
 import extra/tui
-import ./answers { Accepted }
 import ./diary { Diary }
 import ./editor { Cell, Editor }
 import ./layout { Layout }
@@ -109,7 +108,8 @@ pub fn Desk.handle(
   claim diary.remembers(old diary)
 
   // Each edit goes into the diary, on this page alone.
-  claim if result and @mode is not :borrowing(_) { @matches_page(diary) }
+  claim if result { diary.page(@date) == @pieces() }
+  claim if result and @mode is :writing { @matches_page(diary) }
   claim @date == old @date
   claim every other: Date {
     other == @date or diary.page(other) == (old diary).page(other)
@@ -118,7 +118,7 @@ pub fn Desk.handle(
   // Answering a hint, rightly or wrongly, leaves what she had written as it was.
   claim if old @mode is :answering(offer) and not offer.typed.is_empty() {
     @editor.adds_to(old @editor)
-      and (event is :key(:enter, :plain) | :key(:char('f'), :ctrl)
+      and (event is :key(:enter, :plain) | :key(:char('f'), :ctrl) | :key(:escape, _)
         or @editor.cells == old @editor.cells)
   }
 
@@ -189,6 +189,7 @@ pub fn Desk.leave(edit self, edit diary: Diary, today: Date) {
     other == old @date or diary.page(other) == (old diary).page(other)
   }
 
+  if @mode is :answering(offer) { @close_box(offer.typed, edit diary, today) }
   @record_typed(edit diary, today)
   if @mode is :borrowing(bracket) {
     @close_bracket(bracket, ']')
@@ -196,12 +197,17 @@ pub fn Desk.leave(edit self, edit diary: Diary, today: Date) {
   }
 }
 
-// The page as she sees it, so that even what's in an open bracket is saved.
+// The page with all that she has typed, so that even what's in the box or an open bracket is saved.
 fn Desk.pieces(self) -> List<page.Piece> {
-  :borrowing(bracket) = @mode else return @editor.pieces()
-  var with_draft = copy @editor
-  with_draft.paste([:prose(bracket.text())])
-  with_draft.pieces()
+  if @mode is :writing { return @editor.pieces() }
+  var closed = copy self
+  if @mode is :answering(offer) {
+    closed.mode = :writing
+    closed.type_without_hints(offer.typed)
+  }
+
+  if closed.mode is :borrowing(bracket) { closed.editor.paste([:prose(bracket.text())]) }
+  closed.editor.pieces()
 }
 
 fn Desk.handle_writing(edit self, event: tui.Event, columns: Size) -> Bool {
@@ -335,7 +341,7 @@ fn Desk.handle_answering(
 
   claim diary.remembers(old diary)
   claim @editor.adds_to(old @editor)
-  claim event is :key(:enter, :plain) | :key(:char('f'), :ctrl)
+  claim event is :key(:enter, :plain) | :key(:char('f'), :ctrl) | :key(:escape, _)
     or @editor.cells == old @editor.cells
 
   // A try leaves the gap open, and isn't typing, a hint, a success or a miss.
@@ -360,11 +366,12 @@ fn Desk.handle_answering(
       return true
     }
     :key(:enter, :plain) => if offer.check(edit diary, today) is some(right) {
-      @accept(right, edit diary, today)
+      @editor.fill_gap_before_cursor(right.answer)
+      @close_box(right.rest, edit diary, today)
       return true
     }
     :key(:escape, _) => {
-      @mode = :writing
+      @close_box(offer.typed, edit diary, today)
       return true
     }
     else => return false
@@ -375,20 +382,17 @@ fn Desk.handle_answering(
   true
 }
 
-// Fills the gap, and puts what she typed after the answer into her page. The last word of that
-// doesn't count yet, since she may not have finished it.
-fn Desk.accept(edit self, right: Accepted, edit diary: Diary, today: Date) {
-  claim if (old diary).has_seen(right.answer, :whole, today)
-      and (if old @shows_answers { has_seen_answers(old @editor.cells, old diary, today) }) {
+// `rest` is what she typed in the box that hasn't gone into the gap, and it goes on her page. Its
+// last word doesn't count yet, since she may not have finished it.
+fn Desk.close_box(edit self, rest: Str, edit diary: Diary, today: Date) {
+  claim if not old @shows_answers or has_seen_answers(old @editor.cells, old diary, today) {
     @is_recorded(diary, today)
   }
 
   claim diary.remembers(old diary) and @editor.adds_to(old @editor)
 
-  @editor.fill_gap_before_cursor(right.answer)
   @mode = :writing
-  (finished, last_word) =
-    unicode.split_suffix_where(right.rest, char => not spelling.finishes_word(char))
+  (finished, last_word) = unicode.split_suffix_where(rest, char => not spelling.finishes_word(char))
   @type_without_hints(finished)
   if not finished.is_empty() { @record_typed(edit diary, today) }
   @type_without_hints(last_word)

@@ -23,7 +23,7 @@ import ./view
 claim never uses Diary.record_success except [Offer.check]
 claim never uses Diary.record_typed except [Desk.record_typed]
 claim never uses Diary.write except [Desk.handle, Desk.leave]
-claim never uses Editor.type_char except [Desk.handle_writing, Desk.accept]
+claim never uses Editor.type_char except [Desk.handle_writing, Desk.close_box, Desk.pieces]
 
 // A diary that couldn't be read, or that another copy of the program has, is never saved over.
 claim before storage.load(folder) { storage.lock(folder) returned _ }

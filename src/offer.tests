@@ -50,7 +50,7 @@ test "Esc, or just writing on, leaves the gap open and isn't a miss" {
   user.next_day()
   user.press("[garden]Ga{escape}")
   user.press(" [garden] und [garden]?")
-  expect page.as_written(user.app.diary.page(user.app.today)) == "[garden] [garden] und [garden]?"
+  expect page.as_written(user.app.diary.page(user.app.today)) == "[garden]Ga [garden] und [garden]?"
   expect user.app.diary.open_gaps().size == 3
   expect user.app.diary.words[0].progress.missed_days.is_empty()
 }

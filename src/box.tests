@@ -1,6 +1,6 @@
 // What becomes of the text that she types in the box.
 import ./page
-import ./user { User, escape, home, monday, pasted }
+import ./user { User, backspace, escape, home, monday, pasted, right }
 
 fn User.written(self) -> Text { page.as_written(@app.diary.page(monday)) }
 
@@ -69,4 +69,21 @@ test "however the box closes, her diary is as if she'd typed its text on the pag
   // Words in the box count only once it has closed.
   expect user.app.diary.words
     == if exit is :crash { in_the_box().app.diary.words } else { on_page.app.diary.words }
+}
+
+fn User.expect_in_box(edit self, text: Str) { expect @rows().has("Type: {text}".trim()) }
+
+test "a wrong answer stays in the box to be corrected, and is one miss" {
+  var user = User.who_has([("dog", "Hund", 4)])
+  user.press("Ein [dog]Hunt bellt laut.")
+  for _ in 0..2 {
+    user.press("\r")
+    user.expect_in_box("Hunt bellt laut.")
+    expect user.hints() == ["Hu__ (4 letters)"] and user.screen().contains("It isn't")
+  }
+
+  user.press("{home}{right.repeat(4)}{backspace}d\r")
+  expect user.rows().has("Ein Hund[dog] bellt laut.")
+  progress = user.app.diary.words[0].progress
+  expect progress.good_days.size == 2 and progress.missed_days.keys() == [monday]
 }

@@ -1,6 +1,7 @@
 // What becomes of the text that she types in the box.
+import extra/tui
 import ./page
-import ./user { User, backspace, escape, home, monday, pasted, right }
+import ./user { User, backspace, down, end, escape, home, left, monday, pasted, right }
 
 fn User.written(self) -> Text { page.as_written(@app.diary.page(monday)) }
 
@@ -86,4 +87,86 @@ test "a wrong answer stays in the box to be corrected, and is one miss" {
   expect user.rows().has("Ein Hund[dog] bellt laut.")
   progress = user.app.diary.words[0].progress
   expect progress.good_days.size == 2 and progress.missed_days.keys() == [monday]
+}
+
+// A plain model of the box. Each item of `letters` is one step for the cursor.
+data Line { letters: List<Text> = [], cursor: Int = 0 }
+
+fn Line.insert(edit self, letters: [Text]) {
+  for letter in letters {
+    @letters.insert(@cursor, letter)
+    @cursor += 1
+  }
+}
+
+table Key  | keys: Str {
+  answer   | "Hund"
+  accented | "e\u{301}"
+  wide     | "Ｘ"
+  space    | " "
+  to_left  | left
+  to_right | right
+  to_start | home
+  to_end   | end
+  erase    | backspace
+  delete   | "\x1b[3~"
+  choose   | down
+  paste    | "\x1b[200~x\x1b[201~"
+  enter    | "\r"
+}
+
+fn Line.press(edit self, key: Key) {
+  match key {
+    :answer => @insert(["H", "u", "n", "d"])
+    :accented | :wide | :space => @insert([key.keys])
+    :to_left => @cursor = max(@cursor - 1, 0)
+    :to_right => @cursor = min(@cursor + 1, @letters.size)
+    :to_start => @cursor = 0
+    :to_end => @cursor = @letters.size
+    :erase => if @cursor > 0 {
+      @cursor -= 1
+      _ = @letters.remove(@cursor)
+    }
+    :delete => if @cursor < @letters.size { _ = @letters.remove(@cursor) }
+    :choose | :paste | :enter => {}
+  }
+}
+
+// Checks the box's text, its cursor and the saved page after each key.
+fn compare(keys: [Key]) {
+  var user = User.who_has([("dog", "Hund", 4)]), line = Line {}, misses = 0, last_miss = ""
+  user.press("[dog]")
+  for key in keys {
+    // These would close an empty box.
+    if line.letters.is_empty() and key is :space | :to_left | :to_right | :enter { continue }
+    user.press(key.keys)
+    line.press(key)
+    text = line.letters.join("")
+    if key is :enter and text.words().first() == "Hund" {
+      expect user.rows().has("Hund[dog]{text.cut_text("Hund").1 else ""}".trim())
+      return
+    }
+
+    if key is :enter and not text.is_blank() and text != last_miss {
+      misses += 1
+      last_miss = text
+    }
+
+    user.expect_in_box(text)
+    expect user.frame().cursor?.0 == 10 + tui.display_width(line.letters[..line.cursor].join(""))
+    expect user.written() == "[dog]{text}"
+    expect user.hints() == [["____ (4 letters)", "Hu__ (4 letters)", "Hund"][min(misses, 2)]]
+  }
+}
+
+type Keys = List<Key> where it.size <= 15
+
+test "whatever keys she presses in the box, its text and her misses agree with a model" (
+  keys: Keys,
+) {
+  compare(keys)
+}
+
+test "they agree for any two keys between a wrong answer and Enter" {
+  compare([:wide, :space, :answer, :to_start, :enter, each(Key.all), each(Key.all), :enter])
 }

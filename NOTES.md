@@ -43,6 +43,7 @@ None.
 - A success doesn't count on the day of a miss, or after she has seen the whole answer that day, or one that goes with it, unless that's still her usual hint.
 - On Enter, text that starts with a right answer is right if a space or punctuation follows, other than an apostrophe or a hyphen. The longest such answer goes in the gap as she typed it, with as much of its own closing punctuation as she typed. The rest follows as typed text, with no line break. Its brackets make gaps with no hint, and one that she hadn't closed is still open. An answer with no letter or digit has to be all that she types.
 - An answer to a hint can't be pasted. Esc, or going on with a space or punctuation, leaves the gap open and isn't a miss. A mark that one of the answers starts with, as in "¿qué?", starts an answer, and so does one that follows its optional punctuation.
+- After a wrong answer the text stays in the box, where Left, Right, Home, End and Delete work. Enter isn't another miss while the text is the same as at her last wrong answer, even if she has chosen another meaning. Spaces that a correction leaves in front of a right answer are dropped. In an empty box, Left and Right close it.
 - If the box closes without Enter or Ctrl-F, even in a crash, the gap stays open and the box's text follows it, unjudged. That's typed text, like the rest after a right answer, so other words in it can be unaided once the box has closed, though not after a crash.
 - A smaller hint hides and counts only letters and digits, and shows other marks where they stand. The opening letters are the first third of each word's letters, rounded up, and a word of one letter has none. A word with no letters adds no count, but in an answer with none at all, every character counts as one.
 - A smaller hint stops one letter short of spelling a form of its own word or of another meaning, so "Eidotter" beside "Ei" is `E_______`. A symbol is blanked in the same way, so "US$" beside "$" is `U__`.

@@ -170,3 +170,11 @@ test "whatever keys she presses in the box, its text and her misses agree with a
 test "they agree for any two keys between a wrong answer and Enter" {
   compare([:wide, :space, :answer, :to_start, :enter, each(Key.all), each(Key.all), :enter])
 }
+
+test "a line that's too long for the box scrolls to its cursor" {
+  var user = User.who_has([("dog", "Hund", 4)])
+  user.press("[dog]Hunt{" bellt".repeat(20)} Ende{home}")
+  expect user.screen().contains("Type: Hunt bellt") and not user.screen().contains("Ende")
+  user.press(end)
+  expect user.screen().contains("bellt Ende") and not user.screen().contains("Hunt")
+}

@@ -116,7 +116,7 @@ pub fn Desk.handle(
   }
 
   // Answering a hint, rightly or wrongly, leaves what she had written as it was.
-  claim if old @mode is :answering(offer) and not offer.typed.is_empty() {
+  claim if old @mode is :answering(offer) and not offer.is_empty() {
     @editor.adds_to(old @editor)
       and (event is :key(:enter, :plain) | :key(:char('f'), :ctrl) | :key(:escape, _)
         or @editor.cells == old @editor.cells)
@@ -128,7 +128,7 @@ pub fn Desk.handle(
   }
 
   claim if event is :paste(_) and old @mode is :answering(was) {
-    @mode is :answering(offer) and offer.typed == was.typed
+    @mode is :answering(offer) and offer.field == was.field
   }
 
   // Some terminals send Backspace as Ctrl-H.
@@ -136,7 +136,7 @@ pub fn Desk.handle(
     return @handle(:key(:backspace, :plain), columns, edit diary, today)
   }
 
-  if @mode is :answering(offer) and offer.typed.is_empty() and carries_on(event, offer, diary) {
+  if @mode is :answering(offer) and offer.is_empty() and carries_on(event, offer, diary) {
     @mode = :writing
   }
 
@@ -189,7 +189,7 @@ pub fn Desk.leave(edit self, edit diary: Diary, today: Date) {
     other == old @date or diary.page(other) == (old diary).page(other)
   }
 
-  if @mode is :answering(offer) { @close_box(offer.typed, edit diary, today) }
+  if @mode is :answering(offer) { @close_box(offer.typed(), edit diary, today) }
   @record_typed(edit diary, today)
   if @mode is :borrowing(bracket) {
     @close_bracket(bracket, ']')
@@ -203,7 +203,7 @@ fn Desk.pieces(self) -> List<page.Piece> {
   var closed = copy self
   if @mode is :answering(offer) {
     closed.mode = :writing
-    closed.type_without_hints(offer.typed)
+    closed.type_without_hints(offer.typed())
   }
 
   if closed.mode is :borrowing(bracket) { closed.editor.paste([:prose(bracket.text())]) }
@@ -353,14 +353,12 @@ fn Desk.handle_answering(
 
   offer.remark = none
   match event {
-    :key(:char(char), :plain) => offer.typed.push_char(char)
-    :key(:backspace, _) => offer.typed = without_last_letter(offer.typed)
     :paste(_) => offer.remark = :pasted
     :key(:up, _) => offer.choose_next(-1)
     :key(:down, _) => offer.choose_next(1)
     :key(:char('g'), :ctrl) if offer.has_more_help(diary) => offer.miss(edit diary, today)
     :key(:char('f'), :ctrl) => {
-      tried = Phrase.of(unicode.trim(offer.typed)) else return false
+      tried = Phrase.of(unicode.trim(offer.typed())) else return false
       @editor.keep_try_before_cursor(tried)
       @mode = :writing
       return true
@@ -371,10 +369,10 @@ fn Desk.handle_answering(
       return true
     }
     :key(:escape, _) => {
-      @close_box(offer.typed, edit diary, today)
+      @close_box(offer.typed(), edit diary, today)
       return true
     }
-    else => return false
+    else => if not offer.edit_text(event) { return false }
   }
 
   proof answers_stay_seen(@editor.cells, old diary, diary, today)

@@ -156,7 +156,8 @@ test "after a right answer, any punctuation goes on with her sentence" {
   for mark in marks() {
     diary = diary_after("b", "b{mark}und")
     expect diary.words[0].progress.missed_days.is_empty() == not is_spelling(mark)
-    expect page.as_written(diary.page(monday)).ends_with("und") == not is_spelling(mark)
+    expect page.as_written(diary.page(monday))
+      == if is_spelling(mark) { "[a]b{mark}und" } else { "[a]{mark}und" }
   }
 }
 

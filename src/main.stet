@@ -23,7 +23,13 @@ import ./view
 claim never uses Diary.record_success except [Offer.check]
 claim never uses Diary.record_typed except [Desk.record_typed]
 claim never uses Diary.write except [Desk.handle, Desk.leave]
-claim never uses Editor.type_char except [Desk.handle_writing, Desk.close_box, Desk.pieces]
+
+claim never uses Editor.type_char except [
+  Desk.handle_writing,
+  Desk.close_box,
+  Desk.pieces,
+  Offer.edit_text,
+]
 
 // A diary that couldn't be read, or that another copy of the program has, is never saved over.
 claim before storage.load(folder) { storage.lock(folder) returned _ }

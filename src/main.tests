@@ -292,7 +292,9 @@ test "a hint from after midnight still counts when the program is started again"
 }
 
 // An unaided word, a hint, a success and a miss.
-const evening_keys: List<Text> = [" Garten ", " [garden] ", " [garden]Garten\r", " [garden]x\r "]
+const evening_keys: List<Text> = [
+  " Garten ", " [garden] ", " [garden]Garten\r", " [garden]x\r\x7f ",
+]
 
 test "a diary that's closed for a pause ends up the same as one that's left open" with scenarios {
   on_machine(() => {

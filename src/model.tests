@@ -1,7 +1,7 @@
 // Compares the program, driven by its keys, with a plain model of the rules in NOTES.md. The model
 // shares no code with the program.
 import time
-import ./user { User, escape, left, monday, pasted }
+import ./user { User, escape, left, monday, pasted, wrong }
 
 table Pair | borrowed: Str | answer: Str | opening: Str         | length: Str {
   garden   | "garden"      | "Garten"    | "Ga____ (6 letters)" | "______ (6 letters)"
@@ -86,7 +86,7 @@ fn User.act(edit self, action: Action, pair: Pair, level_before: Int, level_afte
       @press("[{pasted(pair.borrowed)}]")
       @expect_hint(pair, level_before)
       if action is :get_right { return @press("{pair.answer}\r") }
-      if action is :get_wrong { @press("x\r") }
+      if action is :get_wrong { @press(wrong("x")) }
       if action is :ask_for_more { @press("\x07") }
       @expect_hint(pair, level_after)
 

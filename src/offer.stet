@@ -1,8 +1,10 @@
 // The help that's offered when she brackets a word that's in her dictionary.
 import time { Date }
 import unicode
+import extra/tui
 import ./answers { Accepted }
 import ./diary { Diary }
+import ./editor { Editor, spell }
 import ./help
 import ./page { Phrase }
 import ./spelling
@@ -16,7 +18,10 @@ pub type Offer {
   groups: List<List<Size>>,
   // The meaning that she's trying for, which is the one that a miss counts against.
   pub readonly chosen: Size = 0,
-  pub typed: Text = "",
+  // What she has typed in the box, and the cursor in it.
+  pub readonly field: Editor,
+  // The text that was last judged wrong.
+  last_miss: Text? = none,
   pub remark: Remark? = none,
 }
   claim @chosen < @meanings.size and @groups.size == @meanings.size
@@ -50,12 +55,13 @@ pub fn Offer.open(edit diary: Diary, borrowed: Str, today: Date) -> Offer? {
     offer.groups == offer.meanings.map(meaning => (old diary).group_of(meaning))
   }
 
-  claim if result is some(offer) { offer.is_recorded(diary, today) and offer.typed.is_empty() }
+  claim if result is some(offer) { offer.is_recorded(diary, today) and offer.is_empty() }
   claim diary.has_same_results(old diary, except: []) and diary.remembers(old diary)
 
   meanings = diary.meanings_of(borrowed)
   if meanings.is_empty() { return none }
-  offer = Offer { meanings, groups: meanings.map(meaning => diary.group_of(meaning)) }
+  groups = meanings.map(meaning => diary.group_of(meaning))
+  offer = Offer { meanings, groups, field: Editor.new() }
   offer.record_hints(edit diary, today)
   offer
 }
@@ -112,6 +118,31 @@ pub fn Offer.choose_next(edit self, step: Int) {
   @chosen = (@chosen + step).floor_mod(@meanings.size)
 }
 
+pub fn Offer.is_empty(self) -> Bool { @field.cells.is_empty() }
+
+pub fn Offer.typed(self) -> Text { spell(@field.cells) }
+
+// A correction can leave spaces in front of her answer.
+fn Offer.attempt(self) -> Text {
+  unicode.split_prefix_where(@typed(), char => char.is_space()).1
+}
+
+// Returns false for an event that doesn't edit her text or move in it.
+pub fn Offer.edit_text(edit self, event: tui.Event) -> Bool {
+  match event {
+    :key(:char(char), :plain) => @field.type_char(char)
+    :key(:backspace, _) => @field.erase_before()
+    :key(:delete, _) => @field.erase_after()
+    :key(:left, _) => @field.move_left()
+    :key(:right, _) => @field.move_right()
+    :key(:home, _) => @field.move_to(0)
+    :key(:end, _) => @field.move_to(@field.cells.size)
+    else => return false
+  }
+
+  true
+}
+
 // Asking for more help is a miss, as a wrong answer is.
 pub fn Offer.miss(self, edit diary: Diary, today: Date) {
   claim diary.follows_miss(old diary, (old diary).group_of(@meanings[@chosen]), today)
@@ -123,19 +154,22 @@ pub fn Offer.miss(self, edit diary: Diary, today: Date) {
 
 // Returns the right answer that her text starts with. Otherwise she gets more help and another go.
 pub fn Offer.check(edit self, edit diary: Diary, today: Date) -> Accepted? {
-  // A blank is ignored, any of the meanings is a success, and anything else is a miss.
-  claim if unicode.trim(old @typed).is_empty() {
+  // A blank is ignored, and so is the text of her last miss. Any of the meanings is a success, and
+  // anything else is a miss.
+  claim if unicode.trim(@typed()).is_empty() or old @last_miss == @typed() {
     result is none and identical(diary, old diary)
-  } else if answers.longest(old @typed, @meanings, old diary.words) is some(right) {
+  } else if answers.longest(@attempt(), @meanings, old diary.words) is some(right) {
     result == right
       and diary.follows_success(old diary, (old diary).credited_by(right.meaning, today), today)
   } else {
     result is none
+      and @last_miss == @typed()
       and diary.follows_miss(old diary, (old diary).group_of(@meanings[@chosen]), today)
   }
 
-  // None of what she typed with a right answer is dropped.
-  claim if result is some(right) { right.answer.bytes + right.rest.bytes == (old @typed).bytes }
+  // None of what she typed is dropped, whether she's right or wrong.
+  claim if result is some(right) { right.answer.bytes + right.rest.bytes == @attempt().bytes }
+  claim identical(@field, old @field)
 
   // What she sees next, whether it's the answer or a larger hint, has been recorded.
   claim if result is some(right) { diary.has_seen(right.answer, :whole, today) }
@@ -143,11 +177,17 @@ pub fn Offer.check(edit self, edit diary: Diary, today: Date) -> Accepted? {
   claim diary.remembers(old diary)
   claim @meanings == old @meanings and @chosen == old @chosen
 
-  attempt = try Phrase.of(unicode.trim(@typed))
-  right = answers.longest(@typed, @meanings, diary.words) else {
+  typed = @typed()
+  shown = try Phrase.of(unicode.trim(typed))
+  if @last_miss == typed {
+    @remark = :missed(shown)
+    return none
+  }
+
+  right = answers.longest(@attempt(), @meanings, diary.words) else {
     @miss(edit diary, today)
-    @remark = :missed(attempt)
-    @typed.clear()
+    @remark = :missed(shown)
+    @last_miss = typed
     return none
   }
 

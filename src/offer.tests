@@ -1,5 +1,5 @@
 import ./page
-import ./user { User, backspace, down, escape, pasted, up }
+import ./user { User, backspace, down, escape, pasted, up, wrong }
 
 const more_help = "\x07"
 
@@ -27,7 +27,7 @@ test "help returns after a wrong answer, or when she asks, and is still there th
   var user = User.who_knows("garden", "Garten")
   user.practice("garden", "Garten", days: 4)
   user.next_day()
-  user.press("[garden]" + each("Garden\r", more_help))
+  user.press("[garden]" + each(wrong("Garden"), more_help))
   expect user.screen().contains("Hint: Ga____")
   user.press("Garten\r")
   user.next_day()
@@ -63,7 +63,7 @@ test "any meaning is a right answer, and a miss counts against the chosen one" {
   user.next_day()
   user.press("[bank]")
   expect user.screen().contains("Ufer") and user.screen().contains("Sparkasse")
-  user.press("{each(down, up)}Kasse\rUfer\r")
+  user.press("{each(down, up)}{wrong("Kasse")}Ufer\r")
   words = user.app.diary.words
   expect words.map(word => word.progress.missed_days.size) == [0, 1]
   expect words.map(word => word.progress.good_days.size) == [1, 0]

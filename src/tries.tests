@@ -1,7 +1,7 @@
 // Trying a form that nobody has taught her.
 import ./app { Tab }
 import ./page { Gap }
-import ./user { User, backspace, escape, home, monday, pasted }
+import ./user { User, backspace, escape, home, monday, pasted, wrong }
 
 const keep_try = "\x06"
 
@@ -28,7 +28,7 @@ test "Ctrl-F keeps a try unchecked, closes the box and leaves the gap open" {
 
 test "the box names the key, which does nothing until she has typed" {
   var user = User.who_has([("dog", "Hund", 2)])
-  user.press("[dog]" + each("", "H{backspace}", "Katze\r"))
+  user.press("[dog]" + each("", "H{backspace}", wrong("Katze")))
   (screen, diary) = (user.screen(), copy user.app.diary)
   expect screen.contains("Ctrl-F")
   user.press(keep_try)
@@ -162,7 +162,7 @@ test "a try is dropped unjudged when she fills its gap from the box" {
 
 test "her answer counts as it would with no try in the gap" {
   days = each(0..=4)
-  answer = each("Hund ja\r", "Katze\rHund\r")
+  answer = each("Hund ja\r", "{wrong("Katze")}Hund\r")
   var user = User.who_has([("dog", "Hund", days)]), other = User.who_has([("dog", "Hund", days)])
   user.press("[dog]{each("Hunds", "Hund")}{keep_try}{backspace}]{answer}")
   other.press("[dog]{answer}")

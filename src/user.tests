@@ -19,6 +19,9 @@ pub const backspace = "\x7f"
 
 pub fn pasted(text: Str) -> Text { "\x1b[200~{text}\x1b[201~" }
 
+// A wrong answer stays in the box, so she erases it after Enter.
+pub fn wrong(answer: Str) -> Text { "{answer}\r{backspace.repeat(answer.char_count())}" }
+
 pub const monday = Date { year: 2027, month: 1, day: 4 }
 
 pub data User { app: App, session: ui.Session, moment: Moment }

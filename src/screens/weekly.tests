@@ -1,10 +1,10 @@
-import ../user { User, left, right }
+import ../user { User, left, right, wrong }
 
 test "the page shows this week's unaided words, and the arrows go to other weeks" {
   var user = User.who_knows("garden", "Garten")
   user.learn("house", "Haus")
   user.next_day()
-  user.press("[house]Hase\rHaus\r mit Garten")
+  user.press("[house]{wrong("Hase")}Haus\r mit Garten")
   user.go_to(:week)
   screen = user.screen().words().list().join(" ")
   expect screen.contains("You wrote 2 pages and used 1 word unaided, 1 for the first time.")

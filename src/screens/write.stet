@@ -5,6 +5,7 @@ import extra/tui
 import ../dates
 import ../desk { Desk }
 import ../diary { Diary }
+import ../editor { Editor, spell }
 import ../offer { Offer }
 import ../styles
 
@@ -42,7 +43,7 @@ fn offer_box(offer: Offer, diary: Diary) {
       )
     }
 
-    answer_line("Type: {offer.typed}")
+    answer_line(offer.field)
     match offer.remark {
       some(:missed(attempt)) => ui.text("It isn't \"{attempt}\". Try again.", style: styles.problem)
       some(:pasted) => ui.text("Type it yourself, so that you remember it.", style: styles.problem)
@@ -55,9 +56,12 @@ fn offer_box(offer: Offer, diary: Diary) {
   advise("Enter: check{more_help}{meanings}  Esc: leave the gap  Ctrl-F: keep as a try")
 }
 
-fn answer_line(line: Str) {
+// A line that's too long scrolls sideways to its cursor.
+fn answer_line(field: Editor) {
+  before_cursor = "Type: {spell(field.cells[..field.cursor])}"
+  line = before_cursor + spell(field.cells[field.cursor..])
   ui.canvas(height: :fixed(1), (edit frame) => {
-    width = tui.display_width(line)
+    width = tui.display_width(before_cursor)
     hidden = max(width + 1 - frame.columns, 0)
     frame.put(-hidden, 0, line, styles.plain)
     frame.cursor = (width - hidden, 0)

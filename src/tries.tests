@@ -168,3 +168,29 @@ test "her answer counts as it would with no try in the gap" {
   other.press("[dog]{answer}")
   expect user.app.diary == other.app.diary and user.screen() == other.screen()
 }
+
+test "the rest of her sentence goes on the page, and is there once the gap is filled" {
+  var user = User.who_has([("dog", "Hund", 2)])
+  user.press("Ein [dog]Hunde bellen laut im Park.{keep_try}")
+  expect user.rows().has("Ein [dog] bellen laut im Park.")
+  expect user.tries() == ["Hunde bellen laut im Park."]
+  user.enter_on_gaps("Hunde = Hund")
+  user.go_to(:write)
+  expect user.rows().has("Ein Hunde[dog] bellen laut im Park.") and user.missed_today() == [false]
+}
+
+test "the rest follows as many words as the hint has, and starts with their optional punctuation" {
+  (answer, tried, rest) = each(
+    ("der Hund", "den Hunden, die bellen.", ", die bellen."),
+    ("der Hund", "Hunden.", "."),
+    ("Hund", "Hunds", ""),
+    ("Hund", "Hunds' Haus", " Haus"),
+    ("Ça va ?", "Ça vas ? Oui", " ? Oui"),
+    ("?!", "?? ja", " ja"),
+    ("犬", "いぬが好きです。", "。"),
+  )
+  var user = User.who_has([("dog", answer, 2)])
+  user.press("Mit [dog]{tried}{keep_try}")
+  expect page.as_written(user.app.diary.page(monday)) == "Mit [dog]{rest}"
+  expect user.tries() == [tried]
+}

@@ -1,4 +1,5 @@
 // What becomes of the text that she types in the box.
+import unicode
 import extra/tui
 import ./page
 import ./user { User, backspace, down, end, escape, home, left, monday, pasted, right }
@@ -177,4 +178,34 @@ test "a line that's too long for the box scrolls to its cursor" {
   expect user.screen().contains("Type: Hunt bellt") and not user.screen().contains("Ende")
   user.press(end)
   expect user.screen().contains("bellt Ende") and not user.screen().contains("Hunt")
+}
+
+type Spacing = single | double | wide
+
+table spaces(spacing: Spacing) -> Str {
+  :single => " "
+  :double => "  "
+  :wide   => "\u{3000}"
+}
+
+test "what follows a try's first words ends up as if she'd typed it after Ctrl-F" (
+  spacing: Spacing,
+  fragments: Fragments,
+) {
+  chosen = each(0, 1, 2)
+  first_words = ["Garten", "l'a", "„e\u{301}"].first_items(chosen + 1).join(spaces(spacing))
+  rest = each("", "?!") + spaces(spacing) + text_of(fragments)
+  words = [
+    ("a", "eins", 4),
+    ("a", "zwei drei", 2),
+    ("a", "vier  fünf sechs", 0),
+    ("b", "Garten", 2),
+  ]
+  var user = User.who_has(words), on_page = User.who_has(words)
+  user.press("[a]{down.repeat(chosen)}{first_words}{rest}\x06")
+  on_page.press("[a]{down.repeat(chosen)}{first_words}\x06{rest}")
+  expect user.written() == "[a]{rest}" and user.app.diary.words == on_page.app.diary.words
+  expect user.screen() == on_page.screen()
+  expect user.app.diary.open_gaps().first() is some(place)
+    and user.app.diary.gap_at(place)?.tried == unicode.trim(first_words + rest)
 }

@@ -34,6 +34,7 @@ None.
 - A word that's too wide for that list goes on in the next row. The list takes its room from the list of gaps, and never from the sentence, the try, the field or a message. If it doesn't fit, its last row is `…`, and a form that's wholly cut off isn't a hint.
 - Teaching that links two words of one borrowed word joins them. The word has all the forms, misses, hints and unaided days of both, and the days of success of whichever has fewer, or on a tie those of the one with the dictionary form.
 - Ctrl-F in the box keeps what she has typed as the gap's try, in place of any earlier one. A try isn't a hint, a success or unaided, and no screen but Gaps shows it.
+- What follows a try's first words also goes on the page at once, as typed text, starting with any optional punctuation at their end. Those are as many words, by spaces, as the chosen hint has, so `Ça va ?` has three. They're only in the try.
 - A try is judged once, when its gap is filled on Gaps, and then dropped. It's right if the box would now take it, for any meaning and with whatever follows it. Otherwise it's a miss on the day of the filling, for the word that fills the gap and those that go with it, unless that word is new.
 - A try is dropped unjudged if she fills its gap herself from the box, and her answer counts like any other. It's also dropped if she erases the gap or changes its borrowed word, but not if she goes back into the gap and closes it on the same word.
 - "won't" and "rendez-vous" are one word each, but "l'eau" has "eau" in it, and so "o'clock" has "clock". In scripts without spaces, a word counts wherever its letters appear.

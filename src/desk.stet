@@ -344,11 +344,15 @@ fn Desk.handle_answering(
   claim event is :key(:enter, :plain) | :key(:char('f'), :ctrl) | :key(:escape, _)
     or @editor.cells == old @editor.cells
 
-  // A try leaves the gap open, and isn't typing, a hint, a success or a miss.
+  // A try leaves the gap open, and isn't a hint or a miss. Only what follows it is typing, and so
+  // can be a success.
   claim if event is :key(:char('f'), :ctrl) {
-    identical(diary, old diary)
-      and @editor.typed_count() <= (old @editor).typed_count()
-      and @editor.gap_before_cursor()?.answer == (old @editor).gap_before_cursor()?.answer
+    Editor.fill_gap_before_cursor never called
+      and Offer.check never called
+      and diary.has_same_hints_and_misses(old diary)
+      and (if (old offer).after_try(old diary).is_empty() {
+        identical(diary, old diary) and @editor.typed_count() <= (old @editor).typed_count()
+      })
   }
 
   offer.remark = none
@@ -360,7 +364,7 @@ fn Desk.handle_answering(
     :key(:char('f'), :ctrl) => {
       tried = Phrase.of(unicode.trim(offer.typed())) else return false
       @editor.keep_try_before_cursor(tried)
-      @mode = :writing
+      @close_box(offer.after_try(diary), edit diary, today)
       return true
     }
     :key(:enter, :plain) => if offer.check(edit diary, today) is some(right) {

@@ -46,6 +46,14 @@ pub spec fn Diary.has_same_results(self, earlier: Diary, except: [Size]) -> Bool
   }
 }
 
+pub spec fn Diary.has_same_hints_and_misses(self, earlier: Diary) -> Bool {
+  @words.size == earlier.words.size and every i, was in earlier.words {
+    identical(@words[i].progress.missed_days, was.progress.missed_days)
+      and identical(@words[i].progress.hinted_days, was.progress.hinted_days)
+      and identical(@words[i].progress.looked_up_days, was.progress.looked_up_days)
+  }
+}
+
 // A hint of this size has been recorded for every word that has this answer as a form.
 pub spec fn Diary.has_seen(self, answer: Str, shown: Help, today: Date) -> Bool {
   every word in @words {

@@ -33,6 +33,9 @@ fn words_of(answer: Str) -> List<List<Character>> {
   })
 }
 
+// How many words a hint at this answer has, at any size.
+pub fn word_count(answer: Str) -> Size { words_of(answer).size }
+
 fn letter_count(word: [Character]) -> Size { word.count(character => character.is_letter) }
 
 // The word's characters, with a blank in place of each letter that isn't given away.

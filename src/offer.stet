@@ -127,6 +127,11 @@ fn Offer.attempt(self) -> Text {
   unicode.split_prefix_where(@typed(), char => char.is_space()).1
 }
 
+// Nobody knows yet where a try's answer ends, so it's taken to have as many words as the hint.
+pub fn Offer.after_try(self, diary: Diary) -> Text {
+  spelling.after_words(@typed(), help.word_count(diary.words[@meanings[@chosen]].answer))
+}
+
 // Returns false for an event that doesn't edit her text or move in it.
 pub fn Offer.edit_text(edit self, event: tui.Event) -> Bool {
   match event {

@@ -83,6 +83,20 @@ pub fn is_right(typed: Str, rest: Str, answer: Str) -> Bool {
   closing_marks(key(answer)).starts_with(closing_marks(key(typed)))
 }
 
+// What follows the text's first words, starting with any optional punctuation at their end.
+pub fn after_words(text: Str, count: Size) -> Str {
+  var rest = text
+  for _ in 0..count {
+    next = unicode.split_prefix_where(rest, char => char.is_space()).1
+    if next.is_empty() { break }
+    rest = unicode.split_prefix_where(next, char => not char.is_space()).1
+  }
+
+  words = text[..text.size - rest.size]
+  if not has_letter(words) { return rest }
+  text[unicode.split_suffix_where(words, char => is_separator(char)).0.size..]
+}
+
 fn is_mark(char: Char) -> Bool {
   unicode.category(char) is :nonspacing_mark | :spacing_mark | :enclosing_mark
 }

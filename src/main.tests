@@ -543,3 +543,40 @@ test "just reading doesn't displace a newer diary that has all of hers in it" wi
     expect read_file("mine/diary.json") == newer and other_folders().is_empty()
   })
 }
+
+fn close_window(diary: HostProcess) {
+  diary.signal(:hup)
+  expect diary.wait_for_exit(5s) is not none
+}
+
+// Her diary after she has typed these keys on another computer, from a copy of this one.
+fn continued_elsewhere(keys: Str) -> Text {
+  write_file("laptop/diary.json", saved_bytes())
+  laptop = open_diary("laptop")
+  laptop.type_text("{keys}{quit}")
+  expect laptop.wait_for_exit(5s) == 0
+  read_file("laptop/diary.json") else panic("it was saved")
+}
+
+test "closing an idle window leaves a copy in which she went on" with scenarios {
+  on_machine(() => {
+    write_file("mine/diary.json", diary_with_hund())
+    diary = open_diary()
+
+    // Closing would count a last word as unaided, and close a bracket, but she changed nothing.
+    written = each("Heute.", "Heute ein Hund", "Heute [ho", "Heute [dog]Hu")
+    diary.type_text(written)
+    wait(2s)
+    newer = continued_elsewhere(" Mein Hund war im Park.")
+    write_file("mine/diary.json", newer)
+    if each(true, false) {
+      close_window(diary)
+    } else {
+      diary.type_text(quit)
+      expect diary.wait_for_exit(5s) == 0
+    }
+
+    expect read_file("mine/diary.json") == newer and other_folders().is_empty()
+    press(open_diary(), "", "{written} Mein Hund war im Park.")
+  })
+}

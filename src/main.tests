@@ -1,12 +1,14 @@
 // These tests run the real main on a simulated machine. Time is simulated too, so waiting takes no
 // time.
 import io
+import json
 import time
 import extra/tui
 import server/scenarios {
   HostProcess, becomes_true, main_host, move_clock, read_file_bytes, remove_file, power_loss,
   read_file, run_command, set_disk_fault, start_command, wait, write_file,
 }
+import ./user { User }
 
 const quit = "\x11"
 
@@ -578,5 +580,104 @@ test "closing an idle window leaves a copy in which she went on" with scenarios 
 
     expect read_file("mine/diary.json") == newer and other_folders().is_empty()
     press(open_diary(), "", "{written} Mein Hund war im Park.")
+  })
+}
+
+// Things that she does on any computer, none of which takes anything out of her diary.
+table Activity | keys: Str {
+  next_day     | ""
+  write        | " Heute"
+  type_out     | " Hund "
+  borrow       | " [cat] "
+  see_hint     | " [dog] "
+  get_right    | " [dog]Hund\r"
+  get_wrong    | " [dog]x\r"
+  try_form     | " [dog]Hunds bellen\x06"
+  fill_gap     | "\tKatze\r"
+  teach_form   | "\tHunde = der Hund\r"
+  look_up      | "\t\t\r"
+  add_form     | "\t\tdog\r\x06Hunden\r"
+}
+
+type Activities = List<Activity> where it.size <= 6
+
+fn User.diary_after(edit self, activities: [Activity]) -> Text {
+  for activity in activities {
+    if activity is :next_day { @next_day() } else { @press(activity.keys) }
+    @restart()
+  }
+
+  json.encode(@app.diary)
+}
+
+// Whether closing her idle diary leaves this file in its place. If not, both have to be kept.
+fn is_left_in_place(own: Str, replacement: Str) -> Bool {
+  write_file("mine/diary.json", own)
+  diary = open_diary()
+  write_file("mine/diary.json", replacement)
+  close_window(diary)
+  if other_folders().is_empty() {
+    expect read_file("mine/diary.json") == replacement
+    return true
+  }
+
+  expect read_file("mine/other-1/diary.json") == replacement
+  expect json.decode_saved<Diary>(saved_bytes()) == json.decode_saved<Diary>(own)
+  false
+}
+
+fn compare_copies(days: Int, first: [Activity], then: [Activity]) {
+  var user = User.who_has([("dog", "Hund", days)])
+  earlier = user.diary_after(first)
+  later = user.diary_after(then)
+  on_machine(() => if each(true, false) {
+    expect is_left_in_place(earlier, later)
+  } else {
+    expect is_left_in_place(later, earlier) == (later == earlier)
+  })
+}
+
+test "closing leaves any later copy of her diary in place, and sets any earlier one aside" (
+  days: u8,
+  first: Activities,
+  then: Activities,
+) with scenarios {
+  compare_copies(days % 5, first, then)
+}
+
+test "it does so whichever one thing she has done since a miss and a try" with scenarios {
+  compare_copies(4, [:get_wrong, :try_form], [each(Activity.all)])
+}
+
+test "a copy that has more in it is still set aside if anything of hers is changed" with scenarios {
+  own = `{"pages":{"2020-01-01":[{"prose":"Ein "},{"gap":{"borrowed":"dog","answer":"Hund"}},`
+    + `{"gap":{"borrowed":"cat","tried":"Katz"}},{"gap":{"borrowed":"cow"}},{"prose":" Ende."}]},`
+    + `"words":[{"borrowed":"dog","answer":"Hund","other_forms":["Hunde"],"progress":{`
+    + `"good_days":["2020-01-05","2020-01-06"],"missed_days":["2020-01-01"],`
+    + `"hinted_days":["2020-01-02"],"looked_up_days":["2020-01-03"],"unaided_days":["2020-01-04"]}}]}`
+  further = own.replace(`"pages":{`, `"pages":{"2020-02-02":[{"prose":"Mehr"}],`)
+  (was, now) = each(
+    ("Mehr", "Mehr"),
+    ("Ein ", "Ein guter "),
+    ("Ende.", "Ende"),
+    (" Ende.", " Kein Ende."),
+    (`,{"prose":" Ende."}`, ""),
+    (`,"answer":"Hund"}`, "}"),
+    (`"Hund"}`, `"Hunde"}`),
+    (`,"tried":"Katz"`, ""),
+    ("Katz", "Katze"),
+    ("cow", "cows"),
+    (`{"gap":{"borrowed":"cow"}}`, `{"prose":"[cow]"}`),
+    (`[{"borrowed":"dog"`, `[{"borrowed":"hound"`),
+    (`["Hunde"]`, "[]"),
+    (`,"2020-01-06"`, ""),
+    ("2020-01-06", "2020-01-07"),
+    (`["2020-01-01"]`, "[]"),
+    (`["2020-01-02"]`, "[]"),
+    (`["2020-01-03"]`, "[]"),
+    (`["2020-01-04"]`, "[]"),
+  )
+  on_machine(() => {
+    expect is_left_in_place(own, further.replace(was, now)) == (was == now)
   })
 }

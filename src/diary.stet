@@ -65,10 +65,10 @@ pub fn Diary.page(self, date: Date) -> [Piece] {
   if @pages.get(date) is some(pieces) { pieces } else { [] }
 }
 
-// Whether this is the other diary, with at most some pages and pairs added.
-pub fn Diary.has_all_of(self, other: Diary) -> Bool {
-  other.pages.all((date, pieces) => @page(date) == pieces)
-    and @words.first_items(other.words.size) == other.words
+// Whether this diary only goes further than the earlier one.
+pub fn Diary.continues(self, earlier: Diary) -> Bool {
+  earlier.pages.all((date, pieces) => page.continues(@page(date), pieces))
+    and earlier.words.all(was => @words.any(word => word.continues(was)))
 }
 
 // An empty page isn't kept.

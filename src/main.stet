@@ -53,11 +53,14 @@ type Failure { message: LogLine }
 // `saved` and `saved_sitting` are as of the last saves that succeeded.
 type State { app: App, file: DiaryFile, saved: Frozen<Diary>, saved_sitting: Sitting? = none }
 
-// `is_lost` says that diary.json no longer has all that was saved in it.
-fn save_changes(folder: Path, edit state: State, is_lost: Bool = false) {
+// A save that failed may still have replaced the file.
+fn State.is_saved(self) -> Bool { @app.save_problem is none and @app.diary == @saved.value }
+
+// `is_replaced` says that diary.json is no longer the file that was saved.
+fn save_changes(folder: Path, edit state: State, is_replaced: Bool = false) {
   claim identical(state.app.diary, old state.app.diary)
   claim if succeeds {
-    (not is_lost
+    (not is_replaced
         and old state.app.save_problem is none
         and state.app.diary == old state.saved.value)
       or storage.save(_, state.app.diary, _) returned _
@@ -65,11 +68,7 @@ fn save_changes(folder: Path, edit state: State, is_lost: Bool = false) {
 
   claim if fails { identical(state.saved.value, old state.saved.value) }
 
-  // A save that failed may still have replaced the file.
-  if not is_lost and state.app.save_problem is none and state.app.diary == state.saved.value {
-    return
-  }
-
+  if not is_replaced and state.is_saved() { return }
   storage.save(folder, state.app.diary, edit state.file)
   state.saved = Frozen.of(state.app.diary)
   state.app.save_problem = none
@@ -115,10 +114,11 @@ fn run_on_screen(folder: Path, local_zone: zone.Zone, edit state: State) -> ui.E
   ending
 }
 
-// The diary that the next start would find. A file that can't be read has none of hers in it.
-fn diary_on_disk(folder: Path, state: State) -> Frozen<Diary> {
-  if storage.is_as_saved(folder, state.file) { return state.saved }
-  Frozen.of(storage.load(folder).0 catch _ { Diary.new() })
+// The diary that has taken the place of the one that was saved. A file that's missing or can't be
+// read has none of hers in it.
+fn replacement(folder: Path, file: DiaryFile) -> Diary? {
+  if storage.is_as_saved(folder, file) { return none }
+  storage.load(folder).0 catch _ { Diary.new() }
 }
 
 fn print_unsaved_pages(state: State, on_disk: Diary) {
@@ -149,6 +149,19 @@ fn report_kept_files(folder: Path, file: DiaryFile) {
   }
 }
 
+fn save_at_end(folder: Path, edit state: State) {
+  // Leaving the screen may count a last word or close a bracket, but that's no change of hers.
+  was_saved = state.is_saved()
+  state.app.leave_screen()
+  found = replacement(folder, state.file)
+  if was_saved and found is some(other) and other.continues(state.saved.value) { return }
+  save_changes(folder, edit state, is_replaced: found is not none) catch e {
+    print_unsaved_pages(state, found else state.saved.value)
+    report_kept_files(folder, state.file)
+    fail Failure { message: "can't save the diary, so any changed pages are printed above: {e}" }
+  }
+}
+
 fn run(folder: Path, local_zone: zone.Zone) -> ui.Ending {
   _lock = storage.lock(folder) catch e {
     if e.reason is :busy {
@@ -172,14 +185,7 @@ fn run(folder: Path, local_zone: zone.Zone) -> ui.Ending {
     ui.Ending.interrupted
   }
 
-  state.app.leave_screen()
-  on_disk = diary_on_disk(folder, state)
-  save_changes(folder, edit state, is_lost: not on_disk.has_all_of(state.saved.value)) catch e {
-    print_unsaved_pages(state, on_disk.value)
-    report_kept_files(folder, state.file)
-    fail Failure { message: "can't save the diary, so any changed pages are printed above: {e}" }
-  }
-
+  save_at_end(folder, edit state)
   report_kept_files(folder, state.file)
   save_sitting(folder, edit state)
   if terminal_failure is some(failure) { fail failure }

@@ -32,6 +32,26 @@ pub spec fn Piece.writing(self) -> [u8] {
   }
 }
 
+// Whether `later` is this page, with at most some gaps filled and more writing at its end.
+pub fn continues(later: [Piece], earlier: [Piece]) -> Bool {
+  if later.size < earlier.size { return false }
+  for at, piece in earlier {
+    is_kept = match (piece, later[at]) {
+      (:prose(was), :prose(now)) => now == was or (at == earlier.size - 1 and now.starts_with(was))
+      (:gap(was), :gap(now)) => now == was or now.fills(was)
+      else => false
+    }
+
+    if not is_kept { return false }
+  }
+
+  true
+}
+
+fn Gap.fills(self, earlier: Gap) -> Bool {
+  @borrowed == earlier.borrowed and earlier.answer is none and @answer is not none
+}
+
 // Makes a gap of each pair of brackets that has something between them, on one line.
 pub fn parse(text: Str) -> List<Piece> {
   claim every piece in result {

@@ -68,6 +68,21 @@ pub fn Progress.help(self) -> Help {
   help_after(@good_days.size)
 }
 
+// Whether this is the earlier history, with at most some later successes, misses and hints. Only a
+// miss takes a day of success away, so that tells which of two histories is the later.
+pub fn Progress.continues(self, earlier: Progress) -> Bool {
+  @missed_days.has_all(earlier.missed_days)
+    and @hinted_days.has_all(earlier.hinted_days)
+    and @looked_up_days.has_all(earlier.looked_up_days)
+    and @unaided_days.has_all(earlier.unaided_days)
+    and earlier.good_days.all(day => @good_days.has(day) or @has_missed_since(day))
+    and @good_days.all(day => earlier.good_days.has(day) or not earlier.has_missed_since(day))
+}
+
+fn Progress.has_missed_since(self, day: Date) -> Bool {
+  @missed_days.any(missed => not day.is_after(missed))
+}
+
 // The history of two words that have become one. On a tie, this one's days of success are kept.
 pub fn Progress.joined_with(take self, other: Progress) -> Progress {
   spec own = old self

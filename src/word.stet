@@ -147,6 +147,14 @@ pub fn Word.join(edit self, other: Word) {
   @progress = @progress.joined_with(other.progress)
 }
 
+// Whether this is the earlier word, with at most some more forms and a longer history. A form that
+// has been taught since may be its dictionary form.
+pub fn Word.continues(self, earlier: Word) -> Bool {
+  @borrowed == earlier.borrowed
+    and earlier.forms().all(form => @forms().has(form))
+    and @progress.continues(earlier.progress)
+}
+
 // Whether any of these passages, which are spelling keys, has one of the forms in it.
 pub fn Word.is_in(self, passages: [Text]) -> Bool {
   claim if result {

@@ -681,3 +681,44 @@ test "a copy that has more in it is still set aside if anything of hers is chang
     expect is_left_in_place(own, further.replace(was, now)) == (was == now)
   })
 }
+
+test "a copy in which she went on stays through the night, until she writes" with scenarios {
+  on_machine(() => {
+    write_file("mine/diary.json", diary_with_hund())
+    diary = open_diary()
+    diary.type_text(each("Heute.", "Heute ein Hund", "Heute [ho", "Heute [dog]Hu [ho"))
+    wait(2s)
+    newer = continued_elsewhere(" Mein Hund war im Park.")
+    write_file("mine/diary.json", newer)
+    move_clock(24h)
+    wait(each(0s, 3s))
+    keys = each("", "\t", "Morgen")
+    diary.type_text("{keys}{quit}")
+    expect diary.wait_for_exit(5s) == 0
+    if keys == "Morgen" {
+      expect saved_bytes().contains("Morgen") and read_file("mine/other-1/diary.json") == newer
+    } else {
+      expect read_file("mine/diary.json") == newer and other_folders().is_empty()
+    }
+  })
+}
+
+test "what the day's turn finishes is saved, unless a copy that goes further is there"
+    with scenarios {
+  on_machine(() => {
+    diary = open_diary()
+    press(diary, "Heute [ho", "[ho")
+    wait(2s)
+    own = saved_bytes()
+    is_replaced = each(false, true)
+    if is_replaced { write_file("mine/diary.json", laptop_diary("Heute [ho!")) }
+    move_clock(24h)
+    wait(3s)
+    if is_replaced {
+      write_file("mine/diary.json", own)
+      close_window(diary)
+    }
+
+    expect saved_bytes().contains(`"borrowed":"ho"`) and other_folders().is_empty()
+  })
+}

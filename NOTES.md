@@ -55,5 +55,5 @@ None.
 - sitting.json, beside it, has the day and the time of her last key. If that can't be read or saved, nothing is said, and the next start takes the clock's date.
 - A file that's found in diary.json's place is kept once, however often the save is tried, in the first other-N that nothing has as its name. If it can't be read or kept, it's left as it is and the save has failed. A missing file is just written again.
 - A failed save of the diary is shown and tried again. If it still fails at the end, the pages that have changed or that diary.json lacks are printed, with their answers and tries.
-- If she has changed nothing since the last save, closing leaves in place a replacement that only goes further: more pages, more writing at a page's end, filled gaps, new words or forms, or later successes, misses and hints. A last word that closing would have counted then isn't, and an open bracket stays plain text. Any other replacement is set aside, even if her diary is unchanged.
+- If she has changed nothing since the last save, closing leaves in place a replacement that only goes further: more pages, more writing at a page's end, filled gaps, new words or forms, or later successes, misses and hints. A last word that closing would have counted then isn't, and an open bracket stays plain text. The day's turn leaves it in place too. Any other replacement is set aside, even if her diary is unchanged.
 - A replacement that goes further may have another dictionary form for a word. It lacks a day of success only if it has a miss on or after that day, so one in which joining two words took days away is set aside.

@@ -50,11 +50,20 @@ const save_interval = 1s
 
 type Failure { message: LogLine }
 
-// `saved` and `saved_sitting` are as of the last saves that succeeded.
-type State { app: App, file: DiaryFile, saved: Frozen<Diary>, saved_sitting: Sitting? = none }
+type State {
+  app: App,
+  file: DiaryFile,
+  // These are as of the last saves that succeeded.
+  saved: Frozen<Diary>,
+  saved_sitting: Sitting? = none,
+  // The diary as the day's turn left it, if saving that would have displaced a later one.
+  held_back: Frozen<Diary>? = none,
+}
 
-// A save that failed may still have replaced the file.
-fn State.is_saved(self) -> Bool { @app.save_problem is none and @app.diary == @saved.value }
+// Whether she has changed nothing since the last save.
+fn State.is_unchanged(self) -> Bool {
+  @app.save_problem is none and @app.diary == (@held_back else @saved).value
+}
 
 // `is_replaced` says that diary.json is no longer the file that was saved.
 fn save_changes(folder: Path, edit state: State, is_replaced: Bool = false) {
@@ -68,9 +77,14 @@ fn save_changes(folder: Path, edit state: State, is_replaced: Bool = false) {
 
   claim if fails { identical(state.saved.value, old state.saved.value) }
 
-  if not is_replaced and state.is_saved() { return }
+  // A save that failed may still have replaced the file.
+  if not is_replaced and state.app.save_problem is none and state.app.diary == state.saved.value {
+    return
+  }
+
   storage.save(folder, state.app.diary, edit state.file)
   state.saved = Frozen.of(state.app.diary)
+  state.held_back = none
   state.app.save_problem = none
 }
 
@@ -87,9 +101,25 @@ fn autosave(folder: Path, edit state: State) {
   claim if storage.save failed _ { state.app.save_problem is not none }
 
   if ui.every("save", save_interval) {
-    save_changes(folder, edit state) catch e { state.app.save_problem = "{e.unquoted()}" }
+    if not state.is_unchanged() {
+      save_changes(folder, edit state) catch e { state.app.save_problem = "{e.unquoted()}" }
+    }
+
     state.app.kept_folders = state.file.kept
     save_sitting(folder, edit state)
+  }
+}
+
+// The day's turn may count a last word or close a bracket, but that's no change of hers. So this
+// turns it before the view can.
+fn turn_day(folder: Path, edit state: State, now: Now) {
+  if state.app.sitting().day_at(now) == state.app.today { return }
+  was_unchanged = state.is_unchanged()
+  state.app.pass_time(now)
+  if was_unchanged
+      and replacement(folder, state.file) is some(other)
+      and other.continues(state.saved.value) {
+    state.held_back = Frozen.of(state.app.diary)
   }
 }
 
@@ -104,7 +134,9 @@ fn run_on_screen(folder: Path, local_zone: zone.Zone, edit state: State) -> ui.E
   options = ui.Options { uses_mouse: false }
   (ending, received) = terminal.full_screen(time_to_stop, screen => with ScreenIo = screen.io() {
     ui.run(edit state, options, (edit draft, edit provider) => with ui.View = edit provider {
-      view.show(edit draft.app, now_in(local_zone))
+      now = now_in(local_zone)
+      turn_day(folder, edit draft, now)
+      view.show(edit draft.app, now)
       autosave(folder, edit draft)
     })
   })
@@ -150,11 +182,11 @@ fn report_kept_files(folder: Path, file: DiaryFile) {
 }
 
 fn save_at_end(folder: Path, edit state: State) {
-  // Leaving the screen may count a last word or close a bracket, but that's no change of hers.
-  was_saved = state.is_saved()
+  // As at the day's turn, what leaving the screen does is no change of hers.
+  was_unchanged = state.is_unchanged()
   state.app.leave_screen()
   found = replacement(folder, state.file)
-  if was_saved and found is some(other) and other.continues(state.saved.value) { return }
+  if was_unchanged and found is some(other) and other.continues(state.saved.value) { return }
   save_changes(folder, edit state, is_replaced: found is not none) catch e {
     print_unsaved_pages(state, found else state.saved.value)
     report_kept_files(folder, state.file)

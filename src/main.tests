@@ -722,3 +722,33 @@ test "what the day's turn finishes is saved, unless a copy that goes further is 
     expect saved_bytes().contains(`"borrowed":"ho"`) and other_folders().is_empty()
   })
 }
+
+// Her diary is open and saved, with yesterday's page, and an older copy has been put in its place.
+fn open_and_replaced() -> HostProcess {
+  write_file("mine/diary.json", laptop_diary("Hallo."))
+  diary = open_diary()
+  main_host().run_function(() => io.save("mine/diary.json", `{"pages":{}}`))
+  diary
+}
+
+test "a file that's set aside as the program ends is named at the next start, once" with scenarios {
+  on_machine(() => {
+    close_window(open_and_replaced())
+    expect saved_bytes().contains("Vom Laptop.")
+    expect read_file("mine/other-1/diary.json") == `{"pages":{}}`
+
+    // A start that shows her nothing doesn't count.
+    if each(false, true) { expect run_command("mine").exit_code == 1 }
+    next = open_diary()
+    expect screen(next).contains("other-1")
+    if each(false, true) {
+      close_window(next)
+    } else {
+      wait(2s)
+      expect screen(next).contains("other-1")
+      power_loss()
+    }
+
+    expect not screen(open_diary()).contains("other-1")
+  })
+}

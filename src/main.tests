@@ -752,3 +752,48 @@ test "a file that's set aside as the program ends is named at the next start, on
     expect not screen(open_diary()).contains("other-1")
   })
 }
+
+// The next start names just the folders that have a diary in them.
+fn expect_told_at_next_start() {
+  shown = screen(open_diary())
+  for name in other_folders() {
+    expect shown.contains(name) == (read_file("mine/{name}/diary.json") is not none)
+  }
+}
+
+test "however and whenever the program ends, she's told of a file that she hasn't seen named"
+    with scenarios {
+  on_machine(() => {
+    diary = open_and_replaced()
+    diary.type_text(each("", "x"))
+    wait(250ms * each(0..=10))
+    if each(true, false) { power_loss() } else { diary.signal(each(:hup, :term, :kill)) }
+    expect diary.wait_for_exit(5s) is not none
+    expect_told_at_next_start()
+  })
+}
+
+test "whatever goes wrong while a file is set aside, she's told of it" with scenarios {
+  on_machine(() => {
+    diary = open_and_replaced()
+    simulate(() => {
+      diary.signal(:hup)
+      wait(6s)
+    })
+
+    power_loss()
+    expect_told_at_next_start()
+  })
+}
+
+test "a file that was named while she was at the keys isn't named again" with scenarios {
+  on_machine(() => {
+    diary = open_and_replaced()
+    press(diary, "x", "other-1")
+    write_file("mine/diary.json", "not json")
+    diary.type_text(quit)
+    expect diary.wait_for_exit(5s) == 0
+    shown = screen(open_diary())
+    expect shown.contains("other-2") and not shown.contains("other-1")
+  })
+}

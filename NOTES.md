@@ -16,6 +16,7 @@ None.
 10. The list on Gaps is what my dictionary has at that moment for the chosen gap's word, and for no other.
 11. Only Enter fills a gap or teaches a form.
 12. However I leave the box, what I typed there is in my gap, in its try or on my page.
+13. A diary of mine is never set aside without my being told where it is.
 
 ## Other rules
 - A day is the local date. It turns only after an hour without a key, even if the program is closed in between, and then opens the new day's page. Starting the program counts as a key.
@@ -54,6 +55,7 @@ None.
 - The diary is diary.json in its folder, and only she can read it. The folder can be a link, but a diary.json that links out of it is refused. XDG_DATA_HOME, or else LOCALAPPDATA, moves the usual folder.
 - sitting.json, beside it, has the day and the time of her last key. If that can't be read or saved, nothing is said, and the next start takes the clock's date.
 - A file that's found in diary.json's place is kept once, however often the save is tried, in the first other-N that nothing has as its name. If it can't be read or kept, it's left as it is and the save has failed. A missing file is just written again.
+- She has been told of a kept file once she presses a key while the screen names it, and starting counts as a key. Until then its folder has an empty file named `untold`, and the next start names it. A crash in the second after that key means that she's told again.
 - A failed save of the diary is shown and tried again. If it still fails at the end, the pages that have changed or that diary.json lacks are printed, with their answers and tries.
 - If she has changed nothing since the last save, closing leaves in place a replacement that only goes further: more pages, more writing at a page's end, filled gaps, new words or forms, or later successes, misses and hints. A last word that closing would have counted then isn't, and an open bracket stays plain text. The day's turn leaves it in place too. Any other replacement is set aside, even if her diary is unchanged.
 - A replacement that goes further may have another dictionary form for a word. It lacks a day of success only if it has a miss on or after that day, so one in which joining two words took days away is set aside.

@@ -34,6 +34,8 @@ pub data App {
   save_problem: Text? = none,
   // Where the files that replaced diary.json have been kept.
   kept_folders: List<Text> = [],
+  // How many of those were on the screen at her last key.
+  folders_seen: Size = 0,
 }
 
 // Every answer and hint on an open page has been recorded for today, and so has whatever Gaps takes
@@ -86,6 +88,7 @@ pub fn App.notice_key(edit self, now: Now) {
 
   @pass_time(now)
   @last_key = now.moment
+  @folders_seen = @kept_folders.size
 }
 
 pub fn App.tab(self) -> Tab {

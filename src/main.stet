@@ -35,7 +35,14 @@ claim never uses Editor.type_char except [
 claim before storage.load(folder) { storage.lock(folder) returned _ }
 claim before storage.save(_, _, _) { storage.load returned _ }
 claim before storage.save_sitting(_, _) { storage.load returned _ }
-claim never uses files except [files.read, storage.lock, storage.save, storage.save_sitting]
+
+claim never uses files except [
+  files.read,
+  storage.lock,
+  storage.save,
+  storage.save_sitting,
+  storage.mark_told,
+]
 
 // A diary in your new language, with words borrowed from your old one.
 data Options {
@@ -58,6 +65,10 @@ type State {
   saved_sitting: Sitting? = none,
   // The diary as the day's turn left it, if saving that would have displaced a later one.
   held_back: Frozen<Diary>? = none,
+  // The folders that an earlier run kept without telling her, which come first on the screen.
+  kept_earlier: List<Text>,
+  // How many of the folders on the screen have been marked as told.
+  folders_told: Size = 0,
 }
 
 // Whether she has changed nothing since the last save.
@@ -96,16 +107,26 @@ fn save_sitting(folder: Path, edit state: State) {
   state.saved_sitting = sitting
 }
 
+// A failure isn't shown, since she's then just told again.
+fn mark_told(folder: Path, edit state: State) {
+  for name in state.app.kept_folders[state.folders_told..state.app.folders_seen] {
+    storage.mark_told(folder, name) catch _ {}
+  }
+
+  state.folders_told = state.app.folders_seen
+}
+
 // She can go on writing after a failure, and the save is tried again.
 fn autosave(folder: Path, edit state: State) {
   claim if storage.save failed _ { state.app.save_problem is not none }
 
   if ui.every("save", save_interval) {
+    mark_told(folder, edit state)
     if not state.is_unchanged() {
       save_changes(folder, edit state) catch e { state.app.save_problem = "{e.unquoted()}" }
     }
 
-    state.app.kept_folders = state.file.kept
+    state.app.kept_folders = state.kept_earlier + state.file.kept
     save_sitting(folder, edit state)
   }
 }
@@ -207,8 +228,15 @@ fn run(folder: Path, local_zone: zone.Zone) -> ui.Ending {
     fail Failure { message: "can't read diary.json, so it's been left as it is: {e}" }
   }
 
-  app = App.new(saved, now_in(local_zone), storage.load_sitting(folder))
-  var state = State { app, file, saved: Frozen.of(saved) }
+  // Starting the program counts as a key.
+  kept_earlier = storage.untold_folders(folder)
+  app = App {
+    ..App.new(saved, now_in(local_zone), storage.load_sitting(folder)),
+    kept_folders: kept_earlier,
+    folders_seen: kept_earlier.size,
+  }
+
+  var state = State { app, file, saved: Frozen.of(saved), kept_earlier }
 
   // Her writing is saved however the screen ends, even if the terminal breaks.
   var terminal_failure: Failure? = none
@@ -217,6 +245,7 @@ fn run(folder: Path, local_zone: zone.Zone) -> ui.Ending {
     ui.Ending.interrupted
   }
 
+  if terminal_failure is none { mark_told(folder, edit state) }
   save_at_end(folder, edit state)
   report_kept_files(folder, state.file)
   save_sitting(folder, edit state)

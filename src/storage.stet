@@ -97,12 +97,16 @@ fn keep(folder: Path, contents: [u8]) -> Text {
     io.save_new_private(_, contents, _) returned _ and io.sync returned _
   }
 
+  // However the program stops, there's no copy that the next start wouldn't find.
+  claim before io.save_new_private(_, _, _) { mark_untold returned _ }
+
   var number = 1
   while io.exists("{folder}/other-{number}") { number += 1 }
   name = "other-{number}"
   other: Path = "{folder}/{name}"
   file_details.make_folder(other, 0o700, durable: false)
   {
+    mark_untold(folder, name)
     io.save_new_private("{other}/diary.json", contents)
     io.sync(folder)
   } catch e {
@@ -112,6 +116,30 @@ fn keep(folder: Path, contents: [u8]) -> Text {
   }
 
   name
+}
+
+// This empty file stays beside a kept diary until she has been told where that is.
+fn untold_mark(folder: Path, name: Str) -> Path { "{folder}/{name}/untold" }
+
+fn mark_untold(folder: Path, name: Str) {
+  claim if succeeds { io.save_private returned _ }
+
+  io.save_private(untold_mark(folder, name), "")
+}
+
+pub fn mark_told(folder: Path, name: Str) { io.remove(untold_mark(folder, name)) }
+
+// The kept folders that she hasn't been told of. One that can't be looked at keeps its mark for a
+// later start, and doesn't keep her from writing.
+pub fn untold_folders(folder: Path) -> List<Text> {
+  names = io.list_names(folder) catch _ { return [] }
+  names.filter(name => is_untold(folder, name) catch _ { false })
+}
+
+fn is_untold(folder: Path, name: Str) -> Bool {
+  name.starts_with("other-")
+    and io.exists(untold_mark(folder, name))
+    and io.exists("{folder}/{name}/diary.json")
 }
 
 // The sitting changes with every key, so it's kept apart, and just reading her diary doesn't

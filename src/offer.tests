@@ -157,7 +157,7 @@ test "she can finish her sentence before she presses Enter" {
 
 test "a longer word, or a sentence that starts with another, is a miss" {
   var user = who_knows_hund()
-  user.press("[dog]{each("Hunde", "Hund-Haus", "Katze Hund", "Hund's", "Hund€")}\r")
+  user.press("[dog]{each("Hunde", "Hundert", "Hund-Haus", "Katze Hund", "Hund's", "Hund€")}\r")
   expect user.app.diary.words[0].progress.missed_days.has(user.app.today)
 }
 
@@ -197,4 +197,13 @@ test "an answer with no letters has to be all that she types" {
   var user = User.who_knows("a", answer)
   user.press("[a]{typed}\r")
   expect user.app.diary.open_gaps().is_empty() == is_right
+}
+
+test "in a script without spaces, her sentence can go straight on from a right answer" {
+  var user = User.who_has([("dog", "犬", 2), ("dvd", "DVD", 2)])
+  user.press("私は[dog]犬が好きです。\r\r[dvd]DVDを見た。\r")
+  expect user.rows().has("私は犬[dog]が好きです。") and user.rows().has("DVD[dvd]を見た。")
+  for word in user.app.diary.words {
+    expect word.progress.good_days.size == 3 and word.progress.missed_days.is_empty()
+  }
 }

@@ -207,3 +207,62 @@ test "in a script without spaces, her sentence can go straight on from a right a
     expect word.progress.good_days.size == 3 and word.progress.missed_days.is_empty()
   }
 }
+
+// The answer that goes in the gap, or none for a miss.
+fn taken_from(typed: Str, forms: Str) -> Text? {
+  var user = User.who_has([("a", forms, 2)])
+  user.press("[a]{typed}\r")
+  [:gap(gap), ..] = user.app.diary.page(user.app.today) else panic("the gap comes first")
+  expect user.app.diary.words[0].progress.missed_days.is_empty() == (gap.answer is not none)
+  expect page.as_written(user.app.diary.page(user.app.today))
+    == "[a]{typed[(gap.answer?.size else 0)..]}"
+  gap.answer
+}
+
+// Some of these end in an accent, or in a letter that Unicode gives to no one script.
+const unspaced: List<Text> = [
+  "犬",
+  "いぬ",
+  "コーヒー",
+  "ｺｰﾋｰ",
+  "ﾊﾞｯｸﾞ",
+  "かき\u{3099}",
+  "人々",
+  "Tシャツ",
+  "ไม่",
+  "ໝາ",
+  "ឆ្កែ",
+  "ခွေး",
+]
+
+const spaced: List<Text> = ["Hund", "cafe\u{301}", "개", "собака", "कुत्ता", "ビタミンC", "第1"]
+
+test "a right answer needs no space after it, just where either side's script has none" {
+  answer = each(unspaced + spaced)
+  next = each("が", "小", "ガ", "ดี", "ab", "2", "가", "-", "🙂")
+  is_right = unspaced.has(answer) or next is "が" | "小" | "ガ" | "ดี"
+  expect taken_from(answer + next, answer) == if is_right { answer } else { none }
+
+  // A try is judged by the same rule.
+  var user = User.who_has([("a", answer[..], 2)])
+  user.press("[a]{answer}{next}\x06\t{answer}\r")
+  expect user.app.diary.words[0].progress.missed_days.is_empty() == is_right
+}
+
+test "the longest answer still wins there, and none ends inside a letter" {
+  (forms, typed, taken) = each(
+    ("犬", "犬小屋", "犬"),
+    ("犬|犬小屋", "犬小屋です", "犬小屋"),
+    ("はい。", "はい。そうです", "はい。"),
+    ("はい。", "はいそうです", "はい"),
+    ("C#", "C#を", "C#"),
+    ("犬", "猫と犬", ""),
+    ("€", "€を", ""),
+    ("か", "か\u{3099}", ""),
+    ("น", "น้ำ", ""),
+    ("ท", "ทำ", ""),
+    ("ຂ", "ຂຳ", ""),
+    ("က", "ကာ", ""),
+  )
+  expect (taken_from(typed, forms) else "") == taken
+}

@@ -43,7 +43,7 @@ None.
 - Meanings of one borrowed word go together when any form of one is spelled inside any form of the other, as "Freund" is in "Freundin", or when both go with a third. They all get the most help that any is due, and a success or a miss with one counts for all. Each is unaided only when it's typed in full. Each keeps its own days of success, so removing one, or the form that links them, can leave another with less help.
 - These are hints too: having a gap filled, teaching a form, the list on Gaps, uncovering a word in the dictionary, and showing an earlier page's answers. A hint at any form is a hint at the whole word. Each form that's shown also counts for a word with a form that it contains or is part of, as with "der Garten" and "Garten". That takes whole words, so "Freund" can still be unaided after a look at "Freundin".
 - A success doesn't count on the day of a miss, or after she has seen the whole answer that day, or one that goes with it, unless that's still her usual hint.
-- On Enter, text that starts with a right answer is right if a space or punctuation follows, other than an apostrophe or a hyphen. The longest such answer goes in the gap as she typed it, with as much of its own closing punctuation as she typed. The rest follows as typed text, with no line break. Its brackets make gaps with no hint, and one that she hadn't closed is still open. An answer with no letter or digit has to be all that she types.
+- On Enter, text that starts with a right answer is right if a space or punctuation follows, other than an apostrophe or a hyphen. Where the answer's last letter or digit, or the letter after it, is in a script without spaces, anything may follow but an accent on that letter. Those scripts are Chinese, Japanese, Thai, Lao, Khmer and Burmese. The longest such answer goes in the gap as she typed it, with as much of its own closing punctuation as she typed. The rest follows as typed text, with no line break. Its brackets make gaps with no hint, and one that she hadn't closed is still open. An answer with no letter or digit has to be all that she types.
 - An answer to a hint can't be pasted. Esc, or going on with a space or punctuation, leaves the gap open and isn't a miss. A mark that one of the answers starts with, as in "¿qué?", starts an answer, and so does one that follows its optional punctuation.
 - After a wrong answer the text stays in the box, where Left, Right, Home, End and Delete work. Enter isn't another miss while the text is the same as at her last wrong answer, even if she has chosen another meaning. Spaces that a correction leaves in front of a right answer are dropped. In an empty box, Left and Right close it.
 - If the box closes without Enter or Ctrl-F, even in a crash, the gap stays open and the box's text follows it, unjudged. That's typed text, like the rest after a right answer, so other words in it can be unaided once the box has closed, though not after a crash.

@@ -31,14 +31,13 @@ pub fn key(text: Str) -> Text {
 
 pub fn is_same(a: Str, b: Str) -> Bool { key(a) == key(b) }
 
+// Digits count as letters.
+fn is_letter(char: Char) -> Bool { unicode.is_letter(char) or unicode.is_digit(char) }
+
 // Whether the text has a letter or a digit in it. In some scripts a vowel sign stands by itself.
 pub fn has_letter(text: Str) -> Bool {
   for char in text.chars {
-    if unicode.is_letter(char)
-        or unicode.is_digit(char)
-        or unicode.category(char) is :spacing_mark {
-      return true
-    }
+    if is_letter(char) or unicode.category(char) is :spacing_mark { return true }
   }
 
   false
@@ -72,12 +71,22 @@ fn closing_marks(text: Str) -> Text {
   unicode.split_suffix_where(text, char => is_separator(char)).1.replace(" ", "")
 }
 
+// An answer needs a space or punctuation after it, unless its last letter or the next one is in a
+// script without spaces. Even there it can't end between a letter and its accent.
+fn can_end_before(next: Char, answer: Str) -> Bool {
+  if is_separator(next) { return true }
+  last = answer.char_list().last_where(char => is_letter(char)) else return false
+  (is_unspaced(last) or (is_letter(next) and is_unspaced(next)))
+    and not is_mark(next)
+    and unicode.grapheme_start("{answer}{next}", answer.size) == answer.size
+}
+
 // Whether `typed` is right for this answer, given that she went on with `rest`. Closing punctuation
 // that the answer doesn't have belongs to her sentence, and so do spaces.
 pub fn is_right(typed: Str, rest: Str, answer: Str) -> Bool {
   claim if result { is_same_answer(typed, answer) }
 
-  if rest.chars.first() is some(next) and not is_separator(next) { return false }
+  if rest.chars.first() is some(next) and not can_end_before(next, typed) { return false }
   if unicode.trim(typed).size < typed.size or not is_same_answer(typed, answer) { return false }
   if not has_letter(key(answer)) { return unicode.trim(rest).is_empty() }
   closing_marks(key(answer)).starts_with(closing_marks(key(typed)))
@@ -101,15 +110,20 @@ fn is_mark(char: Char) -> Bool {
   unicode.category(char) is :nonspacing_mark | :spacing_mark | :enclosing_mark
 }
 
+// Whether this character's script puts no spaces between words. Unicode gives some Japanese
+// letters, such as the last of "コーヒー", to no one script.
+fn is_unspaced(char: Char) -> Bool {
+  unicode.script(char) is :han | :hiragana | :katakana | :thai | :lao | :khmer | :myanmar
+    or char is 'ー' | 'ｰ' | '\u{ff9e}' | '\u{ff9f}' | '〆' | '〱'..='〵' | '〼'
+}
+
 // Whether this character makes one word with a neighbor of the same sort. Scripts that put no
 // spaces between words don't say where one ends, so there it may end after any letter.
 fn joins(char: Char) -> Bool {
-  if unicode.script(char) is :han | :hiragana | :katakana | :thai | :lao | :khmer | :myanmar {
-    return false
-  }
+  if is_unspaced(char) { return false }
 
   // Persian writes U+200C inside its words.
-  unicode.is_letter(char) or unicode.is_digit(char) or is_mark(char) or char == '\u{200c}'
+  is_letter(char) or is_mark(char) or char == '\u{200c}'
 }
 
 // Whether a word can start or end between these two texts. "won't" doesn't have "won" in it, but

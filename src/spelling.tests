@@ -17,6 +17,7 @@ test "a phrase is found only as whole words" {
 
 test "a script without spaces has an edge after each letter" {
   expect has_phrase("私は庭にいた", "庭") and not has_phrase("น้ำ", "น")
+  expect has_phrase("コーヒー2杯", "コーヒー")
 }
 
 test "a phrase is always found between spaces" (before: Text, phrase: Text, after: Text) {

@@ -266,3 +266,16 @@ test "the longest answer still wins there, and none ends inside a letter" {
   )
   expect (taken_from(typed, forms) else "") == taken
 }
+
+test "a miss goes back two steps if one would show no more" {
+  (forms, before, after, days) = each(
+    ("狗", "_ (1 letter)", "狗", 0),
+    ("an|a", "__ (2 letters)", "an", 0),
+    ("Hund", "____ (4 letters)", "Hu__ (4 letters)", 2),
+  )
+  var user = User.who_has([("dog", forms, 4)])
+  user.press("[dog]")
+  expect user.hints() == [before]
+  user.press(each("猫\r", more_help))
+  expect user.hints() == [after] and user.app.diary.words[0].progress.good_days.size == days
+}

@@ -192,3 +192,84 @@ test "only what would give the other meaning away is held back" {
   var user = who_has([(short, 2), (long, 2)])
   expect user.next_hints()[1] == shown
 }
+
+type Miss = wrong_answer | more_help | wrong_try
+
+// She misses the meaning that has this position and dictionary form, and then sees the hints again.
+fn User.hints_after(edit self, miss: Miss, at: Size, answer: Str) -> List<Text> {
+  @press(down.repeat(at))
+  @press(match miss {
+    :wrong_answer => "x\r"
+    :more_help => "\x07"
+    :wrong_try => "x\x06\t{down.repeat(@app.diary.open_gaps().size - 1)}{answer}\r"
+  })
+
+  if miss is :wrong_try {
+    @go_to(:write)
+    @press(" [a]")
+  }
+
+  @hints()
+}
+
+const short_words: List<Text> = [
+  "狗", "小狗", "好！", "a", "an", "ab", "a b", "y", "l'a", "$", "US$", "Ei", "Eier", "Hund",
+]
+
+// Each meaning has a dictionary form, and may have another.
+type Forms = List<(u8, u8?)> where 1 <= it.size <= 3
+
+fn words_from(drawn: Forms) -> List<List<Text>> {
+  var words = List<List<Text>>()
+  for (first, other) in drawn {
+    var forms = List<Text>()
+    for choice in [first, other else first] {
+      form = short_words[choice % short_words.size]
+      if not words.any(word => word.has(form)) { forms.push_unique(form) }
+    }
+
+    if not forms.is_empty() { words.push(forms) }
+  }
+
+  words
+}
+
+fn at_hints(words: [List<Text>], days: Int) -> User {
+  joined = words.map(forms => forms.join("|"))
+  var user = User.who_has(joined.map(forms => ("a", forms[..], days)))
+  user.press("[a]")
+  user
+}
+
+test "a miss always shows more of the answer, and no more than that takes" (
+  drawn: Forms,
+  choice: u8,
+) {
+  words = words_from(drawn)
+  at = Int(choice) % words.size
+  days = each(2, 4)
+  var user = at_hints(words, days), at_opening = at_hints(words, 2)
+  before = user.hints()
+  after = user.hints_after(each(Miss.all), at, words[at][0])
+  expect after[at].count("_") < before[at].count("_")
+
+  // Those that go with it take the same step, and the rest are as they were.
+  opening = at_opening.hints()
+  for index, word in user.app.diary.words {
+    expect after[index]
+      == if word.progress.missed_days.is_empty() {
+        before[index]
+      } else if opening[at] == before[at] {
+        words[index][0]
+      } else {
+        opening[index]
+      }
+  }
+}
+
+test "the meaning that she missed decides how far its group goes back" {
+  (at, hints) = each((0, "狗|小狗"), (1, "_ (1 letter)|小_ (2 letters)"))
+  var user = who_has([("狗", 4), ("小狗", 4)])
+  _ = user.next_hints()
+  expect user.hints_after(each(Miss.all), at, ["狗", "小狗"][at]).join("|") == hints
+}

@@ -17,10 +17,11 @@ None.
 11. Only Enter fills a gap or teaches a form.
 12. However I leave the box, what I typed there is in my gap, in its try or on my page.
 13. A diary of mine is never set aside without my being told where it is.
+14. A miss always shows me more of the answer, until I see all of it.
 
 ## Other rules
 - A day is the local date. It turns only after an hour without a key, even if the program is closed in between, and then opens the new day's page. Starting the program counts as a key.
-- Each step down in help takes two separate days of success, and a miss brings back one step.
+- Each step down in help takes two separate days of success, and a miss brings back one step. Where that would show no more of the missed meaning's hint, it goes back two, to the whole answer, for that meaning and those that go with it. If the hint is already the whole answer, each of those goes back one step from its own days.
 - A hint lasts for the rest of that day. One at 00:20 counts for the evening before, so after an hour's break the word can be unaided.
 - The weekly page and her own prose aren't hints.
 - I is always the capital of i, whatever the language.

@@ -4,7 +4,7 @@ import time { Date }
 import ./answers
 import ./help { Help }
 import ./page { Gap, Phrase, Piece }
-import ./progress { adds_day }
+import ./progress { Steps, adds_day }
 import ./spelling
 import ./teaching { Lesson }
 import ./word { Word }
@@ -115,7 +115,7 @@ fn Diary.judge_try(edit self, gap: Gap, word: Size, today: Date) -> Bool {
 
   claim result == (old self).has_wrong_try(gap) and identical(@pages, old @pages)
   claim if result {
-    @follows_miss(old self, (old self).group_of(word), today)
+    @follows_miss(old self, (old self).group_of(word), (old self).steps_back(word), today)
   } else {
     identical(self, old self)
   }
@@ -387,6 +387,26 @@ pub fn Diary.help_for(self, group: [Size]) -> Help {
   most
 }
 
+// The other forms in this word's group, which are the only ones that its hint could spell.
+pub fn Diary.forms_beside(self, word: Size, group: [Size]) -> List<Phrase> {
+  others = group.filter(other => other != word)
+  @words[word].other_forms + others.flat_map(other => @words[other].forms())
+}
+
+pub fn Diary.hint_at(self, word: Size, size: Help, group: [Size]) -> Text {
+  help.hint(@words[word].answer, size, @forms_beside(word, group))
+}
+
+// A miss goes back two steps if one would show no more, as with a word of one letter.
+pub fn Diary.steps_back(self, word: Size) -> Steps {
+  require word < @words.size
+
+  group = @group_of(word)
+  is_no_more = @help_for(group) is :length
+    and @hint_at(word, :opening, group) == @hint_at(word, :length, group)
+  if is_no_more { 2 } else { 1 }
+}
+
 // The words that a success with this one counts for. A look at any answer in its group gives her
 // more than a smaller hint does, so getting it right afterward shows nothing.
 pub fn Diary.credited_by(self, word: Size, today: Date) -> List<Size> {
@@ -416,10 +436,16 @@ pub spec fn Diary.follows_success(self, earlier: Diary, credited: [Size], today:
 }
 
 // These words have had a miss, and no other has had any result.
-pub spec fn Diary.follows_miss(self, earlier: Diary, missed: [Size], today: Date) -> Bool {
+pub spec fn Diary.follows_miss(
+  self,
+  earlier: Diary,
+  missed: [Size],
+  steps: Steps,
+  today: Date,
+) -> Bool {
   @has_same_results(earlier, except: missed) and every i in 0..@words.size {
     if missed.has(i) {
-      @words[i].progress.follows_miss(earlier.words[i].progress, today)
+      @words[i].progress.follows_miss(earlier.words[i].progress, steps, today)
     }
   }
 }
@@ -436,11 +462,19 @@ pub fn Diary.record_success(edit self, word: Size, today: Date) {
 
 pub fn Diary.record_miss(edit self, word: Size, today: Date) {
   require word < @words.size
-  claim @follows_miss(old self, (old self).group_of(word), today)
+  spec missed = (old self).group_of(word)
+  claim @follows_miss(old self, missed, (old self).steps_back(word), today)
+
+  // She's never left with the hint that she had, unless that was the whole answer.
+  claim @help_for(missed) is :whole
+    or (@help_for(missed) is :opening
+      and (old self).help_for(missed) is :length
+      and (old self).hint_at(word, :opening, missed) != (old self).hint_at(word, :length, missed))
 
   group = @group_of(word)
+  steps = @steps_back(word)
   for index, edit other in @words {
-    if group.has(index) { other.progress.miss(today) }
+    if group.has(index) { other.progress.miss(steps, today) }
   }
 }
 

@@ -78,27 +78,20 @@ fn Offer.record_hints(self, edit diary: Diary, today: Date) {
   }
 }
 
-// The other forms in this meaning's group, which are the only ones that its hint could spell.
-fn Offer.answers_beside(self, at: Size, diary: Diary) -> List<Phrase> {
-  others = @groups[at].filter(other => other != @meanings[at])
-  diary.words[@meanings[at]].other_forms + others.flat_map(other => diary.words[other].forms())
-}
-
 pub fn Offer.hints(self, diary: Diary) -> List<Text> {
   // Each meaning gets the size of hint that its group's days of success have earned.
   claim result.size == @meanings.size
   claim every at, meaning in @meanings {
     diary.words.get(meaning) is some(word)
-      and result[at]
-        == help.hint(word.answer, diary.help_for(@groups[at]), @answers_beside(at, diary))
+      and result[at] == help.hint(
+        word.answer,
+        diary.help_for(@groups[at]),
+        diary.forms_beside(meaning, @groups[at]),
+      )
   }
 
   List.filled_by(@meanings.size, at => {
-    help.hint(
-      diary.words[@meanings[at]].answer,
-      diary.help_for(@groups[at]),
-      @answers_beside(at, diary),
-    )
+    diary.hint_at(@meanings[at], diary.help_for(@groups[at]), @groups[at])
   })
 }
 
@@ -150,7 +143,13 @@ pub fn Offer.edit_text(edit self, event: tui.Event) -> Bool {
 
 // Asking for more help is a miss, as a wrong answer is.
 pub fn Offer.miss(self, edit diary: Diary, today: Date) {
-  claim diary.follows_miss(old diary, (old diary).group_of(@meanings[@chosen]), today)
+  spec word = @meanings[@chosen]
+  claim diary.follows_miss(
+    old diary,
+    (old diary).group_of(word),
+    (old diary).steps_back(word),
+    today,
+  )
   claim @is_recorded(diary, today) and diary.remembers(old diary)
 
   diary.record_miss(@meanings[@chosen], today)
@@ -169,7 +168,12 @@ pub fn Offer.check(edit self, edit diary: Diary, today: Date) -> Accepted? {
   } else {
     result is none
       and @last_miss == @typed()
-      and diary.follows_miss(old diary, (old diary).group_of(@meanings[@chosen]), today)
+      and diary.follows_miss(
+        old diary,
+        (old diary).group_of(@meanings[@chosen]),
+        (old diary).steps_back(@meanings[@chosen]),
+        today,
+      )
   }
 
   // None of what she typed is dropped, whether she's right or wrong.

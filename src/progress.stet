@@ -23,6 +23,9 @@ pub type Progress {
 
 pub Progress is Json
 
+// How far back a miss goes.
+pub type Steps = Int where 1 <= it <= 2
+
 pub fn Progress.new() -> Progress { Progress {} }
 
 // No miss, hint, look at the answer or unaided use has been forgotten.
@@ -38,9 +41,9 @@ pub spec fn Progress.has_seen(self, shown: Help, today: Date) -> Bool {
   @hinted_days.has(today) and (shown is not :whole or @looked_up_days.has(today))
 }
 
-// Today's miss is on record, and has brought back one step of help.
-pub spec fn Progress.follows_miss(self, earlier: Progress, today: Date) -> Bool {
-  @missed_days.has(today) and @good_days.size == max(earlier.good_days.size / 2 - 1, 0) * 2
+// Today's miss is on record, and has brought back this many steps of help.
+pub spec fn Progress.follows_miss(self, earlier: Progress, steps: Steps, today: Date) -> Bool {
+  @missed_days.has(today) and @good_days.size == max(earlier.good_days.size / 2 - steps, 0) * 2
 }
 
 // `after` has this day and the days of `before`, and no others.
@@ -121,8 +124,8 @@ pub fn Progress.succeed(edit self, today: Date) {
   @good_days.push(today)
 }
 
-pub fn Progress.miss(edit self, today: Date) {
-  claim Int(@help()) == max(Int((old self).help()) - 1, 0)
+pub fn Progress.miss(edit self, steps: Steps, today: Date) {
+  claim Int(@help()) == max(Int((old self).help()) - steps, 0)
   claim adds_day(old @missed_days, @missed_days, today)
   claim adds_day(old @hinted_days, @hinted_days, today)
   claim identical(@looked_up_days, old @looked_up_days)
@@ -130,7 +133,7 @@ pub fn Progress.miss(edit self, today: Date) {
   // It takes two more days to lose that help again.
   claim @good_days.size % 2 == 0 and @good_days.is_prefix_of(old @good_days)
 
-  @good_days.truncate(if @help() is :length { 2 } else { 0 })
+  @good_days.truncate(if @help() is :length and steps == 1 { 2 } else { 0 })
   @missed_days.add(today)
   @hinted_days.add(today)
 }

@@ -24,7 +24,7 @@ test "a date far in the future doesn't stop later days from counting" {
 
 test "a miss brings back one step, which takes two new days to lose again" {
   var progress = after_successes([1, 2, 3, 4, 5, 6, 7])
-  progress.miss(day(8))
+  progress.miss(1, day(8))
   expect progress.help() is :opening
   progress.succeed(day(8))
   progress.succeed(day(9))
@@ -43,7 +43,7 @@ test "a word that's typed out is unaided only on a day without a hint" {
 
 test "a miss is remembered through whatever else happens that day" {
   var progress = after_successes([1, 2, 3, 4].first_items(each(0..=4)))
-  progress.miss(day(5))
+  progress.miss(1, day(5))
   after_miss = progress.good_days
   if each(true, false) { progress.see_hint(day(5)) } else { progress.look_up(day(5)) }
   progress.succeed(day(5))
@@ -54,7 +54,7 @@ test "a miss is remembered through whatever else happens that day" {
 
 test "a joined history has all of both, but only the fewer days of success" {
   var first = after_successes([1, 2, 3, 4]), second = after_successes([5, 6, 7])
-  first.miss(day(8))
+  first.miss(1, day(8))
   first.type_out(day(9))
   second.type_out(day(10))
   second.look_up(day(11))

@@ -179,3 +179,15 @@ test "the question about removing a word can be answered, however many forms it 
   user.press("\r{remove}")
   expect user.screen().contains("Remove a → Form0") and user.screen().contains("keep")
 }
+
+test "a long answer with no other form is shown in full, and only after Enter" {
+  answer = each(
+    "die Geschwindigkeitsbegrenzung",
+    "Ich freue mich darauf, von Ihnen zu hören, und verbleibe bis dahin mit freundlichen Grüßen",
+  )
+  var user = User.who_has([("speed limit", answer, 2)])
+  user.go_to(:words)
+  expect not user.screen().words().any(word => answer.words().has(word))
+  user.press("\r")
+  expect user.rows().join(" ").contains(answer)
+}

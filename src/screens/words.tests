@@ -1,6 +1,7 @@
 import ../page
 import ../user { User, down, escape, left, monday, up }
 
+const page_down = "\x1b[6~"
 const remove = "\x18"
 const remove_form = "\x12"
 const add_form = "\x06"
@@ -190,4 +191,26 @@ test "a long answer with no other form is shown in full, and only after Enter" {
   expect not user.screen().words().any(word => answer.words().has(word))
   user.press("\r")
   expect user.rows().join(" ").contains(answer)
+}
+
+test "all of an uncovered word can be read, whatever its length and its number of forms" (
+  length: u8,
+  columns: u8,
+) {
+  pieces = List.filled_by(1 + length, n => "<{n}{"犬".repeat(n % 3)}>")
+  forms = pieces.join(each(" ", "", "|"))
+  var user = User.who_has([("a", forms[..], 2)] + List.filled(each(0, 40), ("b", "anders", 2)))
+  user.session.resize((40 + columns % 60, 24))
+  user.go_to(:words)
+  user.press("\r")
+
+  // Only a word that's too long for the whole window needs another key.
+  var read = user.rows().join("")
+  expect pieces.size > 40 or not read.contains("PgDn")
+  for _ in 0..10 {
+    if user.screen().contains("PgDn") { user.press(page_down) }
+    read.add(user.rows().join(""))
+  }
+
+  expect pieces.all(piece => read.contains(piece)) and not read.contains("anders")
 }

@@ -1,6 +1,7 @@
 // Her dictionary. An answer stays covered until she looks it up, since seeing it is a hint.
 import time { Date }
 import extra/term_ui as ui
+import extra/tui { Run }
 import ../diary { Diary }
 import ../help { Help }
 import ../spelling
@@ -66,7 +67,9 @@ pub fn show(edit state: State, edit diary: Diary, today: Date) {
     word_table(edit state, diary)
 
     if state.is_uncovered {
-      word_actions(edit state, diary.words[state.found[state.selected]])
+      word = diary.words[state.found[state.selected]]
+      in_full(word, has_keys: state.dialog is none)
+      word_actions(edit state, word)
     } else {
       ui.text("Enter: look it up (it then can't count as unaided today)", style: styles.quiet)
     }
@@ -87,11 +90,28 @@ pub fn show(edit state: State, edit diary: Diary, today: Date) {
 
 fn all_forms(word: Word) -> Text { word.forms().join(" · ") }
 
+// The table may have no room for all of the word. If the whole window hasn't either, the word takes
+// the table's keys for paging.
+fn in_full(word: Word, has_keys: Bool) {
+  runs = [Run { text: all_forms(word), style: styles.answer }]
+  var is_cut = false
+  ui.with_size(height: :fit, (width, height) => {
+    ui.scroll("forms", takes_focus: false, height: :fit, () => ui.styled_text(runs))
+    is_cut = tui.wrap(runs, max(width, 1)).size > height
+    if is_cut and has_keys {
+      ui.intercept_keys(event => {
+        if event is not :key(:page_up | :page_down, _) { return false }
+        ui.scroll_by("forms", if event is :key(:page_up, _) { -height } else { height })
+        true
+      })
+    }
+  })
+
+  if is_cut { ui.text("PgUp, PgDn: the rest of it", style: styles.quiet) }
+}
+
 fn word_actions(edit state: State, word: Word) {
   has_forms = not word.other_forms.is_empty()
-
-  // The table may have no room for them all.
-  if has_forms { ui.text(all_forms(word), style: styles.answer) }
   removal = if has_forms {
     "Ctrl-R: remove a form  Ctrl-X: remove the word"
   } else {

@@ -197,8 +197,9 @@ test "all of an uncovered word can be read, whatever its length and its number o
   length: u8,
   columns: u8,
 ) {
-  pieces = List.filled_by(1 + length, n => "<{n}{"犬".repeat(n % 3)}>")
-  forms = pieces.join(each(" ", "", "|"))
+  // Each piece ends in a letter of its own, which can be found wherever the rows break.
+  letters = List.filled_by(1 + length, n => Char.of(u32(0x4e00 + n)) else panic("it's a letter"))
+  forms = letters.map(letter => "{"ab".repeat(Int(letter) % 4)}{letter}").join(each(" ", "", "|"))
   var user = User.who_has([("a", forms[..], 2)] + List.filled(each(0, 40), ("b", "anders", 2)))
   user.session.resize((40 + columns % 60, 24))
   user.go_to(:words)
@@ -206,11 +207,11 @@ test "all of an uncovered word can be read, whatever its length and its number o
 
   // Only a word that's too long for the whole window needs another key.
   var read = user.rows().join("")
-  expect pieces.size > 40 or not read.contains("PgDn")
+  expect letters.size > 40 or not read.contains("PgDn")
   for _ in 0..10 {
     if user.screen().contains("PgDn") { user.press(page_down) }
     read.add(user.rows().join(""))
   }
 
-  expect pieces.all(piece => read.contains(piece)) and not read.contains("anders")
+  expect letters.all(letter => read.contains("{letter}")) and not read.contains("anders")
 }

@@ -344,15 +344,17 @@ fn Desk.handle_answering(
   claim event is :key(:enter, :plain) | :key(:char('f'), :ctrl) | :key(:escape, _)
     or @editor.cells == old @editor.cells
 
-  // A try leaves the gap open, and isn't a hint or a miss. Only what follows it is typing, and so
-  // can be a success.
-  claim if event is :key(:char('f'), :ctrl) {
+  // A try or Esc leaves the gap open, isn't judged, and is no hint or miss.
+  claim if event is :key(:char('f'), :ctrl) | :key(:escape, _) {
     Editor.fill_gap_before_cursor never called
       and Offer.check never called
       and diary.has_same_hints_and_misses(old diary)
-      and (if (old offer).after_try(old diary).is_empty() {
-        identical(diary, old diary) and @editor.typed_count() <= (old @editor).typed_count()
-      })
+  }
+
+  // Only what follows a try's first words is typing, and so can be a success.
+  claim if event is :key(:char('f'), :ctrl)
+      and not (any Offer.after_try returned rest { not rest.is_empty() }) {
+    identical(diary, old diary) and @editor.typed_count() <= (old @editor).typed_count()
   }
 
   offer.remark = none
@@ -392,6 +394,10 @@ fn Desk.close_box(edit self, rest: Str, edit diary: Diary, today: Date) {
   }
 
   claim diary.remembers(old diary) and @editor.adds_to(old @editor)
+  claim diary.has_same_hints_and_misses(old diary)
+  claim if rest.is_empty() {
+    identical(diary, old diary) and identical(@editor, old @editor)
+  }
 
   @mode = :writing
   (finished, last_word) = unicode.split_suffix_where(rest, char => not spelling.finishes_word(char))
@@ -403,8 +409,11 @@ fn Desk.close_box(edit self, rest: Str, edit diary: Diary, today: Date) {
 fn Desk.type_without_hints(edit self, text: Str) {
   claim adds_no_answer(old @editor.cells, @editor.cells) and @editor.adds_to(old @editor)
   claim if old @mode is not :answering(_) { @mode is not :answering(_) }
+  claim if text.is_empty() { identical(@editor, old @editor) }
 
   for char in text.chars {
+    invariant if text.is_empty() { _rest.is_empty() and identical(@editor, old @editor) }
+
     match @mode {
       :borrowing(bracket) if is_closing(char) => @close_bracket(bracket, char)
       :borrowing(bracket) =>

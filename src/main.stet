@@ -138,7 +138,7 @@ fn turn_day(folder: Path, edit state: State, now: Now) {
   was_unchanged = state.is_unchanged()
   state.app.pass_time(now)
   if was_unchanged
-      and replacement(folder, state.file) is some(other)
+      and storage.replacement(folder, state.file) is some(other)
       and other.continues(state.saved.value) {
     state.held_back = Frozen.of(state.app.diary)
   }
@@ -165,13 +165,6 @@ fn run_on_screen(folder: Path, local_zone: zone.Zone, edit state: State) -> ui.E
   // If a signal stopped the program, it exits by that signal once main has returned.
   if received is some(signal) { Signals.exit_with_signal(signal) }
   ending
-}
-
-// The diary that has taken the place of the one that was saved. A file that's missing or can't be
-// read has none of hers in it.
-fn replacement(folder: Path, file: DiaryFile) -> Diary? {
-  if storage.is_as_saved(folder, file) { return none }
-  storage.load(folder).0 catch _ { Diary.new() }
 }
 
 fn print_unsaved_pages(state: State, on_disk: Diary) {
@@ -206,7 +199,7 @@ fn save_at_end(folder: Path, edit state: State) {
   // As at the day's turn, what leaving the screen does is no change of hers.
   was_unchanged = state.is_unchanged()
   state.app.leave_screen()
-  found = replacement(folder, state.file)
+  found = storage.replacement(folder, state.file)
   if was_unchanged and found is some(other) and other.continues(state.saved.value) { return }
   save_changes(folder, edit state, is_replaced: found is not none) catch e {
     print_unsaved_pages(state, found else state.saved.value)

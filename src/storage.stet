@@ -61,9 +61,12 @@ pub fn load(folder: Path) -> (Diary, DiaryFile) {
 
 fn DiaryFile.knows(self, contents: [u8]) -> Bool { @known.any(known => known.value == contents) }
 
-// Whether diary.json is surely the file that was loaded, or the last one that was saved.
-pub fn is_as_saved(folder: Path, file: DiaryFile) -> Bool {
-  file.known is [only] and (read_diary(folder) catch _ { none }) == only.value
+// The diary that the next start would find, unless diary.json is surely the file that was loaded or
+// last saved. A file that's missing or can't be read has none of hers in it.
+pub fn replacement(folder: Path, file: DiaryFile) -> Diary? {
+  contents = (read_diary(folder) catch _ { none }) else return Diary.new()
+  if file.known is [only] and contents == only.value { return none }
+  json.decode_saved<Diary>(contents) catch _ { Diary.new() }
 }
 
 // Only she can read the file, whoever else can see the folder.
@@ -122,9 +125,9 @@ fn keep(folder: Path, contents: [u8]) -> Text {
 fn untold_mark(folder: Path, name: Str) -> Path { "{folder}/{name}/untold" }
 
 fn mark_untold(folder: Path, name: Str) {
-  claim if succeeds { io.save_private returned _ }
+  claim if succeeds { io.save_new returned _ }
 
-  io.save_private(untold_mark(folder, name), "")
+  io.save_new(untold_mark(folder, name), "")
 }
 
 pub fn mark_told(folder: Path, name: Str) { io.remove(untold_mark(folder, name)) }

@@ -67,6 +67,21 @@ pub fn Diary.page(self, date: Date) -> [Piece] {
 
 // Whether this diary only goes further than the earlier one.
 pub fn Diary.continues(self, earlier: Diary) -> Bool {
+  // No writing, answer, form, miss, hint or unaided day of the earlier one is missing.
+  claim if result {
+    every date: Date { page.is_kept_in(@page(date), earlier.page(date)) }
+  }
+
+  claim if result {
+    every was in earlier.words {
+      any word in @words {
+        word.borrowed == was.borrowed
+          and (every form in was.forms() { word.forms().has(form) })
+          and word.progress.remembers(was.progress)
+      }
+    }
+  }
+
   earlier.pages.all((date, pieces) => page.continues(@page(date), pieces))
     and earlier.words.all(was => @words.any(word => word.continues(was)))
 }

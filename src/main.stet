@@ -196,6 +196,14 @@ fn report_kept_files(folder: Path, file: DiaryFile) {
 }
 
 fn save_at_end(folder: Path, edit state: State) {
+  // A replacement is left in place just when she has changed nothing and it only goes further.
+  claim every storage.replacement returned found {
+    fails
+      or found is not some(other)
+      or (storage.save never called)
+        == ((old state).is_unchanged() and other.continues(old state.saved.value))
+  }
+
   // As at the day's turn, what leaving the screen does is no change of hers.
   was_unchanged = state.is_unchanged()
   state.app.leave_screen()

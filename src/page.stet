@@ -32,8 +32,24 @@ pub spec fn Piece.writing(self) -> [u8] {
   }
 }
 
-// Whether `later` is this page, with at most some gaps filled and more writing at its end.
+// None of the earlier page's prose, borrowed words or answers is missing from the later one, and a
+// try has gone only from a gap that has been filled.
+pub spec fn is_kept_in(later: [Piece], earlier: [Piece]) -> Bool {
+  earlier.size <= later.size and every i in 0..earlier.size {
+    match (earlier[i], later[i]) {
+      (:prose(was), :prose(now)) => now.starts_with(was)
+      (:gap(was), :gap(now)) => now.borrowed == was.borrowed
+        and (was.answer is none or now.answer == was.answer)
+        and (now.tried == was.tried or now.answer is not none)
+      else => false
+    }
+  }
+}
+
+// Whether `later` is the earlier page, with at most some gaps filled and more writing at its end.
 pub fn continues(later: [Piece], earlier: [Piece]) -> Bool {
+  claim if result { is_kept_in(later, earlier) }
+
   if later.size < earlier.size { return false }
   for at, piece in earlier {
     is_kept = match (piece, later[at]) {

@@ -74,6 +74,8 @@ pub fn Progress.help(self) -> Help {
 // Whether this is the earlier history, with at most some later successes, misses and hints. Only a
 // miss takes a day of success away, so that tells which of two histories is the later.
 pub fn Progress.continues(self, earlier: Progress) -> Bool {
+  claim if result { @remembers(earlier) }
+
   @missed_days.has_all(earlier.missed_days)
     and @hinted_days.has_all(earlier.hinted_days)
     and @looked_up_days.has_all(earlier.looked_up_days)

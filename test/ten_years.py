@@ -33,10 +33,13 @@ os.mkdir("mine")
 with open("mine/diary.json", "w") as file:
     json.dump({"pages": pages, "words": words}, file)
 
-keyboard, terminal = pty.openpty()
-fcntl.ioctl(terminal, termios.TIOCSWINSZ, struct.pack("4H", 24, 80, 0, 0))
-program = subprocess.Popen([os.environ["PROGRAM"], "mine"], stdin=terminal, stdout=terminal)
-os.close(terminal)
+
+def start_program():
+    keyboard, terminal = pty.openpty()
+    fcntl.ioctl(terminal, termios.TIOCSWINSZ, struct.pack("4H", 24, 80, 0, 0))
+    program = subprocess.Popen([os.environ["PROGRAM"], "mine"], stdin=terminal, stdout=terminal)
+    os.close(terminal)
+    return program, keyboard
 
 
 def press(keys, expected):
@@ -52,10 +55,28 @@ def pasted(text):
     return f"\x1b[200~{text}\x1b[201~"
 
 
+def sync(diary):
+    contents = json.dumps(diary).encode()
+    pathlib.Path("synced.json").write_bytes(contents)
+    os.replace("synced.json", "mine/diary.json")
+    return contents
+
+
+def wait_for_exit():
+    try:
+        while os.read(keyboard, 65536):
+            pass
+    except OSError:
+        pass  # On Linux, this is how a read says that the program has closed the terminal.
+
+    return program.wait()
+
+
+program, keyboard = start_program()
 press("", "quit")
 press(f"Neu1 {pasted('Neu2')} [old3]", "____ (4 letters)")
 press("falsch\r", "Ne__ (4 letters)")
-press("Neu3\r Neu3 ", "Stuck?")
+press("\x7f" * len("falsch") + "Neu3\r Neu3 ", "Stuck?")
 press("[old4]", "(4 letters)")
 press("Neu4en, dann Neu5 und Neu6ä.\r", "Stuck?")
 press("[old7]", "(4 letters)")
@@ -67,6 +88,13 @@ press(" ja" * 100 + " @", "@")
 assert time.monotonic() - start < 10
 
 press(pasted(prose * 50 + "ENDE"), "ENDE")
+
+# Each key in the box has this long page written again, with the box's text in it.
+start = time.monotonic()
+press(" [old8]" + "犬が好きです。" * 20 + "@", "@")
+press("\r", "isn't")
+assert time.monotonic() - start < 10
+
 press("\t", "with a friend")
 press("A", "Neu0 · Neu0e · Neu0en · Neu0ä")
 
@@ -88,17 +116,9 @@ press("\t", "Your pages")
 # Once the last change is saved, a sync puts an older diary in this one's place.
 while b'["Neu4999en"' not in pathlib.Path("mine/diary.json").read_bytes():
     time.sleep(0.1)
-older = json.dumps({"pages": pages, "words": words}).encode()
-pathlib.Path("older.json").write_bytes(older)
-os.replace("older.json", "mine/diary.json")
+older = sync({"pages": pages, "words": words})
 os.write(keyboard, b"\x11")
-try:
-    while os.read(keyboard, 65536):
-        pass
-except OSError:
-    pass  # On Linux, this is how a read says that the program has closed the terminal.
-
-assert program.wait() == 0
+assert wait_for_exit() == 0
 with open("mine/diary.json") as file:
     saved = json.load(file)
 
@@ -111,7 +131,21 @@ pages[dates[1]][1]["gap"]["answer"] = "Andere"
 assert saved["words"][1]["other_forms"] == ["Neu1e", "Neu1en", "Neu1ä", "Andere"]
 assert saved["words"][4999]["other_forms"] == ["Neu4999en", "Neu4999ä", "Extra"]
 assert {"gap": {"borrowed": "old7", "tried": "Neu7s"}} in saved["pages"][max(saved["pages"])]
+assert saved["pages"][max(saved["pages"])][-1] == {"prose": "犬が好きです。" * 20 + "@"}
 assert all(saved["pages"][date] == pieces for date, pieces in pages.items())
 assert pathlib.Path("mine/other-1/diary.json").read_bytes() == older
 for path in ["mine/diary.json", "mine/other-1", "mine/other-1/diary.json"]:
     assert os.stat(path).st_mode & 0o077 == 0
+
+# The next start names that folder. It's left idle, and closed after a sync brings a later diary.
+program, keyboard = start_program()
+press("", "other-1")
+for pieces in saved["pages"].values():
+    pieces.append({"gap": {"borrowed": "more"}})
+for word in saved["words"]:
+    word["progress"]["hinted_days"].append("2099-01-01")
+later = sync(saved)
+program.send_signal(signal.SIGHUP)
+assert wait_for_exit() == -signal.SIGHUP
+assert pathlib.Path("mine/diary.json").read_bytes() == later
+assert not os.path.exists("mine/other-2") and os.listdir("mine/other-1") == ["diary.json"]

@@ -109,7 +109,10 @@ pub fn Desk.handle(
 
   // Each edit goes into the diary, on this page alone.
   claim if result { diary.page(@date) == @pieces() }
-  claim if result and @mode is :writing { @matches_page(diary) }
+  claim if result and (@mode is :writing or (@mode is :answering(offer) and offer.is_empty())) {
+    @matches_page(diary)
+  }
+
   claim @date == old @date
   claim every other: Date {
     other == @date or diary.page(other) == (old diary).page(other)
@@ -189,6 +192,7 @@ pub fn Desk.leave(edit self, edit diary: Diary, today: Date) {
     other == old @date or diary.page(other) == (old diary).page(other)
   }
 
+  // The diary's page has the box's text already.
   if @mode is :answering(offer) { @close_box(offer.typed(), edit diary, today) }
   @record_typed(edit diary, today)
   if @mode is :borrowing(bracket) {
@@ -199,9 +203,13 @@ pub fn Desk.leave(edit self, edit diary: Diary, today: Date) {
 
 // The page with all that she has typed, so that even what's in the box or an open bracket is saved.
 fn Desk.pieces(self) -> List<page.Piece> {
+  claim if @mode is :writing or (@mode is :answering(offer) and offer.is_empty()) {
+    page.writing(result) == editor.writing(@editor.cells)
+  }
+
   if @mode is :writing { return @editor.pieces() }
   var closed = copy self
-  if @mode is :answering(offer) {
+  if @mode is :answering(offer) and not offer.is_empty() {
     closed.mode = :writing
     closed.type_without_hints(offer.typed())
   }

@@ -203,8 +203,10 @@ test "what follows a try's first words ends up as if she'd typed it after Ctrl-F
   ]
   var user = User.who_has(words), on_page = User.who_has(words)
   user.press("[a]{down.repeat(chosen)}{first_words}{rest}\x06")
-  on_page.press("[a]{down.repeat(chosen)}{first_words}\x06{rest}")
-  expect user.written() == "[a]{rest}" and user.app.diary.words == on_page.app.diary.words
+  on_page.press("[a]{down.repeat(chosen)}{first_words}\x06")
+  expect on_page.written() == "[a]"
+  on_page.press(rest)
+  expect user.written() == on_page.written() and user.app.diary.words == on_page.app.diary.words
   expect user.screen() == on_page.screen()
   expect user.app.diary.open_gaps().first() is some(place)
     and user.app.diary.gap_at(place)?.tried == unicode.trim(first_words + rest)

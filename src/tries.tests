@@ -184,6 +184,7 @@ test "the rest follows as many words as the hint has, and starts with their opti
     ("der Hund", "den Hunden, die bellen.", ", die bellen."),
     ("der Hund", "Hunden.", "."),
     ("Hund", "Hunds", ""),
+    ("Hund", "Hunds im [garden】", " im [garden]"),
     ("Hund", "Hunds' Haus", " Haus"),
     ("Ça va ?", "Ça vas ? Oui", " ? Oui"),
     ("?!", "?? ja", " ja"),

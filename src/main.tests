@@ -753,11 +753,14 @@ test "a file that's set aside as the program ends is named at the next start, on
   })
 }
 
-// The next start names just the folders that have a diary in them.
+// The next start names just the folders that have a diary in them. A power cut can bring back a
+// copy from a save that failed, but that file was never set aside: it's still diary.json.
 fn expect_told_at_next_start() {
   shown = screen(open_diary())
   for name in other_folders() {
-    expect shown.contains(name) == (read_file("mine/{name}/diary.json") is not none)
+    kept = read_file("mine/{name}/diary.json")
+    if kept is not none and kept == read_file("mine/diary.json") { continue }
+    expect shown.contains(name) == (kept is not none)
   }
 }
 

@@ -4,20 +4,16 @@
 None.
 
 ## What must always hold
-1. Filling a gap never changes what I first wrote.
+1. Filling a gap, teaching a form or joining two words never changes what I first wrote.
 2. A word counts as unaided only if I typed all of it myself, with no hint and no paste.
 3. Help shrinks only after I succeed on separate days, and one step at a time: the whole answer, its opening letters, its length.
-4. After a miss I get more help, never less.
+4. A miss never brings me less help, and always shows me more of the answer, until I see all of it.
 5. Neither a smaller hint nor the hints beside it give its whole answer away.
-6. My diary is never lost to a full disk, a damaged file, a second copy of the program or a file put in its place, and a crash costs only the last second or so.
-7. A right answer is never a miss, and what I typed after it is kept.
-8. A word's forms are one word: changing form never gets me around a hint, or a second success in a day.
-9. Teaching a form or joining two words never takes help away, forgets a miss or changes what I first wrote.
-10. The list on Gaps is what my dictionary has at that moment for the chosen gap's word, and for no other.
-11. Only Enter fills a gap or teaches a form.
-12. However I leave the box, what I typed there is in my gap, in its try or on my page.
-13. A diary of mine is never set aside without my being told where it is.
-14. A miss always shows me more of the answer, until I see all of it.
+6. My diary is never lost to a full disk, a damaged file, a second copy of the program or a file put in its place, and never set aside without my being told where it is. A crash costs only the last second or so.
+7. A right answer is never a miss, and however I leave the box, all that I typed there is in my gap, in its try or on my page.
+8. A word's forms are one word. Changing form never gets me around a hint, or a second success in a day, and teaching a form or joining two words never takes help away or forgets a miss.
+9. The list on Gaps is what my dictionary has at that moment for the chosen gap's word, and for no other.
+10. Only Enter fills a gap or teaches a form.
 
 ## Other rules
 - A day is the local date. It turns only after an hour without a key, even if the program is closed in between, and then opens the new day's page. Starting the program counts as a key.

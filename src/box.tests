@@ -211,3 +211,39 @@ test "what follows a try's first words ends up as if she'd typed it after Ctrl-F
   expect user.app.diary.open_gaps().first() is some(place)
     and user.app.diary.gap_at(place)?.tried == unicode.trim(first_words + rest)
 }
+
+test "an answer that's left in the box stays on the page after the gap is filled" {
+  var user = User.who_has([("dog", "Hund", 2)])
+  user.press("Ich habe einen [dog]Hund und er ist lieb.\tHund\r")
+  user.go_to(:write)
+  expect user.rows().has("Ich habe einen Hund[dog]Hund und er ist lieb.")
+  progress = user.app.diary.words[0].progress
+  expect progress.good_days.size == 2 and progress.missed_days.is_empty()
+  expect progress.unaided_days.is_empty()
+}
+
+test "brackets that are left in the box become gaps, and another word there is unaided" {
+  var user = User.who_has([("dog", "Hund", 2), ("cat", "Katze", 2)])
+  user.press("[dog]Hund und Katze, [cat] und [mou")
+  user.restart()
+  expect user.rows().has("[dog]Hund und Katze, [cat] und [mou]")
+  words = user.app.diary.words
+  expect user.app.diary.open_gaps().size == 3
+  expect words.map(word => word.progress.good_days.size) == [2, 3]
+  expect words.map(word => word.progress.unaided_days.has(monday)) == [false, true]
+}
+
+test "Ctrl-H erases in a bracket and in the box, where a paste and Ctrl-T change no text" {
+  var user = User.who_has([("dog", "Hund", 2)])
+  user.press("[dox\x08g]Hnd{left}{left}")
+  for keys in [pasted("x"), "\x14"] {
+    user.press(keys)
+    user.expect_in_box("Hnd")
+    expect user.frame().cursor?.0 == 11
+  }
+
+  user.press("ux\x08\r")
+  progress = user.app.diary.words[0].progress
+  expect user.rows().has("Hund[dog]")
+  expect progress.good_days.size == 3 and progress.missed_days.is_empty()
+}

@@ -800,3 +800,68 @@ test "a file that was named while she was at the keys isn't named again" with sc
     expect shown.contains("other-2") and not shown.contains("other-1")
   })
 }
+
+test "going round the screens is no change, so a copy in which she went on stays" with scenarios {
+  on_machine(() => {
+    write_file("mine/diary.json", diary_with_hund())
+    diary = open_diary()
+    press(diary, "Heute.", "Heute.")
+    wait(2s)
+    newer = continued_elsewhere(" Mein Hund war im Park.")
+    write_file("mine/diary.json", newer)
+    diary.type_text("\t".repeat(5) + quit)
+    expect diary.wait_for_exit(5s) == 0
+    expect read_file("mine/diary.json") == newer and other_folders().is_empty()
+  })
+}
+
+test "the screen names an earlier run's folder too, but quitting names only this run's"
+    with scenarios {
+  on_machine(() => {
+    write_file("mine/diary.json", diary_with_hund())
+    first = open_diary()
+    write_file("mine/diary.json", "eins")
+    close_window(first)
+    second = open_diary()
+    expect screen(second).contains("other-1")
+    write_file("mine/diary.json", "zwei")
+    press(second, "x", "other-2")
+    expect screen(second).words().list().join(" ").ends_with("in other-1, other-2.")
+    second.type_text(quit)
+    expect second.wait_for_exit(5s) == 0
+    expect screen(second).contains("mine/other-2/") and not screen(second).contains("other-1")
+    expect not screen(open_diary()).contains("other-")
+    expect read_file("mine/other-1/diary.json") == "eins"
+    expect read_file("mine/other-2/diary.json") == "zwei"
+  })
+}
+
+test "a diary with nothing in it isn't saved on closing, even if its file is missing or damaged"
+    with scenarios {
+  on_machine(() => {
+    diary = open_diary()
+    put: Text? = if each(false, true) { "not json" } else { none }
+    if put is some(contents) { write_file("mine/diary.json", contents) }
+    close_window(diary)
+    expect read_file("mine/diary.json") == put and other_folders().is_empty()
+  })
+}
+
+test "diary.json keeps its format, byte for byte" with scenarios {
+  pages = `{"pages":{"2020-01-01":[{"prose":"Zwei "},`
+    + `{"gap":{"borrowed":"dog","answer":"Hunde"}},`
+    + `{"gap":{"borrowed":"dog","tried":"Hunds"}}]`
+  words = `},"words":[{"borrowed":"dog","answer":"Hund","other_forms":["Hunde"],"progress":{`
+    + `"good_days":["2020-01-05","2020-01-06"],"missed_days":["2020-01-01"],`
+    + `"hinted_days":["2020-01-01","2020-01-03"],"looked_up_days":["2020-01-03"],`
+    + `"unaided_days":["2020-01-05"]}}]}`
+  on_machine(() => {
+    write_file("mine/diary.json", pages + words)
+    diary = open_diary()
+    press(diary, "x\t", "Your try: Hunds")
+    diary.type_text(quit)
+    expect diary.wait_for_exit(5s) == 0
+    today = ",\"{time.date(Clock.now())}\":" + `[{"prose":"x"}]`
+    expect read_file("mine/diary.json") == pages + today + words
+  })
+}

@@ -195,3 +195,16 @@ test "the rest follows as many words as the hint has, and starts with their opti
   expect page.as_written(user.app.diary.page(monday)) == "Mit [dog]{rest}"
   expect user.tries() == [tried]
 }
+
+test "a wrong answer that's then kept as a try is a second miss" {
+  var user = User.who_has([("dog", "Hund", 4)])
+  user.press("Ein [dog]Hunt bellt.\r")
+  expect user.hints() == ["Hu__ (4 letters)"]
+  user.press(keep_try)
+  expect user.rows().has("Ein [dog] bellt.")
+  user.enter_on_gaps("Hund")
+  expect user.screen().contains("Your try was a miss.")
+  user.go_to(:write)
+  expect user.rows().has("Ein Hund[dog] bellt.")
+  expect user.app.diary.words[0].progress.good_days.is_empty()
+}

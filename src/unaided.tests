@@ -88,3 +88,12 @@ test "a pasted article or quotation mark isn't part of the word" {
 }
 
 fn text_from(chars: [Char]) -> Text { chars.map(char => "{char}").join("") }
+
+test "a symbol ends a word on the page but not in the box, and an apostrophe ends neither" {
+  (typed, is_unaided) = each(("Hund#x", true), ("Hund€x", true), ("Hund’s", false))
+  var on_page = User.who_has([("dog", "Hund", 2)]), in_box = User.who_has([("dog", "Hund", 2)])
+  on_page.press("{typed} ")
+  in_box.press("[dog]{typed}\r")
+  expect on_page.is_unaided_today() == is_unaided
+  expect in_box.app.diary.words[0].progress.missed_days.has(in_box.app.today)
+}

@@ -2,6 +2,7 @@
 import time { Date }
 import ./desk { Desk }
 import ./diary { Diary }
+import ./kept { KeptFolders }
 import ./screens/gaps
 import ./screens/pages
 import ./screens/weekly
@@ -32,10 +33,7 @@ pub data App {
   screen: Screen,
   // Why the last save failed, if it did.
   save_problem: Text? = none,
-  // Where the files that replaced diary.json have been kept.
-  kept_folders: List<Text> = [],
-  // How many of those were on the screen at her last key.
-  folders_seen: Size = 0,
+  kept: KeptFolders = KeptFolders.new(),
 }
 
 // Every answer and hint on an open page has been recorded for today, and so has whatever Gaps takes
@@ -88,7 +86,7 @@ pub fn App.notice_key(edit self, now: Now) {
 
   @pass_time(now)
   @last_key = now.moment
-  @folders_seen = @kept_folders.size
+  @kept.notice_key()
 }
 
 pub fn App.tab(self) -> Tab {

@@ -13,6 +13,7 @@ import ./app { App }
 import ./desk { Desk }
 import ./diary { Diary }
 import ./editor { Editor }
+import ./kept { KeptFolders }
 import ./offer { Offer }
 import ./page
 import ./sitting { Now, Sitting }
@@ -33,7 +34,7 @@ claim never uses Editor.type_char except [
 
 // A diary that couldn't be read, or that another copy of the program has, is never saved over.
 claim before storage.load(folder) { storage.lock(folder) returned _ }
-claim before storage.save(_, _, _) { storage.load returned _ }
+claim before storage.save(_, _, _, _) { storage.load returned _ }
 claim before storage.save_sitting(_, _) { storage.load returned _ }
 
 claim never uses files except [
@@ -65,10 +66,6 @@ type State {
   saved_sitting: Sitting? = none,
   // The diary as the day's turn left it, if saving that would have displaced a later one.
   held_back: Frozen<Diary>? = none,
-  // The folders that an earlier run kept without telling her, which come first on the screen.
-  kept_earlier: List<Text>,
-  // How many of the folders on the screen have been marked as told.
-  folders_told: Size = 0,
 }
 
 // Whether she has changed nothing since the last save.
@@ -83,7 +80,7 @@ fn save_changes(folder: Path, edit state: State, is_replaced: Bool = false) {
     (not is_replaced
         and old state.app.save_problem is none
         and state.app.diary == old state.saved.value)
-      or storage.save(_, state.app.diary, _) returned _
+      or storage.save(_, state.app.diary, _, _) returned _
   }
 
   claim if fails { identical(state.saved.value, old state.saved.value) }
@@ -93,7 +90,7 @@ fn save_changes(folder: Path, edit state: State, is_replaced: Bool = false) {
     return
   }
 
-  storage.save(folder, state.app.diary, edit state.file)
+  storage.save(folder, state.app.diary, edit state.file, edit state.app.kept)
   state.saved = Frozen.of(state.app.diary)
   state.held_back = none
   state.app.save_problem = none
@@ -109,11 +106,9 @@ fn save_sitting(folder: Path, edit state: State) {
 
 // A failure isn't shown, since she's then just told again.
 fn mark_told(folder: Path, edit state: State) {
-  for name in state.app.kept_folders[state.folders_told..state.app.folders_seen] {
+  for name in state.app.kept.take_seen() {
     storage.mark_told(folder, name) catch _ {}
   }
-
-  state.folders_told = state.app.folders_seen
 }
 
 // She can go on writing after a failure, and the save is tried again.
@@ -126,7 +121,6 @@ fn autosave(folder: Path, edit state: State) {
       save_changes(folder, edit state) catch e { state.app.save_problem = "{e.unquoted()}" }
     }
 
-    state.app.kept_folders = state.kept_earlier + state.file.kept
     save_sitting(folder, edit state)
   }
 }
@@ -188,8 +182,8 @@ fn print_unsaved_pages(state: State, on_disk: Diary) {
   }
 }
 
-fn report_kept_files(folder: Path, file: DiaryFile) {
-  for name in file.kept {
+fn report_kept_files(folder: Path, kept: KeptFolders) {
+  for name in kept.names_from_this_run() {
     path: Path = "{folder}/{name}/diary.json"
     io.print_error("diary: something replaced diary.json. That file is kept as\n{path.display()}")
   }
@@ -211,7 +205,7 @@ fn save_at_end(folder: Path, edit state: State) {
   if was_unchanged and found is some(other) and other.continues(state.saved.value) { return }
   save_changes(folder, edit state, is_replaced: found is not none) catch e {
     print_unsaved_pages(state, found else state.saved.value)
-    report_kept_files(folder, state.file)
+    report_kept_files(folder, state.app.kept)
     fail Failure { message: "can't save the diary, so any changed pages are printed above: {e}" }
   }
 }
@@ -229,15 +223,12 @@ fn run(folder: Path, local_zone: zone.Zone) -> ui.Ending {
     fail Failure { message: "can't read diary.json, so it's been left as it is: {e}" }
   }
 
-  // Starting the program counts as a key.
-  kept_earlier = storage.untold_folders(folder)
   app = App {
     ..App.new(saved, now_in(local_zone), storage.load_sitting(folder)),
-    kept_folders: kept_earlier,
-    folders_seen: kept_earlier.size,
+    kept: KeptFolders.new(storage.untold_folders(folder)),
   }
 
-  var state = State { app, file, saved: Frozen.of(saved), kept_earlier }
+  var state = State { app, file, saved: Frozen.of(saved) }
 
   // Her writing is saved however the screen ends, even if the terminal breaks.
   var terminal_failure: Failure? = none
@@ -248,7 +239,7 @@ fn run(folder: Path, local_zone: zone.Zone) -> ui.Ending {
 
   if terminal_failure is none { mark_told(folder, edit state) }
   save_at_end(folder, edit state)
-  report_kept_files(folder, state.file)
+  report_kept_files(folder, state.app.kept)
   save_sitting(folder, edit state)
   if terminal_failure is some(failure) { fail failure }
   ending

@@ -4,6 +4,7 @@ import io
 import json
 import settings
 import ./diary { Diary }
+import ./kept { KeptFolders }
 import ./sitting { Sitting }
 
 pub fn usual_folder() -> Path {
@@ -27,8 +28,6 @@ pub fn lock(folder: Path) -> io.Lock {
 pub type DiaryFile {
   // What was last read there or written. After a failed save it could be either.
   known: List<Frozen<List<u8>>> = [],
-  // The folders, such as other-1, that have the files which were found in its place.
-  pub readonly kept: List<Text> = [],
 }
 
 fn read_diary(folder: Path) -> List<u8>? {
@@ -69,8 +68,9 @@ pub fn replacement(folder: Path, file: DiaryFile) -> Diary? {
   json.decode_saved<Diary>(contents) catch _ { Diary.new() }
 }
 
-// Only she can read the file, whoever else can see the folder.
-pub fn save(folder: Path, diary: Diary, edit file: DiaryFile) {
+// Only she can read the file, whoever else can see the folder. If another file has to be set aside
+// first, its folder is added to `kept`, even if the save then fails.
+pub fn save(folder: Path, diary: Diary, edit file: DiaryFile, edit kept: KeptFolders) {
   claim if succeeds { io.save_private returned _ }
   claim never uses files except [files.read, io.save_private, keep]
 
@@ -84,7 +84,7 @@ pub fn save(folder: Path, diary: Diary, edit file: DiaryFile) {
   // This is slow, so it comes before the look at the file, and not between that and the save.
   encoded = Frozen.of(json.encode(diary).into_bytes())
   if read_diary(folder) is some(found) {
-    if not file.knows(found) { file.kept.push(keep(folder, found)) }
+    if not file.knows(found) { kept.add(keep(folder, found)) }
     file.known = [Frozen.of(found), encoded]
   } else {
     file.known = [encoded]

@@ -34,8 +34,8 @@ pub fn show(edit app: App, now: Now) {
     :pages(state) => if pages.show(edit state, app.diary) is some(date) { app.open_page(date) }
   })
 
-  if not app.kept_folders.is_empty() {
-    folders = app.kept_folders.join(", ")
+  folders = app.kept.names().join(", ")
+  if not folders.is_empty() {
     ui.text(
       "diary.json was replaced. That file is kept in your diary's folder, in {folders}.",
       style: styles.open_gap,

@@ -65,6 +65,12 @@ pub fn Diary.page(self, date: Date) -> [Piece] {
   if @pages.get(date) is some(pieces) { pieces } else { [] }
 }
 
+pub fn Diary.is_empty(self) -> Bool {
+  claim result == (@words.is_empty() and every date: Date { @page(date).is_empty() })
+
+  @words.is_empty() and @pages.all((_, pieces) => pieces.is_empty())
+}
+
 // Whether this diary only goes further than the earlier one.
 pub fn Diary.continues(self, earlier: Diary) -> Bool {
   // No writing, answer, form, miss, hint or unaided day of the earlier one is missing.

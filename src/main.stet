@@ -7,6 +7,7 @@ import printf
 import screen_io { ScreenIo }
 import system
 import terminal
+import time { Date }
 import zone
 import extra/term_ui as ui
 import ./app { App }
@@ -15,9 +16,10 @@ import ./diary { Diary }
 import ./editor { Editor }
 import ./kept { KeptFolders }
 import ./offer { Offer }
-import ./page
-import ./sitting { Now, Sitting }
-import ./storage { DiaryFile }
+import ./page { Piece }
+import ./saving { Saver }
+import ./sitting { Now }
+import ./storage
 import ./view
 
 // No new screen can get around the claims on the functions that make these calls.
@@ -58,85 +60,7 @@ const save_interval = 1s
 
 type Failure { message: LogLine }
 
-type State {
-  app: App,
-  file: DiaryFile,
-  // These are as of the last saves that succeeded.
-  saved: Frozen<Diary>,
-  saved_sitting: Sitting? = none,
-  // The diary as the day's turn left it, if saving that would have displaced a later one.
-  held_back: Frozen<Diary>? = none,
-}
-
-// Whether she has changed nothing since the last save.
-fn State.is_unchanged(self) -> Bool {
-  @app.save_problem is none and @app.diary == (@held_back else @saved).value
-}
-
-// `is_replaced` says that diary.json is no longer the file that was saved.
-fn save_changes(folder: Path, edit state: State, is_replaced: Bool = false) {
-  claim identical(state.app.diary, old state.app.diary)
-  claim if succeeds {
-    (not is_replaced
-        and old state.app.save_problem is none
-        and state.app.diary == old state.saved.value)
-      or storage.save(_, state.app.diary, _, _) returned _
-  }
-
-  claim if fails { identical(state.saved.value, old state.saved.value) }
-
-  // A save that failed may still have replaced the file.
-  if not is_replaced and state.app.save_problem is none and state.app.diary == state.saved.value {
-    return
-  }
-
-  storage.save(folder, state.app.diary, edit state.file, edit state.app.kept)
-  state.saved = Frozen.of(state.app.diary)
-  state.held_back = none
-  state.app.save_problem = none
-}
-
-// A failure isn't shown, since it loses none of her writing. The next call tries again.
-fn save_sitting(folder: Path, edit state: State) {
-  sitting = state.app.sitting()
-  if sitting == state.saved_sitting { return }
-  storage.save_sitting(folder, sitting) catch _ { return }
-  state.saved_sitting = sitting
-}
-
-// A failure isn't shown, since she's then just told again.
-fn mark_told(folder: Path, edit state: State) {
-  for name in state.app.kept.take_seen() {
-    storage.mark_told(folder, name) catch _ {}
-  }
-}
-
-// She can go on writing after a failure, and the save is tried again.
-fn autosave(folder: Path, edit state: State) {
-  claim if storage.save failed _ { state.app.save_problem is not none }
-
-  if ui.every("save", save_interval) {
-    mark_told(folder, edit state)
-    if not state.is_unchanged() {
-      save_changes(folder, edit state) catch e { state.app.save_problem = "{e.unquoted()}" }
-    }
-
-    save_sitting(folder, edit state)
-  }
-}
-
-// The day's turn may count a last word or close a bracket, but that's no change of hers. So this
-// turns it before the view can.
-fn turn_day(folder: Path, edit state: State, now: Now) {
-  if state.app.sitting().day_at(now) == state.app.today { return }
-  was_unchanged = state.is_unchanged()
-  state.app.pass_time(now)
-  if was_unchanged
-      and storage.replacement(folder, state.file) is some(other)
-      and other.continues(state.saved.value) {
-    state.held_back = Frozen.of(state.app.diary)
-  }
-}
+type State { app: App, saver: Saver }
 
 fn now_in(local_zone: zone.Zone) -> Now {
   moment = Clock.now()
@@ -150,9 +74,9 @@ fn run_on_screen(folder: Path, local_zone: zone.Zone, edit state: State) -> ui.E
   (ending, received) = terminal.full_screen(time_to_stop, screen => with ScreenIo = screen.io() {
     ui.run(edit state, options, (edit draft, edit provider) => with ui.View = edit provider {
       now = now_in(local_zone)
-      turn_day(folder, edit draft, now)
+      draft.saver.pass_time(folder, edit draft.app, now)
       view.show(edit draft.app, now)
-      autosave(folder, edit draft)
+      if ui.every("save", save_interval) { draft.saver.autosave(folder, edit draft.app) }
     })
   })
 
@@ -161,23 +85,16 @@ fn run_on_screen(folder: Path, local_zone: zone.Zone, edit state: State) -> ui.E
   ending
 }
 
-fn print_unsaved_pages(state: State, on_disk: Diary) {
-  for date in state.app.diary.dates() {
-    pieces = state.app.diary.page(date)
-    if pieces == state.saved.page(date) and pieces == on_disk.page(date) { continue }
-    Console.print("{date}")
-    for line in page.as_written(pieces).lines() {
-      Console.print(printf.replace_control_chars(line))
+fn print_page(date: Date, pieces: [Piece]) {
+  Console.print("{date}")
+  for line in page.as_written(pieces).lines() { Console.print(printf.replace_control_chars(line)) }
+  for piece in pieces {
+    if piece is :gap(gap) and gap.answer is some(answer) {
+      Console.print(printf.replace_control_chars("  {gap.borrowed} → {answer}"))
     }
 
-    for piece in pieces {
-      if piece is :gap(gap) and gap.answer is some(answer) {
-        Console.print(printf.replace_control_chars("  {gap.borrowed} → {answer}"))
-      }
-
-      if piece is :gap(gap) and gap.tried is some(tried) {
-        Console.print(printf.replace_control_chars("  {gap.borrowed}, your try: {tried}"))
-      }
+    if piece is :gap(gap) and gap.tried is some(tried) {
+      Console.print(printf.replace_control_chars("  {gap.borrowed}, your try: {tried}"))
     }
   }
 }
@@ -189,25 +106,17 @@ fn report_kept_files(folder: Path, kept: KeptFolders) {
   }
 }
 
-fn save_at_end(folder: Path, edit state: State) {
-  // A replacement is left in place just when she has changed nothing and it only goes further.
-  claim every storage.replacement returned found {
-    fails
-      or found is not some(other)
-      or (storage.save never called)
-        == ((old state).is_unchanged() and other.continues(old state.saved.value))
+fn save_and_report(folder: Path, edit state: State) {
+  state.saver.save_at_end(folder, edit state.app) catch unsaved {
+    for date in unsaved.dates { print_page(date, state.app.diary.page(date)) }
+    report_kept_files(folder, state.app.kept)
+    fail Failure {
+      message: "can't save the diary, so any changed pages are printed above: {unsaved.cause}",
+    }
   }
 
-  // As at the day's turn, what leaving the screen does is no change of hers.
-  was_unchanged = state.is_unchanged()
-  state.app.leave_screen()
-  found = storage.replacement(folder, state.file)
-  if was_unchanged and found is some(other) and other.continues(state.saved.value) { return }
-  save_changes(folder, edit state, is_replaced: found is not none) catch e {
-    print_unsaved_pages(state, found else state.saved.value)
-    report_kept_files(folder, state.app.kept)
-    fail Failure { message: "can't save the diary, so any changed pages are printed above: {e}" }
-  }
+  report_kept_files(folder, state.app.kept)
+  state.saver.save_sitting(folder, state.app.sitting())
 }
 
 fn run(folder: Path, local_zone: zone.Zone) -> ui.Ending {
@@ -219,16 +128,16 @@ fn run(folder: Path, local_zone: zone.Zone) -> ui.Ending {
     fail Failure { message: "can't open the diary: {e}" }
   }
 
-  (saved, file) = storage.load(folder) catch e {
+  file = storage.load(folder) catch e {
     fail Failure { message: "can't read diary.json, so it's been left as it is: {e}" }
   }
 
   app = App {
-    ..App.new(saved, now_in(local_zone), storage.load_sitting(folder)),
+    ..App.new(file.saved.value, now_in(local_zone), storage.load_sitting(folder)),
     kept: KeptFolders.new(storage.untold_folders(folder)),
   }
 
-  var state = State { app, file, saved: Frozen.of(saved) }
+  var state = State { app, saver: Saver.new(file) }
 
   // Her writing is saved however the screen ends, even if the terminal breaks.
   var terminal_failure: Failure? = none
@@ -237,10 +146,8 @@ fn run(folder: Path, local_zone: zone.Zone) -> ui.Ending {
     ui.Ending.interrupted
   }
 
-  if terminal_failure is none { mark_told(folder, edit state) }
-  save_at_end(folder, edit state)
-  report_kept_files(folder, state.app.kept)
-  save_sitting(folder, edit state)
+  if terminal_failure is none { saving.mark_told(folder, edit state.app) }
+  save_and_report(folder, edit state)
   if terminal_failure is some(failure) { fail failure }
   ending
 }

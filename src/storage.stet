@@ -26,7 +26,9 @@ pub fn lock(folder: Path) -> io.Lock {
 // What this run of the program knows of diary.json. The lock doesn't keep a synced folder or a
 // restored backup from replacing it.
 pub type DiaryFile {
-  // What was last read there or written. After a failed save it could be either.
+  // The diary as it was loaded, or as of the last save that succeeded.
+  pub readonly saved: Frozen<Diary>,
+  // The bytes that were last read there or written. After a failed save it could be either.
   known: List<Frozen<List<u8>>> = [],
 }
 
@@ -43,7 +45,7 @@ fn read_diary(folder: Path) -> List<u8>? {
   io.read("{folder}/diary.json") catch io.Error { reason: :missing, .. } { none }
 }
 
-pub fn load(folder: Path) -> (Diary, DiaryFile) {
+pub fn load(folder: Path) -> DiaryFile {
   // Only a missing file is taken for a new diary.
   claim if succeeds {
     every io.read failed problem { problem.reason is :missing }
@@ -51,21 +53,28 @@ pub fn load(folder: Path) -> (Diary, DiaryFile) {
 
   claim if succeeds { json.decode_saved never failed }
   claim if succeeds {
-    io.read failed _ or any json.decode_saved<Diary> returned diary { diary == result.0 }
+    io.read failed _ or any json.decode_saved<Diary> returned diary { diary == result.saved.value }
   }
 
-  contents = read_diary(folder) else return (Diary.new(), DiaryFile {})
-  (json.decode_saved<Diary>(contents), DiaryFile { known: [Frozen.of(contents)] })
+  contents = read_diary(folder) else return DiaryFile { saved: Frozen.of(Diary.new()) }
+  DiaryFile { saved: Frozen.of(json.decode_saved<Diary>(contents)), known: [Frozen.of(contents)] }
 }
 
 fn DiaryFile.knows(self, contents: [u8]) -> Bool { @known.any(known => known.value == contents) }
 
-// The diary that the next start would find, unless diary.json is surely the file that was loaded or
-// last saved. A file that's missing or can't be read has none of hers in it.
-pub fn replacement(folder: Path, file: DiaryFile) -> Diary? {
-  contents = (read_diary(folder) catch _ { none }) else return Diary.new()
-  if file.known is [only] and contents == only.value { return none }
-  json.decode_saved<Diary>(contents) catch _ { Diary.new() }
+// What the next start would find in diary.json.
+pub type Found =
+  // It's surely the file that was loaded or last saved.
+  | own_file
+  | replacement(Diary)
+  // The file is missing or damaged, or can't be read.
+  | no_diary
+
+pub fn look(folder: Path, file: DiaryFile) -> Found {
+  contents = (read_diary(folder) catch _ { none }) else return :no_diary
+  if file.known is [only] and contents == only.value { return :own_file }
+  diary = json.decode_saved<Diary>(contents) catch _ { return :no_diary }
+  :replacement(diary)
 }
 
 // Only she can read the file, whoever else can see the folder. If another file has to be set aside
@@ -91,7 +100,7 @@ pub fn save(folder: Path, diary: Diary, edit file: DiaryFile, edit kept: KeptFol
   }
 
   io.save_private("{folder}/diary.json", encoded.value)
-  file.known = [encoded]
+  file = DiaryFile { saved: Frozen.of(diary), known: [encoded] }
 }
 
 // Saves these bytes as the diary of a new folder inside hers, and returns that folder's name.

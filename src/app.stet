@@ -29,6 +29,8 @@ pub data App {
   diary: Diary,
   // The day on which this sitting began.
   today: Date,
+  // The time that `pass_time` was last given.
+  clock: Moment,
   last_key: Moment,
   screen: Screen,
   // Why the last save failed, if it did.
@@ -46,12 +48,12 @@ spec fn App.is_recorded(self) -> Bool {
 // `earlier` is her last sitting, which goes on if she hasn't been away for long.
 pub fn App.new(take diary: Diary, now: Now, earlier: Sitting? = none) -> App {
   claim result.today == if earlier is some(sitting) { sitting.day_at(now) } else { now.date }
-  claim result.last_key == now.moment and result.is_recorded()
+  claim result.clock == now.moment and result.last_key == now.moment and result.is_recorded()
   claim result.screen is :write(desk) and desk.date == result.today and desk.mode is :writing
 
   today = if earlier is some(sitting) { sitting.day_at(now) } else { now.date }
   screen = Screen.write(Desk.open(edit diary, today, today))
-  App { diary, today, last_key: now.moment, screen }
+  App { diary, today, clock: now.moment, last_key: now.moment, screen }
 }
 
 pub fn App.sitting(self) -> Sitting { Sitting { day: @today, last_key: @last_key } }
@@ -60,9 +62,10 @@ spec fn App.day_at(self, now: Now) -> Date {
   if now.moment - @last_key < 1h and @last_key - now.moment < 1h { @today } else { now.date }
 }
 
-// A new day starts on its own page, with nothing from the day before left on the screen to copy.
+// The time gets in only here, so the day has always turned before a key is noticed. A new day
+// starts on its own page, with nothing from the day before left on the screen to copy.
 pub fn App.pass_time(edit self, now: Now) {
-  claim @today == (old self).day_at(now)
+  claim @today == (old self).day_at(now) and @clock == now.moment
   claim if @today != old @today {
     @screen is :write(desk)
       and desk.date == @today
@@ -72,6 +75,7 @@ pub fn App.pass_time(edit self, now: Now) {
 
   claim if (old self).is_recorded() { @is_recorded() }
 
+  @clock = now.moment
   day = @sitting().day_at(now)
   if day != @today {
     @leave_screen()
@@ -80,12 +84,11 @@ pub fn App.pass_time(edit self, now: Now) {
   }
 }
 
-pub fn App.notice_key(edit self, now: Now) {
-  claim @today == (old self).day_at(now) and @last_key == now.moment
+pub fn App.notice_key(edit self) {
+  claim @today == old @today and @last_key == old @clock
   claim if (old self).is_recorded() { @is_recorded() }
 
-  @pass_time(now)
-  @last_key = now.moment
+  @last_key = @clock
   @kept.notice_key()
 }
 

@@ -26,6 +26,7 @@ import ./view
 claim never uses Diary.record_success except [Offer.check]
 claim never uses Diary.record_typed except [Desk.record_typed]
 claim never uses Diary.write except [Desk.handle, Desk.leave]
+claim never uses App.pass_time except [Saver.pass_time]
 
 claim never uses Editor.type_char except [
   Desk.handle_writing,
@@ -73,9 +74,9 @@ fn run_on_screen(folder: Path, local_zone: zone.Zone, edit state: State) -> ui.E
   options = ui.Options { uses_mouse: false }
   (ending, received) = terminal.full_screen(time_to_stop, screen => with ScreenIo = screen.io() {
     ui.run(edit state, options, (edit draft, edit provider) => with ui.View = edit provider {
-      now = now_in(local_zone)
-      draft.saver.pass_time(folder, edit draft.app, now)
-      view.show(edit draft.app, now)
+      // The save's timer makes this run every second, so the day also turns while she's away.
+      draft.saver.pass_time(folder, edit draft.app, now_in(local_zone))
+      view.show(edit draft.app)
       if ui.every("save", save_interval) { draft.saver.autosave(folder, edit draft.app) }
     })
   })

@@ -104,7 +104,13 @@ test "a diary that's left open turns to the new day's page" with scenarios {
     diary = open_diary()
     press(diary, "gestern", "gestern")
     move_clock(each(24h, 0h - 24h))
-    wait(2s)
+
+    // Either a timer or her first key turns it.
+    if each(true, false) {
+      wait(2s)
+      expect not screen(diary).contains("gestern")
+    }
+
     press(diary, "heute", "heute")
     expect not screen(diary).contains("gestern")
   })

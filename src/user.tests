@@ -35,7 +35,8 @@ pub fn User.new(size: (Int, Int) = (80, 24)) -> User {
 
 pub fn User.frame(edit self) -> tui.Frame {
   @session.render((edit provider) => with ui.View = edit provider {
-    view.show(edit @app, now_at(@moment))
+    @app.pass_time(now_at(@moment))
+    view.show(edit @app)
   })
 }
 

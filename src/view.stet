@@ -6,15 +6,13 @@ import ./screens/pages
 import ./screens/weekly
 import ./screens/words
 import ./screens/write
-import ./sitting { Now }
 import ./styles
 
 // This runs again after every key or timer, so change the state only inside a handler, such as
 // `if ui.is_pressed(…)` or `if ui.every(…)`.
-pub fn show(edit app: App, now: Now) {
-  if ui.every("clock", 1s) { app.pass_time(now) }
+pub fn show(edit app: App) {
   ui.intercept_keys(event => {
-    app.notice_key(now)
+    app.notice_key()
     match event {
       :key(:tab, :plain) => app.open(neighbor(app.tab(), 1))
       :key(:tab, :shift) => app.open(neighbor(app.tab(), -1))

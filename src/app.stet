@@ -49,7 +49,7 @@ spec fn App.is_recorded(self) -> Bool {
 pub fn App.new(take diary: Diary, now: Now, earlier: Sitting? = none) -> App {
   claim result.today == if earlier is some(sitting) { sitting.day_at(now) } else { now.date }
   claim result.clock == now.moment and result.last_key == now.moment and result.is_recorded()
-  claim result.screen is :write(desk) and desk.date == result.today and desk.mode is :writing
+  claim result.screen is :write(desk) and desk.date == result.today and desk.mode is :on_page
 
   today = if earlier is some(sitting) { sitting.day_at(now) } else { now.date }
   screen = Screen.write(Desk.open(edit diary, today, today))
@@ -69,7 +69,7 @@ pub fn App.pass_time(edit self, now: Now) {
   claim if @today != old @today {
     @screen is :write(desk)
       and desk.date == @today
-      and desk.mode is :writing
+      and desk.mode is :on_page
       and desk.editor.typed_count() == 0
   }
 

@@ -5,7 +5,7 @@ import extra/tui
 import ./diary { Diary }
 import ./editor { Cell, Editor }
 import ./layout { Layout }
-import ./offer { Offer }
+import ./box { AnswerBox }
 import ./page { Gap, Phrase }
 import ./spelling
 import ./unaided
@@ -23,15 +23,15 @@ fn Bracket.tried(self) -> Phrase? {
 }
 
 pub type Mode =
-  | writing
-  | borrowing(Bracket)
+  | on_page
+  | in_bracket(Bracket)
   // The gap before the cursor is a word that she's had before.
-  | answering(Offer)
+  | in_box(AnswerBox)
 
 pub data Desk {
   date: Date,
   editor: Editor,
-  mode: Mode = :writing,
+  mode: Mode = :on_page,
   // Whether filled gaps are drawn with their answers, or just as she first wrote them.
   shows_answers: Bool,
   // The first row that's on the screen.
@@ -46,7 +46,7 @@ spec fn Desk.matches_page(self, diary: Diary) -> Bool {
 // Every answer and hint that the desk shows has been recorded for today.
 pub spec fn Desk.is_recorded(self, diary: Diary, today: Date) -> Bool {
   (if @shows_answers { has_seen_answers(@editor.cells, diary, today) })
-    and (if @mode is :answering(offer) { offer.is_recorded(diary, today) })
+    and (if @mode is :in_box(box) { box.is_recorded(diary, today) })
 }
 
 spec fn has_seen_answers(cells: [Cell], diary: Diary, today: Date) -> Bool {
@@ -70,7 +70,7 @@ spec fn adds_no_answer(before: [Cell], after: [Cell]) -> Bool {
 // already, but not if the date has gone back since they were filled in.
 pub fn Desk.open(edit diary: Diary, date: Date, today: Date) -> Desk {
   claim result.is_recorded(diary, today) and result.editor.typed_count() == 0
-  claim result.date == date and result.matches_page(diary) and result.mode is :writing
+  claim result.date == date and result.matches_page(diary) and result.mode is :on_page
   claim identical(diary.pages, old diary.pages) and diary.has_same_results(old diary, except: [])
 
   var editor = Editor.new()
@@ -92,7 +92,7 @@ fn record_answers(cells: [Cell], edit diary: Diary, today: Date) {
 }
 
 pub fn Desk.layout(self, columns: Size) -> Layout {
-  draft = if @mode is :borrowing(bracket) { bracket.text() } else { "" }
+  draft = if @mode is :in_bracket(bracket) { bracket.text() } else { "" }
   Layout.new(@editor, draft, @shows_answers, columns)
 }
 
@@ -109,7 +109,7 @@ pub fn Desk.handle(
 
   // Each edit goes into the diary, on this page alone.
   claim if result { diary.page(@date) == @pieces() }
-  claim if result and (@mode is :writing or (@mode is :answering(offer) and offer.is_empty())) {
+  claim if result and (@mode is :on_page or (@mode is :in_box(box) and box.is_empty())) {
     @matches_page(diary)
   }
 
@@ -119,7 +119,7 @@ pub fn Desk.handle(
   }
 
   // Answering a hint, rightly or wrongly, leaves what she had written as it was.
-  claim if old @mode is :answering(offer) and not offer.is_empty() {
+  claim if old @mode is :in_box(box) and not box.is_empty() {
     @editor.adds_to(old @editor)
       and (event is :key(:enter, :plain) | :key(:char('f'), :ctrl) | :key(:escape, _)
         or @editor.cells == old @editor.cells)
@@ -130,8 +130,8 @@ pub fn Desk.handle(
     @editor.typed_count() == (old @editor).typed_count() and identical(diary.words, old diary.words)
   }
 
-  claim if event is :paste(_) and old @mode is :answering(was) {
-    @mode is :answering(offer) and offer.field == was.field
+  claim if event is :paste(_) and old @mode is :in_box(was) {
+    @mode is :in_box(box) and box.field == was.field
   }
 
   // Some terminals send Backspace as Ctrl-H.
@@ -139,23 +139,21 @@ pub fn Desk.handle(
     return @handle(:key(:backspace, :plain), columns, edit diary, today)
   }
 
-  if @mode is :answering(offer) and offer.is_empty() and carries_on(event, offer, diary) {
-    @mode = :writing
-  }
+  if @mode is :in_box(box) and box.is_empty() and carries_on(event, box, diary) { @mode = :on_page }
 
-  was_writing = @mode is :writing
+  was_on_page = @mode is :on_page
   is_handled = match @mode {
-    :writing if event is :key(:char('t'), :ctrl) => {
+    :on_page if event is :key(:char('t'), :ctrl) => {
       @toggle_answers(edit diary, today)
       true
     }
-    :writing => @handle_writing(event, columns)
-    :borrowing(bracket) => @handle_borrowing(event, bracket, edit diary, today)
-    :answering(offer) => @handle_answering(event, offer, edit diary, today)
+    :on_page => @handle_on_page(event, columns)
+    :in_bracket(bracket) => @handle_in_bracket(event, bracket, edit diary, today)
+    :in_box(box) => @handle_in_box(event, box, edit diary, today)
   }
 
   if is_handled { diary.write(@date, @pieces()) }
-  if was_writing and finishes_word(event) { @record_typed(edit diary, today) }
+  if was_on_page and finishes_word(event) { @record_typed(edit diary, today) }
   is_handled
 }
 
@@ -177,7 +175,7 @@ fn Desk.record_typed(self, edit diary: Diary, today: Date) {
 }
 
 fn Desk.toggle_answers(edit self, edit diary: Diary, today: Date) {
-  claim if @mode is :writing { @is_recorded(diary, today) }
+  claim if @mode is :on_page { @is_recorded(diary, today) }
   claim diary.remembers(old diary)
 
   @shows_answers = not @shows_answers
@@ -193,9 +191,9 @@ pub fn Desk.leave(edit self, edit diary: Diary, today: Date) {
   }
 
   // The diary's page has the box's text already.
-  if @mode is :answering(offer) { @close_box(offer.typed(), edit diary, today) }
+  if @mode is :in_box(box) { @close_box(box.typed(), edit diary, today) }
   @record_typed(edit diary, today)
-  if @mode is :borrowing(bracket) {
+  if @mode is :in_bracket(bracket) {
     @close_bracket(bracket, ']')
     diary.write(@date, @pieces())
   }
@@ -203,24 +201,24 @@ pub fn Desk.leave(edit self, edit diary: Diary, today: Date) {
 
 // The page with all that she has typed, so that even what's in the box or an open bracket is saved.
 fn Desk.pieces(self) -> List<page.Piece> {
-  claim if @mode is :writing or (@mode is :answering(offer) and offer.is_empty()) {
+  claim if @mode is :on_page or (@mode is :in_box(box) and box.is_empty()) {
     page.writing(result) == editor.writing(@editor.cells)
   }
 
-  if @mode is :writing { return @editor.pieces() }
+  if @mode is :on_page { return @editor.pieces() }
   var closed = copy self
-  if @mode is :answering(offer) and not offer.is_empty() {
-    closed.mode = :writing
-    closed.type_without_hints(offer.typed())
+  if @mode is :in_box(box) and not box.is_empty() {
+    closed.mode = :on_page
+    closed.type_without_hints(box.typed())
   }
 
-  if closed.mode is :borrowing(bracket) { closed.editor.paste([:prose(bracket.text())]) }
+  if closed.mode is :in_bracket(bracket) { closed.editor.paste([:prose(bracket.text())]) }
   closed.editor.pieces()
 }
 
-fn Desk.handle_writing(edit self, event: tui.Event, columns: Size) -> Bool {
+fn Desk.handle_on_page(edit self, event: tui.Event, columns: Size) -> Bool {
   claim adds_no_answer(old @editor.cells, @editor.cells)
-  claim if old @mode is :writing { @mode is not :answering(_) }
+  claim if old @mode is :on_page { @mode is not :in_box(_) }
 
   match event {
     :key(:char(char), :plain) => @type_char(char)
@@ -245,7 +243,7 @@ fn Desk.handle_writing(edit self, event: tui.Event, columns: Size) -> Bool {
 fn Desk.type_char(edit self, char: Char) {
   // Chinese and Japanese keyboards have brackets of their own.
   if char is '[' | '［' | '【' {
-    @mode = :borrowing(Bracket { opening: char })
+    @mode = :in_bracket(Bracket { opening: char })
   } else {
     @editor.type_char(char)
   }
@@ -254,13 +252,13 @@ fn Desk.type_char(edit self, char: Char) {
 // Erasing an open gap's closing bracket goes back into it, to correct what's inside.
 fn Desk.erase_before(edit self) {
   if @editor.gap_before_cursor() is some(gap) and gap.answer is none {
-    @mode = :borrowing(Bracket { opening: '[', typed: gap.borrowed, reopened: gap })
+    @mode = :in_bracket(Bracket { opening: '[', typed: gap.borrowed, reopened: gap })
   }
 
   @editor.erase_before()
 }
 
-fn Desk.handle_borrowing(
+fn Desk.handle_in_bracket(
   edit self,
   event: tui.Event,
   take bracket: Bracket,
@@ -272,7 +270,7 @@ fn Desk.handle_borrowing(
 
   if closing_mark(event) is some(closing) {
     @close_bracket(bracket, closing)
-    if Offer.open(edit diary, bracket.typed, today) is some(offer) { @mode = :answering(offer) }
+    if AnswerBox.open(edit diary, bracket.typed, today) is some(box) { @mode = :in_box(box) }
     proof answers_stay_seen(@editor.cells, old diary, diary, today)
     return true
   }
@@ -281,19 +279,19 @@ fn Desk.handle_borrowing(
     :key(:char(char), :plain) => bracket.typed.push_char(char)
     :paste(text) => bracket.typed.add(on_one_line(text))
     :key(:backspace, _) if bracket.typed.is_empty() => {
-      @mode = :writing
+      @mode = :on_page
       return true
     }
     :key(:backspace, _) => bracket.typed = without_last_letter(bracket.typed)
     :key(:escape, _) => {
       @editor.paste([:prose(bracket.text())])
-      @mode = :writing
+      @mode = :on_page
       return true
     }
     else => return false
   }
 
-  @mode = :borrowing(bracket)
+  @mode = :in_bracket(bracket)
   true
 }
 
@@ -317,33 +315,33 @@ fn on_one_line(text: Str) -> Text {
 }
 
 fn Desk.close_bracket(edit self, bracket: Bracket, closing: Char) {
-  claim adds_no_answer(old @editor.cells, @editor.cells) and @mode is :writing
+  claim adds_no_answer(old @editor.cells, @editor.cells) and @mode is :on_page
 
-  @mode = :writing
+  @mode = :on_page
   borrowed =
     Phrase.of(bracket.typed) else return @editor.paste([:prose("{bracket.text()}{closing}")])
   @editor.paste([:gap(Gap { borrowed, tried: bracket.tried() })])
 }
 
 // Whether this key goes on with her sentence, and so isn't the start of an answer.
-fn carries_on(event: tui.Event, offer: Offer, diary: Diary) -> Bool {
+fn carries_on(event: tui.Event, box: AnswerBox, diary: Diary) -> Bool {
   match event {
     :key(:char(char), :plain) if unicode.is_punctuation_or_symbol(char) =>
-      not offer.has_answer_starting(char, diary)
+      not box.has_answer_starting(char, diary)
     :key(:char(char), :plain) => char.is_space()
     :key(:enter | :left | :right, _) => true
     else => false
   }
 }
 
-fn Desk.handle_answering(
+fn Desk.handle_in_box(
   edit self,
   event: tui.Event,
-  take offer: Offer,
+  take box: AnswerBox,
   edit diary: Diary,
   today: Date,
 ) -> Bool {
-  claim if (old self).is_recorded(old diary, today) and (old offer).is_recorded(old diary, today) {
+  claim if (old self).is_recorded(old diary, today) and (old box).is_recorded(old diary, today) {
     @is_recorded(diary, today)
   }
 
@@ -355,42 +353,42 @@ fn Desk.handle_answering(
   // A try or Esc leaves the gap open, isn't judged, and is no hint or miss.
   claim if event is :key(:char('f'), :ctrl) | :key(:escape, _) {
     Editor.fill_gap_before_cursor never called
-      and Offer.check never called
+      and AnswerBox.check never called
       and diary.has_same_hints_and_misses(old diary)
   }
 
   // Only what follows a try's first words is typing, and so can be a success.
   claim if event is :key(:char('f'), :ctrl)
-      and not (any Offer.after_try returned rest { not rest.is_empty() }) {
+      and not (any AnswerBox.after_try returned rest { not rest.is_empty() }) {
     identical(diary, old diary) and @editor.typed_count() <= (old @editor).typed_count()
   }
 
-  offer.remark = none
+  box.remark = none
   match event {
-    :paste(_) => offer.remark = :pasted
-    :key(:up, _) => offer.choose_next(-1)
-    :key(:down, _) => offer.choose_next(1)
-    :key(:char('g'), :ctrl) if offer.has_more_help(diary) => offer.miss(edit diary, today)
+    :paste(_) => box.remark = :pasted
+    :key(:up, _) => box.choose_next(-1)
+    :key(:down, _) => box.choose_next(1)
+    :key(:char('g'), :ctrl) if box.has_more_help(diary) => box.miss(edit diary, today)
     :key(:char('f'), :ctrl) => {
-      tried = Phrase.of(unicode.trim(offer.typed())) else return false
+      tried = box.trimmed() else return false
       @editor.keep_try_before_cursor(tried)
-      @close_box(offer.after_try(diary), edit diary, today)
+      @close_box(box.after_try(diary), edit diary, today)
       return true
     }
-    :key(:enter, :plain) => if offer.check(edit diary, today) is some(right) {
+    :key(:enter, :plain) => if box.check(edit diary, today) is some(right) {
       @editor.fill_gap_before_cursor(right.answer)
       @close_box(right.rest, edit diary, today)
       return true
     }
     :key(:escape, _) => {
-      @close_box(offer.typed(), edit diary, today)
+      @close_box(box.typed(), edit diary, today)
       return true
     }
-    else => if not offer.edit_text(event) { return false }
+    else => if not box.edit_text(event) { return false }
   }
 
   proof answers_stay_seen(@editor.cells, old diary, diary, today)
-  @mode = :answering(offer)
+  @mode = :in_box(box)
   true
 }
 
@@ -407,7 +405,7 @@ fn Desk.close_box(edit self, rest: Str, edit diary: Diary, today: Date) {
     identical(diary, old diary) and identical(@editor, old @editor)
   }
 
-  @mode = :writing
+  @mode = :on_page
   (finished, last_word) = unicode.split_suffix_where(rest, char => not spelling.finishes_word(char))
   @type_without_hints(finished)
   if not finished.is_empty() { @record_typed(edit diary, today) }
@@ -416,16 +414,16 @@ fn Desk.close_box(edit self, rest: Str, edit diary: Diary, today: Date) {
 
 fn Desk.type_without_hints(edit self, text: Str) {
   claim adds_no_answer(old @editor.cells, @editor.cells) and @editor.adds_to(old @editor)
-  claim if old @mode is not :answering(_) { @mode is not :answering(_) }
+  claim if old @mode is not :in_box(_) { @mode is not :in_box(_) }
   claim if text.is_empty() { identical(@editor, old @editor) }
 
   for char in text.chars {
     invariant if text.is_empty() { _rest.is_empty() and identical(@editor, old @editor) }
 
     match @mode {
-      :borrowing(bracket) if is_closing(char) => @close_bracket(bracket, char)
-      :borrowing(bracket) =>
-        @mode = :borrowing(Bracket { ..bracket, typed: "{bracket.typed}{char}" })
+      :in_bracket(bracket) if is_closing(char) => @close_bracket(bracket, char)
+      :in_bracket(bracket) =>
+        @mode = :in_bracket(Bracket { ..bracket, typed: "{bracket.typed}{char}" })
       else => @type_char(char)
     }
   }

@@ -15,7 +15,7 @@ import ./desk { Desk }
 import ./diary { Diary }
 import ./editor { Editor }
 import ./kept { KeptFolders }
-import ./offer { Offer }
+import ./box { AnswerBox }
 import ./page { Piece }
 import ./saving { Saver }
 import ./sitting { Now }
@@ -23,16 +23,16 @@ import ./storage
 import ./view
 
 // No new screen can get around the claims on the functions that make these calls.
-claim never uses Diary.record_success except [Offer.check]
+claim never uses Diary.record_success except [AnswerBox.check]
 claim never uses Diary.record_typed except [Desk.record_typed]
 claim never uses Diary.write except [Desk.handle, Desk.leave]
 claim never uses App.pass_time except [Saver.pass_time]
 
 claim never uses Editor.type_char except [
-  Desk.handle_writing,
+  Desk.handle_on_page,
   Desk.close_box,
   Desk.pieces,
-  Offer.edit_text,
+  AnswerBox.edit_text,
 ]
 
 // A diary that couldn't be read, or that another copy of the program has, is never saved over.

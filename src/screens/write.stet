@@ -6,7 +6,7 @@ import ../dates
 import ../desk { Desk }
 import ../diary { Diary }
 import ../editor { Editor, spell }
-import ../offer { Offer }
+import ../box { AnswerBox }
 import ../styles
 
 pub fn show(edit desk: Desk, edit diary: Diary, today: Date) {
@@ -19,9 +19,9 @@ pub fn show(edit desk: Desk, edit diary: Diary, today: Date) {
     })
 
     match desk.mode {
-      :writing => advise("Stuck? Type [ and a word from your own language.{answers_key(desk)}")
-      :borrowing(_) => advise("Type ] to end the word, or Esc if you just wanted a bracket.")
-      :answering(offer) => offer_box(offer, diary)
+      :on_page => advise("Stuck? Type [ and a word from your own language.{answers_key(desk)}")
+      :in_bracket(_) => advise("Type ] to end the word, or Esc if you just wanted a bracket.")
+      :in_box(box) => draw_box(box, diary)
     }
   })
 }
@@ -33,25 +33,22 @@ fn answers_key(desk: Desk) -> Str {
   if desk.shows_answers { "  Ctrl-T: hide answers" } else { "  Ctrl-T: show answers" }
 }
 
-fn offer_box(offer: Offer, diary: Diary) {
-  hints = offer.hints(diary)
+fn draw_box(box: AnswerBox, diary: Diary) {
+  hints = box.hints(diary)
   ui.panel("You've met this word before", padding: (1, 0), border_style: styles.open_gap, () => {
     for index, hint in hints {
-      ui.text(
-        "{if index == offer.chosen { "Hint:" } else { "  or:" }} {hint}",
-        style: styles.answer,
-      )
+      ui.text("{if index == box.chosen { "Hint:" } else { "  or:" }} {hint}", style: styles.answer)
     }
 
-    answer_line(offer.field)
-    match offer.remark {
-      some(:missed(attempt)) => ui.text("It isn't \"{attempt}\". Try again.", style: styles.problem)
+    answer_line(box.field)
+    match box.remark {
+      some(:missed(quoted)) => ui.text("It isn't \"{quoted}\". Try again.", style: styles.problem)
       some(:pasted) => ui.text("Type it yourself, so that you remember it.", style: styles.problem)
       none => {}
     }
   })
 
-  more_help = if offer.has_more_help(diary) { "  Ctrl-G: more help" } else { "" }
+  more_help = if box.has_more_help(diary) { "  Ctrl-G: more help" } else { "" }
   meanings = if hints.size > 1 { "  ↑↓: meaning" } else { "" }
   advise("Enter: check{more_help}{meanings}  Esc: leave the gap  Ctrl-F: keep as a try")
 }
@@ -78,7 +75,7 @@ fn page(edit desk: Desk, columns: Size, height: Size) {
     }
 
     // Spaces at the end of a row can pass its edge.
-    if desk.mode is not :answering(_) { frame.cursor = (min(column, columns), row - desk.top_row) }
+    if desk.mode is not :in_box(_) { frame.cursor = (min(column, columns), row - desk.top_row) }
   })
 }
 

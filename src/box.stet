@@ -1,4 +1,5 @@
-// The help that's offered when she brackets a word that's in her dictionary.
+// The box, which opens when she brackets a word that's in her dictionary. It shows the hints, and
+// takes her answer.
 import time { Date }
 import unicode
 import extra/tui
@@ -9,9 +10,9 @@ import ./help
 import ./page { Phrase }
 import ./spelling
 
-pub type Remark = missed(attempt: Text) | pasted
+pub type Remark = missed(quoted: Text) | pasted
 
-pub type Offer {
+pub type AnswerBox {
   // The word's meanings, as positions in the dictionary. She may answer with any of them.
   meanings: List<Size>,
   // For each of those, the ones that go together with it.
@@ -26,13 +27,13 @@ pub type Offer {
 }
   claim @chosen < @meanings.size and @groups.size == @meanings.size
 
-// Each hint that this offer shows has been recorded, at its present size.
-pub spec fn Offer.is_recorded(self, diary: Diary, today: Date) -> Bool {
+// Each hint that this box shows has been recorded, at its present size.
+pub spec fn AnswerBox.is_recorded(self, diary: Diary, today: Date) -> Bool {
   every at in 0..@meanings.size { @has_seen_hint(at, diary, today) }
 }
 
 // The hint is the whole answer if any meaning in its group is due that.
-spec fn Offer.has_seen_hint(self, at: Size, diary: Diary, today: Date) -> Bool {
+spec fn AnswerBox.has_seen_hint(self, at: Size, diary: Diary, today: Date) -> Bool {
   at < @meanings.size
     and diary.words.get(@meanings[at]) is some(word)
     and word.progress.hinted_days.has(today)
@@ -42,31 +43,31 @@ spec fn Offer.has_seen_hint(self, at: Size, diary: Diary, today: Date) -> Bool {
     }
 }
 
-// There's no offer for a word that isn't in the dictionary.
-pub fn Offer.open(edit diary: Diary, borrowed: Str, today: Date) -> Offer? {
+// There's no box for a word that isn't in the dictionary.
+pub fn AnswerBox.open(edit diary: Diary, borrowed: Str, today: Date) -> AnswerBox? {
   claim (result is not none) == diary.words.any(word => spelling.is_same(word.borrowed, borrowed))
-  claim if result is some(offer) {
+  claim if result is some(box) {
     every i, word in diary.words {
-      offer.meanings.has(i) == spelling.is_same(word.borrowed, borrowed)
+      box.meanings.has(i) == spelling.is_same(word.borrowed, borrowed)
     }
   }
 
-  claim if result is some(offer) {
-    offer.groups == offer.meanings.map(meaning => (old diary).group_of(meaning))
+  claim if result is some(box) {
+    box.groups == box.meanings.map(meaning => (old diary).group_of(meaning))
   }
 
-  claim if result is some(offer) { offer.is_recorded(diary, today) and offer.is_empty() }
+  claim if result is some(box) { box.is_recorded(diary, today) and box.is_empty() }
   claim diary.has_same_results(old diary, except: []) and diary.remembers(old diary)
 
   meanings = diary.meanings_of(borrowed)
   if meanings.is_empty() { return none }
   groups = meanings.map(meaning => diary.group_of(meaning))
-  offer = Offer { meanings, groups, field: Editor.new() }
-  offer.record_hints(edit diary, today)
-  offer
+  box = AnswerBox { meanings, groups, field: Editor.new() }
+  box.record_hints(edit diary, today)
+  box
 }
 
-fn Offer.record_hints(self, edit diary: Diary, today: Date) {
+fn AnswerBox.record_hints(self, edit diary: Diary, today: Date) {
   claim diary.has_same_results(old diary, except: []) and diary.remembers(old diary)
   claim @is_recorded(diary, today)
 
@@ -78,7 +79,7 @@ fn Offer.record_hints(self, edit diary: Diary, today: Date) {
   }
 }
 
-pub fn Offer.hints(self, diary: Diary) -> List<Text> {
+pub fn AnswerBox.hints(self, diary: Diary) -> List<Text> {
   // Each meaning gets the size of hint that its group's days of success have earned.
   claim result.size == @meanings.size
   claim every at, meaning in @meanings {
@@ -95,11 +96,11 @@ pub fn Offer.hints(self, diary: Diary) -> List<Text> {
   })
 }
 
-pub fn Offer.has_more_help(self, diary: Diary) -> Bool {
+pub fn AnswerBox.has_more_help(self, diary: Diary) -> Bool {
   diary.help_for(@groups[@chosen]) is not :whole
 }
 
-pub fn Offer.has_answer_starting(self, first: Char, diary: Diary) -> Bool {
+pub fn AnswerBox.has_answer_starting(self, first: Char, diary: Diary) -> Bool {
   start = spelling.key("{first}")
   @meanings.any(meaning => diary.words[meaning].forms().any(form => {
     answer = spelling.key(form)
@@ -107,26 +108,29 @@ pub fn Offer.has_answer_starting(self, first: Char, diary: Diary) -> Bool {
   }))
 }
 
-pub fn Offer.choose_next(edit self, step: Int) {
+pub fn AnswerBox.choose_next(edit self, step: Int) {
   @chosen = (@chosen + step).floor_mod(@meanings.size)
 }
 
-pub fn Offer.is_empty(self) -> Bool { @field.cells.is_empty() }
+pub fn AnswerBox.is_empty(self) -> Bool { @field.cells.is_empty() }
 
-pub fn Offer.typed(self) -> Text { spell(@field.cells) }
+pub fn AnswerBox.typed(self) -> Text { spell(@field.cells) }
 
-// A correction can leave spaces in front of her answer.
-fn Offer.attempt(self) -> Text {
+// Her text as it's quoted after a miss or kept as a try, unless it's blank.
+pub fn AnswerBox.trimmed(self) -> Phrase? { Phrase.of(unicode.trim(@typed())) }
+
+// A correction can leave spaces in front of her answer. Those at the end are part of her sentence.
+fn AnswerBox.without_leading_spaces(self) -> Text {
   unicode.split_prefix_where(@typed(), char => char.is_space()).1
 }
 
 // Nobody knows yet where a try's answer ends, so it's taken to have as many words as the hint.
-pub fn Offer.after_try(self, diary: Diary) -> Text {
+pub fn AnswerBox.after_try(self, diary: Diary) -> Text {
   spelling.after_words(@typed(), help.word_count(diary.words[@meanings[@chosen]].answer))
 }
 
 // Returns false for an event that doesn't edit her text or move in it.
-pub fn Offer.edit_text(edit self, event: tui.Event) -> Bool {
+pub fn AnswerBox.edit_text(edit self, event: tui.Event) -> Bool {
   match event {
     :key(:char(char), :plain) => @field.type_char(char)
     :key(:backspace, _) => @field.erase_before()
@@ -142,7 +146,7 @@ pub fn Offer.edit_text(edit self, event: tui.Event) -> Bool {
 }
 
 // Asking for more help is a miss, as a wrong answer is.
-pub fn Offer.miss(self, edit diary: Diary, today: Date) {
+pub fn AnswerBox.miss(self, edit diary: Diary, today: Date) {
   spec word = @meanings[@chosen]
   claim diary.follows_miss(
     old diary,
@@ -157,12 +161,12 @@ pub fn Offer.miss(self, edit diary: Diary, today: Date) {
 }
 
 // Returns the right answer that her text starts with. Otherwise she gets more help and another go.
-pub fn Offer.check(edit self, edit diary: Diary, today: Date) -> Accepted? {
+pub fn AnswerBox.check(edit self, edit diary: Diary, today: Date) -> Accepted? {
   // A blank is ignored, and so is the text of her last miss. Any of the meanings is a success, and
   // anything else is a miss.
   claim if unicode.trim(@typed()).is_empty() or old @last_miss == @typed() {
     result is none and identical(diary, old diary)
-  } else if answers.longest(@attempt(), @meanings, old diary.words) is some(right) {
+  } else if answers.longest(@without_leading_spaces(), @meanings, old diary.words) is some(right) {
     result == right
       and diary.follows_success(old diary, (old diary).credited_by(right.meaning, today), today)
   } else {
@@ -177,7 +181,10 @@ pub fn Offer.check(edit self, edit diary: Diary, today: Date) -> Accepted? {
   }
 
   // None of what she typed is dropped, whether she's right or wrong.
-  claim if result is some(right) { right.answer.bytes + right.rest.bytes == @attempt().bytes }
+  claim if result is some(right) {
+    right.answer.bytes + right.rest.bytes == @without_leading_spaces().bytes
+  }
+
   claim identical(@field, old @field)
 
   // What she sees next, whether it's the answer or a larger hint, has been recorded.
@@ -187,15 +194,15 @@ pub fn Offer.check(edit self, edit diary: Diary, today: Date) -> Accepted? {
   claim @meanings == old @meanings and @chosen == old @chosen
 
   typed = @typed()
-  shown = try Phrase.of(unicode.trim(typed))
+  quoted = try @trimmed()
   if @last_miss == typed {
-    @remark = :missed(shown)
+    @remark = :missed(quoted)
     return none
   }
 
-  right = answers.longest(@attempt(), @meanings, diary.words) else {
+  right = answers.longest(@without_leading_spaces(), @meanings, diary.words) else {
     @miss(edit diary, today)
-    @remark = :missed(shown)
+    @remark = :missed(quoted)
     @last_miss = typed
     return none
   }

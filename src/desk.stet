@@ -2,25 +2,14 @@
 import time { Date }
 import unicode
 import extra/tui
+import ./bracket { Bracket, is_closing, is_opening }
 import ./diary { Diary }
 import ./editor { Cell, Editor }
 import ./layout { Layout }
 import ./box { AnswerBox }
-import ./page { Gap, Phrase }
+import ./page
 import ./spelling
 import ./unaided
-
-// A bracket that she has opened, and what she has typed inside it so far. `reopened` is the gap
-// that it was, if she has gone back into one.
-pub data Bracket { opening: Char, typed: Text = "", reopened: Gap? = none }
-
-fn Bracket.text(self) -> Text { "{@opening}{@typed}" }
-
-// A try stays with its gap, unless she has changed the word that it was a try for.
-fn Bracket.tried(self) -> Phrase? {
-  gap = try @reopened
-  if spelling.is_same(gap.borrowed, @typed) { gap.tried } else { none }
-}
 
 pub type Mode =
   | on_page
@@ -194,7 +183,7 @@ pub fn Desk.leave(edit self, edit diary: Diary, today: Date) {
   if @mode is :in_box(box) { @close_box(box.typed(), edit diary, today) }
   @record_typed(edit diary, today)
   if @mode is :in_bracket(bracket) {
-    @close_bracket(bracket, ']')
+    @type_in_bracket(bracket, ']')
     diary.write(@date, @pieces())
   }
 }
@@ -221,8 +210,8 @@ fn Desk.handle_on_page(edit self, event: tui.Event, columns: Size) -> Bool {
   claim if old @mode is :on_page { @mode is not :in_box(_) }
 
   match event {
-    :key(:char(char), :plain) => @type_char(char)
-    :key(:enter, :plain) => @type_char('\n')
+    :key(:char(char), :plain) => @type_on_page(char)
+    :key(:enter, :plain) => @type_on_page('\n')
     :paste(text) => @editor.paste(page.parse(text.replace("\r\n", "\n").replace("\r", "\n")))
     :key(:backspace, _) => @erase_before()
     :key(:delete, _) => @editor.erase_after()
@@ -240,9 +229,8 @@ fn Desk.handle_on_page(edit self, event: tui.Event, columns: Size) -> Bool {
   true
 }
 
-fn Desk.type_char(edit self, char: Char) {
-  // Chinese and Japanese keyboards have brackets of their own.
-  if char is '[' | '［' | '【' {
+fn Desk.type_on_page(edit self, char: Char) {
+  if is_opening(char) {
     @mode = :in_bracket(Bracket { opening: char })
   } else {
     @editor.type_char(char)
@@ -252,7 +240,7 @@ fn Desk.type_char(edit self, char: Char) {
 // Erasing an open gap's closing bracket goes back into it, to correct what's inside.
 fn Desk.erase_before(edit self) {
   if @editor.gap_before_cursor() is some(gap) and gap.answer is none {
-    @mode = :in_bracket(Bracket { opening: '[', typed: gap.borrowed, reopened: gap })
+    @mode = :in_bracket(Bracket.reopen(gap))
   }
 
   @editor.erase_before()
@@ -268,59 +256,50 @@ fn Desk.handle_in_bracket(
   claim if (old self).is_recorded(old diary, today) { @is_recorded(diary, today) }
   claim diary.remembers(old diary)
 
-  if closing_mark(event) is some(closing) {
-    @close_bracket(bracket, closing)
-    if AnswerBox.open(edit diary, bracket.typed, today) is some(box) { @mode = :in_box(box) }
-    proof answers_stay_seen(@editor.cells, old diary, diary, today)
-    return true
-  }
-
   match event {
-    :key(:char(char), :plain) => bracket.typed.push_char(char)
-    :paste(text) => bracket.typed.add(on_one_line(text))
-    :key(:backspace, _) if bracket.typed.is_empty() => {
-      @mode = :on_page
-      return true
+    :key(:char(char), :plain) => @type_with_hints(bracket, char, edit diary, today)
+    :key(:enter, :plain) => @type_with_hints(bracket, ']', edit diary, today)
+    :paste(text) => {
+      bracket.paste(text)
+      @mode = :in_bracket(bracket)
     }
-    :key(:backspace, _) => bracket.typed = without_last_letter(bracket.typed)
+    :key(:backspace, _) if bracket.typed.is_empty() => @mode = :on_page
+    :key(:backspace, _) => {
+      bracket.erase_last_letter()
+      @mode = :in_bracket(bracket)
+    }
     :key(:escape, _) => {
       @editor.paste([:prose(bracket.text())])
       @mode = :on_page
-      return true
     }
     else => return false
   }
 
-  @mode = :in_bracket(bracket)
   true
 }
 
-fn is_closing(char: Char) -> Bool { char is ']' | '］' | '】' }
+// Closing the bracket opens the box, if its word is in her dictionary.
+fn Desk.type_with_hints(edit self, bracket: Bracket, char: Char, edit diary: Diary, today: Date) {
+  claim if (old self).is_recorded(old diary, today) { @is_recorded(diary, today) }
+  claim diary.remembers(old diary)
 
-fn closing_mark(event: tui.Event) -> Char? {
-  match event {
-    :key(:char(char), :plain) if is_closing(char) => char
-    :key(:enter, :plain) => ']'
-    else => none
-  }
+  @type_in_bracket(bracket, char)
+  if not is_closing(char) { return }
+  if AnswerBox.open(edit diary, bracket.typed, today) is some(box) { @mode = :in_box(box) }
+  proof answers_stay_seen(@editor.cells, old diary, diary, today)
 }
 
-fn on_one_line(text: Str) -> Text {
-  var line = ""
-  for char in text.replace("\r\n", "\n").chars {
-    line.push_char(if char.is_space() { ' ' } else { char })
+fn Desk.type_in_bracket(edit self, take bracket: Bracket, char: Char) {
+  claim adds_no_answer(old @editor.cells, @editor.cells)
+  claim if is_closing(char) { @mode is :on_page } else { @mode is :in_bracket(_) }
+
+  if is_closing(char) {
+    @editor.paste([bracket.closed_by(char)])
+    @mode = :on_page
+  } else {
+    bracket.typed.push_char(char)
+    @mode = :in_bracket(bracket)
   }
-
-  line
-}
-
-fn Desk.close_bracket(edit self, bracket: Bracket, closing: Char) {
-  claim adds_no_answer(old @editor.cells, @editor.cells) and @mode is :on_page
-
-  @mode = :on_page
-  borrowed =
-    Phrase.of(bracket.typed) else return @editor.paste([:prose("{bracket.text()}{closing}")])
-  @editor.paste([:gap(Gap { borrowed, tried: bracket.tried() })])
 }
 
 // Whether this key goes on with her sentence, and so isn't the start of an answer.
@@ -420,17 +399,12 @@ fn Desk.type_without_hints(edit self, text: Str) {
   for char in text.chars {
     invariant if text.is_empty() { _rest.is_empty() and identical(@editor, old @editor) }
 
-    match @mode {
-      :in_bracket(bracket) if is_closing(char) => @close_bracket(bracket, char)
-      :in_bracket(bracket) =>
-        @mode = :in_bracket(Bracket { ..bracket, typed: "{bracket.typed}{char}" })
-      else => @type_char(char)
+    if @mode is :in_bracket(bracket) {
+      @type_in_bracket(bracket, char)
+    } else {
+      @type_on_page(char)
     }
   }
-}
-
-fn without_last_letter(text: Str) -> Str {
-  if text.is_empty() { text } else { text[..unicode.grapheme_start(text, text.size - 1)] }
 }
 
 const rows_per_jump = 10

@@ -1,4 +1,5 @@
 import random
+import ./page { Gap, Phrase }
 import ./teaching { Lesson }
 import ./user { User, backspace, escape, home, monday, pasted }
 

@@ -133,13 +133,9 @@ pub fn AnswerBox.after_try(self, diary: Diary) -> Text {
 pub fn AnswerBox.edit_text(edit self, event: tui.Event) -> Bool {
   match event {
     :key(:char(char), :plain) => @field.type_char(char)
-    :key(:backspace, _) => @field.erase_before()
-    :key(:delete, _) => @field.erase_after()
-    :key(:left, _) => @field.move_left()
-    :key(:right, _) => @field.move_right()
     :key(:home, _) => @field.move_to(0)
     :key(:end, _) => @field.move_to(@field.cells.size)
-    else => return false
+    else => return @field.erase_or_step(event)
   }
 
   true

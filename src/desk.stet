@@ -3,6 +3,7 @@ import time { Date }
 import unicode
 import extra/tui
 import ./bracket { Bracket, is_closing, is_opening }
+import ./cursor { Move }
 import ./diary { Diary }
 import ./editor { Cell, Editor }
 import ./layout { Layout }
@@ -213,19 +214,17 @@ fn Desk.handle_on_page(edit self, event: tui.Event, columns: Size) -> Bool {
     :key(:char(char), :plain) => @type_on_page(char)
     :key(:enter, :plain) => @type_on_page('\n')
     :paste(text) => @editor.paste(page.parse(text.replace("\r\n", "\n").replace("\r", "\n")))
-    :key(:backspace, _) => @erase_before()
-    :key(:delete, _) => @editor.erase_after()
-    :key(:left, _) => @editor.move_left()
-    :key(:right, _) => @editor.move_right()
-    :key(:up, _) => @move_by_rows(-1, columns)
-    :key(:down, _) => @move_by_rows(1, columns)
-    :key(:page_up, _) => @move_by_rows(-rows_per_jump, columns)
-    :key(:page_down, _) => @move_by_rows(rows_per_jump, columns)
-    :key(:home, _) => @move_along_row(0, columns)
-    :key(:end, _) => @move_along_row(Size.largest(), columns)
-    else => return false
+    :key(:backspace, _) if @editor.gap_before_cursor() is some(gap) and gap.answer is none =>
+      @reopen(gap)
+    else => return @editor.erase_or_step(event) or @move_in_rows(event, columns)
   }
 
+  true
+}
+
+fn Desk.move_in_rows(edit self, event: tui.Event, columns: Size) -> Bool {
+  move = Move.for_key(event) else return false
+  @editor.move_to(move.target(@editor, @layout(columns)))
   true
 }
 
@@ -238,11 +237,8 @@ fn Desk.type_on_page(edit self, char: Char) {
 }
 
 // Erasing an open gap's closing bracket goes back into it, to correct what's inside.
-fn Desk.erase_before(edit self) {
-  if @editor.gap_before_cursor() is some(gap) and gap.answer is none {
-    @mode = :in_bracket(Bracket.reopen(gap))
-  }
-
+fn Desk.reopen(edit self, gap: page.Gap) {
+  @mode = :in_bracket(Bracket.reopen(gap))
   @editor.erase_before()
 }
 
@@ -405,24 +401,4 @@ fn Desk.type_without_hints(edit self, text: Str) {
       @type_on_page(char)
     }
   }
-}
-
-const rows_per_jump = 10
-
-// Moving past the first or the last row goes to that end of the page.
-fn Desk.move_by_rows(edit self, rows: Int, columns: Size) {
-  layout = @layout(columns)
-  (column, row) = layout.place_of(@editor.cursor)
-  if row + rows < 0 { return @editor.move_to(0) }
-  if row + rows >= layout.rows.size { return @editor.move_to(@editor.cells.size) }
-
-  // A long gap can fill the whole row. Then stop on its far side.
-  cell = layout.cell_at(column, row + rows)
-  is_short_of_row = rows < 0 and layout.place_of(cell).1 > row + rows
-  @editor.move_to(if is_short_of_row { cell - 1 } else { cell })
-}
-
-fn Desk.move_along_row(edit self, column: Size, columns: Size) {
-  layout = @layout(columns)
-  @editor.move_to(layout.cell_at(column, layout.place_of(@editor.cursor).1))
 }

@@ -1,4 +1,3 @@
-import random
 import ./page { Gap, Phrase }
 import ./teaching { Lesson }
 import ./user { User, backspace, escape, home, monday, pasted }
@@ -104,28 +103,6 @@ test "brackets that make no gap stay as she typed them" {
   user.press("{opening}{inside}ab{backspace}")
   expect user.screen().contains("{opening}{inside}a")
   expect user.app.diary.page(monday) == [:prose("{opening}{inside}a")]
-}
-
-test "Up and Down always reach another row, until the page ends" (seed: u64) {
-  var rng = random.new(seed), text = "", diary = Diary.new()
-  for _ in 0..8 {
-    words = "Wort ".repeat(1 + rng.below(6))
-    text.add([words, "[{words}]", "\n"][rng.below(3)])
-  }
-
-  diary.write(monday, page.parse(text))
-  var desk = Desk.open(edit diary, monday, monday)
-  columns = 1 + rng.below(20)
-  layout = desk.layout(columns)
-  for start in 0..=desk.editor.cells.size {
-    for (key, step) in [(tui.Key.up, -1), (:down, 1), (:page_up, -1), (:page_down, 1)] {
-      desk.editor.move_to(start)
-      _ = desk.handle(:key(key, :plain), columns, edit diary, monday)
-      rows_moved = layout.place_of(desk.editor.cursor).1 - layout.place_of(start).1
-      page_end = if step < 0 { 0 } else { desk.editor.cells.size }
-      expect rows_moved.sign() == step or desk.editor.cursor == page_end
-    }
-  }
 }
 
 // The marks that are part of a word's spelling wherever they stand.

@@ -1,6 +1,7 @@
 // The text of the page that's open, and the cursor in it. Each character remembers whether it was
 // typed, since only typed words can count as unaided.
 import unicode
+import extra/tui
 import ./page { Gap, Phrase, Piece }
 
 pub type Cell =
@@ -177,3 +178,16 @@ pub fn Editor.erase_before(edit self) {
 }
 
 pub fn Editor.erase_after(edit self) { @cells.remove_range(@cursor, @next_stop()) }
+
+// The keys that do the same on the page and in the box. Returns false for any other event.
+pub fn Editor.erase_or_step(edit self, event: tui.Event) -> Bool {
+  match event {
+    :key(:backspace, _) => @erase_before()
+    :key(:delete, _) => @erase_after()
+    :key(:left, _) => @move_left()
+    :key(:right, _) => @move_right()
+    else => return false
+  }
+
+  true
+}

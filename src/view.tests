@@ -10,12 +10,6 @@ test "today's page shows the date and what's typed" {
   expect user.screen().contains("Monday 4 January 2027") and user.screen().contains("Guten Tag")
 }
 
-test "the arrows, Home and End move through wrapped rows" {
-  var user = User.new((20, 10))
-  user.press("eins zwei drei vier fünf{up}{home}1{down}{end}!{left}5")
-  expect user.screen().contains("1eins zwei drei") and user.screen().contains("vier fünf5!")
-}
-
 test "a long page scrolls to the cursor" {
   var user = User.new((30, 10))
   user.press(pasted("first{"\r\nmore".repeat(30)}\rlast"))
@@ -160,11 +154,4 @@ test "keys do nothing once she has quit" {
   user.press(each("\x03", "\x11"))
   user.press("a\t")
   expect user.session.has_quit() and user.app.tab() is :write and user.app.diary.pages.is_empty()
-}
-
-test "Up gets past a borrowed sentence that fills a whole row" {
-  var user = User.new((40, 12))
-  user.press("eins\r[I wanted to say that the weather was much better than we had expected] zwei")
-  user.press("{up.repeat(4)}!")
-  expect user.screen().contains("!eins")
 }

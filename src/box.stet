@@ -100,7 +100,18 @@ pub fn AnswerBox.has_more_help(self, diary: Diary) -> Bool {
   diary.help_for(@groups[@chosen]) is not :whole
 }
 
-pub fn AnswerBox.has_answer_starting(self, first: Char, diary: Diary) -> Bool {
+// Whether this key goes on with her sentence, and so isn't the start of an answer.
+pub fn AnswerBox.is_passed_by(self, event: tui.Event, diary: Diary) -> Bool {
+  @is_empty() and match event {
+    :key(:char(char), :plain) if unicode.is_punctuation_or_symbol(char) =>
+      not @has_answer_starting(char, diary)
+    :key(:char(char), :plain) => char.is_space()
+    :key(:enter | :left | :right, _) => true
+    else => false
+  }
+}
+
+fn AnswerBox.has_answer_starting(self, first: Char, diary: Diary) -> Bool {
   start = spelling.key("{first}")
   @meanings.any(meaning => diary.words[meaning].forms().any(form => {
     answer = spelling.key(form)

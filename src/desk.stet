@@ -98,7 +98,7 @@ pub fn Desk.handle(
   claim diary.remembers(old diary)
 
   // Each edit goes into the diary, on this page alone.
-  claim if result { diary.page(@date) == @pieces() }
+  claim if result { diary.page(@date) == @page_to_save() }
   claim if result and (@mode is :on_page or (@mode is :in_box(box) and box.is_empty())) {
     @matches_page(diary)
   }
@@ -124,33 +124,15 @@ pub fn Desk.handle(
     @mode is :in_box(box) and box.field == was.field
   }
 
-  // Some terminals send Backspace as Ctrl-H.
-  if event is :key(:char('h'), :ctrl) {
-    return @handle(:key(:backspace, :plain), columns, edit diary, today)
-  }
-
-  if @mode is :in_box(box) and box.is_empty() and carries_on(event, box, diary) { @mode = :on_page }
-
-  was_on_page = @mode is :on_page
   is_handled = match @mode {
-    :on_page if event is :key(:char('t'), :ctrl) => {
-      @toggle_answers(edit diary, today)
-      true
-    }
-    :on_page => @handle_on_page(event, columns)
     :in_bracket(bracket) => @handle_in_bracket(event, bracket, edit diary, today)
-    :in_box(box) => @handle_in_box(event, box, edit diary, today)
+    :in_box(box) if not box.is_passed_by(event, diary) =>
+      @handle_in_box(event, box, edit diary, today)
+    :on_page | :in_box(_) => @handle_on_page(event, columns, edit diary, today)
   }
 
-  if is_handled { diary.write(@date, @pieces()) }
-  if was_on_page and finishes_word(event) { @record_typed(edit diary, today) }
+  if is_handled { diary.write(@date, @page_to_save()) }
   is_handled
-}
-
-// Words are looked for only once they're finished, or "Gartenhaus" would count as "Garten" halfway.
-fn finishes_word(event: tui.Event) -> Bool {
-  event is :key(:enter, :plain)
-    or (event is :key(:char(char), :plain) and spelling.finishes_word(char))
 }
 
 fn Desk.record_typed(self, edit diary: Diary, today: Date) {
@@ -185,12 +167,12 @@ pub fn Desk.leave(edit self, edit diary: Diary, today: Date) {
   @record_typed(edit diary, today)
   if @mode is :in_bracket(bracket) {
     @type_in_bracket(bracket, ']')
-    diary.write(@date, @pieces())
+    diary.write(@date, @page_to_save())
   }
 }
 
 // The page with all that she has typed, so that even what's in the box or an open bracket is saved.
-fn Desk.pieces(self) -> List<page.Piece> {
+fn Desk.page_to_save(self) -> List<page.Piece> {
   claim if @mode is :on_page or (@mode is :in_box(box) and box.is_empty()) {
     page.writing(result) == editor.writing(@editor.cells)
   }
@@ -206,13 +188,23 @@ fn Desk.pieces(self) -> List<page.Piece> {
   closed.editor.pieces()
 }
 
-fn Desk.handle_on_page(edit self, event: tui.Event, columns: Size) -> Bool {
-  claim adds_no_answer(old @editor.cells, @editor.cells)
-  claim if old @mode is :on_page { @mode is not :in_box(_) }
+// This closes an empty box, if one was open.
+fn Desk.handle_on_page(
+  edit self,
+  event: tui.Event,
+  columns: Size,
+  edit diary: Diary,
+  today: Date,
+) -> Bool {
+  claim adds_no_answer(old @editor.cells, @editor.cells) and @mode is not :in_box(_)
+  claim if (old self).is_recorded(old diary, today) { @is_recorded(diary, today) }
+  claim diary.remembers(old diary)
 
+  @mode = :on_page
   match event {
-    :key(:char(char), :plain) => @type_on_page(char)
-    :key(:enter, :plain) => @type_on_page('\n')
+    :key(:char(char), :plain) => @type_and_count(char, edit diary, today)
+    :key(:enter, :plain) => @type_and_count('\n', edit diary, today)
+    :key(:char('t'), :ctrl) => @toggle_answers(edit diary, today)
     :paste(text) => @editor.paste(page.parse(text.replace("\r\n", "\n").replace("\r", "\n")))
     :key(:backspace, _) if @editor.gap_before_cursor() is some(gap) and gap.answer is none =>
       @reopen(gap)
@@ -220,6 +212,12 @@ fn Desk.handle_on_page(edit self, event: tui.Event, columns: Size) -> Bool {
   }
 
   true
+}
+
+// Words are looked for only once they're finished, or "Gartenhaus" would count as "Garten" halfway.
+fn Desk.type_and_count(edit self, char: Char, edit diary: Diary, today: Date) {
+  @type_on_page(char)
+  if spelling.finishes_word(char) { @record_typed(edit diary, today) }
 }
 
 fn Desk.move_in_rows(edit self, event: tui.Event, columns: Size) -> Bool {
@@ -295,17 +293,6 @@ fn Desk.type_in_bracket(edit self, take bracket: Bracket, char: Char) {
   } else {
     bracket.typed.push_char(char)
     @mode = :in_bracket(bracket)
-  }
-}
-
-// Whether this key goes on with her sentence, and so isn't the start of an answer.
-fn carries_on(event: tui.Event, box: AnswerBox, diary: Diary) -> Bool {
-  match event {
-    :key(:char(char), :plain) if unicode.is_punctuation_or_symbol(char) =>
-      not box.has_answer_starting(char, diary)
-    :key(:char(char), :plain) => char.is_space()
-    :key(:enter | :left | :right, _) => true
-    else => false
   }
 }
 

@@ -31,7 +31,7 @@ claim never uses App.pass_time except [Saver.pass_time]
 claim never uses Editor.type_char except [
   Desk.handle_on_page,
   Desk.close_box,
-  Desk.pieces,
+  Desk.page_to_save,
   AnswerBox.edit_text,
 ]
 

@@ -14,7 +14,7 @@ pub fn show(edit desk: Desk, edit diary: Diary, today: Date) {
     ui.with_size((width, height) => {
       // The last column is kept for the cursor.
       columns = max(width - 1, 1)
-      ui.intercept_keys(event => desk.handle(event, columns, edit diary, today))
+      ui.intercept_keys(event => desk.handle(usual_key(event), columns, edit diary, today))
       page(edit desk, columns, height)
     })
 
@@ -24,6 +24,11 @@ pub fn show(edit desk: Desk, edit diary: Diary, today: Date) {
       :in_box(box) => draw_box(box, diary)
     }
   })
+}
+
+// Some terminals send Backspace as Ctrl-H.
+fn usual_key(event: tui.Event) -> tui.Event {
+  if event is :key(:char('h'), :ctrl) { :key(:backspace, :plain) } else { event }
 }
 
 fn advise(advice: Str) { ui.text(advice, style: styles.quiet) }

@@ -11,11 +11,11 @@ import time { Date }
 import zone
 import extra/term_ui as ui
 import ./app { App }
+import ./box { AnswerBox }
 import ./desk { Desk }
 import ./diary { Diary }
 import ./editor { Editor }
 import ./kept { KeptFolders }
-import ./box { AnswerBox }
 import ./page { Piece }
 import ./saving { Saver }
 import ./sitting { Now }

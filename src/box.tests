@@ -1,8 +1,11 @@
 // What becomes of the text that she types in the box.
 import unicode
 import extra/tui
+import ./keyboard {
+  backspace, ctrl_f, ctrl_h, ctrl_t, delete, down, end, escape, home, left, pasted, right,
+}
 import ./page
-import ./user { User, backspace, down, end, escape, home, left, monday, pasted, right }
+import ./user { User, monday }
 
 fn User.written(self) -> Text { page.as_written(@app.diary.page(monday)) }
 
@@ -110,9 +113,9 @@ table Key  | keys: Str {
   to_start | home
   to_end   | end
   erase    | backspace
-  delete   | "\x1b[3~"
+  delete   | delete
   choose   | down
-  paste    | "\x1b[200~x\x1b[201~"
+  paste    | pasted("x")
   enter    | "\r"
 }
 
@@ -202,8 +205,8 @@ test "what follows a try's first words ends up as if she'd typed it after Ctrl-F
     ("b", "Garten", 2),
   ]
   var user = User.who_has(words), on_page = User.who_has(words)
-  user.press("[a]{down.repeat(chosen)}{first_words}{rest}\x06")
-  on_page.press("[a]{down.repeat(chosen)}{first_words}\x06")
+  user.press("[a]{down.repeat(chosen)}{first_words}{rest}{ctrl_f}")
+  on_page.press("[a]{down.repeat(chosen)}{first_words}{ctrl_f}")
   expect on_page.written() == "[a]"
   on_page.press(rest)
   expect user.written() == on_page.written() and user.app.diary.words == on_page.app.diary.words
@@ -235,14 +238,14 @@ test "brackets that are left in the box become gaps, and another word there is u
 
 test "Ctrl-H erases in a bracket and in the box, where a paste and Ctrl-T change no text" {
   var user = User.who_has([("dog", "Hund", 2)])
-  user.press("[dox\x08g]Hnd{left}{left}")
-  for keys in [pasted("x"), "\x14"] {
+  user.press("[dox{ctrl_h}g]Hnd{left}{left}")
+  for keys in [pasted("x"), ctrl_t] {
     user.press(keys)
     user.expect_in_box("Hnd")
     expect user.frame().cursor?.0 == 11
   }
 
-  user.press("ux\x08\r")
+  user.press("ux{ctrl_h}\r")
   progress = user.app.diary.words[0].progress
   expect user.rows().has("Hund[dog]")
   expect progress.good_days.size == 3 and progress.missed_days.is_empty()

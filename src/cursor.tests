@@ -1,8 +1,9 @@
 import random
 import ./desk { Desk }
 import ./diary { Diary }
+import ./keyboard { down, end, home, left, up }
 import ./page
-import ./user { User, down, end, home, left, monday, up }
+import ./user { User, monday }
 
 test "the arrows, Home and End move through wrapped rows" {
   var user = User.new((20, 10))

@@ -1,6 +1,7 @@
+import ./keyboard { backspace, escape, home, pasted }
 import ./page { Gap, Phrase }
 import ./teaching { Lesson }
-import ./user { User, backspace, escape, home, monday, pasted }
+import ./user { User, monday }
 
 fn pieces_after(keys: Str) -> List<page.Piece> {
   var user = User.new()

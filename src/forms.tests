@@ -1,5 +1,6 @@
 // Using a word that has several forms.
-import ./user { User, escape, monday, pasted }
+import ./keyboard { escape, pasted }
+import ./user { User, monday }
 import ./week { Week }
 
 test "the box hints at the dictionary form, and any form is a success, once a day" {

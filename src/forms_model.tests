@@ -2,7 +2,8 @@
 // The model shares no code with the program. All the words are meanings of "go".
 import time { Date }
 import ./diary { Diary }
-import ./user { User, down, escape, monday, pasted }
+import ./keyboard { ctrl_f, ctrl_r, ctrl_x, down, escape, pasted }
+import ./user { User, monday }
 
 table Form | text: Str  | opening: Str               | length: Str {
   gehen    | "gehen"    | "ge___ (5 letters)"        | "_____ (5 letters)"
@@ -193,7 +194,7 @@ fn act(edit user: User, edit model: Model, step: Step) {
     }
     :try_form(typed) => {
       bracket(edit user, edit model)
-      user.press("{typed.text}\x06")
+      user.press("{typed.text}{ctrl_f}")
       model.gaps[model.gaps.size - 1].tried = typed
     }
     :fill(form, head) => {
@@ -206,7 +207,7 @@ fn act(edit user: User, edit model: Model, step: Step) {
       user.go_to(:gaps)
       user.press(down.repeat(model.gaps[..gap].count(earlier => earlier.answer is none)))
       expect user.listed() is none
-      user.press(pasted(if head is some(right) { "{form.text}={right.text}" } else { form.text }))
+      user.press(pasted(if head is some(side) { "{form.text}={side.text}" } else { form.text }))
       expect_list(edit user, model)
       for at in 0..model.words.size { model.uncover(at) }
       user.press("\r")
@@ -214,17 +215,17 @@ fn act(edit user: User, edit model: Model, step: Step) {
     }
     :add_form(known, form) => if model.find(known) is some(at) {
       uncover(edit user, edit model, at)
-      user.press("\x06{pasted(form.text)}\r")
+      user.press("{ctrl_f}{pasted(form.text)}\r")
       model.uncover(model.link(form, model.words[at].forms[0]))
     }
     :remove(form) => if model.find(form) is some(at) {
       uncover(edit user, edit model, at)
       if user.app.diary.words[at].other_forms.find_where(other => other == form.text) is some(row) {
-        user.press("\x12{down.repeat(row)}y")
+        user.press("{ctrl_r}{down.repeat(row)}y")
         model.words[at].forms.retain(other => other != form)
         model.reopen([form])
       } else {
-        user.press("\x18y")
+        user.press("{ctrl_x}y")
         model.reopen(model.words.remove(at).forms)
       }
     }

@@ -1,6 +1,9 @@
 // The list under the field on Gaps.
 import json
-import ./user { User, backspace, down, monday, pasted, up }
+import ./keyboard {
+  backspace, ctrl_c, ctrl_q, ctrl_z, down, escape, page_down, page_up, pasted, up,
+}
+import ./user { User, monday }
 
 // The page is pasted, so that she has had no hint.
 fn on_gaps(words: [(Str, Str, Int)], written: Str) -> User {
@@ -187,9 +190,10 @@ test "a word that's too wide goes on in the next row, and a form that's cut off 
 
 // Every control key but Enter, Tab and those that quit or suspend, and some others.
 fn any_key_but_enter() -> List<Text> {
-  controls =
-    List.filled_by(26, n => "{Char(u8(n + 1))}").filter(key => not "\r\t\x03\x11\x1a".contains(key))
-  controls + [" ", "x", "=", "Hunde = Hund", "\x1b", "\x1b[5~", "\x1b[6~", backspace, down, up]
+  controls = List
+    .filled_by(26, n => "{Char(u8(n + 1))}")
+    .filter(key => not "\r\t{ctrl_c}{ctrl_q}{ctrl_z}".contains(key))
+  controls + [" ", "x", "=", "Hunde = Hund", escape, page_up, page_down, backspace, down, up]
 }
 
 type Step = key(u8) | paste(Text) | paste_line
@@ -217,7 +221,7 @@ test "without Enter nothing is filled or taught, and any list is the chosen gap'
 test "no key but Enter takes an answer that's ready" {
   var user = on_gaps([("dog", "Hund", 2)], "[dog]")
   user.press("Hunde = Hund")
-  user.press(each(any_key_but_enter() + ["\t", "\x11", pasted("\r"), pasted("\n")]))
+  user.press(each(any_key_but_enter() + ["\t", ctrl_q, pasted("\r"), pasted("\n")]))
   user.next_day()
   expect user.app.diary.open_gaps().size == 1 and user.forms() == ["Hund"]
 }

@@ -8,9 +8,8 @@ import server/scenarios {
   HostProcess, becomes_true, main_host, move_clock, read_file_bytes, remove_file, power_loss,
   read_file, run_command, set_disk_fault, start_command, wait, write_file,
 }
+import ./keyboard { backspace, ctrl_c, ctrl_f, ctrl_q, shift_tab }
 import ./user { User }
-
-const quit = "\x11"
 
 fn on_machine(story: fn()) {
   scenarios.run(main, autostart: false, settings: ["TZ=UTC", "HOME=home"], story)
@@ -41,11 +40,11 @@ test "what she writes is there next time, however she leaves" with scenarios {
     press(diary, "im [garden] und [ho", "[ho")
     match each("Ctrl-Q", "Ctrl-C", "SIGTERM", "SIGHUP") {
       "Ctrl-Q" => {
-        diary.type_text(quit)
+        diary.type_text(ctrl_q)
         expect diary.wait_for_exit(5s) == 0
       }
       "Ctrl-C" => {
-        diary.type_text("\x03")
+        diary.type_text(ctrl_c)
         expect diary.wait_for_exit(5s) == 130
       }
       signal => {
@@ -71,8 +70,8 @@ test "what she types in the box is there next time, however the program ends" wi
     sentence = "Ich habe einen [dog]Hund und er ist sehr lieb."
     press(diary, sentence, "lieb.")
     match each("Ctrl-Q", "Ctrl-C", "SIGHUP", "SIGKILL") {
-      "Ctrl-Q" => diary.type_text(quit)
-      "Ctrl-C" => diary.type_text("\x03")
+      "Ctrl-Q" => diary.type_text(ctrl_q)
+      "Ctrl-C" => diary.type_text(ctrl_c)
       "SIGHUP" => diary.signal(:hup)
       else => {
         wait(5s)
@@ -145,7 +144,7 @@ test "a try is there next time, or is printed if it can't be saved" with scenari
     press(diary, "[dog]\tHund\r", "is in your dictionary")
     is_full = each(false, true)
     if is_full { set_disk_fault(:full) }
-    diary.type_text("\x1b[Z[dog]Hunde\x06{quit}")
+    diary.type_text("{shift_tab}[dog]Hunde{ctrl_f}{ctrl_q}")
     if is_full {
       expect diary.wait_for_exit(5s) == 1 and screen(diary).contains("dog, your try: Hunde")
     } else {
@@ -159,7 +158,7 @@ test "writing that can't be saved is printed at the end" with scenarios {
   on_machine(() => {
     diary = open_diary()
     set_disk_fault(:full)
-    diary.type_text("im [garden]{quit}")
+    diary.type_text("im [garden]{ctrl_q}")
     expect diary.wait_for_exit(5s) == 1 and screen(diary).contains("im [garden]")
   })
 }
@@ -186,10 +185,10 @@ test "a save that fails at any point is made good, even if she undoes the change
     press(diary, "Hallo", "Hallo")
     wait(2s)
     set_disk_fault(:error_after(each(0, 1)))
-    press(diary, "\x7f".repeat(5), "Not saved")
+    press(diary, backspace.repeat(5), "Not saved")
     press(diary, "Hallo", "Hallo")
     set_disk_fault(:ok)
-    diary.type_text(quit)
+    diary.type_text(ctrl_q)
     expect diary.wait_for_exit(5s) == 0
     press(open_diary(), "", "Hallo")
   })
@@ -232,7 +231,7 @@ test "a second copy is still refused after the first has saved, and let in once 
     press(first, "Hallo", "Hallo")
     wait(2s)
     expect start_command("mine", has_terminal: true).wait_for_exit(5s) == 1
-    first.type_text(quit)
+    first.type_text(ctrl_q)
     expect first.wait_for_exit(5s) == 0
     press(open_diary(), "", "Hallo")
   })
@@ -241,7 +240,9 @@ test "a second copy is still refused after the first has saved, and let in once 
 test "starting the program again doesn't make it forget today's hints" with scenarios {
   on_machine(() => {
     first = open_diary()
-    first.type_text("[garden]\tGarten\r\x1b[Z\x7f{quit}")  // She erases the filled gap, too.
+
+    // She erases the filled gap, too.
+    first.type_text("[garden]\tGarten\r{shift_tab}{backspace}{ctrl_q}")
     expect first.wait_for_exit(5s) == 0
     (time_away, summary) = each((1h, "0 words unaided"), (24h, "1 word unaided"))
     move_clock(time_away)
@@ -271,7 +272,7 @@ test "answers that can't be saved are printed too, and a page that's saved isn't
     move_clock(24h)
     wait(2s)
     set_disk_fault(:full)
-    diary.type_text("im [garden]\tGarten\r{quit}")
+    diary.type_text("im [garden]\tGarten\r{ctrl_q}")
     expect diary.wait_for_exit(5s) == 1
     expect screen(diary).contains("im [garden]") and screen(diary).contains("garden → Garten")
     expect not screen(diary).contains("gestern") and not screen(diary).contains("Haus")
@@ -293,7 +294,7 @@ test "a hint from after midnight still counts when the program is started again"
     wait(2s)
     move_clock(20m)
     press(first, "[garden]", "Hint: Garten")
-    first.type_text(quit)
+    first.type_text(ctrl_q)
     expect first.wait_for_exit(5s) == 0
     press(open_diary(), "Garten \t\t\t", "0 words unaided")
   })
@@ -301,7 +302,10 @@ test "a hint from after midnight still counts when the program is started again"
 
 // An unaided word, a hint, a success and a miss.
 const evening_keys: List<Text> = [
-  " Garten ", " [garden] ", " [garden]Garten\r", " [garden]x\r\x7f ",
+  " Garten ",
+  " [garden] ",
+  " [garden]Garten\r",
+  " [garden]x\r{backspace} ",
 ]
 
 test "a diary that's closed for a pause ends up the same as one that's left open" with scenarios {
@@ -317,7 +321,7 @@ test "a diary that's closed for a pause ends up the same as one that's left open
     expect copies[1].wait_for_exit(5s) is not none
     move_clock(pause)
     for diary in [copies[0], open_diary("closed")] {
-      diary.type_text(" Garten [garden]Garten\r{quit}")
+      diary.type_text(" Garten [garden]Garten\r{ctrl_q}")
       expect diary.wait_for_exit(5s) == 0
     }
 
@@ -332,8 +336,8 @@ test "just reading doesn't rewrite the diary, and a damaged sitting doesn't stop
     write_file("mine/diary.json", contents)
     write_file("mine/sitting.json", each("", `{"day":"2020-01-01"`))
     diary = open_diary()
-    press(diary, "\x1b[Z", "Hallo")
-    diary.type_text(quit)
+    press(diary, shift_tab, "Hallo")
+    diary.type_text(ctrl_q)
     expect diary.wait_for_exit(5s) == 0 and read_file("mine/diary.json") == contents
   })
 }
@@ -369,7 +373,7 @@ test "a diary that's put in the place of the open one is kept, and can be opened
     }
 
     expect read_file("mine/other-2/diary.json") is none
-    press(open_diary("mine/other-1"), "\x1b[Z", "Vom Laptop.")
+    press(open_diary("mine/other-1"), shift_tab, "Vom Laptop.")
   })
 }
 
@@ -381,7 +385,7 @@ test "a damaged file is kept under the first free number, and named on quitting"
     press(diary, "Hallo", "Hallo")
     wait(2s)
     write_file("mine/diary.json", "not json")
-    diary.type_text("!{quit}")
+    diary.type_text("!{ctrl_q}")
     expect diary.wait_for_exit(5s) == 0
     expect read_file("mine/other-2/diary.json") == "not json"
     expect read_file("mine/other-1/diary.json") == "earlier"
@@ -457,7 +461,7 @@ test "a file that can't be kept is left as it is, and the save has failed" with 
     // There's room for her diary, but not for a copy of that file.
     main_host().edit_disk(disk => disk.free_bytes = 50_000)
     press(diary, "Hallo", "Not saved")
-    diary.type_text(quit)
+    diary.type_text(ctrl_q)
     expect diary.wait_for_exit(5s) == 1 and screen(diary).contains("Hallo")
     expect read_file("mine/diary.json") == "x".repeat(100_000) and other_folders().is_empty()
   })
@@ -469,7 +473,7 @@ test "a file that's kept is named on quitting, even if her own diary can't be sa
     diary = open_diary()
     write_file("mine/diary.json", "x")
     main_host().edit_disk(disk => disk.free_bytes = 10)
-    diary.type_text("Hallo{quit}")
+    diary.type_text("Hallo{ctrl_q}")
     expect diary.wait_for_exit(5s) == 1 and screen(diary).contains("mine/other-1/diary.json")
     expect read_file("mine/other-1/diary.json") == "x"
   })
@@ -496,7 +500,7 @@ test "her diary outlasts a file that's put in its place after her last key" with
     press(diary, "Hallo", "Hallo")
     wait(2s)
     write_file("mine/diary.json", "not json")
-    diary.type_text(quit)
+    diary.type_text(ctrl_q)
     expect diary.wait_for_exit(5s) == 0 and read_file("mine/other-1/diary.json") == "not json"
     press(open_diary(), "", "Hallo")
   })
@@ -527,7 +531,7 @@ test "when she quits, every page and pair is in diary.json, or else her pages ar
 
     is_full = each(false, true)
     if is_full { set_disk_fault(:full) }
-    diary.type_text(quit)
+    diary.type_text(ctrl_q)
     expect diary.wait_for_exit(5s) == if is_full { 1 } else { 0 }
     if is_full {
       expect read_file("mine/diary.json") == put
@@ -546,7 +550,7 @@ test "just reading doesn't displace a newer diary that has all of hers in it" wi
     wait(2s)
     newer = laptop_diary("Hallo.")
     write_file("mine/diary.json", newer)
-    diary.type_text(quit)
+    diary.type_text(ctrl_q)
     expect diary.wait_for_exit(5s) == 0
     expect read_file("mine/diary.json") == newer and other_folders().is_empty()
   })
@@ -561,7 +565,7 @@ fn close_window(diary: HostProcess) {
 fn continued_elsewhere(keys: Str) -> Text {
   write_file("laptop/diary.json", saved_bytes())
   laptop = open_diary("laptop")
-  laptop.type_text("{keys}{quit}")
+  laptop.type_text("{keys}{ctrl_q}")
   expect laptop.wait_for_exit(5s) == 0
   read_file("laptop/diary.json") else panic("it was saved")
 }
@@ -580,7 +584,7 @@ test "closing an idle window leaves a copy in which she went on" with scenarios 
     if each(true, false) {
       close_window(diary)
     } else {
-      diary.type_text(quit)
+      diary.type_text(ctrl_q)
       expect diary.wait_for_exit(5s) == 0
     }
 
@@ -598,11 +602,11 @@ table Activity | keys: Str {
   see_hint     | " [dog] "
   get_right    | " [dog]Hund\r"
   get_wrong    | " [dog]x\r"
-  try_form     | " [dog]Hunds bellen\x06"
+  try_form     | " [dog]Hunds bellen{ctrl_f}"
   fill_gap     | "\tKatze\r"
   teach_form   | "\tHunde = der Hund\r"
   look_up      | "\t\t\r"
-  add_form     | "\t\tdog\r\x06Hunden\r"
+  add_form     | "\t\tdog\r{ctrl_f}Hunden\r"
 }
 
 type Activities = List<Activity> where it.size <= 6
@@ -699,7 +703,7 @@ test "a copy in which she went on stays through the night, until she writes" wit
     move_clock(24h)
     wait(each(0s, 3s))
     keys = each("", "\t", "Morgen")
-    diary.type_text("{keys}{quit}")
+    diary.type_text("{keys}{ctrl_q}")
     expect diary.wait_for_exit(5s) == 0
     if keys == "Morgen" {
       expect saved_bytes().contains("Morgen") and read_file("mine/other-1/diary.json") == newer
@@ -800,7 +804,7 @@ test "a file that was named while she was at the keys isn't named again" with sc
     diary = open_and_replaced()
     press(diary, "x", "other-1")
     write_file("mine/diary.json", "not json")
-    diary.type_text(quit)
+    diary.type_text(ctrl_q)
     expect diary.wait_for_exit(5s) == 0
     shown = screen(open_diary())
     expect shown.contains("other-2") and not shown.contains("other-1")
@@ -815,7 +819,7 @@ test "going round the screens is no change, so a copy in which she went on stays
     wait(2s)
     newer = continued_elsewhere(" Mein Hund war im Park.")
     write_file("mine/diary.json", newer)
-    diary.type_text("\t".repeat(5) + quit)
+    diary.type_text("\t".repeat(5) + ctrl_q)
     expect diary.wait_for_exit(5s) == 0
     expect read_file("mine/diary.json") == newer and other_folders().is_empty()
   })
@@ -833,7 +837,7 @@ test "the screen names an earlier run's folder too, but quitting names only this
     write_file("mine/diary.json", "zwei")
     press(second, "x", "other-2")
     expect screen(second).words().list().join(" ").ends_with("in other-1, other-2.")
-    second.type_text(quit)
+    second.type_text(ctrl_q)
     expect second.wait_for_exit(5s) == 0
     expect screen(second).contains("mine/other-2/") and not screen(second).contains("other-1")
     expect not screen(open_diary()).contains("other-")
@@ -865,7 +869,7 @@ test "diary.json keeps its format, byte for byte" with scenarios {
     write_file("mine/diary.json", pages + words)
     diary = open_diary()
     press(diary, "x\t", "Your try: Hunds")
-    diary.type_text(quit)
+    diary.type_text(ctrl_q)
     expect diary.wait_for_exit(5s) == 0
     today = ",\"{time.date(Clock.now())}\":" + `[{"prose":"x"}]`
     expect read_file("mine/diary.json") == pages + today + words

@@ -2,7 +2,8 @@
 import json
 import random
 import ./help
-import ./user { User, down, escape }
+import ./keyboard { ctrl_f, ctrl_g, ctrl_x, down, escape }
+import ./user { User }
 
 // Her diary is from before meanings went together. "a" has these answers, each with its own number
 // of days of success.
@@ -103,7 +104,7 @@ test "the hints for any meanings agree with a model, whatever she does each day"
     user.press(match action {
       :get_right | :look_up_and_get_right => "[a]{all_answers[answer]}\r"
       :get_wrong => "[a]{down.repeat(at)}x\r"
-      :ask_for_more => "[a]{down.repeat(at)}\x07"
+      :ask_for_more => "[a]{down.repeat(at)}{ctrl_g}"
       :type_out => "{all_answers[answer]} "
     })
 
@@ -145,7 +146,7 @@ test "meanings of different words don't go together" {
 test "a meaning has its own help again once the other is removed" {
   var user = who_has([("Freundin", 0), ("Freund", 4)])
   user.go_to(:words)
-  user.press("\r\x18y")
+  user.press("\r{ctrl_x}y")
   expect user.screen().contains("length only")
   expect user.next_hints() == ["______ (6 letters)"]
 }
@@ -200,8 +201,8 @@ fn User.hints_after(edit self, miss: Miss, at: Size, answer: Str) -> List<Text> 
   @press(down.repeat(at))
   @press(match miss {
     :wrong_answer => "x\r"
-    :more_help => "\x07"
-    :wrong_try => "x\x06\t{down.repeat(@app.diary.open_gaps().size - 1)}{answer}\r"
+    :more_help => ctrl_g
+    :wrong_try => "x{ctrl_f}\t{down.repeat(@app.diary.open_gaps().size - 1)}{answer}\r"
   })
 
   if miss is :wrong_try {

@@ -1,7 +1,8 @@
 // Compares the program, driven by its keys, with a plain model of the rules in NOTES.md. The model
 // shares no code with the program.
 import time
-import ./user { User, escape, left, monday, pasted, wrong }
+import ./keyboard { ctrl_g, delete, escape, left, pasted, wrong }
+import ./user { User, monday }
 
 table Pair | borrowed: Str | answer: Str | opening: Str         | length: Str {
   garden   | "garden"      | "Garten"    | "Ga____ (6 letters)" | "______ (6 letters)"
@@ -87,12 +88,12 @@ fn User.act(edit self, action: Action, pair: Pair, level_before: Int, level_afte
       @expect_hint(pair, level_before)
       if action is :get_right { return @press("{pair.answer}\r") }
       if action is :get_wrong { @press(wrong("x")) }
-      if action is :ask_for_more { @press("\x07") }
+      if action is :ask_for_more { @press(ctrl_g) }
       @expect_hint(pair, level_after)
 
       // She erases the open gap, so that the next one is the only one for her friend to fill.
       @press(escape)
-      @press("{left}\x1b[3~")
+      @press("{left}{delete}")
     }
     :look_up => {
       @go_to(:words)

@@ -1,7 +1,6 @@
+import ./keyboard { backspace, ctrl_f, ctrl_g, ctrl_x, down, escape, pasted, up, wrong }
 import ./page
-import ./user { User, backspace, down, escape, pasted, up, wrong }
-
-const more_help = "\x07"
+import ./user { User }
 
 test "the offer is the whole answer, then its opening letters, then its length" {
   var user = User.who_knows("garden", "Garten")
@@ -27,7 +26,7 @@ test "help returns after a wrong answer, or when she asks, and is still there th
   var user = User.who_knows("garden", "Garten")
   user.practice("garden", "Garten", days: 4)
   user.next_day()
-  user.press("[garden]" + each(wrong("Garden"), more_help))
+  user.press("[garden]" + each(wrong("Garden"), ctrl_g))
   expect user.screen().contains("Hint: Ga____")
   user.press("Garten\r")
   user.next_day()
@@ -134,7 +133,7 @@ test "an answer is right without its question mark, and removing the pair opens 
   user.press(" [how are you]Wie gehts\r")
   expect user.app.diary.words[0].progress.missed_days.has(user.app.today)
   user.go_to(:words)
-  user.press("\r\x18y")
+  user.press("\r{ctrl_x}y")
   expect user.app.diary.open_gaps().size == 4
 }
 
@@ -245,7 +244,7 @@ test "a right answer needs no space after it, just where either side's script ha
 
   // A try is judged by the same rule.
   var user = User.who_has([("a", answer[..], 2)])
-  user.press("[a]{answer}{next}\x06\t{answer}\r")
+  user.press("[a]{answer}{next}{ctrl_f}\t{answer}\r")
   expect user.app.diary.words[0].progress.missed_days.is_empty() == is_right
 }
 
@@ -276,6 +275,6 @@ test "a miss goes back two steps if one would show no more" {
   var user = User.who_has([("dog", forms, 4)])
   user.press("[dog]")
   expect user.hints() == [before]
-  user.press(each("猫\r", more_help))
+  user.press(each("猫\r", ctrl_g))
   expect user.hints() == [after] and user.app.diary.words[0].progress.good_days.size == days
 }

@@ -1,7 +1,6 @@
+import ./keyboard { ctrl_u, pasted }
 import ./page
-import ./user { User, monday, pasted }
-
-const clear_input = "\x15"
+import ./user { User, monday }
 
 // A gap is pasted, so that there's no hint, and her friend enters this for it.
 fn User.ask_friend(edit self, borrowed: Str, entered: Str) {
@@ -19,9 +18,9 @@ test "her friend teaches a form, and then a plain answer makes no new word" {
   before = copy user.app.diary
   user.press("Hunde =\r")
   expect user.screen().contains("a form on each side") and user.app.diary == before
-  user.press("{clear_input}a = b = c\r")
+  user.press("{ctrl_u}a = b = c\r")
   expect user.screen().contains("just one =") and user.app.diary == before
-  user.press("{clear_input}Hunde=Hund\r")
+  user.press("{ctrl_u}Hunde=Hund\r")
   expect user.screen().contains("dog → Hunde, a form of Hund,")
   user.press("Hund\r")
   user.go_to(:write)

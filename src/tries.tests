@@ -1,14 +1,13 @@
 // Trying a form that nobody has taught her.
 import ./app { Tab }
+import ./keyboard { backspace, ctrl_f, ctrl_r, escape, home, pasted, wrong }
 import ./page { Gap }
-import ./user { User, backspace, escape, home, monday, pasted, wrong }
-
-const keep_try = "\x06"
+import ./user { User, monday }
 
 // "dog" has "Hund", with two days of success.
 fn who_tried(tried: Str) -> User {
   var user = User.who_has([("dog", "Hund", 2)])
-  user.press("Zwei [dog]{tried}{keep_try}")
+  user.press("Zwei [dog]{tried}{ctrl_f}")
   user
 }
 
@@ -31,7 +30,7 @@ test "the box names the key, which does nothing until she has typed" {
   user.press("[dog]" + each("", "H{backspace}", wrong("Katze")))
   (screen, diary) = (user.screen(), copy user.app.diary)
   expect screen.contains("Ctrl-F")
-  user.press(keep_try)
+  user.press(ctrl_f)
   expect user.screen() == screen and user.app.diary == diary
 }
 
@@ -47,7 +46,7 @@ test "a try is shown only on Gaps, even after a restart" {
 test "a try isn't a hint at another word, and doesn't make it unaided" {
   var user = User.who_has([("dog", "Hund", 2), ("pack", "Meute", 2)])
   before = copy user.app.diary.words[1]
-  user.press("[dog]Meute {keep_try} und ")
+  user.press("[dog]Meute {ctrl_f} und ")
   user.next_day()
   user.go_to(:gaps)
   expect user.screen().contains("Your try: Meute") and user.app.diary.words[1] == before
@@ -72,7 +71,7 @@ test "a try goes with its gap or its borrowed word, and a second try replaces it
   (keys, tries) = each(
     ("{backspace.repeat(5)}[dog]", 0),
     ("{backspace.repeat(4)}cat]", 0),
-    ("{backspace}]Hunds{keep_try}", 1),
+    ("{backspace}]Hunds{ctrl_f}", 1),
   )
   var user = who_tried("Hunde")
   user.press(keys)
@@ -121,7 +120,7 @@ test "a wrong try counts against the word that fills the gap and its group, unle
     ("Tölen = Töle", ""),
   )
   var user = User.who_has([("dog", "Hund", 2), ("dog", "Hundchen", 2), ("dog", "Köter", 2)])
-  user.press("[dog]Katze{keep_try}")
+  user.press("[dog]Katze{ctrl_f}")
   user.enter_on_gaps(entered)
   words = user.app.diary.words.filter(word => word.progress.missed_days.has(monday))
   expect words.map(word => word.answer).join("|") == missed
@@ -129,16 +128,16 @@ test "a wrong try counts against the word that fills the gap and its group, unle
 
 test "a try at another meaning is no miss, and nor is a form that she has added since" {
   var user = User.who_has([("dog", "Hund", 2), ("dog", "Köter", 2)])
-  user.press("[dog]{each("Köter", "Hunde")}{keep_try}")
+  user.press("[dog]{each("Köter", "Hunde")}{ctrl_f}")
   user.go_to(:words)
-  user.press("\r\x06Hunde\r")
+  user.press("\r{ctrl_f}Hunde\r")
   user.enter_on_gaps("Hund")
   expect user.missed_today() == [false, false]
 }
 
 test "a wrong try is a miss for two words that its answer joins" {
   var user = User.who_has([("go", "ging", 4), ("go", "gehen", 4)])
-  user.press("[go]gang{keep_try}")
+  user.press("[go]gang{ctrl_f}")
   user.enter_on_gaps("ging = gehen")
   expect user.missed_today() == [true] and user.app.diary.words[0].progress.good_days.size == 2
 }
@@ -148,14 +147,14 @@ test "a try is judged once, even if its gap is opened and filled again" {
   user.enter_on_gaps("Hunde = Hund")
   user.next_day()
   user.go_to(:words)
-  user.press("\r\x12y")
+  user.press("\r{ctrl_r}y")
   user.enter_on_gaps("Hund")
   expect user.app.diary.open_gaps().is_empty() and user.missed_today() == [false]
 }
 
 test "a try is dropped unjudged when she fills its gap from the box" {
   var user = User.who_has([("dog", "Hund", 2)])
-  user.press("Ein [dog]{each("Hunds", "Hund")}{keep_try}{backspace}]Hund\r")
+  user.press("Ein [dog]{each("Hunds", "Hund")}{ctrl_f}{backspace}]Hund\r")
   expect user.screen().contains("Ein Hund[dog]") and user.tries().is_empty()
   expect user.missed_today() == [false] and user.app.diary.words[0].progress.good_days.size == 3
 }
@@ -164,14 +163,14 @@ test "her answer counts as it would with no try in the gap" {
   days = each(0..=4)
   answer = each("Hund ja\r", "{wrong("Katze")}Hund\r")
   var user = User.who_has([("dog", "Hund", days)]), other = User.who_has([("dog", "Hund", days)])
-  user.press("[dog]{each("Hunds", "Hund")}{keep_try}{backspace}]{answer}")
+  user.press("[dog]{each("Hunds", "Hund")}{ctrl_f}{backspace}]{answer}")
   other.press("[dog]{answer}")
   expect user.app.diary == other.app.diary and user.screen() == other.screen()
 }
 
 test "the rest of her sentence goes on the page, and is there once the gap is filled" {
   var user = User.who_has([("dog", "Hund", 2)])
-  user.press("Ein [dog]Hunde bellen laut im Park.{keep_try}")
+  user.press("Ein [dog]Hunde bellen laut im Park.{ctrl_f}")
   expect user.rows().has("Ein [dog] bellen laut im Park.")
   expect user.tries() == ["Hunde bellen laut im Park."]
   user.enter_on_gaps("Hunde = Hund")
@@ -191,7 +190,7 @@ test "the rest follows as many words as the hint has, and starts with their opti
     ("犬", "いぬが好きです。", "。"),
   )
   var user = User.who_has([("dog", answer, 2)])
-  user.press("Mit [dog]{tried}{keep_try}")
+  user.press("Mit [dog]{tried}{ctrl_f}")
   expect page.as_written(user.app.diary.page(monday)) == "Mit [dog]{rest}"
   expect user.tries() == [tried]
 }
@@ -200,7 +199,7 @@ test "a wrong answer that's then kept as a try is a second miss" {
   var user = User.who_has([("dog", "Hund", 4)])
   user.press("Ein [dog]Hunt bellt.\r")
   expect user.hints() == ["Hu__ (4 letters)"]
-  user.press(keep_try)
+  user.press(ctrl_f)
   expect user.rows().has("Ein [dog] bellt.")
   user.enter_on_gaps("Hund")
   expect user.screen().contains("Your try was a miss.")

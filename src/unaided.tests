@@ -1,4 +1,5 @@
-import ./user { User, backspace, escape, left, pasted }
+import ./keyboard { backspace, escape, left, pasted }
+import ./user { User }
 
 fn User.is_unaided_today(self) -> Bool { @app.diary.words[0].progress.unaided_days.has(@app.today) }
 

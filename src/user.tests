@@ -8,20 +8,6 @@ import ./diary { Diary }
 import ./sitting { Now }
 import ./view
 
-pub const up = "\x1b[A"
-pub const down = "\x1b[B"
-pub const right = "\x1b[C"
-pub const left = "\x1b[D"
-pub const home = "\x1b[H"
-pub const end = "\x1b[F"
-pub const escape = "\x1b"
-pub const backspace = "\x7f"
-
-pub fn pasted(text: Str) -> Text { "\x1b[200~{text}\x1b[201~" }
-
-// A wrong answer stays in the box, so she erases it after Enter.
-pub fn wrong(answer: Str) -> Text { "{answer}\r{backspace.repeat(answer.char_count())}" }
-
 pub const monday = Date { year: 2027, month: 1, day: 4 }
 
 pub data User { app: App, session: ui.Session, moment: Moment }

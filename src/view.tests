@@ -1,8 +1,12 @@
 import json
 import random
 import ./diary { Diary }
+import ./keyboard {
+  backspace, ctrl_c, ctrl_f, ctrl_g, ctrl_h, ctrl_q, ctrl_r, ctrl_t, ctrl_x, delete, down, end,
+  escape, home, left, page_down, page_up, pasted, right, shift_tab, up,
+}
 import ./page
-import ./user { User, backspace, down, end, home, left, pasted, right, up }
+import ./user { User }
 
 test "today's page shows the date and what's typed" {
   var user = User.new()
@@ -25,7 +29,7 @@ test "Tab and Shift-Tab go round the screens" {
     user.press("\t")
   }
 
-  user.press("\x1b[Z")
+  user.press(shift_tab)
   expect user.app.tab() == Tab.all.last()
 }
 
@@ -43,18 +47,18 @@ const any_keys: List<Text> = [
   "\r",
   "y",
   "a=b\r",
-  "\x06",
-  "\x12",
+  ctrl_f,
+  ctrl_r,
   "\t",
   "\t\t",
-  "\x1b[Z",
-  "\x1b",
-  "\x07",
-  "\x14",
-  "\x18",
-  "\x1b[3~",
-  "\x1b[5~",
-  "\x1b[6~",
+  shift_tab,
+  escape,
+  ctrl_g,
+  ctrl_t,
+  ctrl_x,
+  delete,
+  page_up,
+  page_down,
   backspace,
   up,
   down,
@@ -94,7 +98,7 @@ test "whatever she does, only the Write screen changes her writing, and all of i
 
 test "Backspace works on terminals that send it as Ctrl-H" {
   var user = User.new()
-  user.press("Tgg\x08\x08ag")
+  user.press("Tgg{ctrl_h}{ctrl_h}ag")
   expect user.screen().contains("Tag ")
 }
 
@@ -104,17 +108,17 @@ const keys_near_answers: List<Text> = [
   "[garden]x\r",
   "garten ",
   "gärten",
-  "\x06",
-  "\x12",
+  ctrl_f,
+  ctrl_r,
   "\r",
   "\r",
   "\t",
   "\t\t",
-  "\x1b[Z",
-  "\x1b",
-  "\x07",
-  "\x14",
-  "\x18",
+  shift_tab,
+  escape,
+  ctrl_g,
+  ctrl_t,
+  ctrl_x,
   backspace,
   up,
   down,
@@ -151,7 +155,7 @@ test "whatever she does, no screen shows a hint or an answer that hasn't been re
 
 test "keys do nothing once she has quit" {
   var user = User.new()
-  user.press(each("\x03", "\x11"))
+  user.press(each(ctrl_c, ctrl_q))
   user.press("a\t")
   expect user.session.has_quit() and user.app.tab() is :write and user.app.diary.pages.is_empty()
 }

@@ -1,4 +1,5 @@
-import ../user { User, down, monday }
+import ../keyboard { down }
+import ../user { User, monday }
 
 test "a gap is shown in its sentence, and its answer goes beside it in the page" {
   var user = User.new()

@@ -1,6 +1,5 @@
-import ../user { User, down, monday }
-
-const toggle_answers = "\x14"
+import ../keyboard { ctrl_t, down }
+import ../user { User, monday }
 
 // It's Tuesday, and she has opened Monday's page.
 fn reading_monday() -> User {
@@ -25,9 +24,9 @@ test "an earlier page opens as she first wrote it, which is no hint" {
 
 test "showing its answers is a hint" {
   var user = reading_monday()
-  user.press(toggle_answers)
+  user.press(ctrl_t)
   expect user.screen().contains("im Garten[garden]")
-  user.press("{toggle_answers}Garten!")
+  user.press("{ctrl_t}Garten!")
   expect user.screen().contains("im [garden]")
   expect user.app.diary.words[0].progress.unaided_days.is_empty()
 }

@@ -1,4 +1,5 @@
-import ../user { User, left, right, wrong }
+import ../keyboard { left, right, wrong }
+import ../user { User }
 
 test "the page shows this week's unaided words, and the arrows go to other weeks" {
   var user = User.who_knows("garden", "Garten")

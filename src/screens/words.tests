@@ -1,10 +1,6 @@
+import ../keyboard { ctrl_f, ctrl_r, ctrl_x, down, escape, left, page_down, up }
 import ../page
-import ../user { User, down, escape, left, monday, up }
-
-const page_down = "\x1b[6~"
-const remove = "\x18"
-const remove_form = "\x12"
-const add_form = "\x06"
+import ../user { User, monday }
 
 fn at_dictionary() -> User {
   var user = User.who_knows("house", "Haus")
@@ -35,15 +31,15 @@ test "typing finds a word, and doesn't uncover it" {
   expect not user.screen().contains("garden") and not user.screen().contains("Haus")
   user.press("\r")
   expect user.screen().contains("Haus")
-  user.press("x\r{remove}")
+  user.press("x\r{ctrl_x}")
   expect not user.screen().contains("house") and not user.screen().contains("Remove")
 }
 
 test "a wrong pair is removed only after y, and its gap can be filled again" {
   var user = at_dictionary()
-  user.press("\r{remove}{escape}")
+  user.press("\r{ctrl_x}{escape}")
   expect user.app.diary.words.size == 2
-  user.press("{remove}y")
+  user.press("{ctrl_x}y")
   user.go_to(:gaps)
   user.press("Garten\r")
   expect user.app.diary.words.map(word => word.answer) == ["Haus", "Garten"]
@@ -52,7 +48,7 @@ test "a wrong pair is removed only after y, and its gap can be filled again" {
 
 test "the question about removing a pair can't be moved to one that's covered" {
   var user = at_dictionary()
-  user.press("\r{remove}")
+  user.press("\r{ctrl_x}")
   user.press(each(down, "hou"))
   expect not user.screen().contains("Haus")
   user.press("y")
@@ -80,9 +76,9 @@ test "all of a word's forms are shown, even if they don't fit in its row" {
 test "Ctrl-F adds a form to a word that's uncovered, and the form takes its history" {
   var user = User.who_has([("dog", "Hund", 4), ("pack", "Hunde", 2)])
   user.go_to(:words)
-  user.press(add_form)
+  user.press(ctrl_f)
   expect not user.screen().contains("Add a form")
-  user.press("do\r{add_form} Hunde \r{add_form}HUNDE\r")
+  user.press("do\r{ctrl_f} Hunde \r{ctrl_f}HUNDE\r")
   expect user.forms() == ["Hund|Hunde", "Hunde"] and user.hinted_today() == [true, true]
   expect user.screen().contains("Hund · Hunde") and user.screen().contains("length only")
   expect not user.screen().contains("pack")
@@ -91,17 +87,17 @@ test "Ctrl-F adds a form to a word that's uncovered, and the form takes its hist
 test "Esc cancels a new form, and a blank or one with = adds nothing" {
   var user = User.who_has([("dog", "Hund", 4)])
   user.go_to(:words)
-  user.press("\r{add_form} \ra=b\r")
+  user.press("\r{ctrl_f} \ra=b\r")
   expect user.screen().contains("can't contain =")
   user.press(escape)
-  user.press("{add_form}Hunde")
+  user.press("{ctrl_f}Hunde")
   user.press(escape)
   expect user.forms() == ["Hund"] and not user.screen().contains("Add a form")
 }
 
 test "a new form can't be moved to a word that's covered" {
   var user = at_dictionary()
-  user.press("\r{add_form}{down}Garten\r")
+  user.press("\r{ctrl_f}{down}Garten\r")
   expect user.forms() == ["Haus", "Gatren|Garten"] and not user.screen().contains("Haus")
 }
 
@@ -114,7 +110,7 @@ test "adding another meaning as a form joins the two, in an older diary" {
   (words, moves) = each(("{warten},{gewartet}", ""), ("{gewartet},{warten}", down))
   var user = User.who_opens(`{"pages":{"2026-12-01":` + gaps + `},"words":[` + words + "]}")
   user.go_to(:words)
-  user.press("{moves}\r{add_form}gewartet\r")
+  user.press("{moves}\r{ctrl_f}gewartet\r")
   expect user.screen().count("wait") == 1 and user.screen().contains("warten · gewartet")
   expect user.app.diary.open_gaps().is_empty()
   user.go_to(:week)
@@ -131,7 +127,7 @@ test "adding another meaning as a form joins the two, in an older diary" {
 test "the forms that a joined word brings are recorded, since they're shown" {
   var user = User.who_has([("go", "gehen", 2), ("go", "ging|gingen", 2), ("went", "gingen", 2)])
   user.go_to(:words)
-  user.press("\r{add_form}ging\r")
+  user.press("\r{ctrl_f}ging\r")
   expect user.screen().contains("gingen") and user.hinted_today() == [true, true]
 }
 
@@ -141,12 +137,12 @@ test "removing a form opens only its gaps, and removing the word opens the rest"
   var user = User.who_has([("dog", "Hund|Hunde|Hunds", 4)])
   user.press("[dog]Hund\r[dog]Hunde\r[dog]hunds\r")
   user.go_to(:words)
-  user.press("\r{remove_form}{down}")
+  user.press("\r{ctrl_r}{down}")
   expect user.screen().contains("Remove the form Hunds?")
   user.press(escape)
   expect user.forms() == ["Hund|Hunde|Hunds"]
   history = copy user.app.diary.words[0].progress
-  user.press("{remove_form}{down}y")
+  user.press("{ctrl_r}{down}y")
   expect user.forms() == ["Hund|Hunde"] and user.open_gap_positions() == [2]
   expect user.app.diary.words[0].progress == history
   user.next_day()
@@ -155,14 +151,14 @@ test "removing a form opens only its gaps, and removing the word opens the rest"
   user.press("Hunds\r")
   expect user.app.diary.words[0].progress.missed_days.has(user.app.today)
   user.go_to(:words)
-  user.press("\r{remove}y")
+  user.press("\r{ctrl_x}y")
   expect user.forms().is_empty() and user.open_gap_positions() == [0, 1, 2, 0]
 }
 
 test "the dictionary form can't be removed by itself" {
   var user = User.who_has([("dog", "Hund|Hunde", 4)])
   user.go_to(:words)
-  user.press("\r{remove_form}{each("", up, down)}y{remove_form}")
+  user.press("\r{ctrl_r}{each("", up, down)}y{ctrl_r}")
   expect user.forms() == ["Hund"] and not user.screen().contains("Remove")
 }
 
@@ -170,14 +166,14 @@ test "removing a form opens its gaps without their punctuation, unless a form th
   var user = User.who_has([("go", "gehen|Geh!|Gehen!", 0), ("walk", "Geh!", 0)])
   user.press("[go]geh\r[go]gehen\r[go]gehen!\r[walk]geh\r")
   user.go_to(:words)
-  user.press("\r{remove_form}y{remove_form}y")
+  user.press("\r{ctrl_r}y{ctrl_r}y")
   expect user.open_gap_positions() == [0, 2]
 }
 
 test "the question about removing a word can be answered, however many forms it has" {
   var user = User.who_has([("a", List.filled_by(200, number => "Form{number}").join("|"), 0)])
   user.go_to(:words)
-  user.press("\r{remove}")
+  user.press("\r{ctrl_x}")
   expect user.screen().contains("Remove a → Form0") and user.screen().contains("keep")
 }
 

@@ -31,8 +31,7 @@ test "answers on today's page are hints, even if the date has gone back since th
   var user = User.new()
   user.press("[garden]")
   user.next_day()
-  user.go_to(:gaps)
-  user.press("Garten\r")
+  user.enter_on_gaps("Garten")
   user.set_clock_back(24h)
   expect user.app.today == monday and user.screen().contains("Garten[garden]")
   user.press(" Garten ")

@@ -1,6 +1,7 @@
 // What becomes of the text that she types in the box.
 import unicode
 import extra/tui
+import ./fragments { Fragments, text_of }
 import ./keyboard {
   backspace, ctrl_f, ctrl_h, ctrl_t, delete, down, end, escape, home, left, pasted, right,
 }
@@ -34,22 +35,6 @@ test "a sentence that's left in the box follows its open gap, and isn't judged" 
   expect progress.good_days.size == 2 and progress.missed_days.is_empty()
   expect progress.unaided_days.is_empty()
 }
-
-table Fragment | keys: Str {
-  answer       | "Hund"
-  known_word   | "Garten"
-  word         | "laut"
-  unspaced     | "好き"
-  space        | " "
-  stop         | "."
-  opening      | "["
-  closing      | "]"
-  wide_closing | "】"
-}
-
-type Fragments = List<Fragment> where it.size <= 10
-
-fn text_of(fragments: [Fragment]) -> Text { fragments.map(fragment => fragment.keys).join("") }
 
 // The box is open for a gap in the middle of her page.
 fn in_the_box() -> User {

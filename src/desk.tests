@@ -1,3 +1,4 @@
+import ./fragments { Fragments, text_of }
 import ./keyboard { backspace, escape, home, pasted }
 import ./page { Gap, Phrase }
 import ./teaching { Lesson }
@@ -140,21 +141,6 @@ test "after a right answer, any punctuation goes on with her sentence" {
   }
 }
 
-type Fragment = word | known_word | space | stop | opening | closing | wide_opening | wide_closing
-
-table keys_of(fragment: Fragment) -> Str {
-  :word         => "laut"
-  :known_word   => "Garten"
-  :space        => " "
-  :stop         => "."
-  :opening      => "["
-  :closing      => "]"
-  :wide_opening => "【"
-  :wide_closing => "】"
-}
-
-type Fragments = List<Fragment> where it.size <= 10
-
 // Her diary after these keys, typed in front of "Ende" on the day after she learned two words.
 fn diary_after_keys(keys: Str) -> Diary {
   var user = User.who_knows("dog", "Hund")
@@ -167,7 +153,7 @@ fn diary_after_keys(keys: Str) -> Diary {
 test "what follows a right answer ends up as if she'd pressed Enter before it" (
   fragments: Fragments,
 ) {
-  rest = each(" ", ",", "[") + fragments.map(fragment => keys_of(fragment)).join("")
+  rest = each(" ", ",", "[") + text_of(fragments)
   next = each("", "haus ")
   expect diary_after_keys("[dog]Hund{rest}\r{next}") == diary_after_keys("[dog]Hund\r{rest}{next}")
 }

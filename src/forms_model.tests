@@ -1,9 +1,8 @@
 // Compares the program, driven by its keys, with a plain model of the rules for forms and tries.
 // The model shares no code with the program. All the words are meanings of "go".
-import time { Date }
 import ./diary { Diary }
 import ./keyboard { ctrl_f, ctrl_r, ctrl_x, down, escape, pasted }
-import ./user { User, monday }
+import ./user { User, day_numbers }
 
 table Form | text: Str  | opening: Str               | length: Str {
   gehen    | "gehen"    | "ge___ (5 letters)"        | "_____ (5 letters)"
@@ -236,8 +235,6 @@ fn act(edit user: User, edit model: Model, step: Step) {
   user.go_to(:write)
 }
 
-fn numbers(dates: [Date]) -> List<Int> { dates.map(date => time.days_between(monday, date)) }
-
 fn expect_same(user: User, model: Model) {
   diary = user.app.diary
   expect diary.words.size == model.words.size
@@ -246,11 +243,11 @@ fn expect_same(user: User, model: Model) {
     expect word.answer == entry.forms[0].text
     expect word.forms().join("|").split('|').list().sorted()
       == entry.forms.map(form => form.text).sorted()
-    expect numbers(word.progress.good_days) == entry.successes
-    expect Set.of(numbers(word.progress.missed_days.keys())) == entry.missed
-    expect Set.of(numbers(word.progress.hinted_days.keys())) == entry.hinted
-    expect Set.of(numbers(word.progress.looked_up_days.keys())) == entry.told
-    expect Set.of(numbers(word.progress.unaided_days.keys())) == entry.unaided
+    expect day_numbers(word.progress.good_days) == entry.successes
+    expect Set.of(day_numbers(word.progress.missed_days.keys())) == entry.missed
+    expect Set.of(day_numbers(word.progress.hinted_days.keys())) == entry.hinted
+    expect Set.of(day_numbers(word.progress.looked_up_days.keys())) == entry.told
+    expect Set.of(day_numbers(word.progress.unaided_days.keys())) == entry.unaided
   }
 
   pieces = diary.dates().flat_map(date => copy diary.page(date))

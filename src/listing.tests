@@ -1,5 +1,4 @@
 // The list under the field on Gaps.
-import json
 import ./keyboard {
   backspace, ctrl_c, ctrl_q, ctrl_z, down, escape, page_down, page_up, pasted, up,
 }
@@ -114,15 +113,8 @@ test "a list that's left open goes when the day turns, and is a hint again if it
 
 // "get" has thirty words, from "Wort00" to "Wort29", and its gap has a try.
 fn with_many_words(before: Str = "Ich", after: Str = "es.", tried: Str = "krieg") -> User {
-  words = List.filled_by(
-    30,
-    n => json.object()
-      .put("borrowed", "get")
-      .put("answer", "Wort{n.zero_pad(2)}")
-      .put("progress", json.parse(`{}`).root().raw())
-      .finish(),
-  )
-  var user = User.who_opens(`{"pages":{},"words":[` + words.join(",") + "]}")
+  answers = List.filled_by(30, n => "Wort{n.zero_pad(2)}")
+  var user = User.who_has(answers.map(answer => ("get", answer[..], 0)))
   gap = page.Gap { borrowed: "get", tried: page.Phrase.of(tried) }
   user.app.diary.write(monday, [:prose("{before} "), :gap(gap), :prose(" {after}")])
   user.go_to(:gaps)

@@ -1,20 +1,8 @@
 // Meanings of one word that go together, since one is spelled inside another.
-import json
 import random
 import ./help
 import ./keyboard { ctrl_f, ctrl_g, ctrl_x, down, escape }
 import ./user { User }
-
-// Her diary is from before meanings went together. "a" has these answers, each with its own number
-// of days of success.
-fn who_has(answers: [(Str, Int)]) -> User {
-  words = answers.map(((answer, days)) => {
-    dates = json.encode(List.filled_by(days, day => "2026-12-0{day + 1}"))
-    `{"borrowed":"a","answer":"` + answer + `","progress":{"good_days":` + dates + "}}"
-  })
-
-  User.who_opens(`{"pages":{},"words":[` + words.join(",") + "]}")
-}
 
 // The hints that she gets for "a" on the next day.
 fn User.next_hints(edit self) -> List<Text> {
@@ -24,7 +12,7 @@ fn User.next_hints(edit self) -> List<Text> {
 }
 
 test "Garten and der Garten lose their help together, and get it back together" {
-  var user = who_has([("Garten", 0), ("der Garten", 0)])
+  var user = User.who_has([("a", "Garten", 0), ("a", "der Garten", 0)])
   opening: List<Text> = ["Ga____ (6 letters)", "d__ Ga____ (3 + 6 letters)"]
   user.practice("a", "Garten", days: 2)
   expect user.next_hints() == opening
@@ -35,7 +23,7 @@ test "Garten and der Garten lose their help together, and get it back together" 
 }
 
 test "meanings that go together get the most help that any is due, and others keep their own" {
-  var user = who_has([("Freund", 4), ("Freundin", 0), ("Kumpel", 4)])
+  var user = User.who_has([("a", "Freund", 4), ("a", "Freundin", 0), ("a", "Kumpel", 4)])
   expect user.next_hints() == ["Freund", "Freundin", "______ (6 letters)"]
   user.press(escape)
   user.go_to(:words)
@@ -89,7 +77,8 @@ test "the hints for any meanings agree with a model, whatever she does each day"
   days: Days,
 ) {
   var meanings = meanings_of(drawn)
-  var user = who_has(meanings.map(meaning => (all_answers[meaning.answer][..], meaning.days)))
+  var user =
+    User.who_has(meanings.map(meaning => ("a", all_answers[meaning.answer][..], meaning.days)))
   for (action, choice) in days {
     at = Int(choice) % meanings.size
     Meaning { answer, family, .. } = meanings[at]
@@ -129,7 +118,7 @@ test "the hints for any meanings agree with a model, whatever she does each day"
 }
 
 test "a look at one of the meanings stops a success with another from counting" {
-  var user = who_has([("Freund", 2), ("Freundin", 2)])
+  var user = User.who_has([("a", "Freund", 2), ("a", "Freundin", 2)])
   user.go_to(:words)
   user.press("{each("", down)}\r")
   user.go_to(:write)
@@ -138,13 +127,13 @@ test "a look at one of the meanings stops a success with another from counting" 
 }
 
 test "meanings of different words don't go together" {
-  var user = who_has([("Freund", 4)])
+  var user = User.who_has([("a", "Freund", 4)])
   user.learn("girlfriend", "Freundin")
   expect user.next_hints() == ["______ (6 letters)"]
 }
 
 test "a meaning has its own help again once the other is removed" {
-  var user = who_has([("Freundin", 0), ("Freund", 4)])
+  var user = User.who_has([("a", "Freundin", 0), ("a", "Freund", 4)])
   user.go_to(:words)
   user.press("\r{ctrl_x}y")
   expect user.screen().contains("length only")
@@ -152,7 +141,7 @@ test "a meaning has its own help again once the other is removed" {
 }
 
 test "a long meaning's opening letters stop short of a short meaning that's hidden beside it" {
-  var user = who_has([("Ei", 2), ("Eidotter", 2)])
+  var user = User.who_has([("a", "Ei", 2), ("a", "Eidotter", 2)])
   expect user.next_hints() == ["E_ (2 letters)", "E_______ (8 letters)"]
 }
 
@@ -166,7 +155,7 @@ test "no smaller hint's answer can be read anywhere in the box" (seed: u64) {
     if not text.is_blank() { answers.push(text) }
   }
 
-  var user = who_has(answers.map(answer => (answer[..], 1 + rng.below(4))))
+  var user = User.who_has(answers.map(answer => ("a", answer[..], 1 + rng.below(4))))
   hints = user.next_hints()
   masks = hints.map(hint => hint.cut_text(" (").0.lower_ascii())
   for at, answer in answers {
@@ -190,7 +179,7 @@ test "only what would give the other meaning away is held back" {
     ("a", "an", "__ (2 letters)"),
     ("$", "US$", "U__ (2 letters)"),
   )
-  var user = who_has([(short, 2), (long, 2)])
+  var user = User.who_has([("a", short, 2), ("a", long, 2)])
   expect user.next_hints()[1] == shown
 }
 
@@ -270,7 +259,7 @@ test "a miss always shows more of the answer, and no more than that takes" (
 
 test "the meaning that she missed decides how far its group goes back" {
   (at, hints) = each((0, "狗|小狗"), (1, "_ (1 letter)|小_ (2 letters)"))
-  var user = who_has([("狗", 4), ("小狗", 4)])
+  var user = User.who_has([("a", "狗", 4), ("a", "小狗", 4)])
   _ = user.next_hints()
   expect user.hints_after(each(Miss.all), at, ["狗", "小狗"][at]).join("|") == hints
 }

@@ -2,7 +2,7 @@
 // shares no code with the program.
 import time
 import ./keyboard { ctrl_g, delete, escape, left, pasted, wrong }
-import ./user { User, monday }
+import ./user { User, day_numbers, monday }
 
 table Pair | borrowed: Str | answer: Str | opening: Str         | length: Str {
   garden   | "garden"      | "Garten"    | "Ga____ (6 letters)" | "______ (6 letters)"
@@ -101,8 +101,7 @@ fn User.act(edit self, action: Action, pair: Pair, level_before: Int, level_afte
     }
     :ask_friend => {
       @press(pasted("[{pair.borrowed}]"))
-      @go_to(:gaps)
-      @press("{pasted(pair.answer)}\r")
+      @enter_on_gaps(pasted(pair.answer))
     }
   }
 
@@ -138,10 +137,6 @@ fn compare(practice_days: Size, steps: [Step]) {
   }
 
   expect user.app.diary.words.size == 2
-}
-
-fn day_numbers(dates: [time.Date]) -> List<Int> {
-  dates.map(date => time.days_between(monday, date))
 }
 
 type PracticeDays = Int where 0 <= it <= 4

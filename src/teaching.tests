@@ -2,14 +2,6 @@ import ./keyboard { ctrl_u, pasted }
 import ./page
 import ./user { User, monday }
 
-// A gap is pasted, so that there's no hint, and her friend enters this for it.
-fn User.ask_friend(edit self, borrowed: Str, entered: Str) {
-  @go_to(:write)
-  @press(pasted("[{borrowed}]"))
-  @go_to(:gaps)
-  @press("{entered}\r")
-}
-
 test "her friend teaches a form, and then a plain answer makes no new word" {
   var user = User.new()
   user.press("Zwei [dog] und ein [dog].")
@@ -50,14 +42,16 @@ test "the right side becomes the dictionary form, and the word keeps its history
     ("ging = zu gehen", "zu gehen|ging|gehen"),
   )
   var user = User.who_has([("go", "gehen|ging", 3)])
-  user.ask_friend("Go", entered)
+  user.press(pasted("[Go]"))
+  user.enter_on_gaps(entered)
   expect user.forms() == [forms] and user.app.diary.words[0].progress.good_days.size == 3
 }
 
 test "a new word has a form once, and a form of another borrowed word isn't its own" {
   var user = User.who_has([("walk", "gehen|ging", 3)])
   (entered, forms) = each(("gehen = gehen", "gehen"), ("ging = gehen", "gehen|ging"))
-  user.ask_friend("go", entered)
+  user.press(pasted("[go]"))
+  user.enter_on_gaps(entered)
   expect user.forms() == ["gehen|ging", forms]
   expect user.app.diary.words.map(word => word.progress.good_days.size) == [3, 0]
 }
@@ -68,7 +62,8 @@ test "linking two words joins them, with the fewer days of success" {
   (first, second) = each((4, 1), (1, 4))
   var user =
     User.who_has([("go", "gehen|geht", first), ("go", "ging|gingen", second), ("go", "fahren", 2)])
-  user.ask_friend("go", entered)
+  user.press(pasted("[go]"))
+  user.enter_on_gaps(entered)
   expect user.forms() == [forms, "fahren"]
   expect user.app.diary.words.map(word => word.progress.good_days.size) == [1, 2]
 }
@@ -77,7 +72,8 @@ test "on a tie, the days of success are those of the word with the dictionary fo
   var user = User.who_has([("go", "gehen", 1), ("go", "ging", 0)])
   user.press("ging ")
   (entered, is_today) = each(("ging = gehen", false), ("gehen = ging", true))
-  user.ask_friend("go", entered)
+  user.press(pasted("[go]"))
+  user.enter_on_gaps(entered)
   progress = user.app.diary.words[0].progress
   expect progress.good_days.size == 1 and progress.good_days.has(monday) == is_today
   expect progress.unaided_days.has(monday)

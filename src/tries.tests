@@ -78,11 +78,6 @@ test "a try goes with its gap or its borrowed word, and a second try replaces it
   expect user.tries() == List.filled(tries, "Hunds")
 }
 
-fn User.enter_on_gaps(edit self, entered: Str) {
-  @go_to(:gaps)
-  @press("{entered}\r")
-}
-
 fn User.missed_today(self) -> List<Bool> {
   @app.diary.words.map(word => word.progress.missed_days.has(@app.today))
 }

@@ -53,20 +53,20 @@ test "it counts as soon as the word is finished, and shrinks the help" {
   expect user.app.diary.words[0].progress.help() is :opening
 }
 
-type Fragment = ab | a | b | space
+type Letters = ab | a | b | space
 
-table text_of(fragment: Fragment) -> Str {
+table text_of(letters: Letters) -> Str {
   :ab    => "ab"
   :a     => "a"
   :b     => "b"
   :space => " "
 }
 
-test "it agrees with a model that writes pasted letters as X" (steps: List<(Fragment, Bool)>) {
+test "it agrees with a model that writes pasted letters as X" (steps: List<(Letters, Bool)>) {
   var user = User.who_knows("off", "ab"), model = ""
   user.next_day()
-  for (fragment, is_pasted) in steps.first_items(12) {
-    text = text_of(fragment)
+  for (letters, is_pasted) in steps.first_items(12) {
+    text = text_of(letters)
     user.press(if is_pasted { pasted(text) } else { text })
     model.add(if is_pasted and text != " " { "X" } else { text })
   }

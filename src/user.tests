@@ -10,6 +10,11 @@ import ./view
 
 pub const monday = Date { year: 2027, month: 1, day: 4 }
 
+// Days are numbered from that Monday.
+pub fn day_numbers(dates: [Date]) -> List<Int> {
+  dates.map(date => time.days_between(monday, date))
+}
+
 pub data User { app: App, session: ui.Session, moment: Moment }
 
 fn now_at(moment: Moment) -> Now { Now { moment, date: time.date(moment) } }
@@ -54,12 +59,17 @@ pub fn User.set_clock_back(edit self, amount: Duration) {
   @wait(1s)
 }
 
+// Her friend enters this for the oldest open gap.
+pub fn User.enter_on_gaps(edit self, entered: Str) {
+  @go_to(:gaps)
+  @press("{entered}\r")
+}
+
 // She has borrowed the word, and had the gap filled.
 pub fn User.learn(edit self, borrowed: Str, answer: Str) {
   @go_to(:write)
   @press(" [{borrowed}] ")
-  @go_to(:gaps)
-  @press("{answer}\r")
+  @enter_on_gaps(answer)
   @go_to(:write)
 }
 

@@ -40,8 +40,7 @@ test "a wrong pair is removed only after y, and its gap can be filled again" {
   user.press("\r{ctrl_x}{escape}")
   expect user.app.diary.words.size == 2
   user.press("{ctrl_x}y")
-  user.go_to(:gaps)
-  user.press("Garten\r")
+  user.enter_on_gaps("Garten")
   expect user.app.diary.words.map(word => word.answer) == ["Haus", "Garten"]
   expect page.as_written(user.app.diary.page(monday)) == " [house]  [garden] "
 }

@@ -1,6 +1,8 @@
 // Trying a form that nobody has taught her.
+import unicode
 import ./app { Tab }
-import ./keyboard { backspace, ctrl_f, ctrl_r, escape, home, pasted, wrong }
+import ./fragments { Fragments, text_of }
+import ./keyboard { backspace, ctrl_f, ctrl_r, down, escape, home, pasted, wrong }
 import ./page { Gap }
 import ./user { User, monday }
 
@@ -201,4 +203,36 @@ test "a wrong answer that's then kept as a try is a second miss" {
   user.go_to(:write)
   expect user.rows().has("Ein Hund[dog] bellt.")
   expect user.app.diary.words[0].progress.good_days.is_empty()
+}
+
+type Spacing = single | double | wide
+
+table spaces(spacing: Spacing) -> Str {
+  :single => " "
+  :double => "  "
+  :wide   => "\u{3000}"
+}
+
+test "what follows a try's first words ends up as if she'd typed it after Ctrl-F" (
+  spacing: Spacing,
+  fragments: Fragments,
+) {
+  chosen = each(0, 1, 2)
+  first_words = ["Garten", "l'a", "„e\u{301}"].first_items(chosen + 1).join(spaces(spacing))
+  rest = each("", "?!") + spaces(spacing) + text_of(fragments)
+  words = [
+    ("a", "eins", 4),
+    ("a", "zwei drei", 2),
+    ("a", "vier  fünf sechs", 0),
+    ("b", "Garten", 2),
+  ]
+  var user = User.who_has(words), on_page = User.who_has(words)
+  user.press("[a]{down.repeat(chosen)}{first_words}{rest}{ctrl_f}")
+  on_page.press("[a]{down.repeat(chosen)}{first_words}{ctrl_f}")
+  expect on_page.written() == "[a]"
+  on_page.press(rest)
+  expect user.written() == on_page.written() and user.app.diary.words == on_page.app.diary.words
+  expect user.screen() == on_page.screen()
+  expect user.app.diary.open_gaps().first() is some(place)
+    and user.app.diary.gap_at(place)?.tried == unicode.trim(first_words + rest)
 }

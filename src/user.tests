@@ -5,6 +5,7 @@ import extra/term_ui as ui
 import extra/tui
 import ./app { App, Tab }
 import ./diary { Diary }
+import ./page
 import ./sitting { Now }
 import ./view
 
@@ -114,6 +115,9 @@ pub fn User.restart(edit self) {
   @app.leave_screen()
   @app = App.new(json.decode_saved<Diary>(json.encode(@app.diary)), now_at(@moment))
 }
+
+// Monday's page, as she first wrote it.
+pub fn User.written(self) -> Text { page.as_written(@app.diary.page(monday)) }
 
 // The hints in the box.
 pub fn User.hints(edit self) -> List<Text> {

@@ -1,72 +1,70 @@
-import ./keyboard { backspace, ctrl_f, ctrl_g, ctrl_x, down, escape, pasted, up, wrong }
-import ./page
-import ./user { User }
+// Which text the box takes for a right answer, and what becomes of the rest of it.
+import time { Date }
+import unicode
+import ./desk { Desk }
+import ./diary { Diary }
+import ./fragments { Fragments, text_of }
+import ./keyboard { ctrl_f, ctrl_x, home, pasted }
+import ./teaching { Lesson }
+import ./user { User, monday }
 
-test "the offer is the whole answer, then its opening letters, then its length" {
-  var user = User.who_knows("garden", "Garten")
-  for hint in ["Garten", "Garten", "Ga____ (6", "Ga____ (6", "______ (6", "______ (6"] {
-    user.next_day()
-    user.press("im [Garden]")
-    expect user.screen().contains("Hint: {hint}")
-    expect user.screen().contains("Garten") == (hint == "Garten")
-    user.press("Gartem{backspace}n\r.")
-    expect user.screen().contains("im Garten[Garden].")
+// "dog" has "Hund", with two days of success, and it's the next day.
+fn who_knows_hund() -> User {
+  var user = User.who_knows("dog", "Hund")
+  user.practice("dog", "Hund", days: 2)
+  user.next_day()
+  user
+}
+
+// Every punctuation mark and symbol up to the last of the full-width forms.
+fn marks() -> List<Char> {
+  List
+    .filled_by(0xffef, code => Char.of(u32(code)))
+    .filter_map(char => char)
+    .filter(char => unicode.is_punctuation_or_symbol(char))
+}
+
+// The marks that are part of a word's spelling wherever they stand.
+fn is_spelling(mark: Char) -> Bool {
+  unicode.category(mark).label.starts_with("S") or "'’-\u{2010}\u{2011}#%&@§‰".char_list().has(mark)
+}
+
+// The diary after she brackets a word that has this answer, and then types a line.
+fn diary_after(answer: Phrase, line: Str) -> Diary {
+  var diary = Diary.new()
+  diary.write(monday, page.parse("[a]"))
+  _ = diary.fill(diary.open_gaps()[0], Lesson { answer }, monday)
+  diary.write(monday, [])
+  var desk = Desk.open(edit diary, monday, monday)
+  for char in "[a]{line}".chars {
+    _ = desk.handle(:key(:char(char), :plain), 80, edit diary, monday)
   }
 
-  expect page.as_written(user.app.diary.page(user.app.today)) == "im [Garden]."
+  _ = desk.handle(:key(:enter, :plain), 80, edit diary, monday)
+  diary
 }
 
-test "many successes on one day don't shrink the help" {
-  var user = User.who_knows("garden", "Garten")
-  user.press("[garden]Garten\r ".repeat(5) + "[garden]")
-  expect user.screen().contains("Hint: Garten")
-}
-
-test "help returns after a wrong answer, or when she asks, and is still there the next day" {
-  var user = User.who_knows("garden", "Garten")
-  user.practice("garden", "Garten", days: 4)
+// Her diary after these keys, typed in front of "Ende" on the day after she learned two words.
+fn diary_after_keys(keys: Str) -> Diary {
+  var user = User.who_knows("dog", "Hund")
+  user.learn("garden", "Garten")
   user.next_day()
-  user.press("[garden]" + each(wrong("Garden"), ctrl_g))
-  expect user.screen().contains("Hint: Ga____")
-  user.press("Garten\r")
-  user.next_day()
-  user.press("[garden]")
-  expect user.screen().contains("Hint: Ga____")
-  user.press("Gatter\r")
-  expect user.screen().contains("Hint: Garten") and user.screen().contains("It isn't \"Gatter\"")
+  user.press("{pasted(" Ende")}{home}{keys}")
+  user.app.diary
 }
 
-test "an answer can't be pasted" {
-  var user = User.who_knows("garden", "Garten")
-  user.press("[garden]{pasted("Garten")}")
-  expect user.screen().contains("Type it yourself")
-  user.press("\r")
-  expect user.app.diary.words[0].progress.good_days.is_empty()
+// The answer that goes in the gap, or none for a miss.
+fn taken_from(typed: Str, forms: Str) -> Text? {
+  var user = User.who_has([("a", forms, 2)])
+  user.press("[a]{typed}\r")
+  [:gap(gap), ..] = user.app.diary.page(user.app.today) else panic("the gap comes first")
+  expect user.app.diary.words[0].progress.missed_days.is_empty() == (gap.answer is not none)
+  expect page.as_written(user.app.diary.page(user.app.today))
+    == "[a]{typed[(gap.answer?.size else 0)..]}"
+  gap.answer
 }
 
-test "Esc, or just writing on, leaves the gap open and isn't a miss" {
-  var user = User.who_knows("garden", "Garten")
-  user.next_day()
-  user.press("[garden]Ga{escape}")
-  user.press(" [garden] und [garden]?")
-  expect page.as_written(user.app.diary.page(user.app.today)) == "[garden]Ga [garden] und [garden]?"
-  expect user.app.diary.open_gaps().size == 3
-  expect user.app.diary.words[0].progress.missed_days.is_empty()
-}
-
-test "any meaning is a right answer, and a miss counts against the chosen one" {
-  var user = User.new()
-  user.press("[bank] [bank]")
-  user.go_to(:gaps)
-  user.press("Ufer\rSparkasse\r")
-  user.next_day()
-  user.press("[bank]")
-  expect user.screen().contains("Ufer") and user.screen().contains("Sparkasse")
-  user.press("{each(down, up)}{wrong("Kasse")}Ufer\r")
-  words = user.app.diary.words
-  expect words.map(word => word.progress.missed_days.size) == [0, 1]
-  expect words.map(word => word.progress.good_days.size) == [1, 0]
-}
+// Spelling and punctuation.
 
 test "an answer is right whatever its capitals and spacing, but needs every letter and accent" {
   (attempt, is_right) = each(
@@ -84,33 +82,6 @@ test "an answer is right whatever its capitals and spacing, but needs every lett
   expect progress.good_days.has(user.app.today) == is_right
   expect progress.missed_days.is_empty() == is_right
   expect user.app.diary.open_gaps().is_empty() == is_right
-}
-
-test "an answer that she has just looked up fills the gap, but isn't a success" {
-  var user = User.who_knows("garden", "Garten")
-  user.practice("garden", "Garten", days: 3)
-  user.next_day()
-  user.go_to(:words)
-  user.press("\r")
-  user.go_to(:write)
-  user.press("[garden]Garten\r [garden]")
-  expect user.screen().contains("Garten[garden]") and user.screen().contains("Hint: Ga____")
-}
-
-test "closing a quotation after a gap goes on with her sentence" {
-  var user = User.who_knows("garden", "Garten")
-  user.practice("garden", "Garten", days: 4)
-  user.next_day()
-  user.press("Sie sagte \"im [garden]\" und ging.\r")
-  expect page.as_written(user.app.diary.page(user.app.today))
-    == "Sie sagte \"im [garden]\" und ging.\n"
-  expect user.app.diary.words[0].progress.help() is :length
-}
-
-test "an answer that starts with dots can be typed" {
-  var user = User.who_knows("right?", "...oder?")
-  user.press("[right?]...oder?\r")
-  expect user.app.diary.open_gaps().is_empty()
 }
 
 test "an answer that was pasted from a dictionary with a soft hyphen in it can be got right" {
@@ -137,13 +108,62 @@ test "an answer is right without its question mark, and removing the pair opens 
   expect user.app.diary.open_gaps().size == 4
 }
 
-// "dog" has "Hund", with two days of success, and it's the next day.
-fn who_knows_hund() -> User {
-  var user = User.who_knows("dog", "Hund")
-  user.practice("dog", "Hund", days: 2)
-  user.next_day()
-  user
+test "any punctuation is optional at an answer's ends, and no other mark is" {
+  tuesday = Date { ..monday, day: 5 }
+  for mark in marks() {
+    for answer in ["{mark}b", "b{mark}", "{mark} b {mark}{mark}", "b{mark}c"] {
+      bare = answer.replace("{mark}", "").trim()
+      is_right = bare == "b" and not is_spelling(mark)
+      var diary = diary_after(Phrase.of(answer) else panic("it has a letter"), bare)
+      expect diary.words[0].progress.missed_days.is_empty() == is_right
+      diary.record_typed(["a {bare} a"], tuesday)
+      expect diary.words[0].progress.unaided_days.has(tuesday) == is_right
+    }
+  }
 }
+
+test "an answer with no letters has to be all that she types" {
+  (answer, typed, is_right) = each(
+    ("€", "€", true),
+    ("€", "€.", false),
+    ("€", "€ ja", false),
+    ("?!", "?!", true),
+    ("?!", "?", false),
+  )
+  var user = User.who_knows("a", answer)
+  user.press("[a]{typed}\r")
+  expect user.app.diary.open_gaps().is_empty() == is_right
+}
+
+// Which marks start an answer.
+
+test "an answer that starts with dots can be typed" {
+  var user = User.who_knows("right?", "...oder?")
+  user.press("[right?]...oder?\r")
+  expect user.app.diary.open_gaps().is_empty()
+}
+
+test "going on from a hint with any punctuation keeps what she types, and isn't a miss" {
+  for mark in marks() {
+    diary = diary_after("b", "{mark}und")
+    expect page.as_written(diary.page(monday)).contains("und")
+    expect diary.words[0].progress.missed_days.is_empty()
+  }
+}
+
+test "an answer can be typed whatever punctuation it starts with" {
+  for mark in marks() {
+    expect diary_after("{mark}b", "{mark}b").words[0].progress.good_days == [monday]
+  }
+}
+
+test "an answer can start with whatever follows its optional punctuation" {
+  bare = each("'s ist", "-chen", "€5")
+  answer = Phrase.of("({bare})") else panic("it has a letter")
+  expect diary_after(answer, bare).words[0].progress.good_days == [monday]
+}
+
+// Where an answer ends, and what follows it.
 
 test "she can finish her sentence before she presses Enter" {
   var user = who_knows_hund()
@@ -185,18 +205,30 @@ test "the longest right answer goes in the gap, as she typed it" {
   ]
 }
 
-test "an answer with no letters has to be all that she types" {
-  (answer, typed, is_right) = each(
-    ("€", "€", true),
-    ("€", "€.", false),
-    ("€", "€ ja", false),
-    ("?!", "?!", true),
-    ("?!", "?", false),
-  )
-  var user = User.who_knows("a", answer)
-  user.press("[a]{typed}\r")
-  expect user.app.diary.open_gaps().is_empty() == is_right
+test "after a right answer, any punctuation goes on with her sentence" {
+  for mark in marks() {
+    diary = diary_after("b", "b{mark}und")
+    expect diary.words[0].progress.missed_days.is_empty() == not is_spelling(mark)
+    expect page.as_written(diary.page(monday))
+      == if is_spelling(mark) { "[a]b{mark}und" } else { "[a]{mark}und" }
+  }
 }
+
+test "what follows a right answer ends up as if she'd pressed Enter before it" (
+  fragments: Fragments,
+) {
+  rest = each(" ", ",", "[") + text_of(fragments)
+  next = each("", "haus ")
+  expect diary_after_keys("[dog]Hund{rest}\r{next}") == diary_after_keys("[dog]Hund\r{rest}{next}")
+}
+
+test "a bracket after a right answer makes a gap with no hint" {
+  diary = diary_after_keys("[dog]Hund im {each("[garden]", "【garden】")}\r")
+  expect diary.open_gaps().map(place => diary.gap_at(place)?.borrowed else "") == ["garden"]
+  expect diary.words[1].progress.hinted_days.keys() == [monday]
+}
+
+// Scripts without spaces.
 
 test "in a script without spaces, her sentence can go straight on from a right answer" {
   var user = User.who_has([("dog", "犬", 2), ("dvd", "DVD", 2)])
@@ -205,17 +237,6 @@ test "in a script without spaces, her sentence can go straight on from a right a
   for word in user.app.diary.words {
     expect word.progress.good_days.size == 3 and word.progress.missed_days.is_empty()
   }
-}
-
-// The answer that goes in the gap, or none for a miss.
-fn taken_from(typed: Str, forms: Str) -> Text? {
-  var user = User.who_has([("a", forms, 2)])
-  user.press("[a]{typed}\r")
-  [:gap(gap), ..] = user.app.diary.page(user.app.today) else panic("the gap comes first")
-  expect user.app.diary.words[0].progress.missed_days.is_empty() == (gap.answer is not none)
-  expect page.as_written(user.app.diary.page(user.app.today))
-    == "[a]{typed[(gap.answer?.size else 0)..]}"
-  gap.answer
 }
 
 // Some of these end in an accent, or in a letter that Unicode gives to no one script.
@@ -264,17 +285,4 @@ test "the longest answer still wins there, and none ends inside a letter" {
     ("က", "ကာ", ""),
   )
   expect (taken_from(typed, forms) else "") == taken
-}
-
-test "a miss goes back two steps if one would show no more" {
-  (forms, before, after, days) = each(
-    ("狗", "_ (1 letter)", "狗", 0),
-    ("an|a", "__ (2 letters)", "an", 0),
-    ("Hund", "____ (4 letters)", "Hu__ (4 letters)", 2),
-  )
-  var user = User.who_has([("dog", forms, 4)])
-  user.press("[dog]")
-  expect user.hints() == [before]
-  user.press(each("猫\r", ctrl_g))
-  expect user.hints() == [after] and user.app.diary.words[0].progress.good_days.size == days
 }

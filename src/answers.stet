@@ -1,5 +1,6 @@
 // Finds a right answer at the start of what she typed.
-import ./page { Phrase }
+import ./meanings { meanings_of }
+import ./page { Gap, Phrase }
 import ./word { Word }
 
 // A right answer for one of the meanings, and what she typed after it.
@@ -42,4 +43,9 @@ pub fn longest(typed: Str, meanings: [Size], words: [Word]) -> Accepted? {
   }
 
   none
+}
+
+// Whether the gap has a try that wouldn't be right in the box.
+pub fn has_wrong_try(words: [Word], gap: Gap) -> Bool {
+  gap.tried is some(tried) and longest(tried, meanings_of(words, gap.borrowed), words) is none
 }

@@ -6,7 +6,9 @@ import extra/tui
 import ./answers { Accepted }
 import ./diary { Diary }
 import ./editor { Editor, spell }
+import ./group_help { credited_by, forms_beside, help_for, hint_at, steps_back }
 import ./help
+import ./meanings { group_of, meanings_of }
 import ./page { Phrase }
 import ./spelling
 
@@ -53,15 +55,15 @@ pub fn AnswerBox.open(edit diary: Diary, borrowed: Str, today: Date) -> AnswerBo
   }
 
   claim if result is some(box) {
-    box.groups == box.meanings.map(meaning => (old diary).group_of(meaning))
+    box.groups == box.meanings.map(meaning => group_of(old diary.words, meaning))
   }
 
   claim if result is some(box) { box.is_recorded(diary, today) and box.is_empty() }
   claim diary.has_same_results(old diary, except: []) and diary.remembers(old diary)
 
-  meanings = diary.meanings_of(borrowed)
+  meanings = meanings_of(diary.words, borrowed)
   if meanings.is_empty() { return none }
-  groups = meanings.map(meaning => diary.group_of(meaning))
+  groups = meanings.map(meaning => group_of(diary.words, meaning))
   box = AnswerBox { meanings, groups, field: Editor.new() }
   box.record_hints(edit diary, today)
   box
@@ -75,7 +77,7 @@ fn AnswerBox.record_hints(self, edit diary: Diary, today: Date) {
     invariant diary.has_same_results(old diary, except: []) and diary.remembers(old diary)
     invariant every earlier in 0..at { @has_seen_hint(earlier, diary, today) }
 
-    diary.record_shown(diary.words[meaning].answer, diary.help_for(@groups[at]), today)
+    diary.record_shown(diary.words[meaning].answer, help_for(diary.words, @groups[at]), today)
   }
 }
 
@@ -86,18 +88,18 @@ pub fn AnswerBox.hints(self, diary: Diary) -> List<Text> {
     diary.words.get(meaning) is some(word)
       and result[at] == help.hint(
         word.answer,
-        diary.help_for(@groups[at]),
-        diary.forms_beside(meaning, @groups[at]),
+        help_for(diary.words, @groups[at]),
+        forms_beside(diary.words, meaning, @groups[at]),
       )
   }
 
   List.filled_by(@meanings.size, at => {
-    diary.hint_at(@meanings[at], diary.help_for(@groups[at]), @groups[at])
+    hint_at(diary.words, @meanings[at], help_for(diary.words, @groups[at]), @groups[at])
   })
 }
 
 pub fn AnswerBox.has_more_help(self, diary: Diary) -> Bool {
-  diary.help_for(@groups[@chosen]) is not :whole
+  help_for(diary.words, @groups[@chosen]) is not :whole
 }
 
 // Whether this key goes on with her sentence, and so isn't the start of an answer.
@@ -157,8 +159,8 @@ pub fn AnswerBox.miss(self, edit diary: Diary, today: Date) {
   spec word = @meanings[@chosen]
   claim diary.follows_miss(
     old diary,
-    (old diary).group_of(word),
-    (old diary).steps_back(word),
+    group_of(old diary.words, word),
+    steps_back(old diary.words, word),
     today,
   )
   claim @is_recorded(diary, today) and diary.remembers(old diary)
@@ -175,14 +177,18 @@ pub fn AnswerBox.check(edit self, edit diary: Diary, today: Date) -> Accepted? {
     result is none and identical(diary, old diary)
   } else if answers.longest(@without_leading_spaces(), @meanings, old diary.words) is some(right) {
     result == right
-      and diary.follows_success(old diary, (old diary).credited_by(right.meaning, today), today)
+      and diary.follows_success(
+        old diary,
+        credited_by(old diary.words, right.meaning, today),
+        today,
+      )
   } else {
     result is none
       and @last_miss == @typed()
       and diary.follows_miss(
         old diary,
-        (old diary).group_of(@meanings[@chosen]),
-        (old diary).steps_back(@meanings[@chosen]),
+        group_of(old diary.words, @meanings[@chosen]),
+        steps_back(old diary.words, @meanings[@chosen]),
         today,
       )
   }

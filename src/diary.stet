@@ -1,8 +1,10 @@
 // All that's saved: a page for each day on which she wrote, and her dictionary.
 import json { Json }
 import time { Date }
-import ./answers
+import ./answers { has_wrong_try }
+import ./group_help { credited_by, help_for, hint_at, steps_back }
 import ./help { Help }
+import ./meanings { group_of }
 import ./page { Gap, Phrase, Piece }
 import ./progress { Steps, adds_day }
 import ./spelling
@@ -122,11 +124,6 @@ pub fn Diary.open_gaps(self) -> List<Place> {
   places
 }
 
-// Whether the gap has a try that wouldn't be right in the box.
-fn Diary.has_wrong_try(self, gap: Gap) -> Bool {
-  gap.tried is some(tried) and answers.longest(tried, @meanings_of(gap.borrowed), @words) is none
-}
-
 // Returns whether the gap's try was a miss for this word, which fills it.
 fn Diary.judge_try(edit self, gap: Gap, word: Size, today: Date) -> Bool {
   require word < @words.size
@@ -134,14 +131,14 @@ fn Diary.judge_try(edit self, gap: Gap, word: Size, today: Date) -> Bool {
     gap.tried is not none and @words[word].progress.missed_days.has(today)
   }
 
-  claim result == (old self).has_wrong_try(gap) and identical(@pages, old @pages)
+  claim result == has_wrong_try(old @words, gap) and identical(@pages, old @pages)
   claim if result {
-    @follows_miss(old self, (old self).group_of(word), (old self).steps_back(word), today)
+    @follows_miss(old self, group_of(old @words, word), steps_back(old @words, word), today)
   } else {
     identical(self, old self)
   }
 
-  is_miss = @has_wrong_try(gap)
+  is_miss = has_wrong_try(@words, gap)
   if is_miss { @record_miss(word, today) }
   is_miss
 }
@@ -336,116 +333,6 @@ pub fn Diary.record_shown(edit self, answer: Str, help: Help, today: Date) {
   }
 }
 
-// The positions of the dictionary's pairs for this word of her old language.
-pub fn Diary.meanings_of(self, borrowed: Str) -> List<Size> {
-  claim every i in result { i < @words.size }
-  claim every i, word in @words { result.has(i) == spelling.is_same(word.borrowed, borrowed) }
-
-  wanted = spelling.key(borrowed)
-  var meanings = List<Size>()
-  for index, word in @words {
-    if spelling.key(word.borrowed) == wanted { meanings.push(index) }
-  }
-
-  meanings
-}
-
-// This word, and those of its meanings that go together with it. They do if a form of one is
-// spelled inside a form of the other, or if both go with a third.
-pub fn Diary.group_among(self, word: Size, meanings: [Size]) -> List<Size> {
-  require word < @words.size, every i in meanings { i < @words.size }
-  claim result.first() == word and every i in result { i == word or meanings.has(i) }
-
-  // None is left out, and none is there without a reason.
-  claim every i in result {
-    every other in meanings {
-      if @words[i].overlaps(@words[other]) { result.has(other) }
-    }
-  }
-
-  claim every at in 1..result.size {
-    any earlier in 0..at { @words[result[earlier]].overlaps(@words[result[at]]) }
-  }
-
-  var group: List<Size> = [word], searched = 0
-  while searched < group.size {
-    member = group[searched]
-    for other in meanings {
-      if not group.has(other) and @words[member].overlaps(@words[other]) { group.push(other) }
-    }
-
-    searched += 1
-  }
-
-  group
-}
-
-pub fn Diary.group_of(self, word: Size) -> List<Size> {
-  require word < @words.size
-  claim result.has(word) and every i in result { i < @words.size }
-  claim result == @group_among(word, @meanings_of(@words[word].borrowed))
-  claim every i in result { spelling.is_same(@words[i].borrowed, @words[word].borrowed) }
-
-  @group_among(word, @meanings_of(@words[word].borrowed))
-}
-
-// Meanings that go together all get the most help that any of them is due.
-pub fn Diary.help_for(self, group: [Size]) -> Help {
-  claim every i in group {
-    @words.get(i) is some(word) and Int(result) <= Int(word.progress.help())
-  }
-
-  claim result is :length or any i in group {
-    @words.get(i) is some(word) and result == word.progress.help()
-  }
-
-  var most = Help.length
-  for i in group {
-    due = @words[i].progress.help()
-    if Int(due) < Int(most) { most = due }
-  }
-
-  most
-}
-
-// The other forms in this word's group, which are the only ones that its hint could spell.
-pub fn Diary.forms_beside(self, word: Size, group: [Size]) -> List<Phrase> {
-  others = group.filter(other => other != word)
-  @words[word].other_forms + others.flat_map(other => @words[other].forms())
-}
-
-pub fn Diary.hint_at(self, word: Size, size: Help, group: [Size]) -> Text {
-  help.hint(@words[word].answer, size, @forms_beside(word, group))
-}
-
-// A miss goes back two steps if one would show no more, as with a word of one letter.
-pub fn Diary.steps_back(self, word: Size) -> Steps {
-  require word < @words.size
-
-  group = @group_of(word)
-  is_no_more = @help_for(group) is :length
-    and @hint_at(word, :opening, group) == @hint_at(word, :length, group)
-  if is_no_more { 2 } else { 1 }
-}
-
-// The words that a success with this one counts for. A look at any answer in its group gives her
-// more than a smaller hint does, so getting it right afterward shows nothing.
-pub fn Diary.credited_by(self, word: Size, today: Date) -> List<Size> {
-  require word < @words.size
-
-  // Until each has two days the hint is the whole answer, so a look at it gives nothing away.
-  claim if (any i in @group_of(word) { @words[i].progress.looked_up_days.has(today) })
-      and (every i in @group_of(word) { @words[i].progress.good_days.size >= 2 }) {
-    result.is_empty()
-  } else {
-    result == @group_of(word)
-  }
-
-  group = @group_of(word)
-  has_looked = group.any(i => @words[i].progress.looked_up_days.has(today))
-  if has_looked and @help_for(group) is not :whole { [] } else { group }
-}
-
 // These words have had a success, and no other has had any result.
 pub spec fn Diary.follows_success(self, earlier: Diary, credited: [Size], today: Date) -> Bool {
   @has_same_results(earlier, except: credited) and every i in 0..@words.size {
@@ -473,9 +360,9 @@ pub spec fn Diary.follows_miss(
 
 pub fn Diary.record_success(edit self, word: Size, today: Date) {
   require word < @words.size
-  claim @follows_success(old self, (old self).credited_by(word, today), today)
+  claim @follows_success(old self, credited_by(old @words, word, today), today)
 
-  credited = @credited_by(word, today)
+  credited = credited_by(@words, word, today)
   for index, edit other in @words {
     if credited.has(index) { other.progress.succeed(today) }
   }
@@ -483,17 +370,17 @@ pub fn Diary.record_success(edit self, word: Size, today: Date) {
 
 pub fn Diary.record_miss(edit self, word: Size, today: Date) {
   require word < @words.size
-  spec missed = (old self).group_of(word)
-  claim @follows_miss(old self, missed, (old self).steps_back(word), today)
+  spec missed = group_of(old @words, word)
+  claim @follows_miss(old self, missed, steps_back(old @words, word), today)
 
   // She's never left with the hint that she had, unless that was the whole answer.
-  claim @help_for(missed) is :whole
-    or (@help_for(missed) is :opening
-      and (old self).help_for(missed) is :length
-      and (old self).hint_at(word, :opening, missed) != (old self).hint_at(word, :length, missed))
+  claim help_for(@words, missed) is :whole
+    or (help_for(@words, missed) is :opening
+      and help_for(old @words, missed) is :length
+      and hint_at(old @words, word, :opening, missed) != hint_at(old @words, word, :length, missed))
 
-  group = @group_of(word)
-  steps = @steps_back(word)
+  group = group_of(@words, word)
+  steps = steps_back(@words, word)
   for index, edit other in @words {
     if group.has(index) { other.progress.miss(steps, today) }
   }
@@ -520,7 +407,7 @@ fn Diary.words_to_count(self, passages: [Text], today: Date) -> List<Size> {
 // those is also a success.
 pub fn Diary.record_typed(edit self, passages: [Text], today: Date) {
   spec typed = (old self).words_to_count(passages, today)
-  spec succeeded = typed.flat_map(word => (old self).credited_by(word, today))
+  spec succeeded = typed.flat_map(word => credited_by(old @words, word, today))
   claim identical(@pages, old @pages) and @words.size == old @words.size
   claim every i, was in old @words {
     is_unaided = was.is_in(keys_of(passages)) and not was.progress.hinted_days.has(today)
@@ -543,7 +430,7 @@ pub fn Diary.record_typed(edit self, passages: [Text], today: Date) {
   }
 
   unaided = @words_to_count(passages, today)
-  credited = unaided.flat_map(word => @credited_by(word, today))
+  credited = unaided.flat_map(word => credited_by(@words, word, today))
   for index, edit word in @words {
     if unaided.has(index) { word.progress.type_out(today) }
     if credited.has(index) { word.progress.succeed(today) }

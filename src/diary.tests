@@ -1,3 +1,4 @@
+import ./meanings { meanings_of }
 import ./user { monday }
 
 fn diary_of(text: Str) -> Diary {
@@ -53,7 +54,8 @@ test "any pair is offered again, and is recognized when it's typed" (
   diary.write(monday, [:gap(Gap { borrowed })])
   diary.fill_first(answer)
   diary.record_typed([answer], Date { ..monday, day: 5 })
-  expect diary.meanings_of(borrowed) == [0] and diary.words[0].progress.unaided_days.size == 1
+  expect meanings_of(diary.words, borrowed) == [0]
+    and diary.words[0].progress.unaided_days.size == 1
 }
 
 fn saved_word(answer: Str, days: [Int]) -> Text {
@@ -84,7 +86,7 @@ test "a pair that was pasted acts like the one that she can see and type" {
   var diary = diary_of("[{pasted}]")
   diary.fill_first(pasted)
   diary.record_typed([plain], Date { ..monday, day: 5 })
-  expect diary.meanings_of(plain) == [0] and diary.words[0].is_pair(plain, plain)
+  expect meanings_of(diary.words, plain) == [0] and diary.words[0].is_pair(plain, plain)
   expect diary.words[0].progress.unaided_days.size == 1
   expect help.hint(pasted, :opening) == "d__ E{hyphen}M___ (3 + 5 letters)"
 }
@@ -118,7 +120,7 @@ test "borrowed words that differ in punctuation are different words" {
   var diary = diary_of("[right] [right?]")
   diary.fill_first("rechts")
   diary.fill_first("oder?")
-  expect diary.meanings_of("right") == [0] and diary.meanings_of("right?") == [1]
+  expect meanings_of(diary.words, "right") == [0] and meanings_of(diary.words, "right?") == [1]
 }
 
 fn january(day: Int) -> Date { monday.plus_days(day - monday.day) else panic("it's a date") }

@@ -1,7 +1,9 @@
 // Compares the program, driven by its keys, with a plain model of the rules for forms and tries.
 // The model shares no code with the program. All the words are meanings of "go".
 import ./diary { Diary }
+import ./group_help { help_for }
 import ./keyboard { ctrl_f, ctrl_r, ctrl_x, down, escape, pasted }
+import ./meanings { group_of }
 import ./user { User, day_numbers }
 
 table Form | text: Str  | opening: Str               | length: Str {
@@ -261,7 +263,8 @@ fn expect_no_less_help(before: Diary, after: Diary) {
   for at, was in before.words {
     for form in was.forms() {
       now = after.words.find_where(word => word.has_form(form)) else panic("no form is lost")
-      expect Int(after.help_for(after.group_of(now))) <= Int(before.help_for(before.group_of(at)))
+      expect Int(help_for(after.words, group_of(after.words, now)))
+        <= Int(help_for(before.words, group_of(before.words, at)))
     }
   }
 }

@@ -1,6 +1,7 @@
 // What the dictionary already has for a borrowed word, as it's listed under the field on Gaps.
 import extra/tui { Run }
 import ./diary { Diary }
+import ./meanings { meanings_of }
 import ./page { Phrase }
 import ./spelling
 import ./styles
@@ -17,8 +18,7 @@ fn entries_for(diary: Diary, borrowed: Str) -> List<List<Phrase>> {
     .filter(word => spelling.is_same(word.borrowed, borrowed))
     .map(word => word.forms())
 
-  wanted = spelling.key(borrowed)
-  diary.words.filter(word => spelling.key(word.borrowed) == wanted).map(word => word.forms())
+  meanings_of(diary.words, borrowed).map(meaning => diary.words[meaning].forms())
 }
 
 // `room` is how many rows the list may take.

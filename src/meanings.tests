@@ -39,7 +39,7 @@ const links: List<(Int, Int)> = [(0, 2), (1, 2), (1, 3), (4, 6)]
 // A plain model of one meaning. Those that go together have the same `family`.
 data Meaning { answer: Int, family: Int, days: Int }
 
-fn meanings_of(drawn: [(u8, u8)]) -> List<Meaning> {
+fn model_of(drawn: [(u8, u8)]) -> List<Meaning> {
   var meanings = List<Meaning>()
   for (choice, days) in drawn {
     answer = Int(choice) % all_answers.size
@@ -76,7 +76,7 @@ test "the hints for any meanings agree with a model, whatever she does each day"
   drawn: Drawn,
   days: Days,
 ) {
-  var meanings = meanings_of(drawn)
+  var meanings = model_of(drawn)
   var user =
     User.who_has(meanings.map(meaning => ("a", all_answers[meaning.answer][..], meaning.days)))
   for (action, choice) in days {

@@ -3,7 +3,9 @@ import time { Date }
 import extra/term_ui as ui
 import extra/tui { Run }
 import ../diary { Diary }
+import ../group_help { help_for }
 import ../help { Help }
+import ../meanings { group_among }
 import ../spelling
 import ../styles
 import ../teaching { Refusal }
@@ -37,7 +39,7 @@ pub fn State.new(diary: Diary, search: Str = "") -> State {
   var hints = List<Help>()
   for meanings in found.chunks_by(index => keys[index][..]) {
     for meaning in meanings {
-      hints.push(diary.help_for(diary.group_among(meaning, meanings)))
+      hints.push(help_for(diary.words, group_among(diary.words, meaning, meanings)))
     }
   }
 

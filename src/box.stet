@@ -77,7 +77,11 @@ fn AnswerBox.record_hints(self, edit diary: Diary, today: Date) {
     invariant diary.has_same_results(old diary, except: []) and diary.remembers(old diary)
     invariant every earlier in 0..at { @has_seen_hint(earlier, diary, today) }
 
-    diary.record_shown(diary.words[meaning].answer, help_for(diary.words, @groups[at]), today)
+    diary.record_shown(
+      diary.words[meaning].dictionary_form,
+      help_for(diary.words, @groups[at]),
+      today,
+    )
   }
 }
 
@@ -87,7 +91,7 @@ pub fn AnswerBox.hints(self, diary: Diary) -> List<Text> {
   claim every at, meaning in @meanings {
     diary.words.get(meaning) is some(word)
       and result[at] == help.hint(
-        word.answer,
+        word.dictionary_form,
         help_for(diary.words, @groups[at]),
         forms_beside(diary.words, meaning, @groups[at]),
       )
@@ -139,7 +143,7 @@ fn AnswerBox.without_leading_spaces(self) -> Text {
 
 // Nobody knows yet where a try's answer ends, so it's taken to have as many words as the hint.
 pub fn AnswerBox.after_try(self, diary: Diary) -> Text {
-  spelling.after_words(@typed(), help.word_count(diary.words[@meanings[@chosen]].answer))
+  spelling.after_words(@typed(), help.word_count(diary.words[@meanings[@chosen]].dictionary_form))
 }
 
 // Returns false for an event that doesn't edit her text or move in it.

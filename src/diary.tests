@@ -11,7 +11,7 @@ fn Diary.fill_first(edit self, answer: Phrase) {
   _ = @fill(@open_gaps()[0], Lesson { answer }, monday)
 }
 
-fn Diary.pairs(self) -> List<Text> { @words.map(word => "{word.borrowed}={word.answer}") }
+fn Diary.pairs(self) -> List<Text> { @words.map(word => "{word.borrowed}={word.dictionary_form}") }
 
 test "a filled gap keeps its borrowed word, and the pair joins the dictionary" {
   var diary = diary_of("im [garden] und [house]")

@@ -45,7 +45,7 @@ test "any form that she types makes the word unaided, unless another form has ha
 test "several forms on one page are one unaided word and one success" {
   var user = User.who_has([("go", "gehen|ging", 0)])
   user.press("ging gehen ging ")
-  expect Week.new(user.app.diary, monday).unaided.map(word => word.answer) == ["gehen"]
+  expect Week.new(user.app.diary, monday).unaided.map(word => word.dictionary_form) == ["gehen"]
   expect user.app.diary.words[0].progress.good_days == [monday]
 }
 

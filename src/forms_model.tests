@@ -242,7 +242,7 @@ fn expect_same(user: User, model: Model) {
   expect diary.words.size == model.words.size
   for at, word in diary.words {
     entry = model.words[at]
-    expect word.answer == entry.forms[0].text
+    expect word.dictionary_form == entry.forms[0].text
     expect word.forms().join("|").split('|').list().sorted()
       == entry.forms.map(form => form.text).sorted()
     expect day_numbers(word.progress.good_days) == entry.successes

@@ -33,7 +33,7 @@ pub fn forms_beside(words: [Word], word: Size, group: [Size]) -> List<Phrase> {
 }
 
 pub fn hint_at(words: [Word], word: Size, size: Help, group: [Size]) -> Text {
-  help.hint(words[word].answer, size, forms_beside(words, word, group))
+  help.hint(words[word].dictionary_form, size, forms_beside(words, word, group))
 }
 
 // A miss goes back two steps if one would show no more, as with a word of one letter.

@@ -7,8 +7,9 @@ pub type Progress {
   // The days of success that have earned the present level of help.
   pub readonly good_days: List<Date> = [],
   pub readonly missed_days: Set<Date> = Set(),
-  // The days on which she was shown any hint, and those on which she asked to see the whole answer.
+  // The days on which she was shown a hint of any size, or missed the word.
   pub readonly hinted_days: Set<Date> = Set(),
+  // The days on which the whole answer was on the screen, whether or not she asked to see it.
   pub readonly looked_up_days: Set<Date> = Set(),
   pub readonly unaided_days: Set<Date> = Set(),
 } where good_days.size <= 4
@@ -147,7 +148,7 @@ pub fn Progress.see_hint(edit self, today: Date) {
   @hinted_days.add(today)
 }
 
-pub fn Progress.look_up(edit self, today: Date) {
+pub fn Progress.see_answer(edit self, today: Date) {
   claim adds_day(old @hinted_days, @hinted_days, today)
   claim adds_day(old @looked_up_days, @looked_up_days, today)
   claim identical(self, Progress {

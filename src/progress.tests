@@ -45,7 +45,7 @@ test "a miss is remembered through whatever else happens that day" {
   var progress = after_successes([1, 2, 3, 4].first_items(each(0..=4)))
   progress.miss(1, day(5))
   after_miss = progress.good_days
-  if each(true, false) { progress.see_hint(day(5)) } else { progress.look_up(day(5)) }
+  if each(true, false) { progress.see_hint(day(5)) } else { progress.see_answer(day(5)) }
   progress.succeed(day(5))
   progress.type_out(day(5))
   expect progress.good_days == after_miss and progress.missed_days.keys() == [day(5)]
@@ -57,7 +57,7 @@ test "a joined history has all of both, but only the fewer days of success" {
   first.miss(1, day(8))
   first.type_out(day(9))
   second.type_out(day(10))
-  second.look_up(day(11))
+  second.see_answer(day(11))
   joined = if each(true, false) { first.joined_with(second) } else { second.joined_with(first) }
   expect joined.good_days == [day(1), day(2)] and joined.missed_days == Set.of([day(8)])
   expect joined.unaided_days == Set.of([day(9), day(10)])

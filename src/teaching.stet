@@ -132,7 +132,9 @@ pub fn Lesson.known_word(self, words: [Word], borrowed: Str) -> Size? {
 pub fn teach(edit words: List<Word>, borrowed: Phrase, lesson: Lesson) -> Size {
   claim carries_over(old words, words)
   claim result < words.size and words[result].has_pair(borrowed, lesson.answer)
-  claim if lesson.dictionary_form is some(form) { spelling.is_same(words[result].answer, form) }
+  claim if lesson.dictionary_form is some(form) {
+    spelling.is_same(words[result].dictionary_form, form)
+  }
 
   // There's a new word only if neither side was known, and it has no history.
   claim if lesson.known_word(old words, borrowed) is none {
@@ -162,7 +164,8 @@ pub fn add_form(edit words: List<Word>, index: Size, form: Phrase) -> Size {
   spec was = (old words)[index]
   claim carries_over(old words, words)
   claim result < words.size and words[result].has_key(spelling.key(form))
-  claim words[result].borrowed == was.borrowed and words[result].answer == was.answer
+  claim words[result].borrowed == was.borrowed
+    and words[result].dictionary_form == was.dictionary_form
   claim if not was.has_form(form) and find(old words, was.borrowed, form) is some(other) {
     words.size == old words.size - 1
       and identical(words[result].progress, was.progress.joined_with((old words)[other].progress))

@@ -120,7 +120,7 @@ test "a wrong try counts against the word that fills the gap and its group, unle
   user.press("[dog]Katze{ctrl_f}")
   user.enter_on_gaps(entered)
   words = user.app.diary.words.filter(word => word.progress.missed_days.has(monday))
-  expect words.map(word => word.answer).join("|") == missed
+  expect words.map(word => word.dictionary_form).join("|") == missed
 }
 
 test "a try at another meaning is no miss, and nor is a form that she has added since" {

@@ -6,7 +6,7 @@ import ./word { Word }
 
 pub data UnaidedWord {
   borrowed: Text,
-  answer: Text,
+  dictionary_form: Text,
   // The days on which she typed it, from 0 for Monday.
   days: List<Int>,
   // Whether she had never typed it unaided before this week.
@@ -32,7 +32,7 @@ pub fn Week.new(diary: Diary, monday: Date) -> Week {
   claim every listed in result.unaided {
     any word in diary.words {
       word.borrowed == listed.borrowed
-        and word.answer == listed.answer
+        and word.dictionary_form == listed.dictionary_form
         and was_unaided(word, monday)
     }
   }
@@ -47,10 +47,15 @@ pub fn Week.new(diary: Diary, monday: Date) -> Week {
       missed.push_unique(word.borrowed)
     } else if not days.is_empty() {
       is_new = not word.progress.unaided_days.any(date => date.is_before(monday))
-      unaided.push(UnaidedWord { borrowed: word.borrowed, answer: word.answer, days, is_new })
+      unaided.push(UnaidedWord {
+        borrowed: word.borrowed,
+        dictionary_form: word.dictionary_form,
+        days,
+        is_new,
+      })
     }
   }
 
-  unaided.sort_by(word => (not word.is_new, spelling.key(word.answer)))
+  unaided.sort_by(word => (not word.is_new, spelling.key(word.dictionary_form)))
   Week { unaided, missed, pages: days_in_week(diary.pages.keys(), monday).size }
 }

@@ -15,7 +15,7 @@ fn week_after(days: Str, week: Int = 0) -> Week {
 }
 
 test "a week ends on Sunday, and a word is new only in its first" {
-  garten = UnaidedWord { borrowed: "garden", answer: "Garten", days: [1, 6], is_new: true }
+  garten = UnaidedWord { borrowed: "garden", dictionary_form: "Garten", days: [1, 6], is_new: true }
   expect week_after("u....uu") == Week { unaided: [garten], missed: [], pages: 3 }
   expect week_after("u....uu", 1).unaided == [UnaidedWord { ..garten, days: [0], is_new: false }]
 }
@@ -40,7 +40,7 @@ test "new words come first, and each group is in alphabetical order" {
   user.press("Apfel ")
   user.wait(24h * 6)
   user.press("Haus Apfel gehen ")
-  expect Week.new(user.app.diary, user.app.today).unaided.map(word => word.answer)
+  expect Week.new(user.app.diary, user.app.today).unaided.map(word => word.dictionary_form)
     == ["gehen", "Haus", "Apfel"]
 }
 
@@ -48,5 +48,6 @@ test "a word is unaided without the exclamation mark that her friend gave it" {
   var user = User.who_knows("sorry", "Entschuldigung!")
   user.next_day()
   user.press("Ich sagte Entschuldigung und ging.")
-  expect Week.new(user.app.diary, monday).unaided.map(word => word.answer) == ["Entschuldigung!"]
+  expect Week.new(user.app.diary, monday).unaided.map(word => word.dictionary_form)
+    == ["Entschuldigung!"]
 }

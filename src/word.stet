@@ -7,24 +7,24 @@ import ./spelling
 pub type Word {
   // In her old language.
   pub readonly borrowed: Phrase,
-  // In her new one. This is the dictionary form, which is the one that's hinted at.
-  pub readonly answer: Phrase,
+  // In her new one. This is the form that's hinted at. An "answer" in the code may be any form.
+  pub readonly dictionary_form: Phrase,
   pub readonly other_forms: List<Phrase> = [],
   pub progress: Progress,
 }
 
-pub Word is Json
+pub Word is Json { dictionary_form as "answer" }
 
-pub fn Word.new(take borrowed: Phrase, take answer: Phrase) -> Word {
-  Word { borrowed, answer, progress: Progress.new() }
+pub fn Word.new(take borrowed: Phrase, take dictionary_form: Phrase) -> Word {
+  Word { borrowed, dictionary_form, progress: Progress.new() }
 }
 
 // The dictionary form comes first.
-pub fn Word.forms(self) -> List<Phrase> { [@answer] + @other_forms }
+pub fn Word.forms(self) -> List<Phrase> { [@dictionary_form] + @other_forms }
 
 pub spec fn Word.has_same_forms(self, earlier: Word) -> Bool {
   @borrowed == earlier.borrowed
-    and @answer == earlier.answer
+    and @dictionary_form == earlier.dictionary_form
     and @other_forms == earlier.other_forms
 }
 
@@ -52,13 +52,14 @@ pub spec fn Word.has_same_results(self, earlier: Word) -> Bool {
 
 // Whether one of the forms has this spelling key.
 pub spec fn Word.has_key(self, key: Str) -> Bool {
-  spelling.key(@answer) == key or any form in @other_forms { spelling.key(form) == key }
+  spelling.key(@dictionary_form) == key or any form in @other_forms { spelling.key(form) == key }
 }
 
 pub fn Word.has_form(self, wanted: Str) -> Bool {
   claim result == @has_key(spelling.key(wanted))
 
-  spelling.is_same(@answer, wanted) or @other_forms.any(form => spelling.is_same(form, wanted))
+  spelling.is_same(@dictionary_form, wanted)
+    or @other_forms.any(form => spelling.is_same(form, wanted))
 }
 
 pub spec fn Word.has_pair(self, borrowed: Str, answer: Str) -> Bool {
@@ -73,7 +74,7 @@ pub fn Word.is_pair(self, borrowed: Str, answer: Str) -> Bool {
 
 // Whether this answer is one of the forms, with or without the punctuation at its ends.
 pub fn Word.has_answer(self, answer: Str) -> Bool {
-  spelling.is_same_answer(@answer, answer)
+  spelling.is_same_answer(@dictionary_form, answer)
     or @other_forms.any(form => spelling.is_same_answer(form, answer))
 }
 
@@ -81,9 +82,9 @@ pub fn Word.has_answer(self, answer: Str) -> Bool {
 pub fn Word.is_right(self, typed: Str, rest: Str) -> Bool {
   claim if result { @has_answer(typed) }
   claim result
-    or every form in [@answer] + @other_forms { not spelling.is_right(typed, rest, form) }
+    or every form in [@dictionary_form] + @other_forms { not spelling.is_right(typed, rest, form) }
 
-  spelling.is_right(typed, rest, @answer)
+  spelling.is_right(typed, rest, @dictionary_form)
     or @other_forms.any(form => spelling.is_right(typed, rest, form))
 }
 
@@ -114,12 +115,12 @@ pub fn Word.remove_form(edit self, at: Size) -> Phrase {
 
 // The old dictionary form stays, as one of the others.
 pub fn Word.set_dictionary_form(edit self, form: Phrase) {
-  claim @adds_form(old self, form) and spelling.is_same(@answer, form)
+  claim @adds_form(old self, form) and spelling.is_same(@dictionary_form, form)
   claim @borrowed == old @borrowed and identical(@progress, old @progress)
 
   @add_form(form)
   if @other_forms.find_where(other => spelling.is_same(other, form)) is some(at) {
-    swap(edit @answer, edit @other_forms[at])
+    swap(edit @dictionary_form, edit @other_forms[at])
   }
 }
 
@@ -129,15 +130,15 @@ pub fn Word.join(edit self, other: Word) {
     @has_key(key) == ((old self).has_key(key) or other.has_key(key))
   }
 
-  claim @borrowed == old @borrowed and @answer == old @answer
+  claim @borrowed == old @borrowed and @dictionary_form == old @dictionary_form
   claim identical(@progress, (old @progress).joined_with(other.progress))
 
-  @add_form(other.answer)
+  @add_form(other.dictionary_form)
   for at, form in other.other_forms {
     invariant every key: Text {
       @has_key(key)
         == ((old self).has_key(key)
-          or spelling.key(other.answer) == key
+          or spelling.key(other.dictionary_form) == key
           or any i in 0..at { spelling.key(other.other_forms[i]) == key })
     }
 
@@ -158,10 +159,11 @@ pub fn Word.continues(self, earlier: Word) -> Bool {
 // Whether any of these passages, which are spelling keys, has one of the forms in it.
 pub fn Word.is_in(self, passages: [Text]) -> Bool {
   claim if result {
-    has_all_of(passages, @answer) or any form in @other_forms { has_all_of(passages, form) }
+    has_all_of(passages, @dictionary_form)
+      or any form in @other_forms { has_all_of(passages, form) }
   }
 
-  is_form_in(@answer, passages) or @other_forms.any(form => is_form_in(form, passages))
+  is_form_in(@dictionary_form, passages) or @other_forms.any(form => is_form_in(form, passages))
 }
 
 spec fn has_all_of(passages: [Text], form: Str) -> Bool {
@@ -186,7 +188,7 @@ pub fn Word.overlaps(self, other: Word) -> Bool {
 
 // Whether this text, which is a spelling key, is one of the forms, contains one or is part of one.
 pub fn Word.is_given_away_by(self, shown: Str) -> Bool {
-  gives_away(shown, @answer) or @other_forms.any(form => gives_away(shown, form))
+  gives_away(shown, @dictionary_form) or @other_forms.any(form => gives_away(shown, form))
 }
 
 fn gives_away(shown: Str, form: Str) -> Bool {

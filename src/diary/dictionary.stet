@@ -53,7 +53,7 @@ pub fn Diary.fill(edit self, place: Place, lesson: Lesson, today: Date) -> Bool 
   // One word has both sides, and the right side is its dictionary form.
   claim (old self).gap_at(place) is some(gap) and any word in @words {
     word.has_pair(gap.borrowed, lesson.answer)
-      and (if lesson.dictionary_form is some(form) { spelling.is_same(word.answer, form) })
+      and (if lesson.dictionary_form is some(form) { spelling.is_same(word.dictionary_form, form) })
       and (if result { word.progress.missed_days.has(today) })
   }
 
@@ -82,7 +82,10 @@ pub fn Diary.fill(edit self, place: Place, lesson: Lesson, today: Date) -> Bool 
   proof still_carries_over(old @words, judged, self)
   prove @words[word].has_same_forms(taught.words[word])
   prove @words[word].has_pair(gap.borrowed, lesson.answer)
-  prove if lesson.dictionary_form is some(form) { spelling.is_same(@words[word].answer, form) }
+  prove if lesson.dictionary_form is some(form) {
+    spelling.is_same(@words[word].dictionary_form, form)
+  }
+
   prove if is_miss { @words[word].progress.missed_days.has(today) }
   is_miss
 }
@@ -105,7 +108,8 @@ pub fn Diary.add_form(edit self, word: Size, form: Phrase, today: Date) -> Size 
   require word < @words.size
   claim identical(@pages, old @pages) and teaching.carries_over(old @words, @words)
   claim result < @words.size and @words[result].has_key(spelling.key(form))
-  claim @words[result].answer == (old @words)[word].answer and @has_uncovered(result, today)
+  claim @words[result].dictionary_form == (old @words)[word].dictionary_form
+    and @has_uncovered(result, today)
 
   taught = teaching.add_form(edit @words, word, form)
   spec joined = self
@@ -130,7 +134,7 @@ pub fn Diary.forget_form(edit self, index: Size, at: Size) {
   claim every i, was in old @words {
     identical(@words[i].progress, was.progress)
       and @words[i].borrowed == was.borrowed
-      and @words[i].answer == was.answer
+      and @words[i].dictionary_form == was.dictionary_form
       and @words[i].other_forms
         == if i == index { was.other_forms.without(at) } else { was.other_forms }
   }

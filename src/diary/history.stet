@@ -48,7 +48,7 @@ pub fn Diary.record_shown(edit self, answer: Str, help: Help, today: Date) {
   shown = spelling.key(answer)
   for edit word in @words {
     if word.is_given_away_by(shown) {
-      if help is :whole { word.progress.look_up(today) } else { word.progress.see_hint(today) }
+      if help is :whole { word.progress.see_answer(today) } else { word.progress.see_hint(today) }
     }
   }
 }
@@ -56,7 +56,7 @@ pub fn Diary.record_shown(edit self, answer: Str, help: Help, today: Date) {
 // Each of this word's forms has been recorded as seen, for every word that has it.
 spec fn Diary.has_uncovered(self, word: Size, today: Date) -> Bool {
   @words.get(word) is some(shown)
-    and @has_seen(shown.answer, :whole, today)
+    and @has_seen(shown.dictionary_form, :whole, today)
     and every form in shown.other_forms { @has_seen(form, :whole, today) }
 }
 

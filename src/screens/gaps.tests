@@ -17,7 +17,7 @@ test "a gap can be skipped, and a half-typed answer doesn't follow to the next" 
   user.press("[one] [two] [three]")
   user.go_to(:gaps)
   user.press("ei{down}zwei\rdrei\reins\r")
-  expect user.app.diary.words.map(word => "{word.borrowed}={word.answer}")
+  expect user.app.diary.words.map(word => "{word.borrowed}={word.dictionary_form}")
     == ["two=zwei", "three=drei", "one=eins"]
   expect page.as_written(user.app.diary.page(monday)) == "[one] [two] [three]"
 }

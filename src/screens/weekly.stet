@@ -63,7 +63,7 @@ fn word_table(edit state: State) {
   state.selected = ui.table_list("unaided", columns, words.size, state.selected, (row, column) => {
     word = words[row]
     match column {
-      0 => ui.label(word.answer, style: styles.answer)
+      0 => ui.label(word.dictionary_form, style: styles.answer)
       1 => ui.label(word.borrowed)
       2 => ui.label(day_marks(word))
       else => ui.label(if word.is_new { "new" } else { "" }, style: styles.answer)

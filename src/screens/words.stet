@@ -142,7 +142,7 @@ fn State.return_to(edit self, word: Size, diary: Diary) {
 fn new_form_dialog(edit state: State, take draft: Draft, edit diary: Diary, today: Date) {
   index = state.found[state.selected]
   ui.dialog("new form", "Add a form", gap: 1, () => {
-    ui.text("Type another form of {diary.words[index].answer}, and press Enter.")
+    ui.text("Type another form of {diary.words[index].dictionary_form}, and press Enter.")
     is_entered = ui.text_input("form", edit draft.typed)
     form = (if is_entered { teaching.parse_form(draft.typed) } else { none }) catch refusal {
       draft.refusal = refusal
@@ -184,8 +184,8 @@ fn removal_dialog(edit state: State, edit diary: Diary) {
   index = state.found[state.selected]
   word = diary.words[index]
   forms = if word.other_forms.is_empty() { "" } else { ", with all its forms" }
-  question =
-    "Remove {word.borrowed} → {word.answer}{forms}? Its gaps will be open again, to fill afresh."
+  pair = "{word.borrowed} → {word.dictionary_form}"
+  question = "Remove {pair}{forms}? Its gaps will be open again, to fill afresh."
   ui.dialog("remove", "Remove this pair", gap: 1, () => {
     ui.text(question)
     if ui.is_pressed(:escape, help: "keep") { state.dialog = none }

@@ -41,7 +41,7 @@ test "a wrong pair is removed only after y, and its gap can be filled again" {
   expect user.app.diary.words.size == 2
   user.press("{ctrl_x}y")
   user.enter_on_gaps("Garten")
-  expect user.app.diary.words.map(word => word.answer) == ["Haus", "Garten"]
+  expect user.app.diary.words.map(word => word.dictionary_form) == ["Haus", "Garten"]
   expect page.as_written(user.app.diary.page(monday)) == " [house]  [garden] "
 }
 
@@ -51,7 +51,7 @@ test "the question about removing a pair can't be moved to one that's covered" {
   user.press(each(down, "hou"))
   expect not user.screen().contains("Haus")
   user.press("y")
-  expect user.app.diary.words.map(word => word.answer) == ["Haus"]
+  expect user.app.diary.words.map(word => word.dictionary_form) == ["Haus"]
 }
 
 test "a word has one row, and uncovering it shows and records all its forms" {

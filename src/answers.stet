@@ -13,18 +13,19 @@ fn ending_at(end: Size, typed: Str, meanings: [Size], words: [Word]) -> Accepted
       and right.answer.size == end
       and meanings.has(right.meaning)
       and words.get(right.meaning) is some(word)
-      and word.has_answer(right.answer)
+      and word.has_form_ignoring_end_punctuation(right.answer)
   }
 
   claim if result is none and typed.slice(0, end) is some(start) and Phrase.of(start) is not none {
     every meaning in meanings {
-      words.get(meaning) is some(word) and not word.is_right(start, typed[end..])
+      words.get(meaning) is some(word) and not word.is_right_when_followed_by(start, typed[end..])
     }
   }
 
   answer = try Phrase.of(try typed.slice(0, end))
   rest = typed[end..]
-  meaning = try meanings.first_where(meaning => words[meaning].is_right(answer, rest))
+  meaning =
+    try meanings.first_where(meaning => words[meaning].is_right_when_followed_by(answer, rest))
   Accepted { meaning, answer, rest }
 }
 

@@ -86,7 +86,7 @@ test "a pair that was pasted acts like the one that she can see and type" {
   var diary = diary_of("[{pasted}]")
   diary.fill_first(pasted)
   diary.record_typed([plain], Date { ..monday, day: 5 })
-  expect meanings_of(diary.words, plain) == [0] and diary.words[0].is_pair(plain, plain)
+  expect meanings_of(diary.words, plain) == [0] and diary.words[0].has_exact_pair(plain, plain)
   expect diary.words[0].progress.unaided_days.size == 1
   expect help.hint(pasted, :opening) == "d__ E{hyphen}M___ (3 + 5 letters)"
 }

@@ -262,7 +262,7 @@ fn expect_same(user: User, model: Model) {
 fn expect_no_less_help(before: Diary, after: Diary) {
   for at, was in before.words {
     for form in was.forms() {
-      now = after.words.find_where(word => word.has_form(form)) else panic("no form is lost")
+      now = after.words.find_where(word => word.has_exact_form(form)) else panic("no form is lost")
       expect Int(help_for(after.words, group_of(after.words, now)))
         <= Int(help_for(before.words, group_of(before.words, at)))
     }

@@ -64,7 +64,7 @@ pub fn bare(answer: Str) -> Str {
 
 pub fn answer_key(answer: Str) -> Text { bare(key(answer)) }
 
-pub fn is_same_answer(a: Str, b: Str) -> Bool { answer_key(a) == answer_key(b) }
+pub fn is_same_ignoring_end_punctuation(a: Str, b: Str) -> Bool { answer_key(a) == answer_key(b) }
 
 // The punctuation at the end of a key, without its spaces.
 fn closing_marks(text: Str) -> Text {
@@ -83,11 +83,14 @@ fn can_end_before(next: Char, answer: Str) -> Bool {
 
 // Whether `typed` is right for this answer, given that she went on with `rest`. Closing punctuation
 // that the answer doesn't have belongs to her sentence, and so do spaces.
-pub fn is_right(typed: Str, rest: Str, answer: Str) -> Bool {
-  claim if result { is_same_answer(typed, answer) }
+pub fn is_right_when_followed_by(typed: Str, rest: Str, answer: Str) -> Bool {
+  claim if result { is_same_ignoring_end_punctuation(typed, answer) }
 
   if rest.chars.first() is some(next) and not can_end_before(next, typed) { return false }
-  if unicode.trim(typed).size < typed.size or not is_same_answer(typed, answer) { return false }
+  if unicode.trim(typed).size < typed.size or not is_same_ignoring_end_punctuation(typed, answer) {
+    return false
+  }
+
   if not has_letter(key(answer)) { return unicode.trim(rest).is_empty() }
   closing_marks(key(answer)).starts_with(closing_marks(key(typed)))
 }

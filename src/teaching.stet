@@ -113,12 +113,15 @@ proof fn carries_over_joined(before: [Word], after: [Word], index: Size, other: 
 }
 
 fn find(words: [Word], borrowed: Str, form: Str) -> Size? {
-  claim if result is some(index) { index < words.size and words[index].has_pair(borrowed, form) }
-  claim if result is none {
-    every word in words { not word.has_pair(borrowed, form) }
+  claim if result is some(index) {
+    index < words.size and words[index].has_key_pair(borrowed, form)
   }
 
-  words.find_where(word => word.is_pair(borrowed, form))
+  claim if result is none {
+    every word in words { not word.has_key_pair(borrowed, form) }
+  }
+
+  words.find_where(word => word.has_exact_pair(borrowed, form))
 }
 
 // The word that a lesson is about, unless it's a new one. If there are two, this is the one with
@@ -131,7 +134,7 @@ pub fn Lesson.known_word(self, words: [Word], borrowed: Str) -> Size? {
 // Returns the position of the word that has the lesson's forms.
 pub fn teach(edit words: List<Word>, borrowed: Phrase, lesson: Lesson) -> Size {
   claim carries_over(old words, words)
-  claim result < words.size and words[result].has_pair(borrowed, lesson.answer)
+  claim result < words.size and words[result].has_key_pair(borrowed, lesson.answer)
   claim if lesson.dictionary_form is some(form) {
     spelling.is_same(words[result].dictionary_form, form)
   }
@@ -166,7 +169,7 @@ pub fn add_form(edit words: List<Word>, index: Size, form: Phrase) -> Size {
   claim result < words.size and words[result].has_key(spelling.key(form))
   claim words[result].borrowed == was.borrowed
     and words[result].dictionary_form == was.dictionary_form
-  claim if not was.has_form(form) and find(old words, was.borrowed, form) is some(other) {
+  claim if not was.has_exact_form(form) and find(old words, was.borrowed, form) is some(other) {
     words.size == old words.size - 1
       and identical(words[result].progress, was.progress.joined_with((old words)[other].progress))
   } else {
@@ -176,7 +179,7 @@ pub fn add_form(edit words: List<Word>, index: Size, form: Phrase) -> Size {
   }
 
   proof carries_over_in_place(words, words)
-  if words[index].has_form(form) { return index }
+  if words[index].has_exact_form(form) { return index }
   other = find(words, words[index].borrowed, form) else {
     words[index].add_form(form)
     return index

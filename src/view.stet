@@ -8,8 +8,8 @@ import ./screens/words
 import ./screens/write
 import ./styles
 
-// This runs again after every key or timer, so change the state only inside a handler, such as
-// `if ui.is_pressed(…)` or `if ui.every(…)`.
+// This runs several times for each key or timer. So a change to the state has to be in a handler,
+// such as `if ui.is_pressed(…)`, or be safe to repeat, as recording the list on Gaps is.
 pub fn show(edit app: App) {
   ui.intercept_keys(event => {
     app.notice_key()

@@ -55,41 +55,46 @@ pub spec fn Word.has_key(self, key: Str) -> Bool {
   spelling.key(@dictionary_form) == key or any form in @other_forms { spelling.key(form) == key }
 }
 
-pub fn Word.has_form(self, wanted: Str) -> Bool {
+// Capitals and spacing never matter, but here all punctuation does, so "Hund." isn't "Hund". This
+// decides whether a form is new.
+pub fn Word.has_exact_form(self, wanted: Str) -> Bool {
   claim result == @has_key(spelling.key(wanted))
 
   spelling.is_same(@dictionary_form, wanted)
     or @other_forms.any(form => spelling.is_same(form, wanted))
 }
 
-pub spec fn Word.has_pair(self, borrowed: Str, answer: Str) -> Bool {
+// A pair is the borrowed word with one of the forms.
+pub spec fn Word.has_key_pair(self, borrowed: Str, answer: Str) -> Bool {
   spelling.key(@borrowed) == spelling.key(borrowed) and @has_key(spelling.key(answer))
 }
 
-pub fn Word.is_pair(self, borrowed: Str, answer: Str) -> Bool {
-  claim result == @has_pair(borrowed, answer)
+pub fn Word.has_exact_pair(self, borrowed: Str, answer: Str) -> Bool {
+  claim result == @has_key_pair(borrowed, answer)
 
-  spelling.is_same(@borrowed, borrowed) and @has_form(answer)
+  spelling.is_same(@borrowed, borrowed) and @has_exact_form(answer)
 }
 
-// Whether this answer is one of the forms, with or without the punctuation at its ends.
-pub fn Word.has_answer(self, answer: Str) -> Bool {
-  spelling.is_same_answer(@dictionary_form, answer)
-    or @other_forms.any(form => spelling.is_same_answer(form, answer))
+// Here "Hund." is "Hund". This decides which word a gap's answer belongs to.
+pub fn Word.has_form_ignoring_end_punctuation(self, answer: Str) -> Bool {
+  spelling.is_same_ignoring_end_punctuation(@dictionary_form, answer)
+    or @other_forms.any(form => spelling.is_same_ignoring_end_punctuation(form, answer))
 }
 
-// Whether `typed` is right for one of the forms, given that she went on with `rest`.
-pub fn Word.is_right(self, typed: Str, rest: Str) -> Bool {
-  claim if result { @has_answer(typed) }
-  claim result
-    or every form in [@dictionary_form] + @other_forms { not spelling.is_right(typed, rest, form) }
-
-  spelling.is_right(typed, rest, @dictionary_form)
-    or @other_forms.any(form => spelling.is_right(typed, rest, form))
+pub fn Word.has_pair_ignoring_end_punctuation(self, borrowed: Str, answer: Str) -> Bool {
+  spelling.is_same(@borrowed, borrowed) and @has_form_ignoring_end_punctuation(answer)
 }
 
-pub fn Word.accepts(self, borrowed: Str, answer: Str) -> Bool {
-  spelling.is_same(@borrowed, borrowed) and @has_answer(answer)
+// Whether the box takes `typed` for one of the forms, given that she went on with `rest`.
+// Punctuation at its ends is optional here too, but the answer also has to be able to end there.
+pub fn Word.is_right_when_followed_by(self, typed: Str, rest: Str) -> Bool {
+  claim if result { @has_form_ignoring_end_punctuation(typed) }
+  claim result or every form in [@dictionary_form] + @other_forms {
+    not spelling.is_right_when_followed_by(typed, rest, form)
+  }
+
+  spelling.is_right_when_followed_by(typed, rest, @dictionary_form)
+    or @other_forms.any(form => spelling.is_right_when_followed_by(typed, rest, form))
 }
 
 // It has the forms that it had and this one, and no other.
@@ -103,7 +108,7 @@ pub fn Word.add_form(edit self, form: Phrase) {
   claim @adds_form(old self, form)
   claim identical(self, Word { ..old self, other_forms: @other_forms })
 
-  if not @has_form(form) { @other_forms.push(form) }
+  if not @has_exact_form(form) { @other_forms.push(form) }
 }
 
 // `at` is a position among the other forms, so the dictionary form can't be removed.

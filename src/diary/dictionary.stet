@@ -52,7 +52,7 @@ pub fn Diary.fill(edit self, place: Place, lesson: Lesson, today: Date) -> Bool 
 
   // One word has both sides, and the right side is its dictionary form.
   claim (old self).gap_at(place) is some(gap) and any word in @words {
-    word.has_pair(gap.borrowed, lesson.answer)
+    word.has_key_pair(gap.borrowed, lesson.answer)
       and (if lesson.dictionary_form is some(form) { spelling.is_same(word.dictionary_form, form) })
       and (if result { word.progress.missed_days.has(today) })
   }
@@ -81,7 +81,7 @@ pub fn Diary.fill(edit self, place: Place, lesson: Lesson, today: Date) -> Bool 
   proof still_carries_over(old @words, taught, judged)
   proof still_carries_over(old @words, judged, self)
   prove @words[word].has_same_forms(taught.words[word])
-  prove @words[word].has_pair(gap.borrowed, lesson.answer)
+  prove @words[word].has_key_pair(gap.borrowed, lesson.answer)
   prove if lesson.dictionary_form is some(form) {
     spelling.is_same(@words[word].dictionary_form, form)
   }
@@ -151,9 +151,11 @@ fn reopen_gaps(edit pieces: List<Piece>, word: Word, others: [Word]) {
   for edit piece in pieces {
     if edit piece is :gap(gap)
         and gap.answer is some(answer)
-        and word.accepts(gap.borrowed, answer)
-        and (word.is_pair(gap.borrowed, answer)
-          or not others.any(other => other.accepts(gap.borrowed, answer))) {
+        and word.has_pair_ignoring_end_punctuation(gap.borrowed, answer)
+        and (word.has_exact_pair(gap.borrowed, answer)
+          or not others.any(
+            other => other.has_pair_ignoring_end_punctuation(gap.borrowed, answer)
+          )) {
       gap.answer = none
     }
   }

@@ -19,7 +19,7 @@ pub spec fn Diary.has_same_hints_and_misses(self, earlier: Diary) -> Bool {
 // A hint of this size has been recorded for every word that has this answer as a form.
 pub spec fn Diary.has_seen(self, answer: Str, shown: Help, today: Date) -> Bool {
   every word in @words {
-    if word.has_answer(answer) { word.progress.has_seen(shown, today) }
+    if word.has_form_ignoring_end_punctuation(answer) { word.progress.has_seen(shown, today) }
   }
 }
 

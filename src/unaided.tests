@@ -98,3 +98,36 @@ test "a symbol ends a word on the page but not in the box, and an apostrophe end
   expect on_page.is_unaided_today() == is_unaided
   expect in_box.app.diary.words[0].progress.missed_days.has(in_box.app.today)
 }
+
+// Whether "Garten" is unaided at once, even before she leaves the screen.
+fn counts_at_once(keys: Str) -> Bool {
+  var user = User.who_has([("garden", "Garten", 2)])
+  user.press(keys)
+  user.is_unaided_today()
+}
+
+// Whether the word ends at this mark: in the box, as she types the mark, in text that's searched,
+// if the word comes after the mark, and if a paste starts at the mark or just after it.
+table Mark    | text: Str  | box: Bool | typed: Bool | search: Bool | after: Bool | paste: Bool {
+  apostrophe  | "'"        | false     | false       | false        | true        | false
+  curly       | "’"        | false     | false       | false        | true        | false
+  hyphen      | "-"        | false     | false       | false        | false       | false
+  typeset     | "\u{2010}" | false     | true        | false        | false       | true
+  no_break    | "\u{2011}" | false     | true        | false        | false       | true
+  number_sign | "#"        | false     | true        | true         | true        | true
+  euro        | "€"        | false     | true        | true         | true        | true
+  stop        | "."        | true      | true        | true         | true        | true
+  space       | " "        | true      | true        | true         | true        | true
+}
+
+test "each kind of mark ends a word for just the rules that this table says" {
+  mark = each(Mark.all)
+  var user = User.who_has([("garden", "Garten", 2)])
+  user.press("[garden]Garten{mark.text}x\r")
+  expect user.app.diary.open_gaps().is_empty() == mark.box
+  expect counts_at_once("Garten{mark.text}") == mark.typed
+  expect spelling.has_phrase(spelling.key("Garten{mark.text}x"), "garten") == mark.search
+  expect counts("x{mark.text}Garten") == mark.after
+  expect counts("Garten{pasted("{mark.text}x")}") == mark.paste
+  expect counts("Garten{mark.text}{pasted("x")}") == mark.paste
+}

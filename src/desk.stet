@@ -11,8 +11,8 @@ import ./diary { Diary }
 import ./editor { Cell, Editor }
 import ./layout { Layout }
 import ./page
-import ./spelling
 import ./unaided
+import ./word_ends { finishes_typed_word }
 
 pub type Mode =
   | on_page

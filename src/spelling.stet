@@ -1,10 +1,12 @@
-// When two spellings are the same word, and where a word ends.
+// When two spellings are the same word.
 import unicode
+import ./characters { connector, is_accent, is_letter }
+import ./word_ends { can_answer_end_before, is_optional_at_end, is_word_edge }
 
 // Pasted text has characters that she can neither see nor type, such as soft hyphens. Joiners and
 // marks aren't among them, since they change how a letter is drawn.
 fn is_unseen(char: Char) -> Bool {
-  unicode.is_default_ignorable(char) and not is_mark(char) and char is not '\u{200c}' | '\u{200d}'
+  unicode.is_default_ignorable(char) and not is_accent(char) and char is not '\u{200c}' | '\u{200d}'
 }
 
 // The text as she sees it. If that would be blank it's left alone, since a blank is in any text.
@@ -18,11 +20,11 @@ pub fn visible(text: Str) -> Text {
 pub fn key(text: Str) -> Text {
   var folded = ""
   for char in unicode.nfc(unicode.words(visible(text)).join(" ")).chars {
-    folded.push_char(match char {
-      '’' => '\''
-      '\u{2010}' | '\u{2011}' => '-'
-      'İ' => 'i'
-      else => unicode.fold_char(char)
+    folded.push_char(match connector(char) {
+      some(:apostrophe) => '\''
+      some(:hyphen | :typeset_hyphen) => '-'
+      none if char == 'İ' => 'i'
+      none => unicode.fold_char(char)
     })
   }
 
@@ -30,9 +32,6 @@ pub fn key(text: Str) -> Text {
 }
 
 pub fn is_same(a: Str, b: Str) -> Bool { key(a) == key(b) }
-
-// Digits count as letters.
-fn is_letter(char: Char) -> Bool { unicode.is_letter(char) or unicode.is_digit(char) }
 
 // Whether the text has a letter or a digit in it. In some scripts a vowel sign stands by itself.
 pub fn has_letter(text: Str) -> Bool {
@@ -43,23 +42,15 @@ pub fn has_letter(text: Str) -> Bool {
   false
 }
 
-// A space or punctuation. Apostrophes and hyphens are part of a word's spelling, and so are
-// symbols, including the ones that Unicode calls punctuation, as in "C#" and "50%".
-fn is_separator(char: Char) -> Bool {
-  if char is '\'' | '’' | '-' | '\u{2010}' | '\u{2011}' { return false }
-  if char is '#' | '%' | '&' | '@' | '§' | '‰' { return false }
-  char.is_space() or unicode.category(char).label.starts_with("P")
-}
-
 // The part of an answer's key that she has to type, which leaves out punctuation at either end. If
 // it has no letters, she has to type all of it.
 pub fn bare(answer: Str) -> Str {
   if not has_letter(answer) { return answer }
-  opening = unicode.split_prefix_where(answer, char => is_separator(char)).0
+  opening = unicode.split_prefix_where(answer, char => is_optional_at_end(char)).0
 
   // A word can't start between a mark and its accent.
   start = if opening.is_empty() { 0 } else { unicode.grapheme_start(answer, opening.size) }
-  unicode.split_suffix_where(answer[start..], char => is_separator(char)).0
+  unicode.split_suffix_where(answer[start..], char => is_optional_at_end(char)).0
 }
 
 pub fn answer_key(answer: Str) -> Text { bare(key(answer)) }
@@ -68,17 +59,7 @@ pub fn is_same_ignoring_end_punctuation(a: Str, b: Str) -> Bool { answer_key(a) 
 
 // The punctuation at the end of a key, without its spaces.
 fn closing_marks(text: Str) -> Text {
-  unicode.split_suffix_where(text, char => is_separator(char)).1.replace(" ", "")
-}
-
-// An answer needs a space or punctuation after it, unless its last letter or the next one is in a
-// script without spaces. Even there it can't end between a letter and its accent.
-fn can_end_before(next: Char, answer: Str) -> Bool {
-  if is_separator(next) { return true }
-  last = answer.char_list().last_where(char => is_letter(char)) else return false
-  (is_unspaced(last) or (is_letter(next) and is_unspaced(next)))
-    and not is_mark(next)
-    and unicode.grapheme_start("{answer}{next}", answer.size) == answer.size
+  unicode.split_suffix_where(text, char => is_optional_at_end(char)).1.replace(" ", "")
 }
 
 // Whether `typed` is right for this answer, given that she went on with `rest`. Closing punctuation
@@ -86,7 +67,7 @@ fn can_end_before(next: Char, answer: Str) -> Bool {
 pub fn is_right_when_followed_by(typed: Str, rest: Str, answer: Str) -> Bool {
   claim if result { is_same_ignoring_end_punctuation(typed, answer) }
 
-  if rest.chars.first() is some(next) and not can_end_before(next, typed) { return false }
+  if rest.chars.first() is some(next) and not can_answer_end_before(next, typed) { return false }
   if unicode.trim(typed).size < typed.size or not is_same_ignoring_end_punctuation(typed, answer) {
     return false
   }
@@ -106,47 +87,7 @@ pub fn after_words(text: Str, count: Size) -> Str {
 
   words = text[..text.size - rest.size]
   if not has_letter(words) { return rest }
-  text[unicode.split_suffix_where(words, char => is_separator(char)).0.size..]
-}
-
-fn is_mark(char: Char) -> Bool {
-  unicode.category(char) is :nonspacing_mark | :spacing_mark | :enclosing_mark
-}
-
-// Whether this character's script puts no spaces between words. Unicode gives some Japanese
-// letters, such as the last of "コーヒー", to no one script.
-fn is_unspaced(char: Char) -> Bool {
-  unicode.script(char) is :han | :hiragana | :katakana | :thai | :lao | :khmer | :myanmar
-    or char is 'ー' | 'ｰ' | '\u{ff9e}' | '\u{ff9f}' | '〆' | '〱'..='〵' | '〼'
-}
-
-// Whether this character makes one word with a neighbor of the same sort. Scripts that put no
-// spaces between words don't say where one ends, so there it may end after any letter.
-fn joins(char: Char) -> Bool {
-  if is_unspaced(char) { return false }
-
-  // Persian writes U+200C inside its words.
-  is_letter(char) or is_mark(char) or char == '\u{200c}'
-}
-
-// Whether a word can start or end between these two texts. "won't" doesn't have "won" in it, but
-// "l'eau" has "eau". A hyphen joins both ways.
-pub fn is_edge(before: Str, after: Str) -> Bool {
-  // Eight bytes hold at least two characters.
-  left = before.last_bytes(8).char_list().reversed()
-  right = after.first_bytes(8).char_list()
-  match (left[..], right[..]) {
-    ([], _) | (_, []) => true
-    (_, [next, ..]) if is_mark(next) => false
-    ([last, ..], ['\'' | '’' | '-', next, ..]) => not (joins(last) and joins(next))
-    (['-', last, ..], [next, ..]) => not (joins(last) and joins(next))
-    ([last, ..], [next, ..]) => not (joins(last) and joins(next))
-  }
-}
-
-// Whether typing this shows that the word before it is complete.
-pub fn finishes_word(char: Char) -> Bool {
-  (char.is_space() or unicode.is_punctuation_or_symbol(char)) and char is not '\'' | '’' | '-'
+  text[unicode.split_suffix_where(words, char => is_optional_at_end(char)).0.size..]
 }
 
 // Whether the text has the phrase in it as whole words. Both are keys.
@@ -158,7 +99,10 @@ pub fn has_phrase(text: Str, phrase: Str) -> Bool {
   while text.bytes[from..].find_bytes(phrase) is some(offset) {
     start = from + offset
     end = start + phrase.size
-    if is_edge(text[..start], text[start..]) and is_edge(text[..end], text[end..]) { return true }
+    if is_word_edge(text[..start], text[start..]) and is_word_edge(text[..end], text[end..]) {
+      return true
+    }
+
     from = start + 1
   }
 

@@ -1,6 +1,7 @@
 // Finds the parts of the open page that she typed herself.
+import ./characters { connector }
 import ./editor { Cell, spell }
-import ./spelling
+import ./word_ends { is_word_edge }
 
 // The cells from `start` up to `end`.
 data Span { start: Size, end: Size }
@@ -10,13 +11,14 @@ spec fn is_all_typed(cells: [Cell], span: Span) -> Bool {
 }
 
 fn is_edge(cells: [Cell], at: Size) -> Bool {
-  spelling.is_edge(spell(cells[..at].last_items(2)), spell(cells[at..].first_items(2)))
+  is_word_edge(spell(cells[..at].last_items(2)), spell(cells[at..].first_items(2)))
 }
 
 // A word can start after an apostrophe, as in "l'eau". But if "won't" were cut there, what's left
-// would have "won" in it.
+// would have "won" in it. A hyphen needs no such care, since no word starts after one.
 fn can_cut_after(cells: [Cell], last: Size) -> Bool {
-  is_edge(cells, last + 1) and (cells[last].char() is not '\'' | '’' or is_edge(cells, last))
+  is_edge(cells, last + 1)
+    and (connector(cells[last].char()) is not some(:apostrophe) or is_edge(cells, last))
 }
 
 // Drops a word at either end that's only partly inside the span.

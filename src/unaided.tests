@@ -1,4 +1,5 @@
 import ./keyboard { backspace, escape, left, pasted }
+import ./spelling
 import ./user { User }
 
 fn User.is_unaided_today(self) -> Bool { @app.diary.words[0].progress.unaided_days.has(@app.today) }

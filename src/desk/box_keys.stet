@@ -73,7 +73,7 @@ fn Desk.close_box(edit self, rest: Str, edit diary: Diary, today: Date) {
   }
 
   @mode = :on_page
-  (finished, last_word) = unicode.split_suffix_where(rest, char => not spelling.finishes_word(char))
+  (finished, last_word) = unicode.split_suffix_where(rest, char => not finishes_typed_word(char))
   @type_without_hints(finished)
   if not finished.is_empty() { @record_typed(edit diary, today) }
   @type_without_hints(last_word)

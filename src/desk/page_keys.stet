@@ -30,7 +30,7 @@ fn Desk.handle_on_page(
 // Words are looked for only once they're finished, or "Gartenhaus" would count as "Garten" halfway.
 fn Desk.type_and_count(edit self, char: Char, edit diary: Diary, today: Date) {
   @type_on_page(char)
-  if spelling.finishes_word(char) { @record_typed(edit diary, today) }
+  if finishes_typed_word(char) { @record_typed(edit diary, today) }
 }
 
 fn Desk.move_in_rows(edit self, event: tui.Event, columns: Size) -> Bool {

@@ -5,6 +5,18 @@ import server/scenarios {
 import ./keyboard { ctrl_c, ctrl_f, ctrl_q, shift_tab }
 import ./machine { diary_with_hund, on_machine, open_diary, press, saved_bytes, screen }
 
+test "the example in README.md runs as shown" with scenarios {
+  on_machine(() => {
+    diary = open_diary()
+    press(diary, "Ich war im [garden].\tGarten\r", "garden → Garten is in your dictionary.")
+    press(diary, shift_tab, "Ich war im Garten[garden].")
+    press(diary, "\rDer [garden]", "Hint: Garten")
+    press(diary, "Garten ist schön.\r", "Der Garten[garden] ist schön.")
+    diary.type_text(ctrl_q)
+    expect diary.wait_for_exit(5s) == 0
+  })
+}
+
 // Starting.
 
 test "it says so if there's no terminal" with scenarios {

@@ -1,5 +1,5 @@
-// Compares the program, driven by its keys, with a plain model of the rules in NOTES.md. The model
-// shares no code with the program.
+// Compares the program, driven by its keys, with a plain model of the rules in README.md and
+// NOTES.md. The model shares no code with the program.
 import time
 import ./keyboard { ctrl_g, delete, escape, left, pasted, wrong }
 import ./user { User, day_numbers, monday }

@@ -124,7 +124,7 @@ const keys_near_answers: List<Text> = [
   down,
 ]
 
-// The weekly page is left out, as NOTES.md explains.
+// The weekly page is left out, as README.md explains.
 fn User.expect_screen_is_recorded(edit self) {
   if @app.tab() is :week { return }
   screen = @screen()
